@@ -1,0 +1,41 @@
+test is_han {
+  '发'        => true
+  '〇'        => true
+  '\u{20bb7}' => true
+  'a'         => false
+  '，'        => false
+  'の'        => false
+  'ㄅ'        => false
+  '한'        => false
+}
+
+test "a character needs a counterpart, and both have to be Chinese" {
+  expect Character('发', "發髮").counterparts == ['發', '髮']
+  expect Character('发', "") fails BadEntry { reason: :empty, .. }
+  expect Character('发', "發f") fails BadEntry { reason: :changes_other_script, .. }
+  expect Character('“', "「") fails BadEntry { reason: :changes_other_script, .. }
+  expect Character('a', "啊") fails BadEntry { reason: :changes_other_script, .. }
+}
+
+test "a phrase's sides have the same number of characters, whatever their bytes" {
+  expect Phrase("㓆水", "𠗣水") succeeds
+  expect Phrase("内存", "記憶體") fails BadEntry { reason: :different_length, .. }
+  expect Phrase("", "") fails BadEntry { reason: :empty, .. }
+}
+
+test "a phrase may hold another script, but not change it" {
+  expect Phrase("A型肝炎", "A型肝炎") succeeds
+  expect Phrase("T恤", "t恤") fails BadEntry { reason: :changes_other_script, .. }
+  expect Phrase("T恤", "體恤") fails BadEntry { reason: :changes_other_script, .. }
+}
+
+test "a weight is positive, and is the square of the length if it's left out" {
+  expect Phrase("头发", "頭髮", 1).weight == 1
+  expect Phrase("白头发", "白頭髮").weight == 9
+  expect Phrase("头发", "頭髮", each(0, -1)) fails BadEntry { reason: :bad_weight, .. }
+}
+
+test "a refusal names its entry" {
+  refusal = BadEntry { source: "T恤", reason: :changes_other_script }
+  expect "{refusal}" == "the entry \"T恤\" would change text that isn't Chinese"
+}
