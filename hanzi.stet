@@ -16,7 +16,11 @@ pub type BadEntry = entries.BadEntry
 pub type Reason = entries.Reason
 pub type Mark = draft.Mark
 
-pub data Tables { characters: List<Character> = [], phrases: List<Phrase> = [] }
+pub data Tables {
+  characters: List<Character> = [],
+  phrases: List<Phrase> = [],
+  protected_names: List<Text> = [],  // Spelled as they are in the input.
+}
 
 // The converted text, and a mark for each character of the input that had to be guessed, in order.
 pub data Conversion { text: Text, marks: List<Mark> }
@@ -38,7 +42,7 @@ pub fn Conversion.marked(self, open: Str = "[", close: Str = "]") -> Text {
 pub type Converter { lexicon: Lexicon }
 
 pub fn Converter.new(take tables: Tables) -> Converter {
-  Converter { lexicon: Lexicon(tables.characters, take tables.phrases) }
+  Converter { lexicon: Lexicon(tables.characters, take tables.phrases, tables.protected_names) }
 }
 
 pub fn Converter.convert(self, text: Str) -> Conversion {

@@ -1,7 +1,7 @@
 // Chooses the best division of a text, from the words that it might hold.
 
 // What decides a word's conversion. A phrase is named by its index in the table.
-pub type Kind = character | phrase(Size)
+pub type Kind = protected | character | phrase(Size)
 
 // A word that the text might hold, from `start` up to but not including `end`.
 pub data Word { start: Size, end: Size, weight: Int, kind: Kind }
