@@ -2,6 +2,7 @@
 //
 // The tables decide the direction. A text is divided into words, and each word is converted by its
 // phrase, or by the character table if it's a character on its own. Every guess is marked.
+// The regional vocabulary is then applied to the result.
 
 pub module
 
@@ -9,9 +10,11 @@ import ./core/division
 import ./core/draft { Draft }
 import ./core/entries
 import ./core/lexicon { Lexicon }
+import ./core/vocabulary { Vocabulary }
 
 pub type Character = entries.Character
 pub type Phrase = entries.Phrase
+pub type Term = entries.Term
 pub type BadEntry = entries.BadEntry
 pub type Reason = entries.Reason
 pub type Mark = draft.Mark
@@ -19,6 +22,7 @@ pub type Mark = draft.Mark
 pub data Tables {
   characters: List<Character> = [],
   phrases: List<Phrase> = [],
+  vocabulary: List<Term> = [],
   protected_names: List<Text> = [],  // Spelled as they are in the input.
 }
 
@@ -30,6 +34,7 @@ pub fn Conversion.marked(self, open: Str = "[", close: Str = "]") -> Text {
   chars = @text.char_list()
   var shown = "", done: Size = 0
   for mark in @marks {
+    if mark.start < done { continue }  // Several guesses in one regional term share its place.
     shown.add(Text.from_chars(chars[done..mark.start]))
     shown.add("{open}{Text.from_chars(chars[mark.start..mark.end])}{close}")
     done = mark.end
@@ -39,16 +44,19 @@ pub fn Conversion.marked(self, open: Str = "[", close: Str = "]") -> Text {
 }
 
 // Build one for each direction, and use it for any number of texts.
-pub type Converter { lexicon: Lexicon }
+pub type Converter { lexicon: Lexicon, vocabulary: Vocabulary }
 
 pub fn Converter.new(take tables: Tables) -> Converter {
-  Converter { lexicon: Lexicon(tables.characters, take tables.phrases, tables.protected_names) }
+  Converter {
+    lexicon: Lexicon(tables.characters, take tables.phrases, tables.protected_names),
+    vocabulary: Vocabulary(take tables.vocabulary),
+  }
 }
 
 pub fn Converter.convert(self, text: Str) -> Conversion {
   source = text.char_list()
   best = division.divide(source.size, @lexicon.possible_words(source))
-  converted = Draft(@lexicon, source, best)
+  converted = @vocabulary.apply(Draft(@lexicon, source, best), best.chosen)
   Conversion { text: Text.from_chars(converted.chars), marks: converted.marks }
 }
 

@@ -62,6 +62,26 @@ pub Phrase is Shown {
   }
 }
 
+// A regional preference. Its source is spelled as it is after conversion, and its target may be of
+// any length.
+pub type Term { pub readonly source: List<Char>, pub readonly target: List<Char> }
+
+// A source that holds another script, as SQL注入 does, needs a target with exactly the same runs of
+// it.
+pub fn Term.new(source: Str, target: Str) -> Term fails BadEntry {
+  if source.is_empty() or target.is_empty() { fail BadEntry { source, reason: :empty } }
+  foreign = other_scripts(source)
+  if not foreign.is_empty() and foreign != other_scripts(target) {
+    fail BadEntry { source, reason: :changes_other_script }
+  }
+
+  Term { source: source.char_list(), target: target.char_list() }
+}
+
+fn other_scripts(text: Str) -> List<Str> {
+  unicode.split_where(text, is_han).filter(run => not run.is_empty())
+}
+
 pub fn is_han(char: Char) -> Bool { unicode.script(char) == :han }
 
 fn may_become(from: Char, to: Char) -> Bool { from == to or (is_han(from) and is_han(to)) }

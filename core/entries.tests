@@ -35,6 +35,16 @@ test "a weight is positive, and is the square of the length if it's left out" {
   expect Phrase("头发", "頭髮", each(0, -1)) fails BadEntry { reason: :bad_weight, .. }
 }
 
+test "a term may change the length, and bring in another script, but not change one" {
+  expect Term("內存", "記憶體") succeeds
+  expect Term("文化衫", "T恤") succeeds
+  expect Term("SQL注入", "SQL隱碼攻擊") succeeds
+  expect Term("U盤", "隨身碟") fails BadEntry { reason: :changes_other_script, .. }
+  expect Term("SQL注入", "S注QL") fails BadEntry { reason: :changes_other_script, .. }
+  expect Term("“", "「") fails BadEntry { reason: :changes_other_script, .. }
+  expect Term("內存", "") fails BadEntry { reason: :empty, .. }
+}
+
 test "a refusal names its entry" {
   refusal = BadEntry { source: "T恤", reason: :changes_other_script }
   expect "{refusal}" == "the entry \"T恤\" would change text that isn't Chinese"
