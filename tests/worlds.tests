@@ -1,0 +1,70 @@
+// Random tables over a few characters, so that entries often overlap and tie.
+
+import hanzi { Character, Converter, Phrase, Tables, Term }
+import random
+
+// Each character of the input, and what a phrase may make of it.
+pub const alphabet: List<(Char, Text)> = [
+  ('发', "發髮"),
+  ('头', "頭"),
+  ('国', "國囯"),
+  ('一', "一"),
+  ('a', "a"),
+]
+
+pub const character_table: List<(Char, Text)> = [('发', "發髮"), ('头', "頭"), ('国', "國")]
+
+pub data Row { source: List<Char>, target: List<Char>, weight: Int }
+
+pub data World {
+  phrases: List<Row>,
+  terms: List<(List<Char>, List<Char>)>,
+  names: List<List<Char>>,
+}
+
+pub fn World.random(edit rng: random.Rng) -> World {
+  var world = World { phrases: [], terms: [], names: [] }
+  for _ in 0..rng.below(7) {
+    source = random_text(edit rng, 1 + rng.below(3))
+    world.phrases.push(Row {
+      source,
+      target: random_target(edit rng, source),
+      weight: 1 + rng.below(3),
+    })
+  }
+
+  for _ in 0..rng.below(3) {
+    source = random_target(edit rng, random_text(edit rng, 1 + rng.below(3)))
+    if not source.has('a') {
+      world.terms.push((source, List.filled(1 + rng.below(3), '台')))
+    }
+  }
+
+  for _ in 0..rng.below(3) { world.names.push(random_text(edit rng, 2 + rng.below(2))) }
+  world
+}
+
+pub fn random_text(edit rng: random.Rng, size: Int) -> List<Char> {
+  List.filled_by(size, _ => alphabet[rng.below(alphabet.size)].0)
+}
+
+fn random_target(edit rng: random.Rng, source: [Char]) -> List<Char> {
+  source.map(char => {
+    row = alphabet.first_where(each => each.0 == char) else panic("it's in the alphabet")
+    choices = row.1.char_list()
+    choices[rng.below(choices.size)]
+  })
+}
+
+pub fn World.converter(self) -> Converter {
+  Converter(Tables {
+    characters: character_table.map(((source, counterparts)) => Character(source, counterparts)),
+    phrases: @phrases.map(
+      row => Phrase(Text.from_chars(row.source), Text.from_chars(row.target), row.weight)
+    ),
+    vocabulary: @terms.map(
+      ((source, target)) => Term(Text.from_chars(source), Text.from_chars(target))
+    ),
+    protected_names: @names.map(name => Text.from_chars(name)),
+  })
+}
