@@ -10,12 +10,14 @@ import ./core/division
 import ./core/draft { Draft }
 import ./core/entries
 import ./core/lexicon { Lexicon }
+import ./core/reader
 import ./core/vocabulary { Vocabulary }
 
 pub type Character = entries.Character
 pub type Phrase = entries.Phrase
 pub type Term = entries.Term
 pub type BadEntry = entries.BadEntry
+pub type BadLine = reader.BadLine
 pub type Reason = entries.Reason
 pub type Mark = draft.Mark
 
@@ -25,6 +27,16 @@ pub data Tables {
   vocabulary: List<Term> = [],
   protected_names: List<Text> = [],  // Spelled as they are in the input.
 }
+
+// Reads lines such as "发 發 髮", which have a character and its counterparts, the likeliest first.
+pub fn parse_characters(text: Str) -> List<Character> fails BadLine { reader.characters(text) }
+
+// Reads lines such as "头发 頭髮 12", whose weight may be left out. A line with several conversions
+// gives a phrase for each, all with the same weight.
+pub fn parse_phrases(text: Str) -> List<Phrase> fails BadLine { reader.phrases(text) }
+
+// Reads lines such as "軟件 軟體". Of several terms for one source, the first is preferred.
+pub fn parse_vocabulary(text: Str) -> List<Term> fails BadLine { reader.terms(text) }
 
 // The converted text, and a mark for each character of the input that had to be guessed, in order.
 pub data Conversion { text: Text, marks: List<Mark> }

@@ -1,0 +1,59 @@
+// Reads tables from text. A row is a source and one or more targets, with white space between them.
+// Blank lines, and those that begin with #, are skipped.
+
+import unicode
+import ./entries { BadEntry, Character, Phrase, Term, is_han }
+
+// The first line that was refused. Lines are counted from 1.
+pub data BadLine { line_number: Int, entry: BadEntry }
+
+pub BadLine is Shown {
+  fn text(self) -> Text { "line {@line_number}: {@entry}" }
+}
+
+pub fn characters(text: Str) -> List<Character> fails BadLine {
+  rows(text, (source, targets) => {
+    [char] = source.char_list() else fail BadEntry { source, reason: :not_one_character }
+    if targets.any(target => target.char_count() != 1) {
+      fail BadEntry { source, reason: :not_one_character }
+    }
+
+    [Character(char, targets.join(""))]
+  })
+}
+
+pub fn phrases(text: Str) -> List<Phrase> fails BadLine {
+  rows(text, (source, fields) => {
+    var targets = fields, weight: Int? = none
+    if fields is [_, .., last] and not last.chars.any(is_han) {
+      targets = fields[..fields.size - 1]
+      weight = some(last.to_int() else fail BadEntry { source, reason: :bad_weight })
+    }
+
+    targets.map(target => Phrase(source, target, weight))
+  })
+}
+
+pub fn terms(text: Str) -> List<Term> fails BadLine {
+  rows(text, (source, targets) => targets.map(target => Term(source, target)))
+}
+
+fn rows<Entry: Owned>(
+  text: Str,
+  entries_of: fn(Str, [Str]) -> List<Entry> fails BadEntry,
+) -> List<Entry> fails BadLine {
+  var all = List<Entry>()
+  for index, line in text.lines() {
+    fields = unicode.words(line)
+    source = fields.first() else continue
+    if source.starts_with("#") { continue }
+    {
+      if fields.size == 1 { fail BadEntry { source, reason: :empty } }
+      all.append(entries_of(source, fields[1..]))
+    } catch entry {
+      fail BadLine { line_number: index + 1, entry }
+    }
+  }
+
+  all
+}

@@ -1,0 +1,52 @@
+import hanzi { BadEntry, BadLine, Character, Phrase, Term }
+
+test "a table may have comments, blank lines, tabs, wide spaces, CR LF and a byte order mark" {
+  table = "\u{feff}# Characters\r\n发\t發 髮\r\n\r\n  头\u{3000}頭 "
+  expect hanzi.parse_characters(table) == [Character('发', "發髮"), Character('头', "頭")]
+  expect hanzi.parse_characters("").is_empty()
+}
+
+test "a phrase's weight is optional, and is shared by the conversions on its line" {
+  expect hanzi.parse_phrases("头发 頭髮\n下面 下面 下麵 7\n一出 一齣 一出\n3D打印 3D打印") == [
+    Phrase("头发", "頭髮", 4),
+    Phrase("下面", "下面", 7),
+    Phrase("下面", "下麵", 7),
+    Phrase("一出", "一齣", 4),
+    Phrase("一出", "一出", 4),
+    Phrase("3D打印", "3D打印", 16),
+  ]
+}
+
+test "a phrase prints as a line that reads back" {
+  phrase = Phrase("头发", "頭髮", Int.max_value())
+  expect hanzi.parse_phrases("{phrase}") == [phrase]
+}
+
+test "a vocabulary lists its terms in order" {
+  expect hanzi.parse_vocabulary("內存\t記憶體\n文件 檔案 文件\n")
+    == [Term("內存", "記憶體"), Term("文件", "檔案"), Term("文件", "文件")]
+}
+
+test "a bad weight is refused" {
+  weight = each("0", "-3", "2.5", "ten", "9223372036854775808")
+  expect hanzi.parse_phrases("头发 頭髮 {weight}") fails BadLine {
+    entry: BadEntry { reason: :bad_weight, .. },
+    ..,
+  }
+}
+
+test "a character table has only single characters" {
+  line = each("头发 頭", "发 發髮")
+  expect hanzi.parse_characters(line) fails BadLine {
+    entry: BadEntry { reason: :not_one_character, .. },
+    ..,
+  }
+}
+
+test "a refusal says which line, counting those that were skipped" {
+  phrases = "{hanzi.parse_phrases("# Phrases\n\n内存 記憶體").size}" catch e { "{e}" }
+  expect phrases
+    == "line 3: the entry \"内存\" should have as many characters on the right as on the left"
+  terms = "{hanzi.parse_vocabulary("軟件 軟體\n內存").size}" catch e { "{e}" }
+  expect terms == "line 2: the entry \"內存\" needs some text on both sides"
+}
