@@ -11,6 +11,7 @@ import ./core/draft { Draft }
 import ./core/entries
 import ./core/lexicon { Lexicon }
 import ./core/reader
+import ./core/redundancy
 import ./core/vocabulary { Vocabulary }
 
 pub type Character = entries.Character
@@ -20,6 +21,8 @@ pub type BadEntry = entries.BadEntry
 pub type BadLine = reader.BadLine
 pub type Reason = entries.Reason
 pub type Mark = draft.Mark
+pub type RedundantPhrase = redundancy.RedundantPhrase
+pub type Redundancy = redundancy.Redundancy
 
 pub data Tables {
   characters: List<Character> = [],
@@ -77,4 +80,10 @@ pub fn Converter.words(self, text: Str) -> List<Text> {
   source = text.char_list()
   best = division.divide(source.size, @lexicon.possible_words(source))
   best.chosen.map(word => Text.from_chars(source[word.start..word.end]))
+}
+
+// Returns phrases that add nothing, in the table's order. Deleting any or all of them changes no
+// text and no mark that `convert` returns, for any input, while the other tables stay the same.
+pub fn Converter.redundant_phrases(self) -> List<RedundantPhrase> {
+  redundancy.redundant_phrases(@lexicon)
 }

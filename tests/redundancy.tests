@@ -1,0 +1,73 @@
+import hanzi { Converter, Redundancy, Tables }
+import random
+import ./samples
+import ./worlds { World, random_text }
+
+fn converter(phrases: Str, vocabulary: Str = "") -> Converter {
+  Converter(Tables {
+    characters: samples.characters(),
+    phrases: hanzi.parse_phrases(phrases),
+    vocabulary: hanzi.parse_vocabulary(vocabulary),
+    protected_names: ["余光中"],
+  })
+}
+
+fn redundant(phrases: Str, vocabulary: Str = "") -> List<(Int, Redundancy)> {
+  converter(phrases, vocabulary).redundant_phrases().map(found => (found.index, found.reason))
+}
+
+test "a phrase that changes a character, or only takes its mark away, is needed" {
+  expect redundant("头发 頭髮\n发现 發現").is_empty()
+}
+
+test "a phrase that its parts outweigh adds nothing" {
+  expect redundant("头发 頭髮 5\n干面 乾麵 5\n头发干面 頭髮幹面 9") == [(2, :outweighed)]
+  expect redundant("头发 頭髮 5\n干面 乾麵 5\n头发干面 頭髮幹面 10").is_empty()
+  expect redundant("下面 下麵 1\n下面 下面 2") == [(0, :outweighed)]
+}
+
+test "of two copies of a phrase, only the second adds nothing" {
+  expect redundant("头发 頭髮\n头发 頭髮") == [(1, :repeated)]
+  expect redundant("下面 下面 下麵").is_empty()
+}
+
+test "a phrase that holds a protected name adds nothing" {
+  found = converter("余光中学 餘光中學").redundant_phrases()
+  expect found.map(each => "{each}")
+    == ["\"余光中学 餘光中學 16\" holds a protected name, so it never applies"]
+}
+
+// Strings the tables' entries together, with each one cut short or not, so that they overlap.
+fn tricky_text(edit rng: random.Rng, world: World) -> Text {
+  var text = List<Char>()
+  for _ in 0..1 + rng.below(3) {
+    text.extend(random_text(edit rng, rng.below(3)))
+    if rng.choice(world.phrases) is some(phrase) {
+      text.extend(phrase.source[rng.below(2) * rng.below(phrase.source.size)..])
+    }
+  }
+
+  Text.from_chars(text + random_text(edit rng, rng.below(3)))
+}
+
+test "deleting any of the redundant phrases changes no conversion" (seed: u64) {
+  var rng = random.new(seed)
+  for _ in 0..10 {
+    world = World.random(edit rng)
+    full = world.converter()
+    found = full.redundant_phrases()
+    if found.is_empty() { continue }
+    for round in 0..3 {
+      var pruned = copy world
+      for each in reverse found {
+        if round == 0 or rng.below(2) == 0 { pruned.phrases.remove(each.index) }
+      }
+
+      smaller = pruned.converter()
+      for _ in 0..20 {
+        text = tricky_text(edit rng, world)
+        expect smaller.convert(text) == full.convert(text)
+      }
+    }
+  }
+}
