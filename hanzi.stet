@@ -84,6 +84,8 @@ pub fn Converter.words(self, text: Str) -> List<Text> {
 
 // Returns phrases that add nothing, in the table's order. Deleting any or all of them changes no
 // text and no mark that `convert` returns, for any input, while the other tables stay the same.
+//
+// It leaves out any that it can't be sure of, and may find more once those have been deleted.
 pub fn Converter.redundant_phrases(self) -> List<RedundantPhrase> {
-  redundancy.redundant_phrases(@lexicon)
+  redundancy.redundant_phrases(@lexicon, @vocabulary)
 }

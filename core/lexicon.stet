@@ -8,7 +8,7 @@ import ./trie { Trie }
 pub type Lexicon {
   counterparts: Map<Char, List<Char>>,
   pub readonly phrases: List<Phrase>,
-  phrase_finder: Trie,
+  pub readonly phrase_finder: Trie,
   name_finder: Trie,
 }
 

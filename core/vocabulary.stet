@@ -5,7 +5,7 @@ import ./draft { Draft, Mark }
 import ./entries { Term }
 import ./trie { Occurrence, Trie }
 
-pub type Vocabulary { pub readonly terms: List<Term>, finder: Trie }
+pub type Vocabulary { pub readonly terms: List<Term>, pub readonly finder: Trie }
 
 pub fn Vocabulary.new(take terms: List<Term>) -> Vocabulary {
   finder = Trie(terms.map(term => term.source))

@@ -37,6 +37,36 @@ test "a phrase that holds a protected name adds nothing" {
     == ["\"余光中学 餘光中學 16\" holds a protected name, so it never applies"]
 }
 
+test "phrases that only restate the character table add nothing, even where they overlap" {
+  expect redundant("中国 中國\n国家 國家\n头发 頭髮") == [(0, :no_effect), (1, :no_effect)]
+}
+
+test "a phrase that its parts convert just as well adds nothing" {
+  expect redundant("头发 頭髮\n白头发 白頭髮") == [(1, :no_effect)]
+}
+
+test "a phrase that keeps a wrong one out is needed, even through a chain" {
+  expect redundant("头发 頭髮 4\n回头 回頭 5").is_empty()
+  expect converter("头发 頭髮 4\n回头 回頭 5").convert("回头发").marked() == "回頭[發]"
+  expect converter("头发 頭髮 4").convert("回头发").marked() == "回頭髮"
+
+  expect redundant("头发 頭髮 4\n回头 回頭 5\n来回 来回 5").is_empty()
+  expect converter("头发 頭髮 4\n回头 回頭 5\n来回 来回 5").convert("来回头发").marked()
+    == "来回頭髮"
+  expect converter("头发 頭髮 4\n回头 回頭 5").convert("来回头发").marked() == "来回頭[發]"
+}
+
+test "a phrase that keeps a regional term out is needed" {
+  expect redundant("海内 海內", "軟件 軟體") == [(0, :no_effect)]
+  expect redundant("海内 海內", "海內 國內") == [(0, :no_effect)]
+  expect redundant(each("海内 海內", "存款 存款", "海内存知己 海內存知己"), "內存 記憶體")
+    .is_empty()
+}
+
+test "a phrase that holds back a lighter one is needed" {
+  expect redundant("中国 中國 2\n中国 中囯 1") == [(1, :outweighed)]
+}
+
 // Strings the tables' entries together, with each one cut short or not, so that they overlap.
 fn tricky_text(edit rng: random.Rng, world: World) -> Text {
   var text = List<Char>()
