@@ -38,6 +38,17 @@ pub fn redundant_phrases(lexicon: Lexicon, vocabulary: Vocabulary) -> List<Redun
   found
 }
 
+pub fn boundary_phrases(lexicon: Lexicon, vocabulary: Vocabulary) -> List<Phrase> {
+  has_no_effect = without_effect(lexicon, vocabulary)
+  var found = List<Phrase>()
+  for index, phrase in lexicon.phrases {
+    is_redundant = has_no_effect[index] or why_never_chosen(lexicon, index) is not none
+    if not is_redundant and is_same_without(lexicon, index) { found.push(phrase) }
+  }
+
+  found
+}
+
 // Whatever beats a phrase in its own characters is also there in any text that has those, so this
 // only has to divide the phrase itself.
 fn why_never_chosen(lexicon: Lexicon, index: Size) -> Redundancy? {

@@ -67,6 +67,12 @@ test "a phrase that holds back a lighter one is needed" {
   expect redundant("中国 中國 2\n中国 中囯 1") == [(1, :outweighed)]
 }
 
+test "phrases that can only matter by where they divide a text are listed apart" {
+  phrases = "头发 頭髮\n回头 回頭\n中国 中國\n海内 海內"
+  found = converter(phrases, "內存 記憶體").boundary_phrases()
+  expect found.map(phrase => "{phrase}") == ["回头 回頭 4", "海内 海內 4"]
+}
+
 // Strings the tables' entries together, with each one cut short or not, so that they overlap.
 fn tricky_text(edit rng: random.Rng, world: World) -> Text {
   var text = List<Char>()
