@@ -14,17 +14,154 @@ pub data Division { chosen: List<Word>, contenders: List<Word> }
 // index of that division's first word. An i128 holds the total whatever the weights are.
 data Endings { totals: List<i128>, first_words: List<Size?> }
 
-// The words have to be in order of their start, with at least one that starts at each character. Of
-// equally good divisions, it chooses the one with the longer word where they first differ, or else
-// the word that's listed first.
+// Whether the words follow each other with no gap, from the start of a text up to `size`.
+pub spec fn covers(words: [Word], size: Int) -> Bool {
+  last = words.last() else return size == 0
+  words[0].start == 0
+    and last.end == size
+    and every index in 1..words.size { words[index].start == words[index - 1].end }
+}
+
+pub spec fn total_weight(words: [Word]) -> Int { words.sum(word => word.weight) }
+
+// The words have to be inside the text and in order of their start, and each character has to start
+// at least one.
+pub spec fn can_divide(size: Int, words: [Word]) -> Bool {
+  (every word in words { word.start < word.end <= size })
+    and (every later in 0..words.size {
+      every index in 0..later { words[index].start <= words[later].start }
+    })
+    and every at in 0..size {
+      any word in words { word.start == at }
+    }
+}
+
+// Whether no way to cover the text with these words outweighs the chosen one, and all those that
+// equal it are among the contenders.
+pub spec fn Division.is_best(self, size: Int, words: [Word]) -> Bool {
+  every other: List<Word> {
+    if covers(other, size) and (every word in other { words.has(word) }) {
+      total_weight(other) <= total_weight(@chosen)
+        and if total_weight(other) == total_weight(@chosen) {
+          every word in other { @contenders.has(word) }
+        }
+    }
+  }
+}
+
+// Of equally good divisions, it chooses the one with the longer word where they first differ, or
+// else the word that's listed first.
 pub fn divide(size: Size, words: [Word]) -> Division {
+  claim every word in result.chosen { words.has(word) }
+  claim every word in result.contenders { words.has(word) }
+  claim if can_divide(size, words) { covers(result.chosen, size) and result.is_best(size, words) }
+
   endings = best_endings(size, words)
-  Division { chosen: follow(endings, words), contenders: contenders(endings.totals, words) }
+  chosen = follow(endings, words)
+  tied = contenders(endings.totals, words)
+  prove if can_divide(size, words) {
+    every other: List<Word> {
+      if covers(other, size) and (every word in other { words.has(word) }) {
+        total_weight(other) <= endings.totals[0]
+          and if total_weight(other) == endings.totals[0] {
+            every word in other { tied.has(word) }
+          }
+      }
+    }
+  } by {
+    prove every other: List<Word> {
+      if covers(other, size) and (every word in other { words.has(word) }) {
+        total_weight(other) <= endings.totals[0]
+          and if total_weight(other) == endings.totals[0] {
+            every word in other { tied.has(word) }
+          }
+      }
+    } by {
+      never_better(other, size, words, endings.totals, tied)
+    }
+  }
+
+  Division { chosen, contenders: tied }
+}
+
+// Whether taking this word at its start loses no weight.
+spec fn is_tight(totals: [i128], word: Word) -> Bool {
+  word.start < totals.size
+    and word.end < totals.size
+    and totals[word.start] == totals[word.end] + word.weight
+}
+
+spec fn bounds_all(totals: [i128], words: [Word]) -> Bool {
+  every word in words {
+    word.start < totals.size
+      and word.end < totals.size
+      and totals[word.start] >= totals[word.end] + word.weight
+  }
+}
+
+// Whether `tied` has every tight word that starts the text or follows another of its words.
+spec fn is_closed(tied: [Word], totals: [i128], words: [Word]) -> Bool {
+  every word in words {
+    if is_tight(totals, word)
+        and (word.start == 0 or any before in tied { before.end == word.start }) {
+      tied.has(word)
+    }
+  }
+}
+
+proof fn never_better(other: [Word], end: Int, words: [Word], totals: [i128], tied: [Word]) {
+  require 0 <= end < totals.size, covers(other, end), every word in other { words.has(word) }
+  require bounds_all(totals, words), is_closed(tied, totals, words)
+  claim total_weight(other) + totals[end] <= totals[0]
+  claim if total_weight(other) + totals[end] == totals[0] {
+    every word in other { tied.has(word) }
+  }
+
+  if other.last() is some(last) {
+    never_better(other[..other.size - 1], last.start, words, totals, tied)
+  }
+}
+
+spec fn Endings.is_linked(self, words: [Word]) -> Bool {
+  @totals.size == @first_words.size and every at, first in @first_words {
+    if first is some(index) {
+      index < words.size and words[index].start == at and is_tight(@totals, words[index])
+    }
+  }
+}
+
+spec fn Endings.is_complete(self, words: [Word]) -> Bool {
+  @is_linked(words)
+    and @totals.size > 0
+    and @totals[@totals.size - 1] == 0
+    and every at in 0..@totals.size - 1 { @first_words[at] is not none }
 }
 
 fn best_endings(size: Size, words: [Word]) -> Endings {
+  claim result.totals.size == size + 1
+  claim if can_divide(size, words) {
+    result.is_complete(words) and bounds_all(result.totals, words)
+  }
+
   var totals = List.filled(size + 1, i128(0)), first_words = List<Size?>.filled(size + 1, none)
   for index, word in reverse words {
+    invariant totals.size == size + 1 and first_words.size == size + 1
+    invariant if can_divide(size, words) {
+      totals[size] == 0 and bounds_all(totals, words[index..])
+    }
+
+    invariant every later in index..words.size {
+      words[later].start <= size and first_words[words[later].start] is not none
+    }
+
+    invariant if can_divide(size, words) {
+      every at, first in first_words {
+        if first is some(best) {
+          index <= best < words.size and words[best].start == at and is_tight(totals, words[best])
+        }
+      }
+    }
+
     total = totals[word.end] + word.weight
     if first_words[word.start] is some(rival) {
       if (total, word.end) < (totals[word.start], words[rival].end) { continue }
@@ -38,8 +175,20 @@ fn best_endings(size: Size, words: [Word]) -> Endings {
 }
 
 fn follow(endings: Endings, words: [Word]) -> List<Word> {
+  claim every word in result { words.has(word) }
+  claim if endings.is_complete(words) {
+    covers(result, endings.totals.size - 1) and total_weight(result) == endings.totals[0]
+  }
+
   var chosen = List<Word>(), at: Size = 0
   while endings.first_words[at] is some(index) {
+    invariant every word in chosen { words.has(word) }
+    invariant if endings.is_complete(words) {
+      at < endings.totals.size
+        and covers(chosen, at)
+        and total_weight(chosen) + endings.totals[at] == endings.totals[0]
+    }
+
     chosen.push(words[index])
     at = words[index].end
   }
@@ -49,9 +198,19 @@ fn follow(endings: Endings, words: [Word]) -> List<Word> {
 
 // A word is in a best division if one reaches its start, and taking it there loses no weight.
 fn contenders(totals: [i128], words: [Word]) -> List<Word> {
+  claim every word in result { words.has(word) }
+  claim if can_divide(totals.size - 1, words) { is_closed(result, totals, words) }
+
   var found = List<Word>(), is_reached = List.filled(totals.size, false)
   is_reached[0] = true
-  for word in words {
+  for index, word in words {
+    invariant is_reached.size == totals.size and is_reached[0]
+    invariant every each in found {
+      words[..index].has(each) and each.end < totals.size and is_reached[each.end]
+    }
+
+    invariant if can_divide(totals.size - 1, words) { is_closed(found, totals, words[..index]) }
+
     if is_reached[word.start] and totals[word.end] + word.weight == totals[word.start] {
       is_reached[word.end] = true
       found.push(word)
