@@ -6,7 +6,6 @@
 
 pub module
 
-import ./core/division
 import ./core/draft { Draft }
 import ./core/entries
 import ./core/lexicon { Lexicon }
@@ -70,7 +69,7 @@ pub fn Converter.new(take tables: Tables) -> Converter {
 
 pub fn Converter.convert(self, text: Str) -> Conversion {
   source = text.char_list()
-  best = division.divide(source.size, @lexicon.possible_words(source))
+  best = @lexicon.divide(source)
   converted = @vocabulary.apply(Draft(@lexicon, source, best), best.chosen)
   Conversion { text: Text.from_chars(converted.chars), marks: converted.marks }
 }
@@ -78,7 +77,7 @@ pub fn Converter.convert(self, text: Str) -> Conversion {
 // Returns the division that `convert` uses. A character that's in no phrase is a word of its own.
 pub fn Converter.words(self, text: Str) -> List<Text> {
   source = text.char_list()
-  best = division.divide(source.size, @lexicon.possible_words(source))
+  best = @lexicon.divide(source)
   best.chosen.map(word => Text.from_chars(source[word.start..word.end]))
 }
 

@@ -36,52 +36,35 @@ pub spec fn can_divide(size: Int, words: [Word]) -> Bool {
     }
 }
 
-// Whether no way to cover the text with these words outweighs the chosen one, and all those that
-// equal it are among the contenders.
-pub spec fn Division.is_best(self, size: Int, words: [Word]) -> Bool {
-  every other: List<Word> {
-    if covers(other, size) and (every word in other { words.has(word) }) {
-      total_weight(other) <= total_weight(@chosen)
-        and if total_weight(other) == total_weight(@chosen) {
-          every word in other { @contenders.has(word) }
-        }
-    }
-  }
+// Whether the other division is lighter than the chosen one, or equals it and is all among the
+// contenders.
+pub spec fn Division.withstands(self, other: [Word]) -> Bool {
+  total_weight(other) < total_weight(@chosen)
+    or (total_weight(other) == total_weight(@chosen)
+      and every word in other { @contenders.has(word) })
+}
+
+spec fn is_made_of(division: [Word], size: Int, words: [Word]) -> Bool {
+  covers(division, size) and every word in division { words.has(word) }
 }
 
 // Of equally good divisions, it chooses the one with the longer word where they first differ, or
 // else the word that's listed first.
 pub fn divide(size: Size, words: [Word]) -> Division {
-  claim every word in result.chosen { words.has(word) }
-  claim every word in result.contenders { words.has(word) }
-  claim if can_divide(size, words) { covers(result.chosen, size) and result.is_best(size, words) }
-
-  endings = best_endings(size, words)
-  chosen = follow(endings, words)
-  tied = contenders(endings.totals, words)
-  prove if can_divide(size, words) {
-    every other: List<Word> {
-      if covers(other, size) and (every word in other { words.has(word) }) {
-        total_weight(other) <= endings.totals[0]
-          and if total_weight(other) == endings.totals[0] {
-            every word in other { tied.has(word) }
-          }
-      }
-    }
-  } by {
-    prove every other: List<Word> {
-      if covers(other, size) and (every word in other { words.has(word) }) {
-        total_weight(other) <= endings.totals[0]
-          and if total_weight(other) == endings.totals[0] {
-            every word in other { tied.has(word) }
-          }
-      }
-    } by {
-      never_better(other, size, words, endings.totals, tied)
-    }
+  claim if can_divide(size, words) { is_made_of(result.chosen, size, words) }
+  claim every other: List<Word> {
+    if can_divide(size, words) and is_made_of(other, size, words) { result.withstands(other) }
   }
 
-  Division { chosen, contenders: tied }
+  endings = best_endings(size, words)
+  best = Division { chosen: follow(endings, words), contenders: contenders(endings.totals, words) }
+  prove every other: List<Word> {
+    if can_divide(size, words) and is_made_of(other, size, words) { best.withstands(other) }
+  } by {
+    never_better(other, size, words, endings.totals, best.contenders)
+  }
+
+  best
 }
 
 // Whether taking this word at its start loses no weight.
@@ -110,7 +93,7 @@ spec fn is_closed(tied: [Word], totals: [i128], words: [Word]) -> Bool {
 }
 
 proof fn never_better(other: [Word], end: Int, words: [Word], totals: [i128], tied: [Word]) {
-  require 0 <= end < totals.size, covers(other, end), every word in other { words.has(word) }
+  require 0 <= end < totals.size, is_made_of(other, end, words)
   require bounds_all(totals, words), is_closed(tied, totals, words)
   claim total_weight(other) + totals[end] <= totals[0]
   claim if total_weight(other) + totals[end] == totals[0] {
@@ -198,7 +181,6 @@ fn follow(endings: Endings, words: [Word]) -> List<Word> {
 
 // A word is in a best division if one reaches its start, and taking it there loses no weight.
 fn contenders(totals: [i128], words: [Word]) -> List<Word> {
-  claim every word in result { words.has(word) }
   claim if can_divide(totals.size - 1, words) { is_closed(result, totals, words) }
 
   var found = List<Word>(), is_reached = List.filled(totals.size, false)

@@ -20,6 +20,12 @@ pub BadEntry is Shown {
 
 // A character and what it may become, with the likeliest counterpart first.
 pub type Character { pub readonly source: Char, pub readonly counterparts: List<Char> }
+  claim are_counterparts(@source, @counterparts)
+
+// Whether there's something to choose, and no choice changes another script.
+pub spec fn are_counterparts(source: Char, choices: [Char]) -> Bool {
+  choices.size > 0 and every choice in choices { is_han(source) or choice == source }
+}
 
 // Each character of `counterparts` is one counterpart, as in `Character('发', "發髮")`.
 pub fn Character.new(source: Char, counterparts: Str) -> Character fails BadEntry {
@@ -39,6 +45,8 @@ pub type Phrase {
   pub readonly target: List<Char>,
   pub readonly weight: Int,
 }
+  claim @source.size == @target.size > 0 and @weight > 0
+  claim every at, char in @source { is_han(char) or @target[at] == char }
 
 // With no weight, a phrase weighs the square of its length, so that it beats any of its own parts
 // that have none either.

@@ -1,21 +1,58 @@
 // The tables in a form for looking things up: which words a text might hold, and what each of their
 // characters may become.
 
-import ./division { Kind, Word }
-import ./entries { Character, Phrase }
-import ./trie { Trie }
+import ./division { Division, Kind, Word, can_divide, covers }
+import ./entries { Character, Phrase, are_counterparts }
+import ./trie { Trie, occurs_at }
 
 pub type Lexicon {
-  counterparts: Map<Char, List<Char>>,
+  pub readonly counterparts: Map<Char, List<Char>>,
   pub readonly phrases: List<Phrase>,
   pub readonly phrase_finder: Trie,
   name_finder: Trie,
 }
+  claim every source, listed in @counterparts { are_counterparts(source, listed) }
+  claim @phrase_finder.keys.size == @phrases.size
+  claim every index, phrase in @phrases { @phrase_finder.keys[index] == phrase.source }
+
+pub spec fn Lexicon.names(self) -> [List<Char>] { @name_finder.keys }
+
+pub spec fn Lexicon.is_in_name(self, text: [Char], at: Int) -> Bool {
+  any name in @names() {
+    any start in 0..=at { occurs_at(text, start, name) and at < start + name.size }
+  }
+}
+
+// Whether the tables allow this word in a division of the text.
+pub spec fn Lexicon.allows(self, text: [Char], word: Word) -> Bool {
+  is_alone = word.end == word.start + 1 and word.weight == 0
+  word.start < word.end <= text.size and match word.kind {
+    :protected => is_alone and @is_in_name(text, word.start)
+    :character => is_alone and not @is_in_name(text, word.start)
+    :phrase(index) => index < @phrases.size
+      and text[word.start..word.end] == @phrases[index].source
+      and word.weight == @phrases[index].weight
+      and every at in word.start..word.end { not @is_in_name(text, at) }
+  }
+}
+
+pub spec fn lists(counterparts: Map<Char, List<Char>>, character: Character) -> Bool {
+  counterparts.get(character.source) is some(listed)
+    and every each in character.counterparts { listed.has(each) }
+}
 
 // A character that has several rows gets the counterparts of them all, in order.
 pub fn Lexicon.new(characters: [Character], take phrases: List<Phrase>, names: [Text]) -> Lexicon {
+  claim result.phrases == old phrases
+  claim result.names().size == names.size
+  claim every index, name in names { result.names()[index] == name.char_list() }
+  claim every character in characters { lists(result.counterparts, character) }
+
   var counterparts = Map<Char, List<Char>>()
-  for character in characters {
+  for index, character in characters {
+    invariant every source, listed in counterparts { are_counterparts(source, listed) }
+    invariant every each in characters[..index] { lists(counterparts, each) }
+
     counterparts.get_or_insert(character.source, []).extend(character.counterparts)
   }
 
@@ -26,9 +63,18 @@ pub fn Lexicon.new(characters: [Character], take phrases: List<Phrase>, names: [
 
 // Says of each character whether it's inside a protected name. Names that overlap all count.
 fn Lexicon.protection(self, text: [Char]) -> List<Bool> {
+  claim result.size == text.size
+  claim every at in 0..text.size { result[at] == @is_in_name(text, at) }
+
   var is_protected = List.filled(text.size, false)
-  for name in @name_finder.occurrences(text) {
-    for at in name.start..name.end { is_protected[at] = true }
+  names = @name_finder.occurrences(text)
+  for index, name in names {
+    invariant is_protected.size == text.size
+    invariant every at in 0..text.size {
+      is_protected[at] == any each in names[..index] { each.start <= at < each.end }
+    }
+
+    is_protected[name.start..name.end].fill(true)
   }
 
   is_protected
@@ -37,23 +83,90 @@ fn Lexicon.protection(self, text: [Char]) -> List<Bool> {
 // Returns each character on its own, and each occurrence of a phrase that's clear of the protected
 // names, in order of their start.
 pub fn Lexicon.possible_words(self, text: [Char]) -> List<Word> {
+  claim can_divide(text.size, result)
+  claim every word in result { @allows(text, word) }
+  claim every word: Word {
+    if @allows(text, word) { result.has(word) }
+  }
+
   is_protected = @protection(text)
   var words = List<Word>()
   for start in 0..text.size {
-    kind: Kind = if is_protected[start] { :protected } else { :character }
-    words.push(Word { start, end: start + 1, weight: 0, kind })
-    for found in @phrase_finder.occurrences_at(text, start) {
-      if is_protected[start..found.end].has(true) { continue }
-      weight = @phrases[found.key].weight
-      words.push(Word { start, end: found.end, weight, kind: :phrase(found.key) })
+    invariant every word in words { word.start < start and @allows(text, word) }
+    invariant every word: Word {
+      if word.start < start and @allows(text, word) { words.has(word) }
     }
+
+    invariant every at in 0..start {
+      any word in words { word.start == at }
+    }
+
+    invariant every later in 0..words.size {
+      every index in 0..later { words[index].start <= words[later].start }
+    }
+
+    words.append(@words_at(text, is_protected, start))
   }
 
   words
 }
 
+fn Lexicon.words_at(self, text: [Char], is_protected: [Bool], start: Size) -> List<Word> {
+  proved require start < text.size and is_protected.size == text.size
+  proved require every at in 0..text.size { is_protected[at] == @is_in_name(text, at) }
+  claim result.size > 0 and every word in result { word.start == start and @allows(text, word) }
+  claim every word: Word {
+    if word.start == start and @allows(text, word) { result.has(word) }
+  }
+
+  kind: Kind = if is_protected[start] { :protected } else { :character }
+  var words: List<Word> = [Word { start, end: start + 1, weight: 0, kind }]
+  phrases = @phrase_finder.occurrences_at(text, start)
+  for index, found in phrases {
+    invariant words.size > 0 and words[0] == Word { start, end: start + 1, weight: 0, kind }
+    invariant every word in words { word.start == start and @allows(text, word) }
+    invariant every each in phrases[..index] {
+      is_protected[start..each.end].has(true)
+        or any word in words { word.kind == :phrase(each.key) }
+    }
+
+    if is_protected[start..found.end].has(true) { continue }
+    weight = @phrases[found.key].weight
+    words.push(Word { start, end: found.end, weight, kind: :phrase(found.key) })
+  }
+
+  words
+}
+
+// Whether this is a division that the tables allow, no other that they allow outweighs it, and the
+// words of each that equals it are among its contenders.
+pub spec fn Lexicon.is_best(self, text: [Char], best: Division) -> Bool {
+  @is_division(text, best.chosen) and every other: List<Word> {
+    if @is_division(text, other) { best.withstands(other) }
+  }
+}
+
+pub spec fn Lexicon.is_division(self, text: [Char], words: [Word]) -> Bool {
+  covers(words, text.size) and every word in words { @allows(text, word) }
+}
+
+pub fn Lexicon.divide(self, text: [Char]) -> Division {
+  claim @is_best(text, result)
+
+  division.divide(text.size, @possible_words(text))
+}
+
 // Returns what `text[at]` may become as part of this word, with the likeliest first.
 pub fn Lexicon.choices(self, text: [Char], word: Word, at: Size) -> [Char] {
+  claim if @allows(text, word) and word.start <= at < word.end {
+    are_counterparts(text[at], result) and if @is_in_name(text, at) { result == [text[at]] }
+  }
+
+  claim if word.kind is :phrase(index) { result == [@phrases[index].target[at - word.start]] }
+  claim if word.kind is :character and @counterparts.get(text[at]) is some(listed) {
+    result == listed
+  }
+
   match word.kind {
     :protected => text[at..at + 1]
     :character => if @counterparts.get(text[at]) is some(listed) {
