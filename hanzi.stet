@@ -61,6 +61,14 @@ pub fn Conversion.marked(self, open: Str = "[", close: Str = "]") -> Text {
 pub type Converter { lexicon: Lexicon, vocabulary: Vocabulary }
 
 pub fn Converter.new(take tables: Tables) -> Converter {
+  claim result.lexicon.phrases == (old tables).phrases
+    and result.vocabulary.terms == (old tables).vocabulary
+  claim every character in (old tables).characters {
+    lexicon.lists(result.lexicon.counterparts, character)
+  }
+
+  claim every name in (old tables).protected_names { result.lexicon.names().has(name.char_list()) }
+
   Converter {
     lexicon: Lexicon(tables.characters, take tables.phrases, tables.protected_names),
     vocabulary: Vocabulary(take tables.vocabulary),
@@ -68,6 +76,18 @@ pub fn Converter.new(take tables: Tables) -> Converter {
 }
 
 pub fn Converter.convert(self, text: Str) -> Conversion {
+  spec input = text.char_list()
+  spec output = result.text.char_list()
+  spec division = @lexicon.divide(input)
+
+  claim @lexicon.is_best(input, division)
+  claim if @vocabulary.terms.is_empty() {
+    result.text.char_count() == text.char_count()
+      and draft.spares(output, @lexicon, input)
+      and draft.follows(output, @lexicon, input, division.chosen)
+      and draft.admits_doubts(output, result.marks, @lexicon, input, division.contenders)
+  }
+
   source = text.char_list()
   best = @lexicon.divide(source)
   converted = @vocabulary.apply(Draft(@lexicon, source, best), best.chosen)

@@ -14,7 +14,10 @@ pub fn Vocabulary.new(take terms: List<Term>) -> Vocabulary {
 
 // `words` is the division that the draft was made from. A mark inside a replaced term grows to
 // cover the replacement, since all of that rests on the guess.
-pub fn Vocabulary.apply(self, draft: Draft, words: [Word]) -> Draft {
+pub fn Vocabulary.apply(self, take draft: Draft, words: [Word]) -> Draft {
+  claim if @terms.is_empty() { result == old draft }
+
+  if @terms.is_empty() { return draft }
   var output = Draft { chars: [], marks: [] }, done: Size = 0
   for found in @replacements(draft.chars, words) {
     keep(edit output, draft, done, found.start)
