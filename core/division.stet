@@ -1,5 +1,7 @@
 // Chooses the best division of a text, from the words that it might hold.
 
+part proofs/division
+
 // What decides a word's conversion. A phrase is named by its index in the table.
 pub type Kind = protected | character | phrase(Size)
 
@@ -67,59 +69,6 @@ pub fn divide(size: Size, words: [Word]) -> Division {
   best
 }
 
-// Whether taking this word at its start loses no weight.
-spec fn is_tight(totals: [i128], word: Word) -> Bool {
-  word.start < totals.size
-    and word.end < totals.size
-    and totals[word.start] == totals[word.end] + word.weight
-}
-
-spec fn bounds_all(totals: [i128], words: [Word]) -> Bool {
-  every word in words {
-    word.start < totals.size
-      and word.end < totals.size
-      and totals[word.start] >= totals[word.end] + word.weight
-  }
-}
-
-// Whether `tied` has every tight word that starts the text or follows another of its words.
-spec fn is_closed(tied: [Word], totals: [i128], words: [Word]) -> Bool {
-  every word in words {
-    if is_tight(totals, word)
-        and (word.start == 0 or any before in tied { before.end == word.start }) {
-      tied.has(word)
-    }
-  }
-}
-
-proof fn never_better(other: [Word], end: Int, words: [Word], totals: [i128], tied: [Word]) {
-  require 0 <= end < totals.size, is_made_of(other, end, words)
-  require bounds_all(totals, words), is_closed(tied, totals, words)
-  claim total_weight(other) + totals[end] <= totals[0]
-  claim if total_weight(other) + totals[end] == totals[0] {
-    every word in other { tied.has(word) }
-  }
-
-  if other.last() is some(last) {
-    never_better(other[..other.size - 1], last.start, words, totals, tied)
-  }
-}
-
-spec fn Endings.is_linked(self, words: [Word]) -> Bool {
-  @totals.size == @first_words.size and every at, first in @first_words {
-    if first is some(index) {
-      index < words.size and words[index].start == at and is_tight(@totals, words[index])
-    }
-  }
-}
-
-spec fn Endings.is_complete(self, words: [Word]) -> Bool {
-  @is_linked(words)
-    and @totals.size > 0
-    and @totals[@totals.size - 1] == 0
-    and every at in 0..@totals.size - 1 { @first_words[at] is not none }
-}
-
 fn best_endings(size: Size, words: [Word]) -> Endings {
   claim result.totals.size == size + 1
   claim if can_divide(size, words) {
@@ -128,7 +77,7 @@ fn best_endings(size: Size, words: [Word]) -> Endings {
 
   var totals = List.filled(size + 1, i128(0)), first_words = List<Size?>.filled(size + 1, none)
   for index, word in reverse words {
-    invariant totals.size == size + 1 and first_words.size == size + 1
+    // None of the words so far can improve on the total at its start.
     invariant if can_divide(size, words) {
       totals[size] == 0 and bounds_all(totals, words[index..])
     }
@@ -165,7 +114,6 @@ fn follow(endings: Endings, words: [Word]) -> List<Word> {
 
   var chosen = List<Word>(), at: Size = 0
   while endings.first_words[at] is some(index) {
-    invariant every word in chosen { words.has(word) }
     invariant if endings.is_complete(words) {
       at < endings.totals.size
         and covers(chosen, at)
@@ -190,8 +138,6 @@ fn contenders(totals: [i128], words: [Word]) -> List<Word> {
     invariant every each in found {
       words[..index].has(each) and each.end < totals.size and is_reached[each.end]
     }
-
-    invariant if can_divide(totals.size - 1, words) { is_closed(found, totals, words[..index]) }
 
     if is_reached[word.start] and totals[word.end] + word.weight == totals[word.start] {
       is_reached[word.end] = true

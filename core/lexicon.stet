@@ -36,6 +36,7 @@ pub spec fn Lexicon.allows(self, text: [Char], word: Word) -> Bool {
   }
 }
 
+// Whether all of this row's counterparts are in the map.
 pub spec fn lists(counterparts: Map<Char, List<Char>>, character: Character) -> Bool {
   counterparts.get(character.source) is some(listed)
     and every each in character.counterparts { listed.has(each) }
@@ -69,7 +70,6 @@ fn Lexicon.protection(self, text: [Char]) -> List<Bool> {
   var is_protected = List.filled(text.size, false)
   names = @name_finder.occurrences(text)
   for index, name in names {
-    invariant is_protected.size == text.size
     invariant every at in 0..text.size {
       is_protected[at] == any each in names[..index] { each.start <= at < each.end }
     }
@@ -124,7 +124,6 @@ fn Lexicon.words_at(self, text: [Char], is_protected: [Bool], start: Size) -> Li
   phrases = @phrase_finder.occurrences_at(text, start)
   for index, found in phrases {
     invariant words.size > 0 and words[0] == Word { start, end: start + 1, weight: 0, kind }
-    invariant every word in words { word.start == start and @allows(text, word) }
     invariant every each in phrases[..index] {
       is_protected[start..each.end].has(true)
         or any word in words { word.kind == :phrase(each.key) }

@@ -58,11 +58,7 @@ pub fn Trie.new(keys: [List<Char>]) -> Trie {
     trails: proof_only([]),
   }
 
-  for index, key in keys {
-    invariant trie.keys == keys[..index]
-
-    trie.add(key, index)
-  }
+  for index, key in keys { trie.add(key, index) }
 
   trie
 }
@@ -74,9 +70,7 @@ fn Trie.add(edit self, key: [Char], index: Size) {
   var node: Size = root
   var trail: ProofOnly<List<Size>> = proof_only([root])
   for at, char in key {
-    invariant node < @keys_at.size and @paths[node] == key[..at]
     invariant leads_to(@children, trail, key[..at]) and trail[at] == node
-    invariant @keys == old @keys
 
     node = @child(node, char)
     trail = proof_only(trail + [node])
@@ -109,12 +103,7 @@ pub fn Trie.occurrences(self, text: [Char]) -> List<Occurrence> {
   claim every start in 0..text.size { @are_all_found(text, start, result) }
 
   var found = List<Occurrence>()
-  for start in 0..text.size {
-    invariant every each in found { each.is_real(text, @keys) }
-    invariant every done in 0..start { @are_all_found(text, done, found) }
-
-    found.append(@occurrences_at(text, start))
-  }
+  for start in 0..text.size { found.append(@occurrences_at(text, start)) }
 
   found
 }
@@ -135,7 +124,6 @@ pub fn Trie.occurrences_at(self, text: [Char], start: Size) -> List<Occurrence> 
   var found = List<Occurrence>(), node: Size = root
   for at in start..text.size {
     invariant node < @paths.size and (start > text.size or @paths[node] == text[start..at])
-    invariant every each in found { each.start == start and each.is_real(text, @keys) }
     invariant every key, chars in @keys {
       if occurs_at(text, start, chars) {
         if start + chars.size <= at {
