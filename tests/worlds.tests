@@ -35,9 +35,10 @@ pub fn World.random(edit rng: random.Rng) -> World {
 
   for _ in 0..rng.below(3) {
     source = random_target(edit rng, random_text(edit rng, 1 + rng.below(3)))
-    if not source.has('a') {
-      world.terms.push((source, List.filled(1 + rng.below(3), '台')))
-    }
+    var target = source.map(char => if char == 'a' { char } else { '台' })
+    if rng.below(2) == 0 { target.push('灣') }
+    if not source.has('a') { target.truncate(1 + rng.below(4)) }
+    world.terms.push((source, target))
   }
 
   for _ in 0..rng.below(3) { world.names.push(random_text(edit rng, 2 + rng.below(2))) }

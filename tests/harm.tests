@@ -1,0 +1,32 @@
+// What must never happen with any tables, even with a vocabulary, which the proofs leave out.
+
+import hanzi { Converter, Tables }
+import random
+import ./samples
+import ./worlds { World, random_text }
+
+test "no protected name and no Latin letter is lost" (seed: u64) {
+  var rng = random.new(seed)
+  world = World.random(edit rng)
+  converter = world.converter()
+  for _ in 0..20 {
+    var text = random_text(edit rng, rng.below(5))
+    if rng.choice(world.names) is some(name) { text.extend(name) }
+    input = Text.from_chars(text + random_text(edit rng, rng.below(5)))
+    output = converter.convert(input).text
+    expect output.count("a") == input.count("a")
+    for name in world.names.map(each => Text.from_chars(each)) {
+      expect output.count(name) >= input.count(name)
+    }
+  }
+}
+
+test "whatever surrounds a term comes back as it was" (before: Text, after: Text) {
+  vocabulary = hanzi.parse_vocabulary("內存 記憶體")
+  converter = Converter(Tables { characters: samples.characters(), vocabulary })
+  foreign = [before, after].map(
+    text => Text.from_chars(text.char_list().filter(char => Int(char) < 0x2e80))
+  )
+  result = converter.convert("{foreign[0]}内存{foreign[1]}")
+  expect result.text == "{foreign[0]}記憶體{foreign[1]}" and result.marks.is_empty()
+}
