@@ -67,7 +67,10 @@ pub fn Converter.new(take tables: Tables) -> Converter {
     lexicon.lists(result.lexicon.counterparts, character)
   }
 
-  claim every name in (old tables).protected_names { result.lexicon.names().has(name.char_list()) }
+  claim result.lexicon.names().size == (old tables).protected_names.size
+  claim every index, name in (old tables).protected_names {
+    result.lexicon.names()[index] == name.char_list()
+  }
 
   Converter {
     lexicon: Lexicon(tables.characters, take tables.phrases, tables.protected_names),
