@@ -21,3 +21,21 @@
 4. Without a vocabulary, I get back exactly as many characters as I put in.
 5. Every character that was a guess is marked.
 6. If I delete phrases that I was told add nothing, no conversion changes.
+
+## Other rules
+- Chinese means Unicode's Han script, so Japanese kanji are converted too, and punctuation never is.
+- An entry that would change another script is refused, such as “ → 「 or U盤 → 隨身碟. A term that's
+  all Han may bring one in, as 文化衫 → T恤 does.
+- Text isn't normalized. A variation selector counts as a character, and stays where it is.
+- A name is protected wherever its characters appear in the input, even inside a word or another
+  name. No phrase or term applies if it would cover any of them. An empty name protects nothing.
+- A character that has several rows gets the counterparts of them all, in order.
+- A phrase may have several conversions, on one line or on several. The heaviest wins. Of equal ones
+  the first is used, and the characters where they differ are marked.
+- A phrase may be a single character, and may give a character a form that the character table lacks.
+- Terms are applied from left to right, the longest first, and then the one that's listed first. A
+  replacement isn't converted or replaced again.
+- If a term replaces a guessed character, the mark covers the whole replacement.
+- `marked` doesn't escape delimiters that were already in the text. `marks` is the exact record.
+- Redundant phrases are judged against the converter's own names and vocabulary. Deleting them may
+  change what `words` returns, and may reveal more.
