@@ -12,6 +12,8 @@
   alone isn't enough.
 - **Does the vocabulary respect word boundaries?** Here it does: a term replaces one or more whole
   words, so 內存 → 記憶體 leaves 海內/存/知己 alone.
+- **May a term move another script?** Here, not away from either end of the term. K歌 → 唱K is refused,
+  because it would break the word OK in OK歌手, though it would be harmless in most texts.
 
 ## Rules that must always hold
 1. My text is divided into words in the best way, and a phrase applies only where that division has

@@ -75,7 +75,8 @@ pub Phrase is Shown {
 pub type Term { pub readonly source: List<Char>, pub readonly target: List<Char> }
 
 // A source that holds another script, as SQL注入 does, needs a target with exactly the same runs of
-// it.
+// it. A run at either end has to stay there, since it may be part of a longer word: K歌 → 唱K would
+// make O唱K手 of OK歌手.
 pub fn Term.new(source: Str, target: Str) -> Term fails BadEntry {
   if source.is_empty() or target.is_empty() { fail BadEntry { source, reason: :empty } }
   foreign = other_scripts(source)
@@ -83,7 +84,15 @@ pub fn Term.new(source: Str, target: Str) -> Term fails BadEntry {
     fail BadEntry { source, reason: :changes_other_script }
   }
 
-  Term { source: source.char_list(), target: target.char_list() }
+  from = source.char_list()
+  to = target.char_list()
+  for (outer, becomes) in [(from.first(), to.first()), (from.last(), to.last())] {
+    if outer is some(char) and not is_han(char) and becomes != char {
+      fail BadEntry { source, reason: :changes_other_script }
+    }
+  }
+
+  Term { source: from, target: to }
 }
 
 fn other_scripts(text: Str) -> List<Str> {

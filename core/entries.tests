@@ -45,6 +45,12 @@ test "a term may change the length, and bring in another script, but not change 
   expect Term("內存", "") fails BadEntry { reason: :empty, .. }
 }
 
+test "a term can't part another script from what's beside it, as in OK歌手 or 卡拉OKAY" {
+  expect Term("K歌", "唱K") fails BadEntry { reason: :changes_other_script, .. }
+  expect Term("卡拉OK", "卡拉OK店") fails BadEntry { reason: :changes_other_script, .. }
+  expect Term("唱K房", "K歌房") succeeds
+}
+
 test "a refusal names its entry" {
   refusal = BadEntry { source: "T恤", reason: :changes_other_script }
   expect "{refusal}" == "the entry \"T恤\" would change text that isn't Chinese"

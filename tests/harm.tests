@@ -1,9 +1,9 @@
 // What must never happen with any tables, even with a vocabulary, which the proofs leave out.
 
-import hanzi { Converter, Tables }
+import hanzi { Converter, Tables, Term }
 import random
 import ./samples
-import ./worlds { World, random_text }
+import ./worlds { World, all_texts, random_text }
 
 test "no protected name and no Latin letter is lost" (seed: u64) {
   var rng = random.new(seed)
@@ -29,4 +29,18 @@ test "whatever surrounds a term comes back as it was" (before: Text, after: Text
   )
   result = converter.convert("{foreign[0]}内存{foreign[1]}")
   expect result.text == "{foreign[0]}記憶體{foreign[1]}" and result.marks.is_empty()
+}
+
+// Tries every term of up to three characters, with Latin letters right beside it.
+test "no term that's accepted breaks up a word of another script" {
+  sides = all_texts("ab国", 3)
+  for source in sides {
+    for target in sides {
+      term = Term(source, target) catch _ { continue }
+      input = "x{source}y"
+      output = Converter(Tables { vocabulary: [term] }).convert(input).text
+      expect output == "x{target}y"
+      expect input.split_text("国").all(word => output.contains(word))
+    }
+  }
 }

@@ -36,7 +36,7 @@ pub fn World.random(edit rng: random.Rng) -> World {
   for _ in 0..rng.below(3) {
     source = random_target(edit rng, random_text(edit rng, 1 + rng.below(3)))
     var target = source.map(char => if char == 'a' { char } else { '台' })
-    if rng.below(2) == 0 { target.push('灣') }
+    if rng.below(2) == 0 and target.find('台') is some(at) { target.insert(at, '灣') }
     if not source.has('a') { target.truncate(1 + rng.below(4)) }
     world.terms.push((source, target))
   }
@@ -47,6 +47,17 @@ pub fn World.random(edit rng: random.Rng) -> World {
 
 pub fn random_text(edit rng: random.Rng, size: Int) -> List<Char> {
   List.filled_by(size, _ => alphabet[rng.below(alphabet.size)].0)
+}
+
+// Returns every text of these characters, from one of them up to `longest`.
+pub fn all_texts(chars: Str, longest: Int) -> List<Text> {
+  var all = List<Text>(), level: List<Text> = [""]
+  for _ in 0..longest {
+    level = level.flat_map(text => chars.char_list().map(char => "{text}{char}"))
+    all.extend(level)
+  }
+
+  all
 }
 
 fn random_target(edit rng: random.Rng, source: [Char]) -> List<Char> {
