@@ -26,13 +26,17 @@ pub spec fn covers(words: [Word], size: Int) -> Bool {
 
 pub spec fn total_weight(words: [Word]) -> Int { words.sum(word => word.weight) }
 
+pub spec fn is_ordered(words: [Word]) -> Bool {
+  every later in 0..words.size {
+    every index in 0..later { words[index].start <= words[later].start }
+  }
+}
+
 // The words have to be inside the text and in order of their start, and each character has to start
 // at least one.
 pub spec fn can_divide(size: Int, words: [Word]) -> Bool {
   (every word in words { word.start < word.end <= size })
-    and (every later in 0..words.size {
-      every index in 0..later { words[index].start <= words[later].start }
-    })
+    and is_ordered(words)
     and every at in 0..size {
       any word in words { word.start == at }
     }
@@ -53,15 +57,18 @@ spec fn is_made_of(division: [Word], size: Int, words: [Word]) -> Bool {
 // Of equally good divisions, it chooses the one with the longer word where they first differ, or
 // else the word that's listed first.
 pub fn divide(size: Size, words: [Word]) -> Division {
-  claim if can_divide(size, words) { is_made_of(result.chosen, size, words) }
+  proved require can_divide(size, words)
+  claim never panics
+  claim terminates
+  claim is_made_of(result.chosen, size, words)
   claim every other: List<Word> {
-    if can_divide(size, words) and is_made_of(other, size, words) { result.withstands(other) }
+    if is_made_of(other, size, words) { result.withstands(other) }
   }
 
   endings = best_endings(size, words)
   best = Division { chosen: follow(endings, words), contenders: contenders(endings.totals, words) }
   prove every other: List<Word> {
-    if can_divide(size, words) and is_made_of(other, size, words) { best.withstands(other) }
+    if is_made_of(other, size, words) { best.withstands(other) }
   } by {
     never_better(other, size, words, endings.totals, best.contenders)
   }
@@ -70,27 +77,24 @@ pub fn divide(size: Size, words: [Word]) -> Division {
 }
 
 fn best_endings(size: Size, words: [Word]) -> Endings {
+  proved require can_divide(size, words)
   claim result.totals.size == size + 1
-  claim if can_divide(size, words) {
-    result.is_complete(words) and bounds_all(result.totals, words)
-  }
+  claim result.is_complete(words)
+    and bounds_all(result.totals, words)
+    and are_bounded(result.totals)
 
   var totals = List.filled(size + 1, i128(0)), first_words = List<Size?>.filled(size + 1, none)
   for index, word in reverse words {
     // None of the words so far can improve on the total at its start.
-    invariant if can_divide(size, words) {
-      totals[size] == 0 and bounds_all(totals, words[index..])
-    }
-
+    invariant totals[size] == 0 and bounds_all(totals, words[index..])
+    invariant are_bounded(totals)
     invariant every later in index..words.size {
       words[later].start <= size and first_words[words[later].start] is not none
     }
 
-    invariant if can_divide(size, words) {
-      every at, first in first_words {
-        if first is some(best) {
-          index <= best < words.size and words[best].start == at and is_tight(totals, words[best])
-        }
+    invariant every at, first in first_words {
+      if first is some(best) {
+        index <= best < words.size and words[best].start == at and is_tight(totals, words[best])
       }
     }
 
@@ -107,18 +111,15 @@ fn best_endings(size: Size, words: [Word]) -> Endings {
 }
 
 fn follow(endings: Endings, words: [Word]) -> List<Word> {
-  claim every word in result { words.has(word) }
-  claim if endings.is_complete(words) {
-    covers(result, endings.totals.size - 1) and total_weight(result) == endings.totals[0]
-  }
+  proved require endings.is_complete(words) and every word in words { word.start < word.end }
+  claim is_made_of(result, endings.totals.size - 1, words)
+  claim total_weight(result) == endings.totals[0]
 
   var chosen = List<Word>(), at: Size = 0
   while endings.first_words[at] is some(index) {
-    invariant if endings.is_complete(words) {
-      at < endings.totals.size
-        and covers(chosen, at)
-        and total_weight(chosen) + endings.totals[at] == endings.totals[0]
-    }
+    decreases endings.totals.size - at
+    invariant at < endings.totals.size and covers(chosen, at)
+    invariant total_weight(chosen) + endings.totals[at] == endings.totals[0]
 
     chosen.push(words[index])
     at = words[index].end
@@ -129,7 +130,8 @@ fn follow(endings: Endings, words: [Word]) -> List<Word> {
 
 // A word is in a best division if one reaches its start, and taking it there loses no weight.
 fn contenders(totals: [i128], words: [Word]) -> List<Word> {
-  claim if can_divide(totals.size - 1, words) { is_closed(result, totals, words) }
+  proved require totals.size > 0 and can_divide(totals.size - 1, words) and are_bounded(totals)
+  claim is_closed(result, totals, words)
 
   var found = List<Word>(), is_reached = List.filled(totals.size, false)
   is_reached[0] = true

@@ -111,6 +111,31 @@ pub fn Lexicon.possible_words(self, text: [Char]) -> List<Word> {
   words
 }
 
+// Returns the words that there would be if the phrase with this index were deleted.
+pub fn Lexicon.words_without(self, text: [Char], index: Size) -> List<Word> {
+  claim can_divide(text.size, result)
+  claim every word in result { @allows(text, word) and word.kind != :phrase(index) }
+  claim every word: Word {
+    if @allows(text, word) and word.kind != :phrase(index) { result.has(word) }
+  }
+
+  words = @possible_words(text).filter(word => word.kind != :phrase(index))
+  prove every at in 0..text.size { words.has(@lone_word(text, at)) }
+  words
+}
+
+// The word that a character is on its own.
+pub spec fn Lexicon.lone_word(self, text: [Char], at: Size) -> Word {
+  require at < text.size
+
+  Word {
+    start: at,
+    end: at + 1,
+    weight: 0,
+    kind: if @is_in_name(text, at) { :protected } else { :character },
+  }
+}
+
 fn Lexicon.words_at(self, text: [Char], is_protected: [Bool], start: Size) -> List<Word> {
   proved require start < text.size and is_protected.size == text.size
   proved require every at in 0..text.size { is_protected[at] == @is_in_name(text, at) }
@@ -150,6 +175,8 @@ pub spec fn Lexicon.is_division(self, text: [Char], words: [Word]) -> Bool {
 }
 
 pub fn Lexicon.divide(self, text: [Char]) -> Division {
+  claim never panics
+  claim terminates
   claim @is_best(text, result)
 
   division.divide(text.size, @possible_words(text))

@@ -102,7 +102,7 @@ fn restates_characters(lexicon: Lexicon, phrase: Phrase) -> Bool {
 fn is_same_without(lexicon: Lexicon, index: Size) -> Bool {
   text = lexicon.phrases[index].source
   words = lexicon.possible_words(text)
-  others = words.filter(word => word.kind != :phrase(index))
+  others = lexicon.words_without(text, index)
   Draft(lexicon, text, divide(text.size, words)) == Draft(lexicon, text, divide(text.size, others))
 }
 

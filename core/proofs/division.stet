@@ -17,6 +17,13 @@ spec fn bounds_all(totals: [i128], words: [Word]) -> Bool {
   }
 }
 
+// Each character adds at most one 64-bit weight, so a total is far from the limits of an i128.
+spec fn are_bounded(totals: [i128]) -> Bool {
+  every at, total in totals {
+    (at - totals.size) * (1 << 63) < total < (totals.size - at) * (1 << 63)
+  }
+}
+
 // Whether `tied` has every tight word that starts the text or follows another of its words.
 spec fn is_closed(tied: [Word], totals: [i128], words: [Word]) -> Bool {
   every word in words {
