@@ -63,10 +63,7 @@ pub type Converter { lexicon: Lexicon, vocabulary: Vocabulary }
 pub fn Converter.new(take tables: Tables) -> Converter {
   claim result.lexicon.phrases == (old tables).phrases
     and result.vocabulary.terms == (old tables).vocabulary
-  claim every character in (old tables).characters {
-    lexicon.lists(result.lexicon.counterparts, character)
-  }
-
+  claim result.lexicon.has_characters((old tables).characters)
   claim result.lexicon.names().size == (old tables).protected_names.size
   claim every index, name in (old tables).protected_names {
     result.lexicon.names()[index] == name.char_list()

@@ -61,6 +61,7 @@ pub fn divide(size: Size, words: [Word]) -> Division {
   claim never panics
   claim terminates
   claim is_made_of(result.chosen, size, words)
+  claim every word in result.contenders { words.has(word) }
   claim every other: List<Word> {
     if is_made_of(other, size, words) { result.withstands(other) }
   }
@@ -131,7 +132,7 @@ fn follow(endings: Endings, words: [Word]) -> List<Word> {
 // A word is in a best division if one reaches its start, and taking it there loses no weight.
 fn contenders(totals: [i128], words: [Word]) -> List<Word> {
   proved require totals.size > 0 and can_divide(totals.size - 1, words) and are_bounded(totals)
-  claim is_closed(result, totals, words)
+  claim is_closed(result, totals, words) and every word in result { words.has(word) }
 
   var found = List<Word>(), is_reached = List.filled(totals.size, false)
   is_reached[0] = true

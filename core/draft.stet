@@ -19,7 +19,7 @@ pub data Draft { chars: List<Char>, marks: List<Mark> }
 pub spec fn follows(chars: [Char], lexicon: Lexicon, text: [Char], words: [Word]) -> Bool {
   every word in words {
     every at in word.start..word.end {
-      at < chars.size and lexicon.choices(text, word, at).first() == chars[at]
+      at < chars.size and lexicon.forms(text, word, at).first() == chars[at]
     }
   }
 }
@@ -41,7 +41,7 @@ pub spec fn admits_doubts(
 ) -> Bool {
   every word in words {
     every at in word.start..word.end {
-      every choice in lexicon.choices(text, word, at) {
+      every choice in lexicon.forms(text, word, at) {
         chars.get(at) == choice or any mark in marks { mark.is_at(at) and mark.choices.has(choice) }
       }
     }
@@ -51,12 +51,11 @@ pub spec fn admits_doubts(
 spec fn Mark.is_at(self, at: Int) -> Bool { @source_at == at and @start == at and @end == at + 1 }
 
 pub fn Draft.new(lexicon: Lexicon, text: [Char], division: Division) -> Draft {
-  claim if lexicon.is_division(text, division.chosen) {
-    result.chars.size == text.size
-      and follows(result.chars, lexicon, text, division.chosen)
-      and spares(result.chars, lexicon, text)
-  }
-
+  proved require lexicon.is_division(text, division.chosen)
+  proved require every word in division.contenders { lexicon.allows(text, word) }
+  claim result.chars.size == text.size
+  claim follows(result.chars, lexicon, text, division.chosen)
+  claim spares(result.chars, lexicon, text)
   claim admits_doubts(result.chars, result.marks, lexicon, text, division.contenders)
 
   chars = spell(lexicon, text, division.chosen)
@@ -77,28 +76,20 @@ pub fn Draft.new(lexicon: Lexicon, text: [Char], division: Division) -> Draft {
 }
 
 fn spell(lexicon: Lexicon, text: [Char], chosen: [Word]) -> List<Char> {
-  claim if lexicon.is_division(text, chosen) {
-    result.size == text.size
-      and follows(result, lexicon, text, chosen)
-      and spares(result, lexicon, text)
-  }
+  proved require lexicon.is_division(text, chosen)
+  claim result.size == text.size
+  claim follows(result, lexicon, text, chosen) and spares(result, lexicon, text)
 
   var chars = List<Char>()
   for index, word in chosen {
-    invariant if lexicon.is_division(text, chosen) {
-      covers(chosen[..index], chars.size)
-        and follows(chars, lexicon, text, chosen[..index])
-        and spares(chars, lexicon, text)
-    }
+    invariant covers(chosen[..index], chars.size)
+    invariant follows(chars, lexicon, text, chosen[..index]) and spares(chars, lexicon, text)
 
     for at in word.start..word.end {
-      invariant if lexicon.is_division(text, chosen) {
-        chars.size == at
-          and follows(chars, lexicon, text, chosen[..index])
-          and spares(chars, lexicon, text)
-          and every done in word.start..at {
-            lexicon.choices(text, word, done).first() == chars[done]
-          }
+      invariant chars.size == at
+      invariant follows(chars, lexicon, text, chosen[..index]) and spares(chars, lexicon, text)
+      invariant every done in word.start..at {
+        lexicon.forms(text, word, done).first() == chars[done]
       }
 
       chars.push(lexicon.choices(text, word, at)[0])
@@ -116,9 +107,10 @@ fn rivals(
   contenders: [Word],
   chars: [Char],
 ) -> Map<Size, List<Char>> {
+  proved require chars.size == text.size and every word in contenders { lexicon.allows(text, word) }
   claim every word in contenders {
     every at in word.start..word.end {
-      accounts_for(result, chars, at, lexicon.choices(text, word, at))
+      accounts_for(result, chars, at, lexicon.forms(text, word, at))
     }
   }
 

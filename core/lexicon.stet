@@ -36,10 +36,38 @@ pub spec fn Lexicon.allows(self, text: [Char], word: Word) -> Bool {
   }
 }
 
-// Whether all of this row's counterparts are in the map.
-pub spec fn lists(counterparts: Map<Char, List<Char>>, character: Character) -> Bool {
-  counterparts.get(character.source) is some(listed)
-    and every each in character.counterparts { listed.has(each) }
+// The counterparts that these rows give a character, in the order that they were listed.
+pub spec fn listed_for(characters: [Character], char: Char) -> [Char] {
+  characters.flat_map(row => if row.source == char { row.counterparts } else { [] })
+}
+
+// What a character may become on its own. One that's in no table stays as it is.
+pub spec fn Lexicon.lone_forms(self, char: Char) -> [Char] { @counterparts.get(char) else [char] }
+
+// Whether a character on its own may become just what these rows say, and in their order.
+pub spec fn Lexicon.has_characters(self, characters: [Character]) -> Bool {
+  every char: Char {
+    @lone_forms(char)
+      == if characters.any(row => row.source == char) {
+        listed_for(characters, char)
+      } else {
+        [char]
+      }
+  }
+}
+
+// What `text[at]` may become as part of this word, with the likeliest first.
+pub spec fn Lexicon.forms(self, text: [Char], word: Word, at: Int) -> [Char] {
+  char = text.get(at) else return []
+  match word.kind {
+    :protected => [char]
+    :character => @lone_forms(char)
+    :phrase(index) => if @phrases.get(index)?.target.get(at - word.start) is some(form) {
+      [form]
+    } else {
+      []
+    }
+  }
 }
 
 // A character that has several rows gets the counterparts of them all, in order.
@@ -47,12 +75,15 @@ pub fn Lexicon.new(characters: [Character], take phrases: List<Phrase>, names: [
   claim result.phrases == old phrases
   claim result.names().size == names.size
   claim every index, name in names { result.names()[index] == name.char_list() }
-  claim every character in characters { lists(result.counterparts, character) }
+  claim result.has_characters(characters)
 
   var counterparts = Map<Char, List<Char>>()
   for index, character in characters {
     invariant every source, listed in counterparts { are_counterparts(source, listed) }
-    invariant every each in characters[..index] { lists(counterparts, each) }
+    invariant every char: Char {
+      counterparts.has(char) == characters[..index].any(row => row.source == char)
+        and (counterparts.get(char) else []) == listed_for(characters[..index], char)
+    }
 
     counterparts.get_or_insert(character.source, []).extend(character.counterparts)
   }
@@ -178,20 +209,14 @@ pub fn Lexicon.divide(self, text: [Char]) -> Division {
   claim never panics
   claim terminates
   claim @is_best(text, result)
+  claim every word in result.contenders { @allows(text, word) }
 
   division.divide(text.size, @possible_words(text))
 }
 
-// Returns what `text[at]` may become as part of this word, with the likeliest first.
 pub fn Lexicon.choices(self, text: [Char], word: Word, at: Size) -> [Char] {
-  claim if @allows(text, word) and word.start <= at < word.end {
-    are_counterparts(text[at], result) and if @is_in_name(text, at) { result == [text[at]] }
-  }
-
-  claim if word.kind is :phrase(index) { result == [@phrases[index].target[at - word.start]] }
-  claim if word.kind is :character and @counterparts.get(text[at]) is some(listed) {
-    result == listed
-  }
+  proved require not @forms(text, word, at).is_empty()
+  claim result == @forms(text, word, at)
 
   match word.kind {
     :protected => text[at..at + 1]
@@ -202,4 +227,14 @@ pub fn Lexicon.choices(self, text: [Char], word: Word, at: Size) -> [Char] {
     }
     :phrase(index) => @phrases[index].target[at - word.start..at - word.start + 1]
   }
+}
+
+// A word that the tables allow has a form for each of its characters, and none of those changes a
+// name or another script.
+pub proof fn forms_are_safe(lexicon: Lexicon, text: [Char], word: Word, at: Int) {
+  require lexicon.allows(text, word), word.start <= at < word.end
+
+  about lexicon.forms(text, word, at)
+  claim are_counterparts(text[at], lexicon.forms(text, word, at))
+  claim if lexicon.is_in_name(text, at) { lexicon.forms(text, word, at) == [text[at]] }
 }
