@@ -10,7 +10,8 @@ pub data Word { start: Size, end: Size, weight: Int, kind: Kind }
 
 // `chosen` covers the text from end to end, with the greatest total weight that any division has.
 // `contenders` has the words of all the divisions with that total, including the chosen one.
-pub data Division { chosen: List<Word>, contenders: List<Word> }
+// Proofs also know the greatest total from each place on.
+pub data Division { chosen: List<Word>, contenders: List<Word>, totals: ProofOnly<List<i128>> }
 
 // For each place in the text, the greatest total of a division of the text from there on, and the
 // index of that division's first word. An i128 holds the total whatever the weights are.
@@ -50,7 +51,11 @@ pub spec fn Division.withstands(self, other: [Word]) -> Bool {
       and every word in other { @contenders.has(word) })
 }
 
-spec fn is_made_of(division: [Word], size: Int, words: [Word]) -> Bool {
+pub spec fn Division.ties_with(self, other: [Word]) -> Bool {
+  total_weight(other) == total_weight(@chosen)
+}
+
+pub spec fn is_made_of(division: [Word], size: Int, words: [Word]) -> Bool {
   covers(division, size) and every word in division { words.has(word) }
 }
 
@@ -61,17 +66,45 @@ pub fn divide(size: Size, words: [Word]) -> Division {
   claim never panics
   claim terminates
   claim is_made_of(result.chosen, size, words)
-  claim every word in result.contenders { words.has(word) }
   claim every other: List<Word> {
     if is_made_of(other, size, words) { result.withstands(other) }
   }
 
+  // Each contender really is in a division that's as good as the chosen one.
+  claim every word in result.contenders {
+    any other: List<Word> {
+      is_made_of(other, size, words) and result.ties_with(other) and other.has(word)
+    }
+  }
+
+  claim result.totals.size == size + 1 and result.is_explained(words)
+
   endings = best_endings(size, words)
-  best = Division { chosen: follow(endings, words), contenders: contenders(endings.totals, words) }
+  best = Division {
+    chosen: follow(endings, words),
+    contenders: contenders(endings.totals, words),
+    totals: proof_only(endings.totals),
+  }
+
   prove every other: List<Word> {
     if is_made_of(other, size, words) { best.withstands(other) }
   } by {
     never_better(other, size, words, endings.totals, best.contenders)
+  }
+
+  prove every word in best.contenders {
+    word.end == size or any next in best.contenders { next.start == word.end }
+  } by {
+    if endings.first_words[word.end] is some(index) { prove best.contenders.has(words[index]) }
+  }
+
+  prove best.is_explained(words)
+  prove every word in best.contenders {
+    any other: List<Word> {
+      is_made_of(other, size, words) and best.ties_with(other) and other.has(word)
+    }
+  } by {
+    in_a_tie(best, words, word)
   }
 
   best
@@ -132,7 +165,10 @@ fn follow(endings: Endings, words: [Word]) -> List<Word> {
 // A word is in a best division if one reaches its start, and taking it there loses no weight.
 fn contenders(totals: [i128], words: [Word]) -> List<Word> {
   proved require totals.size > 0 and can_divide(totals.size - 1, words) and are_bounded(totals)
-  claim is_closed(result, totals, words) and every word in result { words.has(word) }
+  claim is_closed(result, totals, words)
+  claim every word in result {
+    words.has(word) and is_tight(totals, word) and leads_to(result, word.start)
+  }
 
   var found = List<Word>(), is_reached = List.filled(totals.size, false)
   is_reached[0] = true
@@ -141,6 +177,12 @@ fn contenders(totals: [i128], words: [Word]) -> List<Word> {
     invariant every each in found {
       words[..index].has(each) and each.end < totals.size and is_reached[each.end]
     }
+
+    invariant every at in 0..totals.size {
+      if is_reached[at] { leads_to(found, at) }
+    }
+
+    invariant every each in found { is_tight(totals, each) and is_reached[each.start] }
 
     if is_reached[word.start] and totals[word.end] + word.weight == totals[word.start] {
       is_reached[word.end] = true

@@ -193,12 +193,18 @@ fn Lexicon.words_at(self, text: [Char], is_protected: [Bool], start: Size) -> Li
   words
 }
 
-// Whether this is a division that the tables allow, no other that they allow outweighs it, and the
-// words of each that equals it are among its contenders.
+// Whether this is a division that the tables allow, no other that they allow outweighs it, and its
+// contenders are just the words of those that equal it.
 pub spec fn Lexicon.is_best(self, text: [Char], best: Division) -> Bool {
-  @is_division(text, best.chosen) and every other: List<Word> {
-    if @is_division(text, other) { best.withstands(other) }
-  }
+  @is_division(text, best.chosen)
+    and (every other: List<Word> {
+      if @is_division(text, other) { best.withstands(other) }
+    })
+    and every word in best.contenders {
+      any other: List<Word> {
+        @is_division(text, other) and best.ties_with(other) and other.has(word)
+      }
+    }
 }
 
 pub spec fn Lexicon.is_division(self, text: [Char], words: [Word]) -> Bool {

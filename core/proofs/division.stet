@@ -1,4 +1,4 @@
-// The terms and the lemma that show the chosen division to be the best.
+// The terms and the lemmas that show the chosen division to be the best.
 
 part of division
 
@@ -24,13 +24,14 @@ spec fn are_bounded(totals: [i128]) -> Bool {
   }
 }
 
+pub spec fn leads_to(words: [Word], at: Int) -> Bool {
+  at == 0 or any word in words { word.end == at }
+}
+
 // Whether `tied` has every tight word that starts the text or follows another of its words.
 spec fn is_closed(tied: [Word], totals: [i128], words: [Word]) -> Bool {
   every word in words {
-    if is_tight(totals, word)
-        and (word.start == 0 or any before in tied { before.end == word.start }) {
-      tied.has(word)
-    }
+    if is_tight(totals, word) and leads_to(tied, word.start) { tied.has(word) }
   }
 }
 
@@ -62,4 +63,63 @@ spec fn Endings.is_complete(self, words: [Word]) -> Bool {
     and @totals.size > 0
     and @totals[@totals.size - 1] == 0
     and every at in 0..@totals.size - 1 { @first_words[at] is not none }
+}
+
+// Whether the totals show the division to be right: no word beats them, and the contenders are just
+// the words that keep to them all the way from the start of the text to its end.
+pub spec fn Division.is_explained(self, words: [Word]) -> Bool {
+  size = @totals.size - 1
+  size >= 0
+    and @totals[size] == 0
+    and total_weight(@chosen) == @totals[0]
+    and bounds_all(@totals, words)
+    and is_closed(@contenders, @totals, words)
+    and covers(@chosen, size)
+    and (every word in @chosen { @contenders.has(word) })
+    and every word in @contenders {
+      words.has(word)
+        and word.start < word.end
+        and is_tight(@totals, word)
+        and leads_to(@contenders, word.start)
+        and (word.end == size or any next in @contenders { next.start == word.end })
+    }
+}
+
+// Whether these words divide the text up to `end` as a best division could.
+spec fn Division.can_begin(self, words: [Word], beginning: [Word], end: Int) -> Bool {
+  beginning.size <= end < @totals.size
+    and is_made_of(beginning, end, words)
+    and total_weight(beginning) + @totals[end] == @totals[0]
+}
+
+// Follows contenders back from `end` to the start of the text.
+spec fn Division.way_to(self, words: [Word], end: Int) -> [Word] {
+  require @is_explained(words), leads_to(@contenders, end)
+  decreases end
+  claim @can_begin(words, result, end)
+
+  last = @contenders.first_where(word => word.end == end) else return []
+  @way_to(words, last.start) + [last]
+}
+
+// Follows contenders on from `end` to the end of the text.
+spec fn Division.completed(self, words: [Word], beginning: [Word], end: Int) -> [Word] {
+  require @is_explained(words), @can_begin(words, beginning, end)
+  require end == @totals.size - 1 or any word in @contenders { word.start == end }
+  decreases @totals.size - end
+  claim @can_begin(words, result, @totals.size - 1)
+  claim every word in beginning { result.has(word) }
+
+  next = @contenders.first_where(word => word.start == end) else return beginning
+  @completed(words, beginning + [next], next.end)
+}
+
+proof fn in_a_tie(best: Division, words: [Word], word: Word) {
+  require best.is_explained(words), best.contenders.has(word), best.totals.size <= 1 << 48
+  claim any other: List<Word> {
+    is_made_of(other, best.totals.size - 1, words) and best.ties_with(other) and other.has(word)
+  }
+
+  whole = best.completed(words, best.way_to(words, word.start) + [word], word.end)
+  prove is_made_of(whole, best.totals.size - 1, words) and best.ties_with(whole) and whole.has(word)
 }
