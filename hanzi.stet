@@ -80,7 +80,7 @@ pub fn Converter.convert(self, text: Str) -> Conversion {
   spec output = result.text.char_list()
   spec division = @lexicon.divide(input)
 
-  claim @lexicon.is_best(input, division)
+  claim @lexicon.is_best(input, division) and division.breaks_ties()
   claim if @vocabulary.terms.is_empty() {
     result.text.char_count() == text.char_count()
       and draft.spares(output, @lexicon, input)
@@ -96,6 +96,14 @@ pub fn Converter.convert(self, text: Str) -> Conversion {
 
 // Returns the division that `convert` uses. A character that's in no phrase is a word of its own.
 pub fn Converter.words(self, text: Str) -> List<Text> {
+  spec input = text.char_list()
+  spec division = @lexicon.divide(input)
+
+  claim result.size == division.chosen.size
+  claim every index, word in division.chosen {
+    result[index].char_list() == input[word.start..word.end]
+  }
+
   source = text.char_list()
   best = @lexicon.divide(source)
   best.chosen.map(word => Text.from_chars(source[word.start..word.end]))

@@ -55,6 +55,31 @@ pub spec fn Division.ties_with(self, other: [Word]) -> Bool {
   total_weight(other) == total_weight(@chosen)
 }
 
+// A phrase's place in the table. A character on its own comes before them all.
+pub spec fn Word.rank(self) -> Int {
+  if @kind is :phrase(index) { index } else { -1 }
+}
+
+// Whether the words that are in the same place are in the table's order.
+pub spec fn is_ranked(words: [Word]) -> Bool {
+  every later, word in words {
+    every earlier in words[..later] {
+      if earlier.start == word.start and earlier.end == word.end { earlier.rank() <= word.rank() }
+    }
+  }
+}
+
+// Whether each chosen word is the longest contender at its start, and then the first in the table.
+pub spec fn Division.breaks_ties(self) -> Bool {
+  every word in @chosen {
+    every rival in @contenders {
+      if rival.start == word.start {
+        rival.end < word.end or (rival.end == word.end and word.rank() <= rival.rank())
+      }
+    }
+  }
+}
+
 pub spec fn is_made_of(division: [Word], size: Int, words: [Word]) -> Bool {
   covers(division, size) and every word in division { words.has(word) }
 }
@@ -77,6 +102,7 @@ pub fn divide(size: Size, words: [Word]) -> Division {
     }
   }
 
+  claim if is_ranked(words) { result.breaks_ties() }
   claim result.totals.size == size + 1 and result.is_explained(words)
 
   endings = best_endings(size, words)
@@ -116,12 +142,13 @@ fn best_endings(size: Size, words: [Word]) -> Endings {
   claim result.is_complete(words)
     and bounds_all(result.totals, words)
     and are_bounded(result.totals)
+  claim prefers(result.first_words, result.totals, words, 0)
 
   var totals = List.filled(size + 1, i128(0)), first_words = List<Size?>.filled(size + 1, none)
   for index, word in reverse words {
     // None of the words so far can improve on the total at its start.
     invariant totals[size] == 0 and bounds_all(totals, words[index..])
-    invariant are_bounded(totals)
+    invariant are_bounded(totals) and prefers(first_words, totals, words, index)
     invariant every later in index..words.size {
       words[later].start <= size and first_words[words[later].start] is not none
     }
@@ -148,6 +175,9 @@ fn follow(endings: Endings, words: [Word]) -> List<Word> {
   proved require endings.is_complete(words) and every word in words { word.start < word.end }
   claim is_made_of(result, endings.totals.size - 1, words)
   claim total_weight(result) == endings.totals[0]
+  claim every word in result {
+    endings.first_words.get(word.start) is some(some(index)) and words.get(index) == word
+  }
 
   var chosen = List<Word>(), at: Size = 0
   while endings.first_words[at] is some(index) {

@@ -1,7 +1,7 @@
 // The tables in a form for looking things up: which words a text might hold, and what each of their
 // characters may become.
 
-import ./division { Division, Kind, Word, can_divide, covers }
+import ./division { Division, Kind, Word, can_divide, covers, is_ranked }
 import ./entries { Character, Phrase, are_counterparts }
 import ./trie { Trie, occurs_at }
 
@@ -114,7 +114,7 @@ fn Lexicon.protection(self, text: [Char]) -> List<Bool> {
 // Returns each character on its own, and each occurrence of a phrase that's clear of the protected
 // names, in order of their start.
 pub fn Lexicon.possible_words(self, text: [Char]) -> List<Word> {
-  claim can_divide(text.size, result)
+  claim can_divide(text.size, result) and is_ranked(result)
   claim every word in result { @allows(text, word) }
   claim every word: Word {
     if @allows(text, word) { result.has(word) }
@@ -132,6 +132,7 @@ pub fn Lexicon.possible_words(self, text: [Char]) -> List<Word> {
       any word in words { word.start == at }
     }
 
+    invariant is_ranked(words)
     invariant every later in 0..words.size {
       every index in 0..later { words[index].start <= words[later].start }
     }
@@ -170,6 +171,7 @@ pub spec fn Lexicon.lone_word(self, text: [Char], at: Size) -> Word {
 fn Lexicon.words_at(self, text: [Char], is_protected: [Bool], start: Size) -> List<Word> {
   proved require start < text.size and is_protected.size == text.size
   proved require every at in 0..text.size { is_protected[at] == @is_in_name(text, at) }
+  claim is_ranked(result)
   claim result.size > 0 and every word in result { word.start == start and @allows(text, word) }
   claim every word: Word {
     if word.start == start and @allows(text, word) { result.has(word) }
@@ -180,6 +182,11 @@ fn Lexicon.words_at(self, text: [Char], is_protected: [Bool], start: Size) -> Li
   phrases = @phrase_finder.occurrences_at(text, start)
   for index, found in phrases {
     invariant words.size > 0 and words[0] == Word { start, end: start + 1, weight: 0, kind }
+    invariant is_ranked(words)
+    invariant every word in words[1..] {
+      any each in phrases[..index] { word.end == each.end and word.rank() == each.key }
+    }
+
     invariant every each in phrases[..index] {
       is_protected[start..each.end].has(true)
         or any word in words { word.kind == :phrase(each.key) }
@@ -214,7 +221,7 @@ pub spec fn Lexicon.is_division(self, text: [Char], words: [Word]) -> Bool {
 pub fn Lexicon.divide(self, text: [Char]) -> Division {
   claim never panics
   claim terminates
-  claim @is_best(text, result)
+  claim @is_best(text, result) and result.breaks_ties()
   claim every word in result.contenders { @allows(text, word) }
 
   division.divide(text.size, @possible_words(text))

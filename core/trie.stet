@@ -23,6 +23,12 @@ pub type Trie {
     every key in ending { key < @keys.size and @keys[key] == @paths[node] }
   }
 
+  claim every ending in @keys_at {
+    every later, key in ending {
+      every earlier in ending[..later] { earlier < key }
+    }
+  }
+
   claim @trails.size == @keys.size
   claim every key, trail in @trails {
     leads_to(@children, trail, @keys[key])
@@ -116,14 +122,23 @@ pub spec fn Trie.are_all_found(self, text: [Char], start: Int, found: [Occurrenc
   }
 }
 
-// Returns the occurrences that begin at `start`, shortest first.
+pub spec fn are_in_order(found: [Occurrence]) -> Bool {
+  every later, each in found {
+    every earlier in found[..later] {
+      earlier.end < each.end or (earlier.end == each.end and earlier.key < each.key)
+    }
+  }
+}
+
+// Returns the occurrences that begin at `start`, shortest first, and then in order of key.
 pub fn Trie.occurrences_at(self, text: [Char], start: Size) -> List<Occurrence> {
   claim every each in result { each.start == start and each.is_real(text, @keys) }
-  claim @are_all_found(text, start, result)
+  claim @are_all_found(text, start, result) and are_in_order(result)
 
   var found = List<Occurrence>(), node: Size = root
   for at in start..text.size {
     invariant node < @paths.size and (start > text.size or @paths[node] == text[start..at])
+    invariant are_in_order(found) and every each in found { each.end <= at }
     invariant every key, chars in @keys {
       if occurs_at(text, start, chars) {
         if start + chars.size <= at {
@@ -135,7 +150,14 @@ pub fn Trie.occurrences_at(self, text: [Char], start: Size) -> List<Occurrence> 
     }
 
     node = @children.get((node, text[at])) else break
-    for key in @keys_at[node] { found.push(Occurrence { start, end: at + 1, key }) }
+    for index, key in @keys_at[node] {
+      invariant are_in_order(found)
+      invariant every each in found {
+        each.end <= at or (each.end == at + 1 and @keys_at[node][..index].has(each.key))
+      }
+
+      found.push(Occurrence { start, end: at + 1, key })
+    }
   }
 
   found

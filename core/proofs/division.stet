@@ -50,6 +50,17 @@ proof fn never_better(other: [Word], end: Int, words: [Word], totals: [i128], ti
   }
 }
 
+// Whether no tight word, from the index `from` on, has a better right to be first at its start.
+spec fn prefers(first_words: [Size?], totals: [i128], words: [Word], from: Int) -> Bool {
+  every index, word in words {
+    if index >= from and is_tight(totals, word) {
+      first_words.get(word.start) is some(some(best))
+        and best < words.size
+        and (word.end < words[best].end or (word.end == words[best].end and best <= index))
+    }
+  }
+}
+
 spec fn Endings.is_linked(self, words: [Word]) -> Bool {
   @totals.size == @first_words.size and every at, first in @first_words {
     if first is some(index) {
