@@ -79,13 +79,14 @@ pub fn Converter.convert(self, text: Str) -> Conversion {
   spec input = text.char_list()
   spec output = result.text.char_list()
   spec division = @lexicon.divide(input)
+  spec plain = Draft(@lexicon, input, division)  // The conversion before the vocabulary.
 
   claim @lexicon.is_best(input, division) and division.breaks_ties()
+  claim plain.converts(@lexicon, input, division)
   claim if @vocabulary.terms.is_empty() {
-    result.text.char_count() == text.char_count()
-      and draft.spares(output, @lexicon, input)
-      and draft.follows(output, @lexicon, input, division.chosen)
-      and draft.admits_doubts(output, result.marks, @lexicon, input, division.contenders)
+    output == plain.chars
+      and result.marks == plain.marks
+      and result.text.char_count() == text.char_count()
   }
 
   source = text.char_list()

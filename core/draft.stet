@@ -1,6 +1,6 @@
 // Converts a divided text character for character, and notes which characters were guesses.
 
-import ./division { Division, Word, covers }
+import ./division { Division, Word, covers, is_covered }
 import ./entries { is_han }
 import ./lexicon { Lexicon }
 
@@ -48,20 +48,72 @@ pub spec fn admits_doubts(
   }
 }
 
+// Whether one of these words could make `choice` of the character at `at`.
+pub spec fn offers(lexicon: Lexicon, text: [Char], words: [Word], at: Int, choice: Char) -> Bool {
+  any word in words {
+    word.start <= at < word.end and lexicon.forms(text, word, at).has(choice)
+  }
+}
+
+// Whether each mark is a real doubt: it lists two or more different forms, beginning with the one
+// that was used, and these words offer them all.
+pub spec fn Draft.marks_only_doubts(self, lexicon: Lexicon, text: [Char], words: [Word]) -> Bool {
+  every mark in @marks {
+    mark.choices.size >= 2
+      and @chars.get(mark.source_at) == mark.choices[0]
+      and are_distinct(mark.choices)
+      and every choice in mark.choices { offers(lexicon, text, words, mark.source_at, choice) }
+  }
+}
+
+spec fn are_distinct(chars: [Char]) -> Bool {
+  every later, char in chars { not chars[..later].has(char) }
+}
+
+// Whether each mark is on one character of the text, and comes after the marks before it.
+pub spec fn Draft.has_marks_in_place(self) -> Bool {
+  every later, mark in @marks {
+    mark.is_at(mark.source_at)
+      and mark.end <= @chars.size
+      and every earlier in @marks[..later] { earlier.source_at < mark.source_at }
+  }
+}
+
+// Whether this is the text as the division converts it, with a mark on each guess and nowhere else.
+pub spec fn Draft.converts(self, lexicon: Lexicon, text: [Char], division: Division) -> Bool {
+  @chars.size == text.size
+    and follows(@chars, lexicon, text, division.chosen)
+    and spares(@chars, lexicon, text)
+    and admits_doubts(@chars, @marks, lexicon, text, division.contenders)
+    and @marks_only_doubts(lexicon, text, division.contenders)
+    and @has_marks_in_place()
+}
+
 spec fn Mark.is_at(self, at: Int) -> Bool { @source_at == at and @start == at and @end == at + 1 }
 
 pub fn Draft.new(lexicon: Lexicon, text: [Char], division: Division) -> Draft {
   proved require lexicon.is_division(text, division.chosen)
   proved require every word in division.contenders { lexicon.allows(text, word) }
-  claim result.chars.size == text.size
-  claim follows(result.chars, lexicon, text, division.chosen)
-  claim spares(result.chars, lexicon, text)
-  claim admits_doubts(result.chars, result.marks, lexicon, text, division.contenders)
+  proved require every word in division.chosen { division.contenders.has(word) }
+  claim never panics
+  claim result.converts(lexicon, text, division)
 
   chars = spell(lexicon, text, division.chosen)
   rivals = rivals(lexicon, text, division.contenders, chars)
+  prove every at, char in chars { offers(lexicon, text, division.contenders, at, char) } by {
+    is_covered(division.chosen, text.size, at)
+  }
+
   var marks = List<Mark>()
   for at, char in chars {
+    invariant every later, mark in marks {
+      mark.is_at(mark.source_at)
+        and mark.source_at < at
+        and (rivals.get(mark.source_at) is some(listed)
+          and mark.choices == [chars[mark.source_at]] + listed)
+        and every earlier in marks[..later] { earlier.source_at < mark.source_at }
+    }
+
     invariant every done in 0..at {
       if rivals.get(done) is some(listed) {
         any mark in marks { mark.is_at(done) and mark.choices == [chars[done]] + listed }
@@ -114,10 +166,18 @@ fn rivals(
     }
   }
 
+  claim are_rivals(result, lexicon, text, contenders, chars)
+
   var found = Map<Size, List<Char>>()
   for word in contenders {
+    invariant are_rivals(found, lexicon, text, contenders, chars)
+
     for at in word.start..word.end {
+      invariant are_rivals(found, lexicon, text, contenders, chars)
+
       for choice in lexicon.choices(text, word, at) {
+        invariant are_rivals(found, lexicon, text, contenders, chars)
+
         if choice != chars[at] { found.get_or_insert(at, []).push_unique(choice) }
       }
     }
@@ -135,5 +195,19 @@ spec fn accounts_for(
   every choice in choices {
     at < chars.size
       and (choice == chars[at] or (rivals.get(at) is some(listed) and listed.has(choice)))
+  }
+}
+
+spec fn are_rivals(
+  rivals: Map<Size, List<Char>>,
+  lexicon: Lexicon,
+  text: [Char],
+  words: [Word],
+  chars: [Char],
+) -> Bool {
+  every at, listed in rivals {
+    listed.size > 0 and are_distinct(listed) and every choice in listed {
+      chars.get(at) != choice and offers(lexicon, text, words, at, choice)
+    }
   }
 }

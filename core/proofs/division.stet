@@ -134,3 +134,12 @@ proof fn in_a_tie(best: Division, words: [Word], word: Word) {
   whole = best.completed(words, best.way_to(words, word.start) + [word], word.end)
   prove is_made_of(whole, best.totals.size - 1, words) and best.ties_with(whole) and whole.has(word)
 }
+
+// Each character is in one of a division's words.
+pub proof fn is_covered(words: [Word], size: Int, at: Int) {
+  require covers(words, size), 0 <= at < size
+  claim any word in words { word.start <= at < word.end }
+
+  last = words[words.size - 1]
+  if at < last.start { is_covered(words[..words.size - 1], last.start, at) }
+}
