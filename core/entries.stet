@@ -29,6 +29,13 @@ pub spec fn are_counterparts(source: Char, choices: [Char]) -> Bool {
 
 // Each character of `counterparts` is one counterpart, as in `Character('发', "發髮")`.
 pub fn Character.new(source: Char, counterparts: Str) -> Character fails BadEntry {
+  spec listed = counterparts.char_list()
+
+  claim succeeds
+    == (listed.size > 0
+      and every each in listed { each == source or (is_han(source) and is_han(each)) })
+  claim if succeeds { result.source == source and result.counterparts == listed }
+
   chars = counterparts.char_list()
   if chars.is_empty() { fail BadEntry { source: "{source}", reason: :empty } }
   if not chars.all(counterpart => may_become(source, counterpart)) {
@@ -51,6 +58,12 @@ pub type Phrase {
 // With no weight, a phrase weighs the square of its length, so that it beats any of its own parts
 // that have none either.
 pub fn Phrase.new(source: Str, target: Str, weight: Int? = none) -> Phrase fails BadEntry {
+  claim if succeeds {
+    result.source == source.char_list()
+      and result.target == target.char_list()
+      and result.weight == (weight else { source.char_count() * source.char_count() })
+  }
+
   from = source.char_list()
   to = target.char_list()
   if from.is_empty() or to.is_empty() { fail BadEntry { source, reason: :empty } }
@@ -73,30 +86,99 @@ pub Phrase is Shown {
 // A regional preference. Its source is spelled as it is after conversion, and its target may be of
 // any length.
 pub type Term { pub readonly source: List<Char>, pub readonly target: List<Char> }
+  claim @source.size > 0 and @target.size > 0
+  claim keeps_other_scripts(@source, @target, places_in(@source, @target))
+
+// Whether the characters of other scripts are carried to these places. One at either end has to
+// stay there, beside whatever the text has next to the term.
+pub spec fn keeps_other_scripts(source: [Char], target: [Char], places: [Int]) -> Bool {
+  carries(source, source.map(char => not is_han(char)), target, places)
+    and every at, char in source {
+      is_han(char)
+        or ((at > 0 or places[at] == 0) and (at < source.size - 1 or places[at] == target.size - 1))
+    }
+}
+
+// Pairs the characters of other scripts in order, and says where each of the source's is in the
+// target. The places of Han characters mean nothing.
+pub spec fn places_in(source: [Char], target: [Char]) -> [Int] {
+  claim result.size == source.size
+
+  range_list(0, source.size).map(at => if not_han(source).find(at) is some(index) {
+    not_han(target).get(index) else 0
+  } else {
+    0
+  })
+}
+
+spec fn not_han(chars: [Char]) -> [Int] {
+  range_list(0, chars.size).filter(at => chars.get(at) is some(char) and not is_han(char))
+}
+
+// Whether each fixed character of `input` is unchanged at its place in `output`. They're in the
+// same order, and nothing has come between two that were neighbors.
+pub spec fn carries(input: [Char], is_fixed: [Bool], output: [Char], places: [Int]) -> Bool {
+  input.size == is_fixed.size == places.size and every at, place in places {
+    if is_fixed[at] {
+      output.get(place) == input[at] and every earlier in 0..at {
+        if is_fixed[earlier] {
+          places[earlier] < place and if earlier + 1 == at { places[earlier] + 1 == place }
+        }
+      }
+    }
+  }
+}
 
 // A source that holds another script, as SQL注入 does, needs a target with exactly the same runs of
 // it. A run at either end has to stay there, since it may be part of a longer word: K歌 → 唱K would
 // make O唱K手 of OK歌手.
 pub fn Term.new(source: Str, target: Str) -> Term fails BadEntry {
-  if source.is_empty() or target.is_empty() { fail BadEntry { source, reason: :empty } }
-  foreign = other_scripts(source)
-  if not foreign.is_empty() and foreign != other_scripts(target) {
-    fail BadEntry { source, reason: :changes_other_script }
+  claim if succeeds {
+    result.source == source.char_list() and result.target == target.char_list()
   }
+
+  claim if source.size > 0 and target.size > 0 and source.char_list().all(is_han) { succeeds }
 
   from = source.char_list()
   to = target.char_list()
-  for (outer, becomes) in [(from.first(), to.first()), (from.last(), to.last())] {
-    if outer is some(char) and not is_han(char) and becomes != char {
-      fail BadEntry { source, reason: :changes_other_script }
-    }
+  if from.is_empty() or to.is_empty() { fail BadEntry { source, reason: :empty } }
+  before = other_scripts(from)
+  after = other_scripts(to)
+  if not before.is_empty() and before.size != after.size {
+    fail BadEntry { source, reason: :changes_other_script }
+  }
+
+  for index, at in before {
+    place = after[index]
+    is_kept = to[place] == from[at]
+      and (at > 0 or place == 0)
+      and (at < from.size - 1 or place == to.size - 1)
+      and (index == 0 or (before[index - 1] + 1 == at) == (after[index - 1] + 1 == place))
+    if not is_kept { fail BadEntry { source, reason: :changes_other_script } }
   }
 
   Term { source: from, target: to }
 }
 
-fn other_scripts(text: Str) -> List<Str> {
-  unicode.split_where(text, is_han).filter(run => not run.is_empty())
+// Returns the positions of the characters that aren't Han, in order.
+fn other_scripts(chars: [Char]) -> List<Size> {
+  claim result == not_han(chars)
+  claim every at in result { at < chars.size and not is_han(chars[at]) }
+  claim every at, char in chars { is_han(char) or result.has(at) }
+  claim every later, at in result {
+    every earlier in result[..later] { earlier < at }
+  }
+
+  var found = List<Size>()
+  for at, char in chars {
+    invariant found
+      == range_list(0, at).filter(each => chars.get(each) is some(other) and not is_han(other))
+    invariant every each in found { each < at and not is_han(chars[each]) }
+
+    if not is_han(char) { found.push(at) }
+  }
+
+  found
 }
 
 pub fn is_han(char: Char) -> Bool { unicode.script(char) == :han }

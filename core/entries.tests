@@ -51,6 +51,27 @@ test "a term can't part another script from what's beside it, as in OK歌手 or 
   expect Term("唱K房", "K歌房") succeeds
 }
 
+fn runs(text: Str) -> List<Str> { text.split_text("国").filter(run => not run.is_empty()) }
+
+test "a term is accepted just when it keeps the runs of another script, and its ends" {
+  sides: List<Text> = [
+    "国", "a", "b", "a国", "国a", "ab", "ba", "a国b", "a国国b", "ab国", "国ab", "国a国", "国a国b国",
+  ]
+  for source in sides {
+    for target in sides {
+      is_fair = runs(source).is_empty()
+        or (runs(source) == runs(target)
+          and (source.starts_with("国") or not target.starts_with("国"))
+          and (source.ends_with("国") or not target.ends_with("国")))
+      if is_fair {
+        expect Term(source, target) succeeds
+      } else {
+        expect Term(source, target) fails BadEntry { reason: :changes_other_script, .. }
+      }
+    }
+  }
+}
+
 test "a refusal names its entry" {
   refusal = BadEntry { source: "T恤", reason: :changes_other_script }
   expect "{refusal}" == "the entry \"T恤\" would change text that isn't Chinese"
