@@ -25,6 +25,11 @@ pub spec fn covers(words: [Word], size: Int) -> Bool {
     and every index in 1..words.size { words[index].start == words[index - 1].end }
 }
 
+// Whether the words cover the text, and none of them is empty.
+pub spec fn is_tiling(words: [Word], size: Int) -> Bool {
+  covers(words, size) and every word in words { word.start < word.end <= size }
+}
+
 pub spec fn total_weight(words: [Word]) -> Int { words.sum(word => word.weight) }
 
 pub spec fn is_ordered(words: [Word]) -> Bool {

@@ -143,3 +143,13 @@ pub proof fn is_covered(words: [Word], size: Int, at: Int) {
   last = words[words.size - 1]
   if at < last.start { is_covered(words[..words.size - 1], last.start, at) }
 }
+
+// Each word of a division ends before any later one starts.
+pub proof fn words_ascend(words: [Word], size: Int) {
+  require covers(words, size), every word in words { word.start < word.end }
+  claim every later, word in words {
+    every earlier in words[..later] { earlier.end <= word.start }
+  }
+
+  if words.last() is some(last) { words_ascend(words[..words.size - 1], last.start) }
+}
