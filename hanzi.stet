@@ -83,6 +83,7 @@ pub fn Converter.convert(self, text: Str) -> Conversion {
 
   claim @lexicon.is_best(input, division) and division.breaks_ties()
   claim plain.converts(@lexicon, input, division)
+  claim @vocabulary.gives(plain, division.chosen, output, result.marks)
   claim if @vocabulary.terms.is_empty() {
     output == plain.chars
       and result.marks == plain.marks

@@ -1,5 +1,7 @@
 // The regional layer, which replaces whole words of a text that has already been converted.
 
+part proofs/vocabulary
+
 import ./division { Word, is_tiling, words_ascend }
 import ./draft { Draft, Mark }
 import ./entries { Term }
@@ -44,6 +46,64 @@ pub spec fn Vocabulary.picks(self, chars: [Char], words: [Word], found: [Occurre
     }
 }
 
+// The term that replaces the character at `at`, if any does.
+pub spec fn term_at(found: [Occurrence], at: Int) -> Occurrence? {
+  found.first_where(term => term.start <= at < term.end)
+}
+
+// What the first `size` characters become. A term's first character becomes its whole target.
+pub spec fn Vocabulary.written(self, chars: [Char], found: [Occurrence], size: Int) -> [Char] {
+  char = chars.get(size - 1) else return []
+  before = @written(chars, found, size - 1)
+  term = term_at(found, size - 1) else return before + [char]
+  if term.start == size - 1 and @terms.get(term.key) is some(entry) {
+    before + entry.target
+  } else {
+    before
+  }
+}
+
+// Whether this is the same mark, now on what its character became or on the term that replaced it.
+pub spec fn Vocabulary.moves(
+  self,
+  chars: [Char],
+  found: [Occurrence],
+  mark: Mark,
+  moved: Mark,
+) -> Bool {
+  term = term_at(found, mark.start)
+  moved.source_at == mark.source_at
+    and moved.choices == mark.choices
+    and moved.start == @written(chars, found, term?.start else mark.start).size
+    and moved.end == @written(chars, found, term?.end else mark.end).size
+}
+
+// Whether the output is the draft with just these terms replaced, and with all of its marks.
+pub spec fn Vocabulary.rewrites(
+  self,
+  draft: Draft,
+  found: [Occurrence],
+  chars: [Char],
+  marks: [Mark],
+) -> Bool {
+  chars == @written(draft.chars, found, draft.chars.size)
+    and marks.size == draft.marks.size
+    and every index, mark in draft.marks { @moves(draft.chars, found, mark, marks[index]) }
+}
+
+// Whether this is what the vocabulary makes of a draft that was divided into these words.
+pub spec fn Vocabulary.gives(
+  self,
+  draft: Draft,
+  words: [Word],
+  chars: [Char],
+  marks: [Mark],
+) -> Bool {
+  any found: List<Occurrence> {
+    @picks(draft.chars, words, found) and @rewrites(draft, found, chars, marks)
+  }
+}
+
 pub fn Vocabulary.new(take terms: List<Term>) -> Vocabulary {
   claim result.terms == old terms
 
@@ -54,32 +114,38 @@ pub fn Vocabulary.new(take terms: List<Term>) -> Vocabulary {
 // `words` is the division that the draft was made from. A mark inside a replaced term grows to
 // cover the replacement, since all of that rests on the guess.
 pub fn Vocabulary.apply(self, take draft: Draft, words: [Word]) -> Draft {
-  proved require is_tiling(words, draft.chars.size)
+  proved require is_tiling(words, draft.chars.size) and draft.has_marks_in_place()
+  claim never panics
+  claim @gives(old draft, words, result.chars, result.marks)
   claim if @terms.is_empty() { result == old draft }
 
-  if @terms.is_empty() { return draft }
-  var output = Draft { chars: [], marks: [] }, done: Size = 0
-  for found in @replacements(draft.chars, words) {
-    keep(edit output, draft, done, found.start)
-    start = output.chars.size
-    output.chars.extend(@terms[found.key].target)
-    for mark in marks_between(draft, found.start, found.end) {
-      output.marks.push(Mark { ..mark, start, end: output.chars.size })
-    }
-
-    done = found.end
+  found = @replacements(draft.chars, words)
+  if found.is_empty() {
+    proof written_as_is(self, draft.chars, found, 0, draft.chars.size)
+    return draft
   }
 
-  keep(edit output, draft, done, draft.chars.size)
+  var output = Draft { chars: [], marks: [] }, done: Size = 0
+  for index, term in found {
+    invariant done == if index == 0 { 0 } else { found[index - 1].end }
+    invariant @has_rewritten(draft, found, output, done)
+
+    @keep(edit output, draft, found, done, term.start)
+    @replace(edit output, draft, found, term)
+    done = term.end
+  }
+
+  @keep(edit output, draft, found, done, draft.chars.size)
   output
 }
 
 // Goes from left to right, and takes the longest term that fits at each word that's still free.
-pub fn Vocabulary.replacements(self, chars: [Char], words: [Word]) -> List<Occurrence> {
+fn Vocabulary.replacements(self, chars: [Char], words: [Word]) -> List<Occurrence> {
   proved require is_tiling(words, chars.size)
   claim never panics
   claim @picks(chars, words, result)
 
+  if @terms.is_empty() { return [] }
   proof words_ascend(words, chars.size)
   var found = List<Occurrence>(), done: Size = 0
   for index, word in words {
@@ -148,16 +214,62 @@ fn is_replaceable(words: [Word], first: Size, end: Size) -> Bool {
   stop is some(word) and word.kind is not :protected and word.end == end
 }
 
-// Copies a part of the draft to the output, and moves its marks with it.
-fn keep(edit output: Draft, draft: Draft, from: Size, to: Size) {
+// Copies a part of the draft to the output, and moves its marks with it. Here and in `replace`,
+// `found` is only for the proof.
+fn Vocabulary.keep(
+  self,
+  edit output: Draft,
+  draft: Draft,
+  found: [Occurrence],
+  from: Size,
+  to: Size,
+) {
+  proved require from <= to <= draft.chars.size and draft.has_marks_in_place()
+  proved require every term in found { term.end <= from or to <= term.start }
+  proved require @has_rewritten(draft, found, output, from)
+  claim @has_rewritten(draft, found, output, to)
+
+  proof written_as_is(self, draft.chars, found, from, to)
   shift = output.chars.size - from
   output.chars.extend(draft.chars[from..to])
-  for mark in marks_between(draft, from, to) {
+  first = marks_before(draft, from)
+  for index in first..marks_before(draft, to) {
+    invariant output.chars == @written(draft.chars, found, to)
+    invariant output.marks.size == index and @has_moved(draft, found, output.marks)
+
+    mark = draft.marks[index]
     output.marks.push(Mark { ..mark, start: mark.start + shift, end: mark.end + shift })
   }
 }
 
-fn marks_between(draft: Draft, from: Size, to: Size) -> [Mark] {
-  first = draft.marks.partition_point(mark => mark.start < from)
-  draft.marks[first..draft.marks.partition_point(mark => mark.start < to)]
+// Adds a term's target to the output, and gives each mark inside the term the whole of that.
+fn Vocabulary.replace(
+  self,
+  edit output: Draft,
+  draft: Draft,
+  found: [Occurrence],
+  term: Occurrence,
+) {
+  proved require @are_real(draft.chars, found) and found.has(term) and draft.has_marks_in_place()
+  proved require @has_rewritten(draft, found, output, term.start)
+  claim @has_rewritten(draft, found, output, term.end)
+
+  proof written_as_target(self, draft.chars, found, term, term.end)
+  proof only_term(found, term)
+  start = output.chars.size
+  output.chars.extend(@terms[term.key].target)
+  first = marks_before(draft, term.start)
+  for index in first..marks_before(draft, term.end) {
+    invariant output.chars == @written(draft.chars, found, term.end)
+    invariant output.marks.size == index and @has_moved(draft, found, output.marks)
+
+    output.marks.push(Mark { ..draft.marks[index], start, end: output.chars.size })
+  }
+}
+
+fn marks_before(draft: Draft, at: Size) -> Size {
+  proved require draft.has_marks_in_place()
+  claim are_all_before(draft.marks, result, at)
+
+  draft.marks.partition_point(mark => mark.start < at)
 }
