@@ -84,6 +84,12 @@ pub fn Converter.convert(self, text: Str) -> Conversion {
   claim @lexicon.is_best(input, division) and division.breaks_ties()
   claim plain.converts(@lexicon, input, division)
   claim @vocabulary.gives(plain, division.chosen, output, result.marks)
+
+  // Whatever the tables say, names and other scripts come back whole and in order.
+  claim any places: List<Size> {
+    entries.carries(input, @lexicon.fixed(input), output, places)
+  }
+
   claim if @vocabulary.terms.is_empty() {
     output == plain.chars
       and result.marks == plain.marks
@@ -93,6 +99,15 @@ pub fn Converter.convert(self, text: Str) -> Conversion {
   source = text.char_list()
   best = @lexicon.divide(source)
   converted = @vocabulary.apply(Draft(@lexicon, source, best), best.chosen)
+  proof lexicon.names_are_words(@lexicon, source, best.chosen)
+  proof vocabulary.spares_fixed(
+    @vocabulary,
+    plain,
+    best.chosen,
+    @lexicon.fixed(source),
+    converted.chars,
+    converted.marks,
+  )
   Conversion { text: Text.from_chars(converted.chars), marks: converted.marks }
 }
 

@@ -1,8 +1,8 @@
 // The tables in a form for looking things up: which words a text might hold, and what each of their
 // characters may become.
 
-import ./division { Division, Kind, Word, can_divide, covers, is_ranked }
-import ./entries { Character, Phrase, are_counterparts }
+import ./division { Division, Kind, Word, can_divide, covers, is_covered, is_ranked }
+import ./entries { Character, Phrase, are_counterparts, is_han }
 import ./trie { Trie, occurs_at }
 
 pub type Lexicon {
@@ -21,6 +21,12 @@ pub spec fn Lexicon.is_in_name(self, text: [Char], at: Int) -> Bool {
   any name in @names() {
     any start in 0..=at { occurs_at(text, start, name) and at < start + name.size }
   }
+}
+
+// Says of each character whether it must never change, since it's in a name or of another script.
+pub spec fn Lexicon.fixed(self, text: [Char]) -> [Bool] {
+  range_list(0, text.size)
+    .map(at => text.get(at) is some(char) and (not is_han(char) or @is_in_name(text, at)))
 }
 
 // Whether the tables allow this word in a division of the text.
@@ -250,4 +256,16 @@ pub proof fn forms_are_safe(lexicon: Lexicon, text: [Char], word: Word, at: Int)
   about lexicon.forms(text, word, at)
   claim are_counterparts(text[at], lexicon.forms(text, word, at))
   claim if lexicon.is_in_name(text, at) { lexicon.forms(text, word, at) == [text[at]] }
+}
+
+// In any division, each character of a name is a protected word.
+pub proof fn names_are_words(lexicon: Lexicon, text: [Char], words: [Word]) {
+  require lexicon.is_division(text, words)
+  claim every at in 0..text.size {
+    if lexicon.is_in_name(text, at) {
+      any word in words { word.start == at and word.kind is :protected }
+    }
+  } by {
+    is_covered(words, text.size, at)
+  }
 }

@@ -4,7 +4,7 @@ part proofs/vocabulary
 
 import ./division { Word, is_tiling, words_ascend }
 import ./draft { Draft, Mark }
-import ./entries { Term }
+import ./entries { Term, carries, is_han, places_in }
 import ./trie { Occurrence, Trie }
 
 pub type Vocabulary { pub readonly terms: List<Term>, pub readonly finder: Trie }
