@@ -6,6 +6,7 @@
 
 pub module
 
+import ./core/display
 import ./core/draft { Draft }
 import ./core/entries
 import ./core/lexicon { Lexicon }
@@ -43,18 +44,24 @@ pub fn parse_vocabulary(text: Str) -> List<Term> fails BadLine { reader.terms(te
 // The converted text, and a mark for each character of the input that had to be guessed, in order.
 pub data Conversion { text: Text, marks: List<Mark> }
 
-// Returns the text with each uncertain part between `open` and `close`.
+// Returns the text with each uncertain part between `open` and `close`. If you make or edit a
+// Conversion yourself, its marks have to stay inside its text.
 pub fn Conversion.marked(self, open: Str = "[", close: Str = "]") -> Text {
-  chars = @text.char_list()
-  var shown = "", done: Size = 0
-  for mark in @marks {
-    if mark.start < done { continue }  // Several guesses in one regional term share its place.
-    shown.add(Text.from_chars(chars[done..mark.start]))
-    shown.add("{open}{Text.from_chars(chars[mark.start..mark.end])}{close}")
-    done = mark.end
+  spec chars = @text.char_list()
+
+  require @has_marks_inside()
+  claim never panics
+  claim if display.are_in_order(@marks, chars.size) {
+    result.char_list()
+      == display.delimited(chars, @marks, open.char_list(), close.char_list(), chars.size)
   }
 
-  shown + Text.from_chars(chars[done..])
+  Text.from_chars(display.delimit(@text.char_list(), @marks, open.char_list(), close.char_list()))
+}
+
+fn Conversion.has_marks_inside(self) -> Bool {
+  size = @text.char_count()
+  @marks.all(mark => mark.start <= mark.end <= size)
 }
 
 // Build one for each direction, and use it for any number of texts.
@@ -84,6 +91,7 @@ pub fn Converter.convert(self, text: Str) -> Conversion {
   claim @lexicon.is_best(input, division) and division.breaks_ties()
   claim plain.converts(@lexicon, input, division)
   claim @vocabulary.gives(plain, division.chosen, output, result.marks)
+  claim display.are_in_order(result.marks, output.size) and result.has_marks_inside()
 
   // Whatever the tables say, names and other scripts come back whole and in order.
   claim any places: List<Size> {

@@ -2,6 +2,7 @@
 
 part proofs/vocabulary
 
+import ./display
 import ./division { Word, is_tiling, words_ascend }
 import ./draft { Draft, Mark }
 import ./entries { Term, carries, is_han, places_in }
@@ -117,6 +118,7 @@ pub fn Vocabulary.apply(self, take draft: Draft, words: [Word]) -> Draft {
   proved require is_tiling(words, draft.chars.size) and draft.has_marks_in_place()
   claim never panics
   claim @gives(old draft, words, result.chars, result.marks)
+  claim display.are_in_order(result.marks, result.chars.size)
   claim if @terms.is_empty() { result == old draft }
 
   found = @replacements(draft.chars, words)
@@ -136,6 +138,7 @@ pub fn Vocabulary.apply(self, take draft: Draft, words: [Word]) -> Draft {
   }
 
   @keep(edit output, draft, found, done, draft.chars.size)
+  proof marks_stay_in_order(self, draft, found, output)
   output
 }
 

@@ -36,6 +36,11 @@ test "the leftmost term wins, then the first that's listed, and nothing is repla
   expect convert("一二三", terms).text == "甲三"
 }
 
+test "each guess is shown in its own delimiters, and the rest of the text is unchanged" {
+  result = convert("发内存干面发", [Term("內存", "記憶體"), Term("幹面", "麵")])
+  expect result.marked("<u>", "</u>") == "<u>發</u>記憶體<u>麵</u><u>發</u>"
+}
+
 test "marks move with the text, and still say where they were in the input" {
   result = convert("内存发", [Term("內存", "記憶體")])
   expect result.marked() == "記憶體[發]"

@@ -110,6 +110,42 @@ proof fn units_ascend(
   }
 }
 
+proof fn unit_is_written(vocabulary: Vocabulary, chars: [Char], found: [Occurrence], at: Int) {
+  require vocabulary.are_real(chars, found), 0 <= at < chars.size
+  claim vocabulary.written(chars, found, unit_start(found, at)).size
+    < vocabulary.written(chars, found, unit_end(found, at)).size
+    <= vocabulary.written(chars, found, chars.size).size
+
+  written_grows(vocabulary, chars, found, unit_end(found, at), chars.size)
+  if term_at(found, at) is some(term) {
+    written_as_target(vocabulary, chars, found, term, term.end)
+  }
+}
+
+proof fn marks_stay_in_order(
+  vocabulary: Vocabulary,
+  draft: Draft,
+  found: [Occurrence],
+  output: Draft,
+) {
+  require vocabulary.are_real(draft.chars, found), draft.has_marks_in_place()
+  require vocabulary.rewrites(draft, found, output.chars, output.marks)
+  claim display.are_in_order(output.marks, output.chars.size)
+
+  prove every index, mark in output.marks { mark.start < mark.end <= output.chars.size } by {
+    unit_is_written(vocabulary, draft.chars, found, draft.marks[index].start)
+  }
+
+  prove every later, mark in output.marks {
+    every index, earlier in output.marks[..later] {
+      earlier.source_at < mark.source_at
+        and (earlier.end <= mark.start or (earlier.start == mark.start and earlier.end == mark.end))
+    }
+  } by {
+    units_ascend(vocabulary, draft.chars, found, draft.marks[index].start, draft.marks[later].start)
+  }
+}
+
 // Where a character goes, if it's outside the terms or of another script.
 spec fn Vocabulary.place(self, chars: [Char], found: [Occurrence], at: Int) -> Int {
   start = @written(chars, found, unit_start(found, at)).size
