@@ -6,6 +6,8 @@
 
 pub module
 
+must only panic explicitly
+
 import ./core/display
 import ./core/draft { Draft }
 import ./core/entries
@@ -88,6 +90,8 @@ pub fn Converter.convert(self, text: Str) -> Conversion {
   spec division = @lexicon.divide(input)
   spec plain = Draft(@lexicon, input, division)  // The conversion before the vocabulary.
 
+  claim never panics
+  claim terminates
   claim @lexicon.is_best(input, division) and division.breaks_ties()
   claim plain.converts(@lexicon, input, division)
   claim @vocabulary.gives(plain, division.chosen, output, result.marks)

@@ -8,14 +8,17 @@ pub type Kind = protected | character | phrase(Size)
 // A word that the text might hold, from `start` up to but not including `end`.
 pub data Word { start: Size, end: Size, weight: Int, kind: Kind }
 
+// Holds a division's total whatever the weights are, with room to add another.
+type Total = i128 where -(1 << 120) <= it <= 1 << 120
+
 // `chosen` covers the text from end to end, with the greatest total weight that any division has.
 // `contenders` has the words of all the divisions with that total, including the chosen one.
 // Proofs also know the greatest total from each place on.
-pub data Division { chosen: List<Word>, contenders: List<Word>, totals: ProofOnly<List<i128>> }
+pub data Division { chosen: List<Word>, contenders: List<Word>, totals: ProofOnly<List<Total>> }
 
 // For each place in the text, the greatest total of a division of the text from there on, and the
-// index of that division's first word. An i128 holds the total whatever the weights are.
-data Endings { totals: List<i128>, first_words: List<Size?> }
+// index of that division's first word.
+data Endings { totals: List<Total>, first_words: List<Size?> }
 
 // Whether the words follow each other with no gap, from the start of a text up to `size`.
 pub spec fn covers(words: [Word], size: Int) -> Bool {
@@ -149,7 +152,7 @@ fn best_endings(size: Size, words: [Word]) -> Endings {
     and are_bounded(result.totals)
   claim prefers(result.first_words, result.totals, words, 0)
 
-  var totals = List.filled(size + 1, i128(0)), first_words = List<Size?>.filled(size + 1, none)
+  var totals = List.filled(size + 1, Total(0)), first_words = List<Size?>.filled(size + 1, none)
   for index, word in reverse words {
     // None of the words so far can improve on the total at its start.
     invariant totals[size] == 0 and bounds_all(totals, words[index..])
@@ -184,21 +187,23 @@ fn follow(endings: Endings, words: [Word]) -> List<Word> {
     endings.first_words.get(word.start) is some(some(index)) and words.get(index) == word
   }
 
-  var chosen = List<Word>(), at: Size = 0
-  while endings.first_words[at] is some(index) {
-    decreases endings.totals.size - at
-    invariant at < endings.totals.size and covers(chosen, at)
-    invariant total_weight(chosen) + endings.totals[at] == endings.totals[0]
+  var chosen = List<Word>(), next: Size = 0
+  for at, first in endings.first_words {
+    invariant next < endings.totals.size and (at <= next or next == endings.totals.size - 1)
+    invariant covers(chosen, next)
+    invariant total_weight(chosen) + endings.totals[next] == endings.totals[0]
 
-    chosen.push(words[index])
-    at = words[index].end
+    if at == next and first is some(index) {
+      chosen.push(words[index])
+      next = words[index].end
+    }
   }
 
   chosen
 }
 
 // A word is in a best division if one reaches its start, and taking it there loses no weight.
-fn contenders(totals: [i128], words: [Word]) -> List<Word> {
+fn contenders(totals: [Total], words: [Word]) -> List<Word> {
   proved require totals.size > 0 and can_divide(totals.size - 1, words) and are_bounded(totals)
   claim is_closed(result, totals, words)
   claim every word in result {

@@ -160,23 +160,30 @@ fn rivals(
   chars: [Char],
 ) -> Map<Size, List<Char>> {
   proved require chars.size == text.size and every word in contenders { lexicon.allows(text, word) }
-  claim every word in contenders {
-    every at in word.start..word.end {
-      accounts_for(result, chars, at, lexicon.forms(text, word, at))
-    }
-  }
-
+  claim accounts_for_all(result, lexicon, text, contenders, chars)
   claim are_rivals(result, lexicon, text, contenders, chars)
 
   var found = Map<Size, List<Char>>()
-  for word in contenders {
+  for index, word in contenders {
     invariant are_rivals(found, lexicon, text, contenders, chars)
+    invariant accounts_for_all(found, lexicon, text, contenders[..index], chars)
 
     for at in word.start..word.end {
       invariant are_rivals(found, lexicon, text, contenders, chars)
+      invariant accounts_for_all(found, lexicon, text, contenders[..index], chars)
+      invariant every done in word.start..at {
+        accounts_for(found, chars, done, lexicon.forms(text, word, done))
+      }
 
-      for choice in lexicon.choices(text, word, at) {
+      choices = lexicon.choices(text, word, at)
+      for count, choice in choices {
         invariant are_rivals(found, lexicon, text, contenders, chars)
+        invariant accounts_for_all(found, lexicon, text, contenders[..index], chars)
+        invariant every done in word.start..at {
+          accounts_for(found, chars, done, lexicon.forms(text, word, done))
+        }
+
+        invariant accounts_for(found, chars, at, choices[..count])
 
         if choice != chars[at] { found.get_or_insert(at, []).push_unique(choice) }
       }
@@ -184,6 +191,20 @@ fn rivals(
   }
 
   found
+}
+
+spec fn accounts_for_all(
+  rivals: Map<Size, List<Char>>,
+  lexicon: Lexicon,
+  text: [Char],
+  words: [Word],
+  chars: [Char],
+) -> Bool {
+  every word in words {
+    every at in word.start..word.end {
+      accounts_for(rivals, chars, at, lexicon.forms(text, word, at))
+    }
+  }
 }
 
 spec fn accounts_for(

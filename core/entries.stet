@@ -74,7 +74,10 @@ pub fn Phrase.new(source: Str, target: Str, weight: Int? = none) -> Phrase fails
 
   // A character on its own weighs 0, so a phrase that weighed no more could never settle anything.
   if weight is some(given) and given < 1 { fail BadEntry { source, reason: :bad_weight } }
-  Phrase { source: from, target: to, weight: weight else { from.size * from.size } }
+  score = weight
+    else from.size.checked_mul(from.size)
+    else fail BadEntry { source, reason: :bad_weight }
+  Phrase { source: from, target: to, weight: score }
 }
 
 pub Phrase is Shown {

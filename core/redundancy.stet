@@ -52,6 +52,8 @@ pub fn boundary_phrases(lexicon: Lexicon, vocabulary: Vocabulary) -> List<Phrase
 // Whatever beats a phrase in its own characters is also there in any text that has those, so this
 // only has to divide the phrase itself.
 fn why_never_chosen(lexicon: Lexicon, index: Size) -> Redundancy? {
+  proved require index < lexicon.phrases.size
+
   phrase = lexicon.phrases[index]
   words = lexicon.possible_words(phrase.source)
   if words.any(word => word.kind is :protected) { return :holds_name }
@@ -73,6 +75,8 @@ fn why_never_chosen(lexicon: Lexicon, index: Size) -> Redundancy? {
 // Phrases that are never chosen still count as neighbors here. The user may keep one of those, and
 // it could be chosen once another has gone.
 fn without_effect(lexicon: Lexicon, vocabulary: Vocabulary) -> List<Bool> {
+  claim result.size == lexicon.phrases.size
+
   overlaps = Overlaps(lexicon)
   blocks_term = may_block_term(lexicon.phrases, vocabulary)
   var group_matters = List.filled(lexicon.phrases.size, false)
@@ -100,6 +104,8 @@ fn restates_characters(lexicon: Lexicon, phrase: Phrase) -> Bool {
 
 // Whether the phrase on its own gets the same characters and marks without its entry.
 fn is_same_without(lexicon: Lexicon, index: Size) -> Bool {
+  proved require index < lexicon.phrases.size
+
   text = lexicon.phrases[index].source
   words = lexicon.possible_words(text)
   others = lexicon.words_without(text, index)

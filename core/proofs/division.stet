@@ -3,13 +3,13 @@
 part of division
 
 // Whether taking this word at its start loses no weight.
-spec fn is_tight(totals: [i128], word: Word) -> Bool {
+spec fn is_tight(totals: [Total], word: Word) -> Bool {
   word.start < totals.size
     and word.end < totals.size
     and totals[word.start] == totals[word.end] + word.weight
 }
 
-spec fn bounds_all(totals: [i128], words: [Word]) -> Bool {
+spec fn bounds_all(totals: [Total], words: [Word]) -> Bool {
   every word in words {
     word.start < totals.size
       and word.end < totals.size
@@ -17,8 +17,8 @@ spec fn bounds_all(totals: [i128], words: [Word]) -> Bool {
   }
 }
 
-// Each character adds at most one 64-bit weight, so a total is far from the limits of an i128.
-spec fn are_bounded(totals: [i128]) -> Bool {
+// Each character adds at most one 64-bit weight, so every total fits in a Total.
+spec fn are_bounded(totals: [Total]) -> Bool {
   every at, total in totals {
     (at - totals.size) * (1 << 63) < total < (totals.size - at) * (1 << 63)
   }
@@ -29,7 +29,7 @@ pub spec fn leads_to(words: [Word], at: Int) -> Bool {
 }
 
 // Whether `tied` has every tight word that starts the text or follows another of its words.
-spec fn is_closed(tied: [Word], totals: [i128], words: [Word]) -> Bool {
+spec fn is_closed(tied: [Word], totals: [Total], words: [Word]) -> Bool {
   every word in words {
     if is_tight(totals, word) and leads_to(tied, word.start) { tied.has(word) }
   }
@@ -37,7 +37,7 @@ spec fn is_closed(tied: [Word], totals: [i128], words: [Word]) -> Bool {
 
 // By induction on its words, a division of the text up to `end` can't beat the total at the start,
 // and can only equal it if all of its words are tight.
-proof fn never_better(other: [Word], end: Int, words: [Word], totals: [i128], tied: [Word]) {
+proof fn never_better(other: [Word], end: Int, words: [Word], totals: [Total], tied: [Word]) {
   require 0 <= end < totals.size, is_made_of(other, end, words)
   require bounds_all(totals, words), is_closed(tied, totals, words)
   claim total_weight(other) + totals[end] <= totals[0]
@@ -51,7 +51,7 @@ proof fn never_better(other: [Word], end: Int, words: [Word], totals: [i128], ti
 }
 
 // Whether no tight word, from the index `from` on, has a better right to be first at its start.
-spec fn prefers(first_words: [Size?], totals: [i128], words: [Word], from: Int) -> Bool {
+spec fn prefers(first_words: [Size?], totals: [Total], words: [Word], from: Int) -> Bool {
   every index, word in words {
     if index >= from and is_tight(totals, word) {
       first_words.get(word.start) is some(some(best))
