@@ -47,6 +47,11 @@ pub spec fn occurs_at(text: [Char], start: Int, key: [Char]) -> Bool {
   key.size > 0 and 0 <= start <= text.size - key.size and text[start..start + key.size] == key
 }
 
+// Whether `left` ends as `right` begins, by this many characters, and each has some more.
+pub spec fn runs_into(left: [Char], right: [Char], shared: Int) -> Bool {
+  0 < shared < left.size and shared < right.size and left[left.size - shared..] == right[..shared]
+}
+
 pub spec fn Occurrence.is_real(self, text: [Char], keys: [List<Char>]) -> Bool {
   @key < keys.size and occurs_at(text, @start, keys[@key]) and @end == @start + keys[@key].size
 }
