@@ -13,6 +13,7 @@ import ./core/draft { Draft }
 import ./core/entries
 import ./core/lexicon { Lexicon }
 import ./core/reader
+import ./core/reasons
 import ./core/redundancy
 import ./core/vocabulary { Vocabulary }
 
@@ -24,7 +25,7 @@ pub type BadLine = reader.BadLine
 pub type Reason = entries.Reason
 pub type Mark = draft.Mark
 pub type RedundantPhrase = redundancy.RedundantPhrase
-pub type Redundancy = redundancy.Redundancy
+pub type Redundancy = reasons.Redundancy
 
 pub data Tables {
   characters: List<Character> = [],

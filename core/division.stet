@@ -13,8 +13,13 @@ type Total = i128 where -(1 << 120) <= it <= 1 << 120
 
 // `chosen` covers the text from end to end, with the greatest total weight that any division has.
 // `contenders` has the words of all the divisions with that total, including the chosen one.
-// Proofs also know the greatest total from each place on.
-pub data Division { chosen: List<Word>, contenders: List<Word>, totals: ProofOnly<List<Total>> }
+// Proofs also know the words that it was chosen from, and the greatest total from each place on.
+pub data Division {
+  chosen: List<Word>,
+  contenders: List<Word>,
+  words: ProofOnly<List<Word>>,
+  totals: ProofOnly<List<Total>>,
+}
 
 // For each place in the text, the greatest total of a division of the text from there on, and the
 // index of that division's first word.
@@ -111,12 +116,13 @@ pub fn divide(size: Size, words: [Word]) -> Division {
   }
 
   claim if is_ranked(words) { result.breaks_ties() }
-  claim result.totals.size == size + 1 and result.is_explained(words)
+  claim result.words == words and result.is_explained(size)
 
   endings = best_endings(size, words)
   best = Division {
     chosen: follow(endings, words),
     contenders: contenders(endings.totals, words),
+    words: proof_only(words),
     totals: proof_only(endings.totals),
   }
 
@@ -132,13 +138,13 @@ pub fn divide(size: Size, words: [Word]) -> Division {
     if endings.first_words[word.end] is some(index) { prove best.contenders.has(words[index]) }
   }
 
-  prove best.is_explained(words)
+  prove best.is_explained(size)
   prove every word in best.contenders {
     any other: List<Word> {
       is_made_of(other, size, words) and best.ties_with(other) and other.has(word)
     }
   } by {
-    in_a_tie(best, words, word)
+    in_a_tie(best, size, word)
   }
 
   best

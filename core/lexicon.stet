@@ -149,19 +149,6 @@ pub fn Lexicon.possible_words(self, text: [Char]) -> List<Word> {
   words
 }
 
-// Returns the words that there would be if the phrase with this index were deleted.
-pub fn Lexicon.words_without(self, text: [Char], index: Size) -> List<Word> {
-  claim can_divide(text.size, result)
-  claim every word in result { @allows(text, word) and word.kind != :phrase(index) }
-  claim every word: Word {
-    if @allows(text, word) and word.kind != :phrase(index) { result.has(word) }
-  }
-
-  words = @possible_words(text).filter(word => word.kind != :phrase(index))
-  prove every at in 0..text.size { words.has(@lone_word(text, at)) }
-  words
-}
-
 // The word that a character is on its own.
 pub spec fn Lexicon.lone_word(self, text: [Char], at: Size) -> Word {
   require at < text.size
@@ -228,9 +215,29 @@ pub fn Lexicon.divide(self, text: [Char]) -> Division {
   claim never panics
   claim terminates
   claim @is_best(text, result) and result.breaks_ties()
-  claim every word in result.contenders { @allows(text, word) }
+  claim @explains(text, result, none)
 
   division.divide(text.size, @possible_words(text))
+}
+
+// Returns the division that there would be if the phrase with this index were deleted.
+pub fn Lexicon.divide_without(self, text: [Char], index: Size) -> Division {
+  claim @explains(text, result, index)
+
+  words = @possible_words(text).filter(word => word.kind != :phrase(index))
+  prove every at in 0..text.size { words.has(@lone_word(text, at)) }
+  division.divide(text.size, words)
+}
+
+// Whether the division was rightly chosen from the words that the tables allow, apart from those of
+// the skipped phrase.
+pub spec fn Lexicon.explains(self, text: [Char], best: Division, skipped: Int?) -> Bool {
+  best.is_explained(text.size)
+    and best.breaks_ties()
+    and (every word in best.words { @allows(text, word) and word.rank() != skipped })
+    and every word: Word {
+      if @allows(text, word) and word.rank() != skipped { best.words.has(word) }
+    }
 }
 
 pub fn Lexicon.choices(self, text: [Char], word: Word, at: Size) -> [Char] {

@@ -3,19 +3,17 @@
 // It isn't enough that a phrase converts as it would without its entry. 回头 does, but it also
 // keeps 头发 out of 回头发现, and it may keep a regional term out of its middle.
 
-import ./division { Word, divide }
+import ./division { Word }
 import ./draft { Draft }
 import ./entries { Phrase }
-import ./lexicon { Lexicon }
+import ./lexicon { Lexicon, names_are_words }
 import ./overlaps { Overlaps }
-import ./vocabulary { Vocabulary }
-
-pub table Redundancy | explanation: Str {
-  holds_name         | "holds a protected name, so it never applies"
-  outweighed         | "always loses to a heavier division of the same characters"
-  repeated           | "repeats an earlier entry"
-  no_effect          | "converts the same without its entry, and affects nothing around it"
+import ./reasons {
+  Redundancy, holds_name, is_needless, is_never_chosen, is_outweighed, is_reason, lets_terms_in,
+  restates,
 }
+import ./trie { runs_into }
+import ./vocabulary { Vocabulary }
 
 // `index` is the phrase's position in the table, from 0.
 pub data RedundantPhrase { index: Size, phrase: Phrase, reason: Redundancy }
@@ -25,9 +23,34 @@ pub RedundantPhrase is Shown {
 }
 
 pub fn redundant_phrases(lexicon: Lexicon, vocabulary: Vocabulary) -> List<RedundantPhrase> {
-  has_no_effect = without_effect(lexicon, vocabulary)
+  claim every found in result { lexicon.phrases.get(found.index) == found.phrase }
+  claim every index in 0..lexicon.phrases.size {
+    if is_never_chosen(lexicon, index) {
+      any found in result { found.index == index }
+    }
+  }
+
+  claim any overlaps: Overlaps {
+    overlaps.is_complete(lexicon.phrases) and every found in result {
+      is_reason(found.reason, lexicon, vocabulary, overlaps, found.index)
+    }
+  }
+
+  overlaps = Overlaps(lexicon)
+  has_no_effect = without_effect(lexicon, vocabulary, overlaps)
   var found = List<RedundantPhrase>()
   for index, phrase in lexicon.phrases {
+    invariant every done in 0..index {
+      if is_never_chosen(lexicon, done) {
+        any each in found { each.index == done }
+      }
+    }
+
+    invariant every each in found {
+      lexicon.phrases.get(each.index) == each.phrase
+        and is_reason(each.reason, lexicon, vocabulary, overlaps, each.index)
+    }
+
     if why_never_chosen(lexicon, index) is some(reason) {
       found.push(RedundantPhrase { index, phrase, reason })
     } else if has_no_effect[index] {
@@ -39,7 +62,7 @@ pub fn redundant_phrases(lexicon: Lexicon, vocabulary: Vocabulary) -> List<Redun
 }
 
 pub fn boundary_phrases(lexicon: Lexicon, vocabulary: Vocabulary) -> List<Phrase> {
-  has_no_effect = without_effect(lexicon, vocabulary)
+  has_no_effect = without_effect(lexicon, vocabulary, Overlaps(lexicon))
   var found = List<Phrase>()
   for index, phrase in lexicon.phrases {
     is_redundant = has_no_effect[index] or why_never_chosen(lexicon, index) is not none
@@ -53,13 +76,30 @@ pub fn boundary_phrases(lexicon: Lexicon, vocabulary: Vocabulary) -> List<Phrase
 // only has to divide the phrase itself.
 fn why_never_chosen(lexicon: Lexicon, index: Size) -> Redundancy? {
   proved require index < lexicon.phrases.size
+  claim result != :no_effect and (result is not none) == is_never_chosen(lexicon, index)
+  claim if result == :holds_name { holds_name(lexicon, lexicon.phrases[index]) }
+  claim if result == :outweighed { is_outweighed(lexicon, lexicon.phrases[index]) }
+  claim if result == :repeated { lexicon.phrases[..index].has(lexicon.phrases[index]) }
 
   phrase = lexicon.phrases[index]
-  words = lexicon.possible_words(phrase.source)
-  if words.any(word => word.kind is :protected) { return :holds_name }
+  best = lexicon.divide(phrase.source)
+  if best.chosen.any(word => word.kind is :protected) { return :holds_name }
 
-  contenders = divide(phrase.source.size, words).contenders
+  proof names_are_words(lexicon, phrase.source, best.chosen)
+  spec whole = Word {
+    start: 0,
+    end: phrase.source.size,
+    weight: phrase.weight,
+    kind: :phrase(index),
+  }
+
+  prove lexicon.is_division(phrase.source, [whole])
+  contenders = best.contenders
   if not contenders.any(word => word.kind == :phrase(index)) { return :outweighed }
+
+  prove every other, earlier in lexicon.phrases[..index] {
+    if earlier == phrase { contenders.has(Word { ..whole, kind: :phrase(other) }) }
+  }
 
   is_repeat = contenders.any(word => {
     word.kind is :phrase(other) and other < index and lexicon.phrases[other] == phrase
@@ -74,13 +114,21 @@ fn why_never_chosen(lexicon: Lexicon, index: Size) -> Redundancy? {
 //
 // Phrases that are never chosen still count as neighbors here. The user may keep one of those, and
 // it could be chosen once another has gone.
-fn without_effect(lexicon: Lexicon, vocabulary: Vocabulary) -> List<Bool> {
+fn without_effect(lexicon: Lexicon, vocabulary: Vocabulary, overlaps: Overlaps) -> List<Bool> {
+  proved require overlaps.is_complete(lexicon.phrases)
   claim result.size == lexicon.phrases.size
+  claim every index, has_no_effect in result {
+    if has_no_effect { is_reason(:no_effect, lexicon, vocabulary, overlaps, index) }
+  }
 
-  overlaps = Overlaps(lexicon)
   blocks_term = may_block_term(lexicon.phrases, vocabulary)
   var group_matters = List.filled(lexicon.phrases.size, false)
   for index, phrase in lexicon.phrases {
+    invariant group_matters.size == lexicon.phrases.size
+    invariant every done, each in lexicon.phrases[..index] {
+      group_matters[overlaps.groups[done]] or (restates(lexicon, each) and not blocks_term[done])
+    }
+
     if blocks_term[index] or not restates_characters(lexicon, phrase) {
       group_matters[overlaps.groups[index]] = true
     }
@@ -94,6 +142,8 @@ fn without_effect(lexicon: Lexicon, vocabulary: Vocabulary) -> List<Bool> {
 
 // Whether each character of the phrase has just one choice on its own, which is the phrase's.
 fn restates_characters(lexicon: Lexicon, phrase: Phrase) -> Bool {
+  claim result == restates(lexicon, phrase)
+
   for at, char in phrase.target {
     alone = Word { start: at, end: at + 1, weight: 0, kind: :character }
     if lexicon.choices(phrase.source, alone, at).any(choice => choice != char) { return false }
@@ -105,30 +155,76 @@ fn restates_characters(lexicon: Lexicon, phrase: Phrase) -> Bool {
 // Whether the phrase on its own gets the same characters and marks without its entry.
 fn is_same_without(lexicon: Lexicon, index: Size) -> Bool {
   proved require index < lexicon.phrases.size
+  claim if result { is_needless(lexicon, lexicon.phrases[index].source, index) }
 
   text = lexicon.phrases[index].source
-  words = lexicon.possible_words(text)
-  others = lexicon.words_without(text, index)
-  Draft(lexicon, text, divide(text.size, words)) == Draft(lexicon, text, divide(text.size, others))
+  with_it = Draft(lexicon, text, lexicon.divide(text))
+  with_it == Draft(lexicon, text, lexicon.divide_without(text, index))
 }
 
 // Says of each phrase whether a term could begin or end inside its conversion. A term has to be
 // whole words, so the phrase would keep it out.
 fn may_block_term(phrases: [Phrase], vocabulary: Vocabulary) -> List<Bool> {
+  claim result.size == phrases.size
+  claim every index, phrase in phrases { result[index] or lets_terms_in(vocabulary, phrase.target) }
+
   var heads = Set<List<Char>>(), tails = Set<List<Char>>()
-  for term in vocabulary.terms {
+  for index, term in vocabulary.terms {
+    invariant every each in vocabulary.terms[..index] {
+      has_cuts(heads, tails, each.source, each.source.size)
+    }
+
     for cut in 1..term.source.size {
+      invariant every each in vocabulary.terms[..index] {
+        has_cuts(heads, tails, each.source, each.source.size)
+      }
+
+      invariant has_cuts(heads, tails, term.source, cut)
+
       heads.add(term.source[..cut])
       tails.add(term.source[cut..])
     }
   }
 
-  phrases.map(phrase => {
-    target = phrase.target
-    for cut in 1..target.size {
-      if heads.has(target[cut..]) or tails.has(target[..cut]) { return true }
+  phrases.map(phrase => cuts_term(phrase.target, vocabulary, heads, tails))
+}
+
+fn cuts_term(
+  target: [Char],
+  vocabulary: Vocabulary,
+  heads: Set<List<Char>>,
+  tails: Set<List<Char>>,
+) -> Bool {
+  proved require every term in vocabulary.terms {
+    has_cuts(heads, tails, term.source, term.source.size)
+  }
+
+  claim result or lets_terms_in(vocabulary, target)
+
+  for cut in 1..target.size {
+    invariant every done in 1..cut {
+      not heads.has(target[done..]) and not tails.has(target[..done])
     }
 
-    vocabulary.finder.occurrences(target).any(term => term.end - term.start < target.size)
-  })
+    if heads.has(target[cut..]) or tails.has(target[..cut]) { return true }
+  }
+
+  prove every term in vocabulary.terms {
+    every count in 0..target.size {
+      not runs_into(target, term.source, count) and not runs_into(term.source, target, count)
+    }
+  } by {
+    if 0 < count < term.source.size {
+      rest = target.size - count
+      prove 1 <= rest < target.size
+      prove heads.has(term.source[..count]) and tails.has(term.source[term.source.size - count..])
+      prove not heads.has(target[rest..]) and not tails.has(target[..count])
+    }
+  }
+
+  vocabulary.finder.occurrences(target).any(term => term.end - term.start < target.size)
+}
+
+spec fn has_cuts(heads: Set<List<Char>>, tails: Set<List<Char>>, source: [Char], end: Int) -> Bool {
+  every cut in 1..min(end, source.size) { heads.has(source[..cut]) and tails.has(source[cut..]) }
 }

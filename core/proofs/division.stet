@@ -78,17 +78,16 @@ spec fn Endings.is_complete(self, words: [Word]) -> Bool {
 
 // Whether the totals show the division to be right: no word beats them, and the contenders are just
 // the words that keep to them all the way from the start of the text to its end.
-pub spec fn Division.is_explained(self, words: [Word]) -> Bool {
-  size = @totals.size - 1
-  size >= 0
+pub spec fn Division.is_explained(self, size: Int) -> Bool {
+  0 <= size == @totals.size - 1
     and @totals[size] == 0
     and total_weight(@chosen) == @totals[0]
-    and bounds_all(@totals, words)
-    and is_closed(@contenders, @totals, words)
+    and bounds_all(@totals, @words)
+    and is_closed(@contenders, @totals, @words)
     and covers(@chosen, size)
     and (every word in @chosen { @contenders.has(word) })
     and every word in @contenders {
-      words.has(word)
+      @words.has(word)
         and word.start < word.end
         and is_tight(@totals, word)
         and leads_to(@contenders, word.start)
@@ -97,42 +96,42 @@ pub spec fn Division.is_explained(self, words: [Word]) -> Bool {
 }
 
 // Whether these words divide the text up to `end` as a best division could.
-spec fn Division.can_begin(self, words: [Word], beginning: [Word], end: Int) -> Bool {
+spec fn Division.can_begin(self, beginning: [Word], end: Int) -> Bool {
   beginning.size <= end < @totals.size
-    and is_made_of(beginning, end, words)
+    and is_made_of(beginning, end, @words)
     and total_weight(beginning) + @totals[end] == @totals[0]
 }
 
 // Follows contenders back from `end` to the start of the text.
-spec fn Division.way_to(self, words: [Word], end: Int) -> [Word] {
-  require @is_explained(words), leads_to(@contenders, end)
+spec fn Division.way_to(self, size: Int, end: Int) -> [Word] {
+  require @is_explained(size), leads_to(@contenders, end)
   decreases end
-  claim @can_begin(words, result, end)
+  claim @can_begin(result, end)
 
   last = @contenders.first_where(word => word.end == end) else return []
-  @way_to(words, last.start) + [last]
+  @way_to(size, last.start) + [last]
 }
 
 // Follows contenders on from `end` to the end of the text.
-spec fn Division.completed(self, words: [Word], beginning: [Word], end: Int) -> [Word] {
-  require @is_explained(words), @can_begin(words, beginning, end)
-  require end == @totals.size - 1 or any word in @contenders { word.start == end }
-  decreases @totals.size - end
-  claim @can_begin(words, result, @totals.size - 1)
+spec fn Division.completed(self, size: Int, beginning: [Word], end: Int) -> [Word] {
+  require @is_explained(size), @can_begin(beginning, end)
+  require end == size or any word in @contenders { word.start == end }
+  decreases size - end
+  claim @can_begin(result, size)
   claim every word in beginning { result.has(word) }
 
   next = @contenders.first_where(word => word.start == end) else return beginning
-  @completed(words, beginning + [next], next.end)
+  @completed(size, beginning + [next], next.end)
 }
 
-proof fn in_a_tie(best: Division, words: [Word], word: Word) {
-  require best.is_explained(words), best.contenders.has(word), best.totals.size <= 1 << 48
+proof fn in_a_tie(best: Division, size: Int, word: Word) {
+  require best.is_explained(size), best.contenders.has(word), size <= 1 << 48
   claim any other: List<Word> {
-    is_made_of(other, best.totals.size - 1, words) and best.ties_with(other) and other.has(word)
+    is_made_of(other, size, best.words) and best.ties_with(other) and other.has(word)
   }
 
-  whole = best.completed(words, best.way_to(words, word.start) + [word], word.end)
-  prove is_made_of(whole, best.totals.size - 1, words) and best.ties_with(whole) and whole.has(word)
+  whole = best.completed(size, best.way_to(size, word.start) + [word], word.end)
+  prove is_made_of(whole, size, best.words) and best.ties_with(whole) and whole.has(word)
 }
 
 // Each character is in one of a division's words.
