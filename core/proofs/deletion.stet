@@ -243,3 +243,275 @@ pub proof fn stretch_is_mirrored(deletion: Deletion, at: Int) {
     restores(deletion, word)
   }
 }
+
+// Under an idle phrase, every word gives a character the phrase's own form.
+proof fn idle_form(deletion: Deletion, idle: Word, phrase: Phrase, word: Word, at: Int) {
+  full = deletion.full
+
+  require deletion.is_fair(),
+    is_phrase(full.lexicon, full.text, idle, phrase),
+    deletion.is_idle(idle.rank())
+  require full.best.words.has(word), idle.start <= at < idle.end, word.start <= at < word.end
+
+  claim every form in full.lexicon.forms(full.text, word, at) {
+    form == phrase.target[at - idle.start]
+  }
+
+  prove phrase.source[at - idle.start] == full.text[at]
+  prove full.lexicon.lone_forms(full.text[at]).first() == phrase.target[at - idle.start]
+  if full.lexicon.phrases.get(word.rank()) is some(other) and word != idle {
+    overlap_is_known(full.lexicon, deletion.overlaps, full.text, idle, word)
+    prove other.source[at - word.start] == full.text[at]
+    prove full.lexicon.lone_forms(full.text[at]).first() == other.target[at - word.start]
+  }
+}
+
+pub proof fn idle_agrees(
+  deletion: Deletion,
+  before: Draft,
+  after: Draft,
+  idle: Word,
+  phrase: Phrase,
+  at: Int,
+) {
+  full = deletion.full
+  pruned = deletion.pruned
+
+  require deletion.is_fair(), full.gives(before), pruned.gives(after)
+  require is_phrase(full.lexicon, full.text, idle, phrase),
+    deletion.is_idle(idle.rank()),
+    idle.start <= at < idle.end
+
+  claim agree(before, at, after, at) and before.chars[at] == phrase.target[at - idle.start]
+
+  only = phrase.target[at - idle.start]
+  prove every word in full.best.words {
+    if word.start <= at < word.end {
+      every form in full.lexicon.forms(full.text, word, at) { form == only }
+    }
+  } by {
+    idle_form(deletion, idle, phrase, word, at)
+  }
+
+  prove every word in pruned.best.words {
+    if word.start <= at < word.end {
+      every form in pruned.lexicon.forms(full.text, word, at) { form == only }
+    }
+  } by {
+    restores(deletion, word)
+  }
+
+  lists_what_is_offered(full, before, at)
+  lists_what_is_offered(pruned, after, at)
+  prove lists(before, at, before.chars[at]) and lists(after, at, after.chars[at])
+  prove before.chars[at] == only and after.chars[at] == only
+}
+
+// Whether this contender is an aloof phrase that was deleted, and isn't idle as well.
+pub spec fn Deletion.is_lost(self, whole: Word, phrase: Phrase) -> Bool {
+  @is_fair()
+    and @full.best.contenders.has(whole)
+    and is_phrase(@full.lexicon, @full.text, whole, phrase)
+    and @lost_aloof(whole.rank())
+    and not @is_idle(whole.rank())
+}
+
+// Any other phrase that overlaps it is shorter and inside it, and is neither idle nor aloof.
+proof fn lost_holds(deletion: Deletion, whole: Word, phrase: Phrase, word: Word) {
+  require deletion.is_lost(whole, phrase), deletion.full.best.words.has(word)
+  require whole.start < word.end, word.start < whole.end, word != whole
+  claim whole.start <= word.start and word.end <= whole.end
+  claim word.rank() < 0 or word.end - word.start < whole.end - whole.start
+  claim not deletion.is_idle(word.rank()) and not deletion.lost_aloof(word.rank())
+
+  if word.rank() >= 0 {
+    overlap_is_known(deletion.full.lexicon, deletion.overlaps, deletion.full.text, whole, word)
+  }
+}
+
+proof fn lost_has_cuts(deletion: Deletion, whole: Word, phrase: Phrase) {
+  require deletion.is_lost(whole, phrase)
+  claim deletion.full.is_cut(whole.start) and deletion.full.is_cut(whole.end)
+
+  prove every word in deletion.full.best.words {
+    if whole.start < word.end and word.start < whole.end and word != whole {
+      whole.start <= word.start and word.end <= whole.end
+    }
+  } by {
+    lost_holds(deletion, whole, phrase, word)
+  }
+}
+
+pub proof fn lost_was_chosen(deletion: Deletion, whole: Word, phrase: Phrase) {
+  require deletion.is_lost(whole, phrase)
+  claim deletion.full.best.chosen.has(whole)
+
+  lost_has_cuts(deletion, whole, phrase)
+  cut_is_break(deletion.full, whole.start)
+  if deletion.full.best.chosen.first_where(each => each.start == whole.start) is some(word)
+      and word != whole {
+    lost_holds(deletion, whole, phrase, word)
+  }
+}
+
+// Before the deletion, the text converts there as the phrase does on its own.
+proof fn mirrors_with_entry(deletion: Deletion, whole: Word, phrase: Phrase, best: Division) {
+  full = deletion.full
+  alone = unpruned(full.lexicon, phrase.source, best)
+
+  require deletion.is_lost(whole, phrase), full.lexicon.explains(phrase.source, best, none)
+
+  claim mirrors(alone, full, 0, phrase.source.size, whole.start)
+
+  lost_has_cuts(deletion, whole, phrase)
+  prove every word in best.contenders {
+    any twin in full.best.words { is_twin(alone, word, full, twin, whole.start) }
+  } by {
+    same_inside(full.lexicon, full.text, whole, phrase, word)
+    prove is_twin(alone, word, full, shifted(word, whole.start), whole.start)
+  }
+
+  prove every word in full.best.contenders {
+    if whole.start <= word.start < whole.end {
+      any twin in best.words { is_twin(full, word, alone, twin, -whole.start) }
+    }
+  } by {
+    inner = shifted(word, -whole.start)
+    same_inside(full.lexicon, full.text, whole, phrase, inner)
+    prove best.words.has(inner) and is_twin(full, word, alone, inner, -whole.start)
+  }
+}
+
+// Afterward, it converts as the phrase does on its own without its entry.
+proof fn mirrors_without_entry(deletion: Deletion, whole: Word, phrase: Phrase, best: Division) {
+  full = deletion.full
+  pruned = deletion.pruned
+  alone = unpruned(full.lexicon, phrase.source, best)
+
+  require deletion.is_lost(whole, phrase), full.lexicon.explains(phrase.source, best, whole.rank())
+
+  claim mirrors(alone, pruned, 0, phrase.source.size, whole.start)
+
+  lost_has_cuts(deletion, whole, phrase)
+  cut_remains(deletion, whole.start)
+  cut_remains(deletion, whole.end)
+  prove every word in best.contenders {
+    any twin in pruned.best.words { is_twin(alone, word, pruned, twin, whole.start) }
+  } by {
+    placed = shifted(word, whole.start)
+    same_inside(full.lexicon, full.text, whole, phrase, word)
+    lost_holds(deletion, whole, phrase, placed)
+    if full.lexicon.phrases.get(word.rank()) is some(inner) {
+      contender_is_unbeaten(alone, word, inner)
+    }
+
+    has_kept_twin(deletion, placed)
+    if pruned.best.words.first_where(each => is_twin(full, placed, pruned, each, 0)) is some(twin) {
+      prove is_twin(alone, word, pruned, twin, whole.start)
+    }
+  }
+
+  prove every word in pruned.best.contenders {
+    if whole.start <= word.start < whole.end {
+      any twin in best.words { is_twin(pruned, word, alone, twin, -whole.start) }
+    }
+  } by {
+    restores(deletion, word)
+    inner = shifted(deletion.restored(word), -whole.start)
+    same_inside(full.lexicon, full.text, whole, phrase, inner)
+    prove best.words.has(inner) and is_twin(pruned, word, alone, inner, -whole.start)
+  }
+}
+
+proof fn lost_agrees(
+  deletion: Deletion,
+  before: Draft,
+  after: Draft,
+  whole: Word,
+  phrase: Phrase,
+  at: Int,
+) {
+  lexicon = deletion.full.lexicon
+
+  require deletion.is_lost(whole, phrase),
+    deletion.full.gives(before),
+    deletion.pruned.gives(after),
+    whole.start <= at < whole.end
+
+  claim agree(before, at, after, at)
+
+  prove every same: Draft {
+    every best: Division {
+      if lexicon.explains(phrase.source, best, none)
+          and same.converts(lexicon, phrase.source, best) {
+        agree(same, at - whole.start, before, at)
+      }
+    }
+  } by {
+    mirrors_with_entry(deletion, whole, phrase, best)
+    converts_alike(
+      unpruned(lexicon, phrase.source, best),
+      same,
+      deletion.full,
+      before,
+      0,
+      phrase.source.size,
+      whole.start,
+      at - whole.start,
+    )
+  }
+
+  prove every same: Draft {
+    every best: Division {
+      if lexicon.explains(phrase.source, best, whole.rank())
+          and same.converts(lexicon, phrase.source, best) {
+        agree(same, at - whole.start, after, at)
+      }
+    }
+  } by {
+    mirrors_without_entry(deletion, whole, phrase, best)
+    converts_alike(
+      unpruned(lexicon, phrase.source, best),
+      same,
+      deletion.pruned,
+      after,
+      0,
+      phrase.source.size,
+      whole.start,
+      at - whole.start,
+    )
+  }
+}
+
+pub proof fn drafts_agree(deletion: Deletion, before: Draft, after: Draft, at: Int) {
+  full = deletion.full
+
+  require deletion.is_fair(),
+    full.gives(before),
+    deletion.pruned.gives(after),
+    0 <= at < full.text.size
+
+  claim agree(before, at, after, at)
+
+  if full.best.words.first_where(word => deletion.is_spare(word) and word.start <= at < word.end)
+      is some(spare) {
+    phrase = full.lexicon.phrases[spare.rank()]
+    if deletion.is_idle(spare.rank()) {
+      idle_agrees(deletion, before, after, spare, phrase, at)
+    } else {
+      lost_agrees(deletion, before, after, spare, phrase, at)
+    }
+  } else {
+    stretch_is_mirrored(deletion, at)
+    converts_alike(
+      full,
+      before,
+      deletion.pruned,
+      after,
+      deletion.stretch_start(at),
+      deletion.stretch_end(at),
+      0,
+      at,
+    )
+  }
+}
