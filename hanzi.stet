@@ -8,6 +8,8 @@ pub module
 
 must only panic explicitly
 
+part proofs/deleting
+
 import ./core/display
 import ./core/draft { Draft }
 import ./core/entries

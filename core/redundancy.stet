@@ -22,6 +22,18 @@ pub RedundantPhrase is Shown {
   fn text(self) -> Text { "\"{@phrase}\" {@reason.explanation}" }
 }
 
+// Whether these overlaps miss nothing, and bear out the reason for each phrase that was found.
+pub spec fn justifies(
+  overlaps: Overlaps,
+  lexicon: Lexicon,
+  vocabulary: Vocabulary,
+  found: [RedundantPhrase],
+) -> Bool {
+  overlaps.is_complete(lexicon.phrases) and every each in found {
+    is_reason(each.reason, lexicon, vocabulary, overlaps, each.index)
+  }
+}
+
 pub fn redundant_phrases(lexicon: Lexicon, vocabulary: Vocabulary) -> List<RedundantPhrase> {
   claim every found in result { lexicon.phrases.get(found.index) == found.phrase }
   claim every index in 0..lexicon.phrases.size {
@@ -30,11 +42,7 @@ pub fn redundant_phrases(lexicon: Lexicon, vocabulary: Vocabulary) -> List<Redun
     }
   }
 
-  claim any overlaps: Overlaps {
-    overlaps.is_complete(lexicon.phrases) and every found in result {
-      is_reason(found.reason, lexicon, vocabulary, overlaps, found.index)
-    }
-  }
+  claim any overlaps: Overlaps { justifies(overlaps, lexicon, vocabulary, result) }
 
   overlaps = Overlaps(lexicon)
   has_no_effect = without_effect(lexicon, vocabulary, overlaps)

@@ -1,0 +1,304 @@
+// Shows that deleting redundant phrases changes nothing that the vocabulary does. The division may
+// change, but only inside phrases where no term can begin or end.
+
+import ../division { Word }
+import ../draft { Draft, Mark }
+import ../lexicon { names_are_words }
+import ../reasons { lets_terms_in }
+import ../trie { Occurrence }
+import ../vocabulary { Vocabulary, displaces }
+import ./deletion {
+  Deletion, cut_remains, drafts_agree, idle_agrees, lost_was_chosen, spare_spreads,
+  stretch_is_mirrored,
+}
+import ./inside { ways_to_overlap }
+import ./twins { Setting, agree, cut_is_break, has_chosen_twin, lists, mirrors }
+
+// A spare phrase is converted to its target, so no term begins or ends inside it.
+proof fn term_clears_spare(
+  deletion: Deletion,
+  before: Draft,
+  after: Draft,
+  term: Occurrence,
+  spare: Word,
+) {
+  require deletion.is_fair(), deletion.full.gives(before), deletion.pruned.gives(after)
+  require term.is_real(before.chars, deletion.vocabulary.finder.keys), deletion.is_spare(spare)
+  claim not (spare.start < term.start < spare.end) and not (spare.start < term.end < spare.end)
+
+  phrase = deletion.full.lexicon.phrases[spare.rank()]
+  prove every at in spare.start..spare.end {
+    before.chars[at] == phrase.target[at - spare.start]
+  } by {
+    if deletion.is_idle(spare.rank()) {
+      idle_agrees(deletion, before, after, spare, phrase, at)
+    } else {
+      lost_was_chosen(deletion, spare, phrase)
+    }
+  }
+
+  prove before.chars[spare.start..spare.end] == phrase.target
+    and lets_terms_in(deletion.vocabulary, phrase.target)
+  if spare.start < term.end and term.start < spare.end {
+    ways_to_overlap(
+      before.chars,
+      spare.start,
+      phrase.target,
+      term.start,
+      deletion.vocabulary.terms[term.key].source,
+    )
+  }
+}
+
+proof fn break_is_mirrored(one: Setting, other: Setting, from: Int, to: Int, at: Int) {
+  require mirrors(one, other, from, to, 0), from <= at < to, one.breaks_at(at)
+  claim other.breaks_at(at)
+
+  if one.best.chosen.find_where(word => word.start == at) is some(index) {
+    has_chosen_twin(one, other, from, to, 0, index)
+  }
+}
+
+proof fn breaks_agree(deletion: Deletion, at: Int) {
+  full = deletion.full
+
+  require deletion.is_fair(), 0 <= at <= full.text.size
+  require every word in full.best.words {
+    if word.start < at < word.end { not deletion.is_spare(word) }
+  }
+
+  claim full.breaks_at(at) == deletion.pruned.breaks_at(at)
+
+  if full.best.words.first_where(each => each.start < at < each.end) is some(word) {
+    prove every spare in full.best.words {
+      if spare.start <= at < spare.end { not deletion.is_spare(spare) }
+    } by {
+      if deletion.is_spare(spare) { spare_spreads(deletion, spare, word) }
+    }
+
+    stretch_is_mirrored(deletion, at)
+    from = deletion.stretch_start(at)
+    to = deletion.stretch_end(at)
+    if full.breaks_at(at) { break_is_mirrored(full, deletion.pruned, from, to, at) }
+    if deletion.pruned.breaks_at(at) { break_is_mirrored(deletion.pruned, full, from, to, at) }
+  } else {
+    cut_remains(deletion, at)
+    cut_is_break(full, at)
+    cut_is_break(deletion.pruned, at)
+  }
+}
+
+// Whether a term fits depends only on the breaks at its two ends, and on the names.
+proof fn fits_between_breaks(
+  setting: Setting,
+  vocabulary: Vocabulary,
+  chars: [Char],
+  term: Occurrence,
+) {
+  require setting.is_sound(),
+    chars.size == setting.text.size,
+    term.is_real(chars, vocabulary.finder.keys)
+  claim vocabulary.fits(chars, setting.best.chosen, term)
+    == (setting.breaks_at(term.start)
+      and setting.breaks_at(term.end)
+      and every at in term.start..term.end { not setting.lexicon.is_in_name(setting.text, at) })
+
+  names_are_words(setting.lexicon, setting.text, setting.best.chosen)
+}
+
+proof fn fits_agree(deletion: Deletion, before: Draft, after: Draft, term: Occurrence) {
+  vocabulary = deletion.vocabulary
+
+  require deletion.is_fair(), deletion.full.gives(before), deletion.pruned.gives(after)
+
+  claim vocabulary.fits(before.chars, deletion.full.best.chosen, term)
+    == vocabulary.fits(before.chars, deletion.pruned.best.chosen, term)
+
+  if term.is_real(before.chars, vocabulary.finder.keys) {
+    prove every word in deletion.full.best.words {
+      if deletion.is_spare(word) {
+        not (word.start < term.start < word.end) and not (word.start < term.end < word.end)
+      }
+    } by {
+      term_clears_spare(deletion, before, after, term, word)
+    }
+
+    breaks_agree(deletion, term.start)
+    breaks_agree(deletion, term.end)
+    fits_between_breaks(deletion.full, vocabulary, before.chars, term)
+    fits_between_breaks(deletion.pruned, vocabulary, before.chars, term)
+  }
+}
+
+// There's only one way to pick terms, as an induction from the left shows.
+proof fn picks_are_unique(
+  vocabulary: Vocabulary,
+  chars: [Char],
+  words: [Word],
+  one: [Occurrence],
+  other: [Occurrence],
+  count: Int,
+) {
+  require vocabulary.picks(chars, words, one),
+    vocabulary.picks(chars, words, other),
+    0 <= count <= max(one.size, other.size)
+  decreases count
+  claim count <= one.size and count <= other.size and one[..count] == other[..count]
+
+  if count > 0 {
+    picks_are_unique(vocabulary, chars, words, one, other, count - 1)
+    if count <= one.size {
+      next_is_no_later(vocabulary, chars, words, one, other, count - 1)
+    }
+
+    if count <= other.size {
+      next_is_no_later(vocabulary, chars, words, other, one, count - 1)
+    }
+
+    prove count <= one.size and count <= other.size
+    prove one[count - 1] == other[count - 1]
+  }
+}
+
+proof fn next_is_no_later(
+  vocabulary: Vocabulary,
+  chars: [Char],
+  words: [Word],
+  one: [Occurrence],
+  other: [Occurrence],
+  count: Int,
+) {
+  require vocabulary.picks(chars, words, one), vocabulary.picks(chars, words, other)
+  require 0 <= count < one.size, count <= other.size, one[..count] == other[..count]
+  claim count < other.size
+    and (other[count].start < one[count].start or displaces(other[count], one[count]))
+
+  if other.find_where(term => displaces(term, one[count])) is some(index) {
+    if index < count { prove one[index] == other[index] }
+  }
+}
+
+// Whether each of these marks is among the others: in the same place, with the same guess and the
+// same choices.
+pub spec fn are_among(marks: [Mark], others: [Mark]) -> Bool {
+  every mark in marks {
+    any other in others { are_alike(mark, other) }
+  }
+}
+
+spec fn are_alike(mark: Mark, other: Mark) -> Bool {
+  mark.source_at == other.source_at
+    and mark.start == other.start
+    and mark.end == other.end
+    and mark.choices.first() == other.choices.first()
+    and every form: Char { mark.choices.has(form) == other.choices.has(form) }
+}
+
+proof fn mark_is_kept(one: Setting, draft: Draft, other: Setting, other_draft: Draft, mark: Mark) {
+  require one.gives(draft),
+    other.gives(other_draft),
+    draft.marks.has(mark),
+    agree(draft, mark.source_at, other_draft, mark.source_at)
+  claim any twin in other_draft.marks { are_alike(mark, twin) }
+
+  prove mark.choices[1] != mark.choices[0] and lists(draft, mark.source_at, mark.choices[1])
+
+  if other_draft.marks.first_where(each => each.source_at == mark.source_at) is some(twin) {
+    prove every form: Char { mark.choices.has(form) == lists(draft, mark.source_at, form) }
+    prove every form: Char {
+      twin.choices.has(form) == lists(other_draft, mark.source_at, form)
+    }
+
+    prove are_alike(mark, twin)
+  }
+}
+
+// The same terms move alike marks to the same places.
+proof fn moved_alike(
+  vocabulary: Vocabulary,
+  found: [Occurrence],
+  draft: Draft,
+  output: Draft,
+  other: Draft,
+  other_output: Draft,
+) {
+  require draft.chars == other.chars, are_among(draft.marks, other.marks)
+  require vocabulary.rewrites(draft, found, output.chars, output.marks),
+    vocabulary.rewrites(other, found, other_output.chars, other_output.marks)
+  claim are_among(output.marks, other_output.marks)
+
+  prove every index, mark in output.marks {
+    any twin in other_output.marks { are_alike(mark, twin) }
+  } by {
+    if other.marks.find_where(each => are_alike(draft.marks[index], each)) is some(at) {
+      prove are_alike(mark, other_output.marks[at])
+    }
+  }
+}
+
+pub proof fn outputs_agree(
+  deletion: Deletion,
+  before: Draft,
+  after: Draft,
+  output: Draft,
+  new_output: Draft,
+) {
+  vocabulary = deletion.vocabulary
+  words = deletion.full.best.chosen
+  new_words = deletion.pruned.best.chosen
+
+  require deletion.is_fair(), deletion.full.gives(before), deletion.pruned.gives(after)
+  require vocabulary.gives(before, words, output.chars, output.marks),
+    vocabulary.gives(after, new_words, new_output.chars, new_output.marks)
+
+  claim output.chars == new_output.chars
+  claim are_among(output.marks, new_output.marks) and are_among(new_output.marks, output.marks)
+
+  prove every at in 0..before.chars.size { agree(before, at, after, at) } by {
+    drafts_agree(deletion, before, after, at)
+  }
+
+  prove before.chars == after.chars
+  prove every mark in before.marks {
+    any twin in after.marks { are_alike(mark, twin) }
+  } by {
+    mark_is_kept(deletion.full, before, deletion.pruned, after, mark)
+  }
+
+  prove every mark in after.marks {
+    any twin in before.marks { are_alike(mark, twin) }
+  } by {
+    mark_is_kept(deletion.pruned, after, deletion.full, before, mark)
+  }
+
+  prove every term: Occurrence {
+    vocabulary.fits(before.chars, words, term) == vocabulary.fits(after.chars, new_words, term)
+  } by {
+    fits_agree(deletion, before, after, term)
+  }
+
+  prove every found: List<Occurrence> {
+    every new_found: List<Occurrence> {
+      if vocabulary.picks(before.chars, words, found)
+          and vocabulary.rewrites(before, found, output.chars, output.marks)
+          and vocabulary.picks(after.chars, new_words, new_found)
+          and vocabulary.rewrites(after, new_found, new_output.chars, new_output.marks) {
+        output.chars == new_output.chars
+          and are_among(output.marks, new_output.marks)
+          and are_among(new_output.marks, output.marks)
+      }
+    }
+  } by {
+    picks_are_unique(
+      vocabulary,
+      before.chars,
+      words,
+      found,
+      new_found,
+      max(found.size, new_found.size),
+    )
+    prove found == new_found
+    moved_alike(vocabulary, found, before, output, after, new_output)
+    moved_alike(vocabulary, found, after, new_output, before, output)
+  }
+}
