@@ -8,8 +8,6 @@ pub module
 
 must only panic explicitly
 
-part proofs/deleting
-
 import ./core/display
 import ./core/draft { Draft }
 import ./core/entries
@@ -54,23 +52,21 @@ pub data Conversion { text: Text, marks: List<Mark> }
 pub fn Conversion.marked(self, open: Str = "[", close: Str = "]") -> Text {
   spec chars = @text.char_list()
 
-  require @has_marks_inside()
-  claim never panics
   claim if display.are_in_order(@marks, chars.size) {
     result.char_list()
       == display.delimited(chars, @marks, open.char_list(), close.char_list(), chars.size)
   }
 
-  Text.from_chars(display.delimit(@text.char_list(), @marks, open.char_list(), close.char_list()))
-}
+  all = @text.char_list()
+  if not @marks.all(mark => mark.start <= mark.end <= all.size) {
+    panic("a mark is outside the text")
+  }
 
-fn Conversion.has_marks_inside(self) -> Bool {
-  size = @text.char_count()
-  @marks.all(mark => mark.start <= mark.end <= size)
+  Text.from_chars(display.delimit(all, @marks, open.char_list(), close.char_list()))
 }
 
 // Build one for each direction, and use it for any number of texts.
-pub type Converter { lexicon: Lexicon, vocabulary: Vocabulary }
+pub type Converter { internal readonly lexicon: Lexicon, internal readonly vocabulary: Vocabulary }
 
 pub fn Converter.new(take tables: Tables) -> Converter {
   claim result.lexicon.phrases == (old tables).phrases
@@ -98,7 +94,7 @@ pub fn Converter.convert(self, text: Str) -> Conversion {
   claim @lexicon.is_best(input, division) and division.breaks_ties()
   claim plain.converts(@lexicon, input, division)
   claim @vocabulary.gives(plain, division.chosen, output, result.marks)
-  claim display.are_in_order(result.marks, output.size) and result.has_marks_inside()
+  claim display.are_in_order(result.marks, output.size)
 
   // Whatever the tables say, names and other scripts come back whole and in order.
   claim any places: List<Size> {

@@ -151,7 +151,7 @@ pub fn Lexicon.possible_words(self, text: [Char]) -> List<Word> {
 
 // The word that a character is on its own.
 pub spec fn Lexicon.lone_word(self, text: [Char], at: Size) -> Word {
-  require at < text.size
+  require at < text.size <= Size.largest()
 
   Word {
     start: at,

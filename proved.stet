@@ -1,15 +1,25 @@
-// The rule about deleting redundant phrases, which compares two converters. Nothing here is public.
+// Rules that span several calls, proved on the package's own public functions. This file has no
+// "pub module" line, so users can't import it.
 
-part of hanzi
+import ./core/draft { Draft }
+import ./core/overlaps { Overlaps }
+import ./core/proofs/deletion
+import ./core/proofs/same_terms { are_among, outputs_agree }
+import ./core/proofs/twins { Setting }
+import ./core/redundancy
+import ./hanzi { Conversion, Converter, Phrase, Tables }
 
-import ../core/overlaps { Overlaps }
-import ../core/proofs/deletion
-import ../core/proofs/same_terms { are_among, outputs_agree }
-import ../core/proofs/twins { Setting }
+// Whatever `convert` returns can be shown.
+pub fn convert_and_show(converter: Converter, text: Str, open: Str, close: Str) -> Text {
+  claim never panics
+  claim terminates
+
+  converter.convert(text).marked(open, close)
+}
 
 // Converts a text with the tables as they are, and again after deleting any of the phrases that
 // `redundant_phrases` lists: those whose indexes are in `unwanted`.
-fn convert_before_and_after(
+pub fn convert_before_and_after(
   tables: Tables,
   unwanted: [Size],
   text: Str,
