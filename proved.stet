@@ -1,13 +1,15 @@
 // Rules that span several calls, proved on the package's own public functions. This file has no
 // "pub module" line, so users can't import it.
 
+import ./core/division { Division, is_covered }
 import ./core/draft { Draft }
+import ./core/lexicon { Lexicon, listed_for }
 import ./core/overlaps { Overlaps }
 import ./core/proofs/deletion
 import ./core/proofs/same_terms { are_among, outputs_agree }
 import ./core/proofs/twins { Setting }
 import ./core/redundancy
-import ./hanzi { Conversion, Converter, Phrase, Tables }
+import ./hanzi { Character, Conversion, Converter, Phrase, Tables }
 
 // Whatever `convert` returns can be shown.
 pub fn convert_and_show(converter: Converter, text: Str, open: Str, close: Str) -> Text {
@@ -15,6 +17,84 @@ pub fn convert_and_show(converter: Converter, text: Str, open: Str, close: Str) 
   claim terminates
 
   converter.convert(text).marked(open, close)
+}
+
+// Converts a text with a character table alone.
+pub fn convert_by_characters(characters: List<Character>, text: Str) -> Conversion {
+  spec input = text.char_list()
+  spec output = result.text.char_list()
+
+  // A character becomes the first counterpart in its first row, or stays if it has no row.
+  claim every at, char in input {
+    output.get(at) == (characters.first_where(row => row.source == char)?.counterparts[0] else char)
+  }
+
+  // It's marked just when its rows give it some other counterpart too.
+  claim every at, char in input {
+    (any mark in result.marks { mark.source_at == at }) == any row in characters {
+      row.source == char and any form in row.counterparts { output.get(at) != form }
+    }
+  }
+
+  converter = Converter(Tables { characters })
+  converted = converter.convert(text)
+  source = text.char_list()
+  best = converter.lexicon.divide(source)
+  plain = Draft(converter.lexicon, source, best)
+  prove converted.text.char_list() == plain.chars and converted.marks == plain.marks
+  prove every at in 0..source.size { follows_rows(plain, at, characters, source[at]) } by {
+    converts_alone(converter.lexicon, characters, source, best, plain, at)
+  }
+
+  converted
+}
+
+spec fn follows_rows(draft: Draft, at: Int, characters: [Character], char: Char) -> Bool {
+  draft.chars.get(at)
+      == (characters.first_where(row => row.source == char)?.counterparts[0] else char)
+    and (any mark in draft.marks { mark.source_at == at }) == any row in characters {
+      row.source == char and any form in row.counterparts { draft.chars.get(at) != form }
+    }
+}
+
+proof fn converts_alone(
+  lexicon: Lexicon,
+  characters: [Character],
+  text: [Char],
+  best: Division,
+  draft: Draft,
+  at: Int,
+) {
+  require lexicon.phrases.is_empty(), lexicon.names().is_empty(), lexicon.has_characters(characters)
+  require lexicon.explains(text, best, none),
+    draft.converts(lexicon, text, best),
+    0 <= at < text.size
+  claim follows_rows(draft, at, characters, text[at])
+
+  forms = lexicon.lone_forms(text[at])
+  is_covered(best.chosen, text.size, at)
+  lists_the_rows(characters, text[at])
+  prove every word in best.contenders {
+    word.kind is :character and lexicon.forms(text, word, at) == forms
+  }
+
+  prove draft.chars.get(at) == forms.first()
+  if draft.marks.first_where(each => each.source_at == at) is some(mark) {
+    prove mark.choices[1] != mark.choices[0] and forms.has(mark.choices[1])
+  } else {
+    prove every form in forms { draft.chars.get(at) == form }
+  }
+}
+
+proof fn lists_the_rows(characters: [Character], char: Char) {
+  claim listed_for(characters, char).first()
+    == characters.first_where(row => row.source == char)?.counterparts[0]
+  claim every form: Char {
+    listed_for(characters, char).has(form)
+      == any row in characters { row.source == char and row.counterparts.has(form) }
+  }
+
+  if characters.size > 0 { lists_the_rows(characters[..characters.size - 1], char) }
 }
 
 // Converts a text with the tables as they are, and again after deleting any of the phrases that

@@ -58,10 +58,17 @@ pub type Phrase {
 // With no weight, a phrase weighs the square of its length, so that it beats any of its own parts
 // that have none either.
 pub fn Phrase.new(source: Str, target: Str, weight: Int? = none) -> Phrase fails BadEntry {
+  spec left = source.char_list()
+  spec right = target.char_list()
+  spec given_or_square = weight else { left.size * left.size }
+
+  claim succeeds
+    == (left.size == right.size > 0
+      and 1 <= given_or_square <= Int.max_value()
+      and every at, char in left { char == right[at] or (is_han(char) and is_han(right[at])) })
+
   claim if succeeds {
-    result.source == source.char_list()
-      and result.target == target.char_list()
-      and result.weight == (weight else { source.char_count() * source.char_count() })
+    result.source == left and result.target == right and result.weight == given_or_square
   }
 
   from = source.char_list()
