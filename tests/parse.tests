@@ -1,4 +1,6 @@
 import hanzi { BadEntry, BadLine, Character, Phrase, Term }
+import random
+import ./worlds { World }
 
 test "a table may have comments, blank lines, tabs, wide spaces, CR LF and a byte order mark" {
   table = "\u{feff}# Characters\r\n发\t發 髮\r\n\r\n  头\u{3000}頭 "
@@ -49,4 +51,26 @@ test "a refusal says which line, counting those that were skipped" {
     == "line 3: the entry \"内存\" should have as many characters on the right as on the left"
   terms = "{hanzi.parse_vocabulary("軟件 軟體\n內存").size}" catch e { "{e}" }
   expect terms == "line 2: the entry \"內存\" needs some text on both sides"
+}
+
+test "tables that are written out read back, with every entry in its place" (seed: u64) {
+  var rng = random.new(seed)
+  world = World.random(edit rng)
+  gap = each(" ", "\t", " \u{3000}")
+  end = each("\n", "\r\n", "\n\n# 发 發\n")
+  var phrase_lines = "", phrases = List<Phrase>(), term_lines = "", terms = List<Term>()
+  for row in world.phrases {
+    (source, target) = (Text.from_chars(row.source), Text.from_chars(row.target))
+    phrase_lines.add("{source}{gap}{target}{gap}{row.weight}{end}")
+    phrases.push(Phrase(source, target, row.weight))
+  }
+
+  for (from, to) in world.terms {
+    (source, target) = (Text.from_chars(from), Text.from_chars(to))
+    term_lines.add("{source}{gap}{target}{end}")
+    terms.push(Term(source, target))
+  }
+
+  expect hanzi.parse_phrases(phrase_lines) == phrases
+  expect hanzi.parse_vocabulary(term_lines) == terms
 }

@@ -73,6 +73,26 @@ test "phrases that can only matter by where they divide a text are listed apart"
   expect found.map(phrase => "{phrase}") == ["回头 回頭 4", "海内 海內 4"]
 }
 
+test "a phrase is listed apart just when it isn't redundant, but alone converts the same without its entry" (
+  seed: u64,
+) {
+  var rng = random.new(seed)
+  world = World { ..World.random(edit rng), terms: [] }
+  full = world.converter()
+  listed = full.redundant_phrases().map(found => found.index)
+  var expected = List<Text>()
+  for index, row in world.phrases {
+    var pruned = copy world
+    pruned.phrases.remove(index)
+    source = Text.from_chars(row.source)
+    if not listed.has(index) and pruned.converter().convert(source) == full.convert(source) {
+      expected.push("{source} {Text.from_chars(row.target)} {row.weight}")
+    }
+  }
+
+  expect full.boundary_phrases().map(phrase => "{phrase}") == expected
+}
+
 // Strings the tables' entries together, with each one cut short or not, so that they overlap.
 fn tricky_text(edit rng: random.Rng, world: World) -> Text {
   var text = List<Char>()
