@@ -41,7 +41,6 @@ pub fn convert_by_characters(characters: List<Character>, text: Str) -> Conversi
   source = text.char_list()
   best = converter.lexicon.divide(source)
   plain = Draft(converter.lexicon, source, best)
-  prove converted.text.char_list() == plain.chars and converted.marks == plain.marks
   prove every at in 0..source.size { follows_rows(plain, at, characters, source[at]) } by {
     converts_alone(converter.lexicon, characters, source, best, plain, at)
   }
@@ -140,7 +139,6 @@ pub fn convert_before_and_after(
   output = Draft { chars: before.text.char_list(), marks: before.marks }
   new_output = Draft { chars: after.text.char_list(), marks: after.marks }
   prove identical(full.vocabulary, pruned.vocabulary)
-  prove full.lexicon.names() == pruned.lexicon.names()
   prove deletion.is_pruned(full.lexicon, pruned.lexicon, kept)
   prove every overlaps: Overlaps {
     if redundancy.justifies(overlaps, full.lexicon, full.vocabulary, listed) {

@@ -36,7 +36,6 @@ pub fn delimit(chars: [Char], marks: [Mark], open: [Char], close: [Char]) -> Lis
 
   var shown = List<Char>(), done: Size = 0
   for index, mark in marks {
-    invariant done <= chars.size
     invariant if are_in_order(marks, chars.size) {
       done == (if index == 0 { 0 } else { marks[index - 1].end })
         and shown == delimited(chars, marks, open, close, done)

@@ -138,7 +138,6 @@ pub fn divide(size: Size, words: [Word]) -> Division {
     if endings.first_words[word.end] is some(index) { prove best.contenders.has(words[index]) }
   }
 
-  prove best.is_explained(size)
   prove every word in best.contenders {
     any other: List<Word> {
       is_made_of(other, size, words) and best.ties_with(other) and other.has(word)
@@ -162,6 +161,8 @@ fn best_endings(size: Size, words: [Word]) -> Endings {
   for index, word in reverse words {
     // None of the words so far can improve on the total at its start.
     invariant totals[size] == 0 and bounds_all(totals, words[index..])
+
+    // Each place's first word is the longest tight one, and then the one that's listed first.
     invariant are_bounded(totals) and prefers(first_words, totals, words, index)
     invariant every later in index..words.size {
       words[later].start <= size and first_words[words[later].start] is not none
@@ -227,8 +228,6 @@ fn contenders(totals: [Total], words: [Word]) -> List<Word> {
     invariant every at in 0..totals.size {
       if is_reached[at] { leads_to(found, at) }
     }
-
-    invariant every each in found { is_tight(totals, each) and is_reached[each.start] }
 
     if is_reached[word.start] and totals[word.end] + word.weight == totals[word.start] {
       is_reached[word.end] = true

@@ -134,9 +134,6 @@ fn spell(lexicon: Lexicon, text: [Char], chosen: [Word]) -> List<Char> {
 
   var chars = List<Char>()
   for index, word in chosen {
-    invariant covers(chosen[..index], chars.size)
-    invariant follows(chars, lexicon, text, chosen[..index]) and spares(chars, lexicon, text)
-
     for at in word.start..word.end {
       invariant chars.size == at
       invariant follows(chars, lexicon, text, chosen[..index]) and spares(chars, lexicon, text)

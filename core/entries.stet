@@ -183,7 +183,6 @@ fn other_scripts(chars: [Char]) -> List<Size> {
   for at, char in chars {
     invariant found
       == range_list(0, at).filter(each => chars.get(each) is some(other) and not is_han(other))
-    invariant every each in found { each < at and not is_han(chars[each]) }
 
     if not is_han(char) { found.push(at) }
   }

@@ -272,7 +272,5 @@ pub proof fn names_are_words(lexicon: Lexicon, text: [Char], words: [Word]) {
     if lexicon.is_in_name(text, at) {
       any word in words { word.start == at and word.kind is :protected }
     }
-  } by {
-    is_covered(words, text.size, at)
   }
 }

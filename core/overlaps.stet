@@ -93,11 +93,7 @@ fn Links.cross_all(edit self, endings: [Size], beginnings: [Size]) {
   claim @joins(endings, beginnings) and @extends(old self)
 
   all = endings + beginnings
-  for count, index in all {
-    invariant @extends(old self) and every each in all[..count] { @crosses(endings[0], each) }
-
-    @cross(endings[0], index)
-  }
+  for index in all { @cross(endings[0], index) }
 }
 
 fn Parts.new(phrases: [Phrase]) -> Parts {

@@ -48,12 +48,6 @@ pub fn redundant_phrases(lexicon: Lexicon, vocabulary: Vocabulary) -> List<Redun
   has_no_effect = without_effect(lexicon, vocabulary, overlaps)
   var found = List<RedundantPhrase>()
   for index, phrase in lexicon.phrases {
-    invariant every done in 0..index {
-      if is_never_chosen(lexicon, done) {
-        any each in found { each.index == done }
-      }
-    }
-
     invariant every each in found {
       lexicon.phrases.get(each.index) == each.phrase
         and is_reason(each.reason, lexicon, vocabulary, overlaps, each.index)
@@ -132,7 +126,6 @@ fn without_effect(lexicon: Lexicon, vocabulary: Vocabulary, overlaps: Overlaps) 
   blocks_term = may_block_term(lexicon.phrases, vocabulary)
   var group_matters = List.filled(lexicon.phrases.size, false)
   for index, phrase in lexicon.phrases {
-    invariant group_matters.size == lexicon.phrases.size
     invariant every done, each in lexicon.phrases[..index] {
       group_matters[overlaps.groups[done]] or (restates(lexicon, each) and not blocks_term[done])
     }
@@ -220,13 +213,6 @@ fn cuts_term(
   prove every term in vocabulary.terms {
     every count in 0..target.size {
       not runs_into(target, term.source, count) and not runs_into(term.source, target, count)
-    }
-  } by {
-    if 0 < count < term.source.size {
-      rest = target.size - count
-      prove 1 <= rest < target.size
-      prove heads.has(term.source[..count]) and tails.has(term.source[term.source.size - count..])
-      prove not heads.has(target[rest..]) and not tails.has(target[..count])
     }
   }
 

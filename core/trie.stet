@@ -155,11 +155,8 @@ pub fn Trie.occurrences_at(self, text: [Char], start: Size) -> List<Occurrence> 
     }
 
     node = @children.get((node, text[at])) else break
-    for index, key in @keys_at[node] {
+    for key in @keys_at[node] {
       invariant are_in_order(found)
-      invariant every each in found {
-        each.end <= at or (each.end == at + 1 and @keys_at[node][..index].has(each.key))
-      }
 
       found.push(Occurrence { start, end: at + 1, key })
     }

@@ -130,6 +130,8 @@ pub fn Vocabulary.apply(self, take draft: Draft, words: [Word]) -> Draft {
   var output = Draft { chars: [], marks: [] }, done: Size = 0
   for index, term in found {
     invariant done == if index == 0 { 0 } else { found[index - 1].end }
+
+    // The output is right up to the end of the last term.
     invariant @has_rewritten(draft, found, output, done)
 
     @keep(edit output, draft, found, done, term.start)
@@ -237,7 +239,6 @@ fn Vocabulary.keep(
   output.chars.extend(draft.chars[from..to])
   first = marks_before(draft, from)
   for index in first..marks_before(draft, to) {
-    invariant output.chars == @written(draft.chars, found, to)
     invariant output.marks.size == index and @has_moved(draft, found, output.marks)
 
     mark = draft.marks[index]
@@ -258,12 +259,10 @@ fn Vocabulary.replace(
   claim @has_rewritten(draft, found, output, term.end)
 
   proof written_as_target(self, draft.chars, found, term, term.end)
-  proof only_term(found, term)
   start = output.chars.size
   output.chars.extend(@terms[term.key].target)
   first = marks_before(draft, term.start)
   for index in first..marks_before(draft, term.end) {
-    invariant output.chars == @written(draft.chars, found, term.end)
     invariant output.marks.size == index and @has_moved(draft, found, output.marks)
 
     output.marks.push(Mark { ..draft.marks[index], start, end: output.chars.size })

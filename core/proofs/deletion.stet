@@ -96,8 +96,6 @@ pub proof fn restores(deletion: Deletion, word: Word) {
   claim deletion.full.best.words.has(deletion.restored(word))
   claim is_twin(deletion.pruned, word, deletion.full, deletion.restored(word), 0)
   claim deletion.restored(word).rank() == deletion.pruned.origin(word)
-
-  prove deletion.full.lexicon.allows(deletion.full.text, deletion.restored(word))
 }
 
 // Any other phrase that was deleted repeats an earlier one, and the first of those was kept.
@@ -143,7 +141,6 @@ proof fn has_kept_twin(deletion: Deletion, word: Word) {
       prove is_twin(deletion.full, word, deletion.pruned, renumbered(word, index), 0)
     }
   } else {
-    prove deletion.pruned.lexicon.allows(deletion.full.text, word)
     prove is_twin(deletion.full, word, deletion.pruned, word, 0)
   }
 }
@@ -218,10 +215,14 @@ pub proof fn stretch_is_mirrored(deletion: Deletion, at: Int) {
 
   from = deletion.stretch_start(at)
   to = deletion.stretch_end(at)
+
+  // No word crosses the stretch's start, before the deletion or after it.
   edge_is_cut(deletion, from)
-  edge_is_cut(deletion, to)
   cut_remains(deletion, from)
-  cut_remains(deletion, to)
+
+  // Nor does any cross its end.
+  edge_is_cut(deletion, to)
+  cut_remains(deletion, to)  // The pruned words are among the full ones.
   prove every word in deletion.full.best.contenders {
     if from <= word.start < to {
       any twin in deletion.pruned.best.words {
@@ -257,12 +258,9 @@ proof fn idle_form(deletion: Deletion, idle: Word, phrase: Phrase, word: Word, a
     form == phrase.target[at - idle.start]
   }
 
-  prove phrase.source[at - idle.start] == full.text[at]
   prove full.lexicon.lone_forms(full.text[at]).first() == phrase.target[at - idle.start]
   if full.lexicon.phrases.get(word.rank()) is some(other) and word != idle {
     overlap_is_known(full.lexicon, deletion.overlaps, full.text, idle, word)
-    prove other.source[at - word.start] == full.text[at]
-    prove full.lexicon.lone_forms(full.text[at]).first() == other.target[at - word.start]
   }
 }
 
@@ -394,7 +392,7 @@ proof fn mirrors_without_entry(deletion: Deletion, whole: Word, phrase: Phrase, 
 
   lost_has_cuts(deletion, whole, phrase)
   cut_remains(deletion, whole.start)
-  cut_remains(deletion, whole.end)
+  cut_remains(deletion, whole.end)  // Both of the phrase's ends are still cuts.
   prove every word in best.contenders {
     any twin in pruned.best.words { is_twin(alone, word, pruned, twin, whole.start) }
   } by {
@@ -406,9 +404,6 @@ proof fn mirrors_without_entry(deletion: Deletion, whole: Word, phrase: Phrase, 
     }
 
     has_kept_twin(deletion, placed)
-    if pruned.best.words.first_where(each => is_twin(full, placed, pruned, each, 0)) is some(twin) {
-      prove is_twin(alone, word, pruned, twin, whole.start)
-    }
   }
 
   prove every word in pruned.best.contenders {

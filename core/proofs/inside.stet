@@ -44,8 +44,6 @@ pub proof fn same_inside(lexicon: Lexicon, text: [Char], whole: Word, phrase: Ph
   }
 
   holds_no_name(lexicon, text, whole, phrase)
-  prove phrase.source[inner.start..inner.end]
-    == text[whole.start + inner.start..whole.start + inner.end]
 }
 
 // Whether the setting has all the words that the tables allow within this one.
@@ -74,7 +72,6 @@ proof fn could_stand_in(setting: Setting, whole: Word, phrase: Phrase, other: [W
   if other.last() is some(last) {
     could_stand_in(setting, whole, phrase, other[..other.size - 1], last.start)
     same_inside(setting.lexicon, setting.text, whole, phrase, last)
-    prove setting.best.words.has(shifted(last, whole.start))
   }
 }
 

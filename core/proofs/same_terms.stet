@@ -79,6 +79,8 @@ proof fn breaks_agree(deletion: Deletion, at: Int) {
     stretch_is_mirrored(deletion, at)
     from = deletion.stretch_start(at)
     to = deletion.stretch_end(at)
+
+    // A break in either division is also in the other.
     if full.breaks_at(at) { break_is_mirrored(full, deletion.pruned, from, to, at) }
     if deletion.pruned.breaks_at(at) { break_is_mirrored(deletion.pruned, full, from, to, at) }
   } else {
@@ -151,12 +153,10 @@ proof fn picks_are_unique(
       next_is_no_later(vocabulary, chars, words, one, other, count - 1)
     }
 
+    // The same holds the other way round, so the next terms are equal.
     if count <= other.size {
       next_is_no_later(vocabulary, chars, words, other, one, count - 1)
     }
-
-    prove count <= one.size and count <= other.size
-    prove one[count - 1] == other[count - 1]
   }
 }
 
@@ -172,10 +172,6 @@ proof fn next_is_no_later(
   require 0 <= count < one.size, count <= other.size, one[..count] == other[..count]
   claim count < other.size
     and (other[count].start < one[count].start or displaces(other[count], one[count]))
-
-  if other.find_where(term => displaces(term, one[count])) is some(index) {
-    if index < count { prove one[index] == other[index] }
-  }
 }
 
 // Whether each of these marks is among the others: in the same place, with the same guess and the
@@ -202,15 +198,6 @@ proof fn mark_is_kept(one: Setting, draft: Draft, other: Setting, other_draft: D
   claim any twin in other_draft.marks { are_alike(mark, twin) }
 
   prove mark.choices[1] != mark.choices[0] and lists(draft, mark.source_at, mark.choices[1])
-
-  if other_draft.marks.first_where(each => each.source_at == mark.source_at) is some(twin) {
-    prove every form: Char { mark.choices.has(form) == lists(draft, mark.source_at, form) }
-    prove every form: Char {
-      twin.choices.has(form) == lists(other_draft, mark.source_at, form)
-    }
-
-    prove are_alike(mark, twin)
-  }
 }
 
 // The same terms move alike marks to the same places.
@@ -226,14 +213,6 @@ proof fn moved_alike(
   require vocabulary.rewrites(draft, found, output.chars, output.marks),
     vocabulary.rewrites(other, found, other_output.chars, other_output.marks)
   claim are_among(output.marks, other_output.marks)
-
-  prove every index, mark in output.marks {
-    any twin in other_output.marks { are_alike(mark, twin) }
-  } by {
-    if other.marks.find_where(each => are_alike(draft.marks[index], each)) is some(at) {
-      prove are_alike(mark, other_output.marks[at])
-    }
-  }
 }
 
 pub proof fn outputs_agree(

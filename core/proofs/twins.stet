@@ -187,7 +187,6 @@ pub proof fn has_chosen_twin(
     has_chosen_twin(one, other, from, to, shift, index - 1)
   }
 
-  prove any rival in other.best.chosen { rival.start == word.start + shift }
   if other.best.chosen.first_where(each => each.start == word.start + shift) is some(rival) {
     chosen_alike(one, other, from, to, shift, word, rival)
   }

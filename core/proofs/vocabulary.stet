@@ -29,11 +29,6 @@ spec fn Vocabulary.has_rewritten(
     and @has_moved(draft, found, output.marks)
 }
 
-proof fn only_term(found: [Occurrence], term: Occurrence) {
-  require are_apart(found), found.has(term)
-  claim every at in term.start..term.end { term_at(found, at) == term }
-}
-
 proof fn written_as_is(
   vocabulary: Vocabulary,
   chars: [Char],
@@ -66,7 +61,6 @@ proof fn written_as_target(
   claim vocabulary.written(chars, found, to)
     == vocabulary.written(chars, found, term.start) + vocabulary.terms[term.key].target
 
-  only_term(found, term)
   if term.start + 1 < to { written_as_target(vocabulary, chars, found, term, to - 1) }
 }
 
@@ -102,12 +96,6 @@ proof fn units_ascend(
     or (unit_end(found, earlier) <= unit_start(found, later)
       and vocabulary.written(chars, found, unit_end(found, earlier)).size
         <= vocabulary.written(chars, found, unit_start(found, later)).size)
-
-  if term_at(found, earlier) is some(term) { only_term(found, term) }
-  if term_at(found, later) is some(term) { only_term(found, term) }
-  if unit_end(found, earlier) <= unit_start(found, later) {
-    written_grows(vocabulary, chars, found, unit_end(found, earlier), unit_start(found, later))
-  }
 }
 
 proof fn unit_is_written(vocabulary: Vocabulary, chars: [Char], found: [Occurrence], at: Int) {
@@ -116,7 +104,6 @@ proof fn unit_is_written(vocabulary: Vocabulary, chars: [Char], found: [Occurren
     < vocabulary.written(chars, found, unit_end(found, at)).size
     <= vocabulary.written(chars, found, chars.size).size
 
-  written_grows(vocabulary, chars, found, unit_end(found, at), chars.size)
   if term_at(found, at) is some(term) {
     written_as_target(vocabulary, chars, found, term, term.end)
   }
@@ -234,10 +221,6 @@ pub proof fn spares_fixed(
     } else {
       0
     })
-
-    prove every at, char in draft.chars {
-      if is_fixed[at] { term_at(found, at) is none or not is_han(char) }
-    }
 
     prove every at, char in draft.chars {
       if is_fixed[at] { chars.get(chosen[at]) == char }
