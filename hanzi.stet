@@ -65,7 +65,8 @@ pub fn Conversion.marked(self, open: Str = "[", close: Str = "]") -> Text {
   Text.from_chars(display.delimit(all, @marks, open.char_list(), close.char_list()))
 }
 
-// Build one for each direction, and use it for any number of texts.
+// Build one for each direction, and use it for any number of texts. The fields are `internal` so
+// that proved.stet can state rules about them.
 pub type Converter { internal readonly lexicon: Lexicon, internal readonly vocabulary: Vocabulary }
 
 pub fn Converter.new(take tables: Tables) -> Converter {
@@ -91,8 +92,12 @@ pub fn Converter.convert(self, text: Str) -> Conversion {
 
   claim never panics
   claim terminates
+
+  // The division is the best, and each character is converted by its word, and marked if in doubt.
   claim @lexicon.is_best(input, division) and division.breaks_ties()
   claim plain.converts(@lexicon, input, division)
+
+  // The vocabulary replaces whole words, and the marks move with the text.
   claim @vocabulary.gives(plain, division.chosen, output, result.marks)
   claim display.are_in_order(result.marks, output.size)
 

@@ -240,6 +240,7 @@ pub spec fn Lexicon.explains(self, text: [Char], best: Division, skipped: Int?) 
     }
 }
 
+// Returns the forms of `text[at]` in this word, without copying them.
 pub fn Lexicon.choices(self, text: [Char], word: Word, at: Size) -> [Char] {
   proved require not @forms(text, word, at).is_empty()
   claim result == @forms(text, word, at)

@@ -111,8 +111,10 @@ fn why_never_chosen(lexicon: Lexicon, index: Size) -> Redundancy? {
 }
 
 // Says of each phrase whether it's known to have no effect, for one of two reasons:
-// - All of its group only restate the character table, so how they divide a text can't matter.
-// - Nothing crosses it, so it's always divided as it is on its own, and there it isn't needed.
+// - It's idle: all of its group only restate the character table, so how they divide a text can't
+//   matter.
+// - It's aloof: nothing crosses it, so it's always divided as it is on its own, and there it isn't
+//   needed.
 //
 // Phrases that are never chosen still count as neighbors here. The user may keep one of those, and
 // it could be chosen once another has gone.
