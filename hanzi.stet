@@ -147,6 +147,16 @@ pub fn Converter.words(self, text: Str) -> List<Text> {
 //
 // It leaves out any that it can't be sure of, and may find more once those have been deleted.
 pub fn Converter.redundant_phrases(self) -> List<RedundantPhrase> {
+  // None that holds a name, is outweighed or repeats another is missed. That deleting them is safe
+  // is claimed in proved.stet.
+  claim every index in 0..@lexicon.phrases.size {
+    if reasons.is_never_chosen(@lexicon, index) {
+      any found in result { found.index == index }
+    }
+  }
+
+  claim every found in result { @lexicon.phrases.get(found.index) == found.phrase }
+
   redundancy.redundant_phrases(@lexicon, @vocabulary)
 }
 
