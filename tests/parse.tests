@@ -8,6 +8,13 @@ test "a table may have comments, blank lines, tabs, wide spaces, CR LF and a byt
   expect hanzi.parse_characters("").is_empty()
 }
 
+test "a table whose lines end in CR alone has a row on each" {
+  expect hanzi.parse_characters("头 頭\r国 國") == [Character('头', "頭"), Character('国', "國")]
+  expect hanzi.parse_phrases("# Phrases\r头发 頭髮\r") == [Phrase("头发", "頭髮")]
+  expect hanzi.parse_vocabulary("軟件 軟體\r內存 記憶體")
+    == [Term("軟件", "軟體"), Term("內存", "記憶體")]
+}
+
 test "a phrase's weight is optional, and is shared by the conversions on its line" {
   expect hanzi.parse_phrases("头发 頭髮\n下面 下面 下麵 7\n一出 一齣 一出\n3D打印 3D打印") == [
     Phrase("头发", "頭髮", 4),
