@@ -1,5 +1,6 @@
 import hanzi { BadEntry, BadLine, Character, Phrase, Term }
 import random
+import unicode
 import ./worlds { World }
 
 test "a table may have comments, blank lines, tabs, wide spaces, CR LF and a byte order mark" {
@@ -80,4 +81,29 @@ test "tables that are written out read back, with every entry in its place" (see
 
   expect hanzi.parse_phrases(phrase_lines) == phrases
   expect hanzi.parse_vocabulary(term_lines) == terms
+}
+
+fn white_space() -> List<Char> {
+  List
+    .filled_by(0x10000, code => Char.of(u32(code)))
+    .filter_map(char => char)
+    .filter(char => char.is_space())
+}
+
+fn is_gap(char: Char) -> Bool { char == '\t' or unicode.category(char) == :space_separator }
+
+test "a space or a tab parts a row's fields, and any other white space ends the row" {
+  gap = each(white_space().filter(is_gap))
+  end = each(white_space().filter(char => not is_gap(char)))
+  rows = "# 发{gap}發{end}头{gap}頭{end}{end}国{gap}國"
+  expect hanzi.parse_characters(rows) == [Character('头', "頭"), Character('国', "國")]
+  expect hanzi.parse_phrases(rows) == [Phrase("头", "頭"), Phrase("国", "國")]
+  expect hanzi.parse_vocabulary(rows) == [Term("头", "頭"), Term("国", "國")]
+  expect hanzi.parse_vocabulary("{rows}{end}内") fails BadLine { line_number: 5, .. }
+}
+
+// Python writes CR CR LF on Windows if it's given CR LF.
+test "a CR before a line's end isn't counted as another line" {
+  end = each("\r\n", "\r\r\n")
+  expect hanzi.parse_characters("头 頭{end}{end}国{end}") fails BadLine { line_number: 3, .. }
 }
