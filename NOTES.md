@@ -31,6 +31,7 @@
 - Text isn't normalized. A variation selector counts as a character, and stays where it is.
 - A name is protected wherever its characters appear in the input, even inside a word or another
   name. No phrase or term applies if it would cover any of them. An empty name protects nothing.
+- A table's lines may end in LF, CR LF, CR or any other line break that Unicode has.
 - A character that has several rows gets the counterparts of them all, in order.
 - A phrase may have several conversions, on one line or on several. The heaviest wins. Of equal ones
   the first is used, and the characters where they differ are marked.

@@ -1,5 +1,5 @@
-// Reads tables from text. A row is a source and one or more targets, with white space between them.
-// Blank lines, and those that begin with #, are skipped.
+// Reads tables from text. A row is a source and one or more targets, with spaces or tabs between
+// them. Blank lines, and those that begin with #, are skipped.
 
 import unicode
 import ./entries { BadEntry, Character, Phrase, Term, is_han }
@@ -43,7 +43,7 @@ fn rows<Entry: Owned>(
   entries_of: fn(Str, [Str]) -> List<Entry> fails BadEntry,
 ) -> List<Entry> fails BadLine {
   var all = List<Entry>()
-  for index, line in text.lines() {
+  for index, line in lines(text) {
     fields = unicode.words(line)
     source = fields.first() else continue
     if source.starts_with("#") { continue }
@@ -57,3 +57,11 @@ fn rows<Entry: Owned>(
 
   all
 }
+
+// Splits at every line break that Unicode has, since `Str.lines` only knows LF and CR LF. Any that
+// was left in a line would pass for a space, and join two rows. The trim makes CR CR LF one break.
+fn lines(text: Str) -> List<Str> {
+  text.lines().flat_map(line => unicode.split_where(line.trim_end(), is_line_break))
+}
+
+fn is_line_break(char: Char) -> Bool { char is '\n'..='\r' | '\u{85}' | '\u{2028}' | '\u{2029}' }
