@@ -73,6 +73,13 @@ test "phrases that can only matter by where they divide a text are listed apart"
   expect found.map(phrase => "{phrase}") == ["回头 回頭 4", "海内 海內 4"]
 }
 
+test "a phrase that keeps a regional term out of its own middle isn't listed apart" {
+  poem = converter("海内存知己 海內存知己", "內存 記憶體")
+  expect poem.convert("海内存知己").text == "海內存知己"
+  expect converter("", "內存 記憶體").convert("海内存知己").text == "海記憶體知己"
+  expect poem.boundary_phrases().is_empty()
+}
+
 test "a phrase is listed apart just when it isn't redundant, but alone converts the same without its entry" (
   seed: u64,
 ) {
