@@ -80,24 +80,33 @@ test "a phrase that keeps a regional term out of its own middle isn't listed apa
   expect poem.boundary_phrases().is_empty()
 }
 
+// Whether a text converts the same by both, before the vocabulary and after it.
+fn agree_on(text: Str, one: World, other: World) -> Bool {
+  one.converter().convert(text) == other.converter().convert(text)
+    and World { ..one, terms: [] }.converter().convert(text)
+      == World { ..other, terms: [] }.converter().convert(text)
+}
+
 test "a phrase is listed apart just when it isn't redundant, but alone converts the same without its entry" (
   seed: u64,
 ) {
   var rng = random.new(seed)
-  world = World { ..World.random(edit rng), terms: [] }
-  full = world.converter()
-  listed = full.redundant_phrases().map(found => found.index)
-  var expected = List<Text>()
-  for index, row in world.phrases {
-    var pruned = copy world
-    pruned.phrases.remove(index)
-    source = Text.from_chars(row.source)
-    if not listed.has(index) and pruned.converter().convert(source) == full.convert(source) {
-      expected.push("{source} {Text.from_chars(row.target)} {row.weight}")
+  for _ in 0..10 {
+    world = World.random(edit rng)
+    full = world.converter()
+    listed = full.redundant_phrases().map(found => found.index)
+    var expected = List<Text>()
+    for index, row in world.phrases {
+      var pruned = copy world
+      pruned.phrases.remove(index)
+      source = Text.from_chars(row.source)
+      if not listed.has(index) and agree_on(source, world, pruned) {
+        expected.push("{source} {Text.from_chars(row.target)} {row.weight}")
+      }
     }
-  }
 
-  expect full.boundary_phrases().map(phrase => "{phrase}") == expected
+    expect full.boundary_phrases().map(phrase => "{phrase}") == expected
+  }
 }
 
 // Strings the tables' entries together, with each one cut short or not, so that they overlap.
