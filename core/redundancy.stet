@@ -68,7 +68,7 @@ pub fn boundary_phrases(lexicon: Lexicon, vocabulary: Vocabulary) -> List<Phrase
   var found = List<Phrase>()
   for index, phrase in lexicon.phrases {
     is_redundant = has_no_effect[index] or why_never_chosen(lexicon, index) is not none
-    if not is_redundant and is_same_without(lexicon, index) { found.push(phrase) }
+    if not is_redundant and is_same_without(lexicon, vocabulary, index) { found.push(phrase) }
   }
 
   found
@@ -139,7 +139,8 @@ fn without_effect(lexicon: Lexicon, vocabulary: Vocabulary, overlaps: Overlaps) 
 
   List.filled_by(lexicon.phrases.size, index => {
     is_apart = not overlaps.is_crossed[index] and not blocks_term[index]
-    not group_matters[overlaps.groups[index]] or (is_apart and is_same_without(lexicon, index))
+    not group_matters[overlaps.groups[index]]
+      or (is_apart and is_same_without(lexicon, vocabulary, index))
   })
 }
 
@@ -155,14 +156,18 @@ fn restates_characters(lexicon: Lexicon, phrase: Phrase) -> Bool {
   true
 }
 
-// Whether the phrase on its own gets the same characters and marks without its entry.
-fn is_same_without(lexicon: Lexicon, index: Size) -> Bool {
+// Whether the phrase on its own gets the same characters and marks without its entry, both before
+// the vocabulary and after it.
+fn is_same_without(lexicon: Lexicon, vocabulary: Vocabulary, index: Size) -> Bool {
   proved require index < lexicon.phrases.size
   claim if result { is_needless(lexicon, lexicon.phrases[index].source, index) }
 
   text = lexicon.phrases[index].source
-  with_it = Draft(lexicon, text, lexicon.divide(text))
-  with_it == Draft(lexicon, text, lexicon.divide_without(text, index))
+  full = lexicon.divide(text)
+  pruned = lexicon.divide_without(text, index)
+  draft = Draft(lexicon, text, full)
+  draft == Draft(lexicon, text, pruned)
+    and vocabulary.apply(draft, full.chosen) == vocabulary.apply(draft, pruned.chosen)
 }
 
 // Says of each phrase whether a term could begin or end inside its conversion. A term has to be
