@@ -80,6 +80,12 @@ test "a phrase that keeps a regional term out of its own middle isn't listed apa
   expect poem.boundary_phrases().is_empty()
 }
 
+test "a needed phrase isn't listed apart because a redundant entry stands in for it" {
+  twice = converter(each("头发 頭髮\n头发 頭髮", "头发 頭髮 6\n头发 頭髮 4"))
+  expect twice.redundant_phrases().map(found => found.index) == [1]
+  expect twice.boundary_phrases().is_empty()
+}
+
 // Whether a text converts the same by both, before the vocabulary and after it.
 fn agree_on(text: Str, one: World, other: World) -> Bool {
   one.converter().convert(text) == other.converter().convert(text)
