@@ -93,6 +93,13 @@ fn agree_on(text: Str, one: World, other: World) -> Bool {
       == World { ..other, terms: [] }.converter().convert(text)
 }
 
+fn without(world: World, indexes: [Size]) -> World {
+  var pruned = copy world
+  for index in reverse indexes.sorted() { pruned.phrases.remove(index) }
+  pruned
+}
+
+// It has to convert the same whether or not the redundant phrases are deleted too.
 test "a phrase is listed apart just when it isn't redundant, but alone converts the same without its entry" (
   seed: u64,
 ) {
@@ -103,16 +110,27 @@ test "a phrase is listed apart just when it isn't redundant, but alone converts 
     listed = full.redundant_phrases().map(found => found.index)
     var expected = List<Text>()
     for index, row in world.phrases {
-      var pruned = copy world
-      pruned.phrases.remove(index)
+      if listed.has(index) { continue }
       source = Text.from_chars(row.source)
-      if not listed.has(index) and agree_on(source, world, pruned) {
+      is_same = agree_on(source, world, without(world, [index]))
+        and agree_on(source, world, without(world, listed + [index]))
+      if is_same {
         expected.push("{source} {Text.from_chars(row.target)} {row.weight}")
       }
     }
 
     expect full.boundary_phrases().map(phrase => "{phrase}") == expected
   }
+}
+
+test "giving the phrase table twice makes no needed phrase look needless" (seed: u64) {
+  var rng = random.new(seed)
+  world = World.random(edit rng)
+  once = world.converter()
+  twice = World { ..world, phrases: world.phrases + world.phrases }.converter()
+  redundant_once = once.redundant_phrases().map(found => found.phrase)
+  expect twice.boundary_phrases()
+    .all(phrase => once.boundary_phrases().has(phrase) or redundant_once.has(phrase))
 }
 
 // Strings the tables' entries together, with each one cut short or not, so that they overlap.
