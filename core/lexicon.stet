@@ -220,11 +220,13 @@ pub fn Lexicon.divide(self, text: [Char]) -> Division {
   division.divide(text.size, @possible_words(text))
 }
 
-// Returns the division that there would be if the phrase with this index were deleted.
-pub fn Lexicon.divide_without(self, text: [Char], index: Size) -> Division {
-  claim @explains(text, result, index)
+// Returns the division that there would be if the phrases with these indexes were deleted.
+pub fn Lexicon.divide_without(self, text: [Char], deleted: [Size]) -> Division {
+  claim result.is_explained(text.size) and every word in result.words { @allows(text, word) }
+  claim if deleted is [index] { @explains(text, result, index) }
 
-  words = @possible_words(text).filter(word => word.kind != :phrase(index))
+  words =
+    @possible_words(text).filter(word => not (word.kind is :phrase(index) and deleted.has(index)))
   prove every at in 0..text.size { words.has(@lone_word(text, at)) }
   division.divide(text.size, words)
 }

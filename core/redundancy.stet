@@ -64,11 +64,18 @@ pub fn redundant_phrases(lexicon: Lexicon, vocabulary: Vocabulary) -> List<Redun
 }
 
 pub fn boundary_phrases(lexicon: Lexicon, vocabulary: Vocabulary) -> List<Phrase> {
-  has_no_effect = without_effect(lexicon, vocabulary, Overlaps(lexicon))
+  redundant = Set.of(redundant_phrases(lexicon, vocabulary).map(each => each.index))
   var found = List<Phrase>()
   for index, phrase in lexicon.phrases {
-    is_redundant = has_no_effect[index] or why_never_chosen(lexicon, index) is not none
-    if not is_redundant and is_same_without(lexicon, vocabulary, index) { found.push(phrase) }
+    text = phrase.source
+    if redundant.has(index) or not is_same_without(lexicon, vocabulary, text, [index]) { continue }
+
+    // A redundant entry may have stood in for this one, and the user may delete that too.
+    inside = lexicon.phrase_finder.occurrences(text).map(each => each.key)
+    spares = inside.filter(other => redundant.has(other))
+    if spares.is_empty() or is_same_without(lexicon, vocabulary, text, spares + [index]) {
+      found.push(phrase)
+    }
   }
 
   found
@@ -140,7 +147,7 @@ fn without_effect(lexicon: Lexicon, vocabulary: Vocabulary, overlaps: Overlaps) 
   List.filled_by(lexicon.phrases.size, index => {
     is_apart = not overlaps.is_crossed[index] and not blocks_term[index]
     not group_matters[overlaps.groups[index]]
-      or (is_apart and is_same_without(lexicon, vocabulary, index))
+      or (is_apart and is_same_without(lexicon, vocabulary, lexicon.phrases[index].source, [index]))
   })
 }
 
@@ -156,15 +163,18 @@ fn restates_characters(lexicon: Lexicon, phrase: Phrase) -> Bool {
   true
 }
 
-// Whether the phrase on its own gets the same characters and marks without its entry, both before
-// the vocabulary and after it.
-fn is_same_without(lexicon: Lexicon, vocabulary: Vocabulary, index: Size) -> Bool {
-  proved require index < lexicon.phrases.size
-  claim if result { is_needless(lexicon, lexicon.phrases[index].source, index) }
+// Whether a text gets the same characters and marks without the phrases that have these indexes,
+// both before the vocabulary and after it.
+fn is_same_without(
+  lexicon: Lexicon,
+  vocabulary: Vocabulary,
+  text: [Char],
+  deleted: [Size],
+) -> Bool {
+  claim if result and deleted is [index] { is_needless(lexicon, text, index) }
 
-  text = lexicon.phrases[index].source
   full = lexicon.divide(text)
-  pruned = lexicon.divide_without(text, index)
+  pruned = lexicon.divide_without(text, deleted)
   draft = Draft(lexicon, text, full)
   draft == Draft(lexicon, text, pruned)
     and vocabulary.apply(draft, full.chosen) == vocabulary.apply(draft, pruned.chosen)
