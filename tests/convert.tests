@@ -21,6 +21,12 @@ test "a guess is marked even if it leaves the character as it was" {
   expect converter([]).convert("面面").marked() == "[面][面]"
 }
 
+test "every guess is still shown after I sort the marks by how doubtful they are" {
+  var result = converter([]).convert("发干面")
+  result.marks.sort_by(mark => -mark.choices.size)
+  expect result.marked() == "[發][幹][面]"
+}
+
 test "a character's rows are merged, and a repeated counterpart is no doubt" {
   characters = [Character('发', "發"), Character('头', "頭頭"), Character('发', "髮發")]
   expect Converter(Tables { characters }).convert("头发").marked() == "頭[發]"
