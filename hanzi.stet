@@ -52,7 +52,7 @@ pub data Conversion { text: Text, marks: List<Mark> }
 pub fn Conversion.marked(self, open: Str = "[", close: Str = "]") -> Text {
   spec chars = @text.char_list()
 
-  claim if display.are_in_order(@marks, chars.size) {
+  claim if display.are_apart(@marks) {
     result.char_list()
       == display.delimited(chars, @marks, open.char_list(), close.char_list(), chars.size)
   }
@@ -99,7 +99,7 @@ pub fn Converter.convert(self, text: Str) -> Conversion {
 
   // The vocabulary replaces whole words, and the marks move with the text.
   claim @vocabulary.gives(plain, division.chosen, output, result.marks)
-  claim display.are_in_order(result.marks, output.size)
+  claim display.are_in_order(result.marks, output.size) and display.are_apart(result.marks)
 
   // Whatever the tables say, names and other scripts come back whole and in order.
   claim any places: List<Size> {

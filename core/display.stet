@@ -13,6 +13,17 @@ pub spec fn are_in_order(marks: [Mark], size: Int) -> Bool {
   }
 }
 
+// Whether each mark is on some of the text, and any two are apart or in the same place.
+pub spec fn are_apart(marks: [Mark]) -> Bool {
+  every mark in marks {
+    mark.start < mark.end and every other in marks {
+      other.end <= mark.start
+        or mark.end <= other.start
+        or (other.start == mark.start and other.end == mark.end)
+    }
+  }
+}
+
 // The first `size` characters, with `open` wherever a mark starts and `close` wherever one ends.
 pub spec fn delimited(
   chars: [Char],
