@@ -40,6 +40,7 @@
   replacement isn't converted or replaced again.
 - If a term replaces a guessed character, the mark covers the whole replacement.
 - `marked` doesn't escape delimiters that were already in the text. `marks` is the exact record.
+- If I edit the marks, `marked` shows those that overlap as one, and leaves out any that's empty.
 - Redundant phrases are judged against the converter's own names and vocabulary. Deleting them may
   change what `words` returns, and may reveal more.
 - A boundary phrase converts the same on its own without its entry, before the vocabulary and after

@@ -48,7 +48,7 @@ pub fn parse_vocabulary(text: Str) -> List<Term> fails BadLine { reader.terms(te
 pub data Conversion { text: Text, marks: List<Mark> }
 
 // Returns the text with each uncertain part between `open` and `close`. If you make or edit a
-// Conversion yourself, its marks have to stay inside its text.
+// Conversion yourself, its marks have to stay inside its text, but may be in any order.
 pub fn Conversion.marked(self, open: Str = "[", close: Str = "]") -> Text {
   spec chars = @text.char_list()
 

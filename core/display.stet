@@ -38,78 +38,42 @@ pub spec fn delimited(
   delimited(chars, marks, open, close, size - 1) + before + [char] + after
 }
 
+// Marks that overlap are shown as one, as several guesses in one regional term are.
 pub fn delimit(chars: [Char], marks: [Mark], open: [Char], close: [Char]) -> List<Char> {
   proved require every mark in marks { mark.start <= mark.end <= chars.size }
   claim never panics
-  claim if are_in_order(marks, chars.size) {
-    result == delimited(chars, marks, open, close, chars.size)
-  }
+  claim if are_apart(marks) { result == delimited(chars, marks, open, close, chars.size) }
 
-  var shown = List<Char>(), done: Size = 0
-  for index, mark in marks {
-    invariant if are_in_order(marks, chars.size) {
-      done == (if index == 0 { 0 } else { marks[index - 1].end })
-        and shown == delimited(chars, marks, open, close, done)
+  ends = furthest_ends(marks, chars.size)
+  var shown = List<Char>(), open_until: Size = 0
+  for at, char in chars {
+    invariant every mark in marks {
+      if mark.start < at { mark.end <= open_until }
     }
 
-    if mark.start < done { continue }  // Several guesses in one regional term share its place.
-    proof if are_in_order(marks, chars.size) {
-      between_marks(chars, marks, open, close, done, mark.start)
-      inside_mark(chars, marks, open, close, index, mark.end)
-    }
+    invariant open_until == 0 or any mark in marks { mark.start < at and mark.end == open_until }
+    invariant if are_apart(marks) { shown == delimited(chars, marks, open, close, at) }
 
-    shown.extend(chars[done..mark.start])
-    shown.extend(open)
-    shown.extend(chars[mark.start..mark.end])
-    shown.extend(close)
-    done = mark.end
+    if open_until <= at < ends[at] { shown.extend(open) }
+    open_until = max(open_until, ends[at])
+    shown.push(char)
+    if open_until == at + 1 { shown.extend(close) }
   }
 
-  proof if are_in_order(marks, chars.size) {
-    between_marks(chars, marks, open, close, done, chars.size)
-  }
-
-  shown.extend(chars[done..])
   shown
 }
 
-proof fn between_marks(
-  chars: [Char],
-  marks: [Mark],
-  open: [Char],
-  close: [Char],
-  from: Int,
-  to: Int,
-) {
-  require 0 <= from <= to <= chars.size
-  require every mark in marks {
-    mark.start < mark.end and (mark.end <= from or to <= mark.start)
+// For each place in a text, returns where the longest mark that starts there ends, or else 0.
+fn furthest_ends(marks: [Mark], size: Size) -> List<Size> {
+  proved require every mark in marks { mark.start <= size }
+  claim result.size == size + 1
+  claim every mark in marks { mark.end <= result[mark.start] }
+  claim every at, end in result {
+    end == 0 or any mark in marks { mark.start == at and mark.end == end }
   }
 
-  decreases to
-  claim delimited(chars, marks, open, close, to)
-    == delimited(chars, marks, open, close, from) + chars[from..to]
+  var ends = List.filled(size + 1, Size(0))
+  for mark in marks { ends[mark.start] = max(ends[mark.start], mark.end) }
 
-  if from < to { between_marks(chars, marks, open, close, from, to - 1) }
-}
-
-proof fn inside_mark(
-  chars: [Char],
-  marks: [Mark],
-  open: [Char],
-  close: [Char],
-  index: Int,
-  to: Int,
-) {
-  require are_in_order(marks, chars.size),
-    0 <= index < marks.size,
-    marks[index].start < to <= marks[index].end
-  decreases to
-  claim delimited(chars, marks, open, close, to)
-    == delimited(chars, marks, open, close, marks[index].start)
-      + open
-      + chars[marks[index].start..to]
-      + (if to == marks[index].end { close } else { [] })
-
-  if marks[index].start + 1 < to { inside_mark(chars, marks, open, close, index, to - 1) }
+  ends
 }
