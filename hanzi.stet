@@ -157,6 +157,9 @@ pub fn Converter.redundant_phrases(self) -> List<RedundantPhrase> {
 
   claim every found in result { @lexicon.phrases.get(found.index) == found.phrase }
 
+  // None is listed twice, so deleting by index from the last to the first takes no other phrase.
+  claim redundancy.are_in_order(result)
+
   redundancy.redundant_phrases(@lexicon, @vocabulary)
 }
 

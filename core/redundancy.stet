@@ -34,7 +34,14 @@ pub spec fn justifies(
   }
 }
 
+pub spec fn are_in_order(found: [RedundantPhrase]) -> Bool {
+  every later, each in found {
+    every earlier in found[..later] { earlier.index < each.index }
+  }
+}
+
 pub fn redundant_phrases(lexicon: Lexicon, vocabulary: Vocabulary) -> List<RedundantPhrase> {
+  claim are_in_order(result)
   claim every found in result { lexicon.phrases.get(found.index) == found.phrase }
   claim every index in 0..lexicon.phrases.size {
     if is_never_chosen(lexicon, index) {
@@ -48,6 +55,7 @@ pub fn redundant_phrases(lexicon: Lexicon, vocabulary: Vocabulary) -> List<Redun
   has_no_effect = without_effect(lexicon, vocabulary, overlaps)
   var found = List<RedundantPhrase>()
   for index, phrase in lexicon.phrases {
+    invariant are_in_order(found) and every each in found { each.index < index }
     invariant every each in found {
       lexicon.phrases.get(each.index) == each.phrase
         and is_reason(each.reason, lexicon, vocabulary, overlaps, each.index)
