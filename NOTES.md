@@ -14,6 +14,21 @@
   words, so 內存 → 記憶體 leaves 海內/存/知己 alone.
 - **May a term move another script?** Here, not away from either end of the term. K歌 → 唱K is refused,
   because it would break the word OK in OK歌手, though it would be harmless in most texts.
+- **Should the vocabulary's own guesses be marked?** Here they aren't. If 内存 and 存款 weigh the same,
+  卡内存款 becomes 卡記憶體款 with no mark, though an equally good division gives 卡內存款. The line
+  `文件 檔案 文件` always gives 檔案, unmarked. Marking these would need choices that are whole words.
+- **Is a Latin word one word?** Here each letter is, so an entry can begin inside one: C語言 → C程式語言
+  makes BASIC程式語言 of BASIC語言. A term can also run into one: 文化衫 → T恤 makes XLT恤 of XL文化衫.
+  The alternative is to skip an entry where it would begin or end against a letter or a digit.
+- **Are Japanese kanji another script?** Here Chinese means Unicode's Han script, so この国 becomes
+  この國, unless it's a protected name. Sparing kanji would mean guessing a passage's language.
+- **Should a variation selector protect its character?** Here it doesn't. It stays where it is, and so
+  follows whatever its character became, even a replaced term.
+- **May a regional term hold a space?** Here only if it's made in code. In a table a space parts two
+  targets, so `可樂 Coca Cola` gives Coca, and `內存 # to do` gives #, with no error. The alternative
+  is to refuse such lines, or to part targets only at tabs.
+- **May a name match across two words?** Here it does, so the name 王发 leaves 国王发现 as 國王发現, with
+  no mark. The alternative is to mark such a place, since the name must never change.
 
 ## Rules that must always hold
 1. My text is divided into words in the best way, and a phrase applies only where that division has
@@ -21,14 +36,14 @@
 2. A protected name never changes, wherever it appears.
 3. Text in other scripts never changes.
 4. Without a vocabulary, I get back exactly as many characters as I put in.
-5. Every character that was a guess is marked.
+5. Every character that was a guess is marked. The vocabulary keeps those marks, and adds none.
 6. If I delete phrases that I was told add nothing, no conversion changes.
 
 ## Other rules
-- Chinese means Unicode's Han script, so Japanese kanji are converted too, and punctuation never is.
+- Punctuation is never converted.
 - An entry that would change another script is refused, such as “ → 「 or U盤 → 隨身碟. A term that's
   all Han may bring one in, as 文化衫 → T恤 does.
-- Text isn't normalized. A variation selector counts as a character, and stays where it is.
+- Text isn't normalized. A variation selector counts as a character.
 - A name is protected wherever its characters appear in the input, even inside a word or another
   name. No phrase or term applies if it would cover any of them. An empty name protects nothing.
 - A table's lines may end in LF, CR LF, CR or any other line break that Unicode has.
