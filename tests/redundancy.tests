@@ -1,7 +1,7 @@
 import hanzi { Converter, Redundancy, Tables }
 import random
 import ./samples
-import ./worlds { World, random_text }
+import ./worlds { Row, World, random_target, random_text }
 
 fn converter(phrases: Str, vocabulary: Str = "") -> Converter {
   Converter(Tables {
@@ -86,6 +86,10 @@ test "a needed phrase isn't listed apart because a redundant entry stands in for
   expect twice.boundary_phrases().is_empty()
 }
 
+test "a repeated phrase that holds back a lighter one isn't listed apart" {
+  expect converter("中国 中國 2\n中国 中囯 1\n中国 中國 2").boundary_phrases().is_empty()
+}
+
 // Whether a text converts the same by both, before the vocabulary and after it.
 fn agree_on(text: Str, one: World, other: World) -> Bool {
   one.converter().convert(text) == other.converter().convert(text)
@@ -99,21 +103,35 @@ fn without(world: World, indexes: [Size]) -> World {
   pruned
 }
 
-// It has to convert the same whether or not the redundant phrases are deleted too.
+fn subsets(indexes: [Size]) -> List<List<Size>> {
+  var all: List<List<Size>> = [[]]
+  for index in indexes { all.append(all.map(subset => subset + [index])) }
+  all
+}
+
+// It has to convert the same whichever of the redundant phrases are deleted too.
 test "a phrase is listed apart just when it isn't redundant, but alone converts the same without its entry" (
   seed: u64,
 ) {
   var rng = random.new(seed)
   for _ in 0..10 {
-    world = World.random(edit rng)
+    var world = World.random(edit rng)
+
+    // Gives some words further entries, with the same conversion or another.
+    for _ in 0..rng.below(4) {
+      row = rng.choice(world.phrases) else break
+      target = random_target(edit rng, row.source)
+      world.phrases.push(Row { source: row.source, target, weight: 1 + rng.below(3) })
+    }
+
     full = world.converter()
     listed = full.redundant_phrases().map(found => found.index)
     var expected = List<Text>()
     for index, row in world.phrases {
       if listed.has(index) { continue }
       source = Text.from_chars(row.source)
-      is_same = agree_on(source, world, without(world, [index]))
-        and agree_on(source, world, without(world, listed + [index]))
+      is_same =
+        subsets(listed).all(others => agree_on(source, world, without(world, others + [index])))
       if is_same {
         expected.push("{source} {Text.from_chars(row.target)} {row.weight}")
       }

@@ -60,7 +60,7 @@ pub fn all_texts(chars: Str, longest: Int) -> List<Text> {
   all
 }
 
-fn random_target(edit rng: random.Rng, source: [Char]) -> List<Char> {
+pub fn random_target(edit rng: random.Rng, source: [Char]) -> List<Char> {
   source.map(char => {
     row = alphabet.first_where(each => each.0 == char) else panic("it's in the alphabet")
     choices = row.1.char_list()
