@@ -59,5 +59,5 @@
 - Redundant phrases are judged against the converter's own names and vocabulary. Deleting them may
   change what `words` returns, and may reveal more.
 - A boundary phrase converts the same on its own without its entry, before the vocabulary and after
-  it, and still does once all the redundant phrases are deleted. Each is judged with the other
+  it, whichever of the redundant phrases are deleted too. Each is judged with the other
   boundary phrases in place.

@@ -163,7 +163,7 @@ pub fn Converter.redundant_phrases(self) -> List<RedundantPhrase> {
   redundancy.redundant_phrases(@lexicon, @vocabulary)
 }
 
-// Returns the other phrases that convert the same on their own without their entry, whether or not
+// Returns the other phrases that convert the same on their own without their entry, whichever of
 // the redundant ones are deleted too. They can only matter by where they divide a text. Deleting
 // one may change its neighbors, so try real text first.
 pub fn Converter.boundary_phrases(self) -> List<Phrase> {

@@ -75,13 +75,16 @@ pub fn boundary_phrases(lexicon: Lexicon, vocabulary: Vocabulary) -> List<Phrase
   redundant = Set.of(redundant_phrases(lexicon, vocabulary).map(each => each.index))
   var found = List<Phrase>()
   for index, phrase in lexicon.phrases {
-    text = phrase.source
-    if redundant.has(index) or not is_same_without(lexicon, vocabulary, text, [index]) { continue }
+    if redundant.has(index) { continue }
 
-    // A redundant entry may have stood in for this one, and the user may delete that too.
+    // The user may delete any of the redundant entries too. Those with this conversion could stand
+    // in for the phrase, and the others could take its place, so it's tried with them and without.
+    text = phrase.source
     inside = lexicon.phrase_finder.occurrences(text).map(each => each.key)
-    spares = inside.filter(other => redundant.has(other))
-    if spares.is_empty() or is_same_without(lexicon, vocabulary, text, spares + [index]) {
+    deleted = inside.filter(other => other == index or redundant.has(other))
+    alike = deleted.filter(other => lexicon.phrases[other].target == phrase.target)
+    if is_same_without(lexicon, vocabulary, text, deleted)
+        and (alike == deleted or is_same_without(lexicon, vocabulary, text, alike)) {
       found.push(phrase)
     }
   }
