@@ -37,6 +37,24 @@ test "a vocabulary lists its terms in order" {
     == [Term("內存", "記憶體"), Term("文件", "檔案"), Term("文件", "文件")]
 }
 
+test "a line with only a comment after its source is refused for having no target" {
+  expect hanzi.parse_vocabulary("# Terms\n內存 # to do") fails BadLine {
+    line_number: 2,
+    entry: BadEntry { source: "內存", reason: :empty },
+  }
+}
+
+test "a comment may follow an entry, in any table" {
+  expect hanzi.parse_vocabulary("內存 記憶體 # RAM") == [Term("內存", "記憶體")]
+  expect hanzi.parse_phrases("头发 頭髮 6 # hair") == [Phrase("头发", "頭髮", 6)]
+  expect hanzi.parse_characters("发 發 髮 # two") == [Character('发', "發髮")]
+}
+
+test "a # inside a field is ordinary text" {
+  vocabulary = hanzi.parse_vocabulary("井號鍵 按#鍵")
+  expect hanzi.Converter(hanzi.Tables { vocabulary }).convert("井號鍵").marked() == "按#鍵"
+}
+
 test "a bad weight is refused" {
   weight = each("0", "-3", "2.5", "ten", "9223372036854775808")
   expect hanzi.parse_phrases("头发 頭髮 {weight}") fails BadLine {
