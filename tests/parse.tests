@@ -125,3 +125,38 @@ test "a CR before a line's end isn't counted as another line" {
   end = each("\r\n", "\r\r\n")
   expect hanzi.parse_characters("头 頭{end}{end}国{end}") fails BadLine { line_number: 3, .. }
 }
+
+// What each of the three readers makes of a text: its entries, or its refusal.
+fn readings(text: Str) -> List<Text> {
+  characters = hanzi.parse_characters(text)
+      .map(row => "{row.source} {row.counterparts}")
+      .join("\n") catch e {
+    "{e}"
+  }
+
+  phrases = hanzi.parse_phrases(text).map(phrase => "{phrase}").join("\n") catch e { "{e}" }
+  terms = hanzi.parse_vocabulary(text)
+      .map(term => "{term.source} {term.target}")
+      .join("\n") catch e {
+    "{e}"
+  }
+
+  [characters, phrases, terms]
+}
+
+fn random_fields(edit rng: random.Rng, fields: [Text]) -> Text {
+  List.filled_by(rng.below(4), _ => copy fields[rng.below(fields.size)]).join(" ")
+}
+
+test "any table, good or bad, reads as it would without its comments" (seed: u64) {
+  var rng = random.new(seed), bare = "", commented = ""
+  gap = each(" ", "\t", "\u{3000}")
+  for _ in 0..1 + rng.below(3) {
+    row = random_fields(edit rng, ["发", "發", "髮", "6", "發#"])
+    comment = random_fields(edit rng, ["", "#", "髮", "7", "to do"])
+    bare.add("{row}\n")
+    commented.add("{row}{gap}#{comment}\n")
+  }
+
+  expect readings(commented) == readings(bare)
+}
