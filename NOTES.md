@@ -25,7 +25,7 @@
 - **Should a variation selector protect its character?** Here it doesn't. It stays where it is, and so
   follows whatever its character became, even a replaced term.
 - **May a regional term hold a space?** Here only if it's made in code. In a table a space parts two
-  targets, so `可樂 Coca Cola` gives Coca, and `內存 # to do` gives #, with no error. The alternative
+  targets, so `可樂 Coca Cola` gives Coca, with no error. The alternative
   is to refuse such lines, or to part targets only at tabs.
 - **May a name match across two words?** Here it does, so the name 王发 leaves 国王发现 as 國王发現, with
   no mark. The alternative is to mark such a place, since the name must never change.

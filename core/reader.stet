@@ -1,5 +1,5 @@
 // Reads tables from text. A row is a source and one or more targets, with spaces or tabs between
-// them. Blank lines, and those that begin with #, are skipped.
+// them. A field that begins with # starts a comment, and a line with no other field is skipped.
 
 import unicode
 import ./entries { BadEntry, Character, Phrase, Term, is_han }
@@ -44,9 +44,8 @@ fn rows<Entry: Owned>(
 ) -> List<Entry> fails BadLine {
   var all = List<Entry>()
   for index, line in lines(text) {
-    fields = unicode.words(line)
+    fields = fields_before_comment(line)
     source = fields.first() else continue
-    if source.starts_with("#") { continue }
     {
       if fields.size == 1 { fail BadEntry { source, reason: :empty } }
       all.append(entries_of(source, fields[1..]))
@@ -56,6 +55,12 @@ fn rows<Entry: Owned>(
   }
 
   all
+}
+
+fn fields_before_comment(line: Str) -> List<Str> {
+  var fields = unicode.words(line)
+  if fields.find_where(field => field.starts_with("#")) is some(at) { fields.truncate(at) }
+  fields
 }
 
 // Splits at every line break that Unicode has, since `Str.lines` only knows LF and CR LF. Any that
