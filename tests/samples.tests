@@ -1,6 +1,6 @@
 // Tables that the example tests share.
 
-import hanzi { Character }
+import hanzi { Character, Converter, Tables }
 
 pub fn characters() -> List<Character> {
   [
@@ -17,4 +17,13 @@ pub fn characters() -> List<Character> {
     Character('盘', "盤"),
     Character('㓆', "𠗣"),
   ]
+}
+
+// A converter with a few characters, and with these lines as its vocabulary and its phrases.
+pub fn regional(vocabulary: Str, phrases: Str = "") -> Converter {
+  Converter(Tables {
+    characters: hanzi.parse_characters("内 內\n盘 盤\n体 體\n乐 樂\n布 佈\n发 發 髮"),
+    phrases: hanzi.parse_phrases(phrases),
+    vocabulary: hanzi.parse_vocabulary(vocabulary),
+  })
 }
