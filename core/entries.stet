@@ -192,4 +192,12 @@ fn other_scripts(chars: [Char]) -> List<Size> {
 
 pub fn is_han(char: Char) -> Bool { unicode.script(char) == :han }
 
+// Whether this is part of a word of another script: a letter or a digit that isn't Han, or an
+// accent or a vowel sign, which may end such a word. A variation selector is none of those.
+pub fn is_foreign_letter(char: Char) -> Bool {
+  is_accent = unicode.category(char) is :nonspacing_mark | :spacing_mark
+    and not unicode.is_default_ignorable(char)
+  not is_han(char) and (unicode.is_letter(char) or unicode.is_digit(char) or is_accent)
+}
+
 fn may_become(from: Char, to: Char) -> Bool { from == to or (is_han(from) and is_han(to)) }

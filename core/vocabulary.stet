@@ -5,7 +5,7 @@ part proofs/vocabulary
 import ./display
 import ./division { Word, is_tiling, words_ascend }
 import ./draft { Draft, Mark }
-import ./entries { Term, carries, is_han, places_in }
+import ./entries { Term, carries, is_foreign_letter, is_han, places_in }
 import ./trie { Occurrence, Trie }
 
 pub type Vocabulary { pub readonly terms: List<Term>, pub readonly finder: Trie }
@@ -92,6 +92,26 @@ pub spec fn Vocabulary.rewrites(
     and every index, mark in draft.marks { @moves(draft.chars, found, mark, marks[index]) }
 }
 
+// Whether the place before `chars[at]` is inside a word of another script.
+pub spec fn is_in_foreign_word(chars: [Char], at: Int) -> Bool {
+  0 < at < chars.size and is_foreign_letter(chars[at - 1]) and is_foreign_letter(chars[at])
+}
+
+// Whether no term began or ended inside a word of another script, and no replacement does.
+pub spec fn Vocabulary.spares_foreign_words(
+  self,
+  chars: [Char],
+  found: [Occurrence],
+  output: [Char],
+) -> Bool {
+  every term in found {
+    not is_in_foreign_word(chars, term.start)
+      and not is_in_foreign_word(chars, term.end)
+      and not is_in_foreign_word(output, @written(chars, found, term.start).size)
+      and not is_in_foreign_word(output, @written(chars, found, term.end).size)
+  }
+}
+
 // Whether this is what the vocabulary makes of a draft that was divided into these words.
 pub spec fn Vocabulary.gives(
   self,
@@ -101,7 +121,9 @@ pub spec fn Vocabulary.gives(
   marks: [Mark],
 ) -> Bool {
   any found: List<Occurrence> {
-    @picks(draft.chars, words, found) and @rewrites(draft, found, chars, marks)
+    @picks(draft.chars, words, found)
+      and @rewrites(draft, found, chars, marks)
+      and @spares_foreign_words(draft.chars, found, chars)
   }
 }
 

@@ -2,6 +2,7 @@
 
 import hanzi { Converter, Tables, Term }
 import random
+import unicode
 import ./samples
 import ./worlds { World, all_texts, random_text }
 
@@ -18,6 +19,20 @@ test "no protected name and no Latin letter is lost" (seed: u64) {
     for name in world.names.map(each => Text.from_chars(each)) {
       expect output.count(name) >= input.count(name)
     }
+  }
+}
+
+fn latin_words(text: Str) -> List<Str> {
+  unicode.split_where(text, char => Int(char) > 0x7f).filter(word => not word.is_empty())
+}
+
+test "the output's Latin words are the input's, and whole ones that terms brought in" (seed: u64) {
+  var rng = random.new(seed)
+  converter = World.random(edit rng).converter()
+  for _ in 0..20 {
+    input = Text.from_chars(random_text(edit rng, rng.below(10)))
+    output = converter.convert(input).text
+    expect latin_words(output).filter(word => word != "T" and word != "2") == latin_words(input)
   }
 }
 

@@ -65,11 +65,17 @@ fn choices_at(best: [List<Piece>], at: Int) -> Set<Char> {
   Set.of(best.flat_map(pieces => copy pieces.flat_map(piece => piece.choices)[at]))
 }
 
-// Returns how many of the first words a term replaces, and with what.
-fn first_term(world: World, pieces: [Piece]) -> (Int, List<Char>)? {
+fn would_join(left: [Char], right: [Char]) -> Bool {
+  left.last() is some('a' | 'T' | '2') and right.first() is some('a' | 'T' | '2')
+}
+
+// Returns how many of the first words a term replaces, and with what. `before` is the output so
+// far.
+fn first_term(world: World, before: [Char], pieces: [Piece]) -> (Int, List<Char>)? {
   for count in reverse 1..=pieces.size {
     if pieces[..count].any(piece => piece.is_name) { continue }
     for (source, target) in world.terms {
+      if would_join(before, target) or would_join(target, spelled(pieces[count..])) { continue }
       if spelled(pieces[..count]) == source { return (count, target) }
     }
   }
@@ -81,7 +87,7 @@ fn first_term(world: World, pieces: [Piece]) -> (Int, List<Char>)? {
 fn regional(world: World, pieces: [Piece]) -> (List<Char>, List<(Int, Int)>) {
   var text = List<Char>(), places = List<(Int, Int)>(), next = 0
   while next < pieces.size {
-    if first_term(world, pieces[next..]) is some((count, target)) {
+    if first_term(world, text, pieces[next..]) is some((count, target)) {
       for _ in spelled(pieces[next..next + count]) {
         places.push((text.size, text.size + target.size))
       }

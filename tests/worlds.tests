@@ -42,7 +42,31 @@ pub fn World.random(edit rng: random.Rng) -> World {
   }
 
   for _ in 0..rng.below(3) { world.names.push(random_text(edit rng, 2 + rng.below(2))) }
+  if rng.below(2) == 0 {
+    for _ in 0..1 + rng.below(4) { world.add_term(edit rng) }
+  }
+
   world
+}
+
+// Adds a term that's likely to apply, with up to three targets. A target may be the term itself, or
+// repeat another, or bring in a T at its start or a 2 at its end.
+fn World.add_term(edit self, edit rng: random.Rng) {
+  var source = random_target(edit rng, random_text(edit rng, 1 + rng.below(2)))
+  if rng.below(2) == 0 and rng.choice(@phrases) is some(phrase) { source = phrase.target }
+  for _ in 0..1 + rng.below(3) {
+    var target = copy source
+    if rng.below(4) > 0 {
+      target = source.map(char => if char == 'a' { char } else { '台' })
+    }
+
+    if not source.has('a') {
+      if rng.below(3) == 0 { target.insert(0, 'T') }
+      if rng.below(3) == 0 { target.push('2') }
+    }
+
+    @terms.push((source, target))
+  }
 }
 
 pub fn random_text(edit rng: random.Rng, size: Int) -> List<Char> {
