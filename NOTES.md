@@ -17,9 +17,6 @@
 - **Should the vocabulary's own guesses be marked?** Here they aren't. If 内存 and 存款 weigh the same,
   卡内存款 becomes 卡記憶體款 with no mark, though an equally good division gives 卡內存款. The line
   `文件 檔案 文件` always gives 檔案, unmarked. Marking these would need choices that are whole words.
-- **Is a Latin word one word?** Here each letter is, so an entry can begin inside one: C語言 → C程式語言
-  makes BASIC程式語言 of BASIC語言. A term can also run into one: 文化衫 → T恤 makes XLT恤 of XL文化衫.
-  The alternative is to skip an entry where it would begin or end against a letter or a digit.
 - **Are Japanese kanji another script?** Here Chinese means Unicode's Han script, so この国 becomes
   この國, unless it's a protected name. Sparing kanji would mean guessing a passage's language.
 - **Should a variation selector protect its character?** Here it doesn't. It stays where it is, and so
@@ -38,6 +35,8 @@
 4. Without a vocabulary, I get back exactly as many characters as I put in.
 5. Every character that was a guess is marked. The vocabulary keeps those marks, and adds none.
 6. If I delete phrases that I was told add nothing, no conversion changes.
+7. The vocabulary never joins a letter or digit to a word of another script, and never replaces a
+   term that begins or ends inside one.
 
 ## Other rules
 - Punctuation is never converted.
@@ -53,6 +52,9 @@
 - A phrase may be a single character, and may give a character a form that the character table lacks.
 - Terms are applied from left to right, the longest first, and then the one that's listed first. A
   replacement isn't converted or replaced again.
+- The letters and digits that a target keeps clear of are Unicode's letters and decimal digits that
+  aren't Han, so kana, Hangul, Zhuyin and ２ count, but ② and _ don't. A combining accent or vowel sign
+  counts too, so that é is a letter however it's encoded. A variation selector doesn't.
 - If a term replaces a guessed character, the mark covers the whole replacement.
 - `marked` doesn't escape delimiters that were already in the text. `marks` is the exact record.
 - If I edit the marks, `marked` shows those that overlap as one, and leaves out any that's empty.

@@ -22,6 +22,29 @@ pub spec fn Vocabulary.fits(self, chars: [Char], words: [Word], term: Occurrence
     }
 }
 
+// The character that the output has just before a place, which may be the last of a replacement.
+pub spec fn Vocabulary.char_before(self, chars: [Char], found: [Occurrence], at: Int) -> Char? {
+  previous = found.first_where(term => term.end == at) else return chars.get(at - 1)
+  @terms.get(previous.key)?.target.last()
+}
+
+spec fn are_joined(left: Char?, right: Char?) -> Bool {
+  left is some(one) and right is some(other) and is_foreign_letter(one) and is_foreign_letter(other)
+}
+
+// Whether the term's target would be clear of any word of another script beside it, once the terms
+// in `found` are replaced.
+pub spec fn Vocabulary.is_clear(
+  self,
+  chars: [Char],
+  found: [Occurrence],
+  term: Occurrence,
+) -> Bool {
+  entry = @terms.get(term.key) else return false
+  not are_joined(@char_before(chars, found, term.start), entry.target.first())
+    and not are_joined(entry.target.last(), chars.get(term.end))
+}
+
 // Whether this one starts further left and runs into the other, or starts with it and is longer, or
 // else is listed no later.
 pub spec fn displaces(term: Occurrence, other: Occurrence) -> Bool {
@@ -36,12 +59,13 @@ pub spec fn are_apart(found: [Occurrence]) -> Bool {
   }
 }
 
-// Whether these terms fit and don't overlap, and any other that fits is displaced by one of them.
+// Whether these terms fit, are clear and don't overlap, and any other that fits and is clear is
+// displaced by one of them.
 pub spec fn Vocabulary.picks(self, chars: [Char], words: [Word], found: [Occurrence]) -> Bool {
   are_apart(found)
-    and (every term in found { @fits(chars, words, term) })
+    and (every term in found { @fits(chars, words, term) and @is_clear(chars, found, term) })
     and every other: Occurrence {
-      if @fits(chars, words, other) {
+      if @fits(chars, words, other) and @is_clear(chars, found, other) {
         any term in found { displaces(term, other) }
       }
     }
@@ -166,7 +190,7 @@ pub fn Vocabulary.apply(self, take draft: Draft, words: [Word]) -> Draft {
   output
 }
 
-// Goes from left to right, and takes the longest term that fits at each word that's still free.
+// Goes from left to right, and takes the longest term that applies at each word that's still free.
 fn Vocabulary.replacements(self, chars: [Char], words: [Word]) -> List<Occurrence> {
   proved require is_tiling(words, chars.size)
   claim never panics
@@ -178,18 +202,21 @@ fn Vocabulary.replacements(self, chars: [Char], words: [Word]) -> List<Occurrenc
   for index, word in words {
     invariant are_apart(found)
       and every term in found { @fits(chars, words, term) and term.end <= done }
+    invariant every term in found { @is_clear(chars, found, term) }
     invariant done == 0 or any term in found {
       term.end == done and any each in words[..index] { each.start == term.start }
     }
 
     invariant every other: Occurrence {
-      if @fits(chars, words, other) and any each in words[..index] { each.start == other.start } {
+      if @fits(chars, words, other)
+          and @is_clear(chars, found, other)
+          and any each in words[..index] { each.start == other.start } {
         any term in found { displaces(term, other) }
       }
     }
 
     if word.start < done { continue }
-    term = @longest_at(chars, words, index) else continue
+    term = @longest_at(chars, words, found, index) else continue
     found.push(term)
     done = term.end
   }
@@ -197,15 +224,27 @@ fn Vocabulary.replacements(self, chars: [Char], words: [Word]) -> List<Occurrenc
   found
 }
 
-// Returns the longest term that fits from the word with this index on, and the first of those.
-fn Vocabulary.longest_at(self, chars: [Char], words: [Word], index: Size) -> Occurrence? {
+// Returns the longest term that fits and is clear from the word with this index on, and the first
+// of those. `earlier` has the terms that are replaced before it.
+fn Vocabulary.longest_at(
+  self,
+  chars: [Char],
+  words: [Word],
+  earlier: [Occurrence],
+  index: Size,
+) -> Occurrence? {
   proved require is_tiling(words, chars.size) and index < words.size
+  proved require @lead_up_to(chars, earlier, words[index].start)
   claim if result is some(term) {
-    @fits(chars, words, term) and term.start == words[index].start
+    @fits(chars, words, term)
+      and @is_clear(chars, earlier, term)
+      and term.start == words[index].start
   }
 
   claim every other: Occurrence {
-    if @fits(chars, words, other) and other.start == words[index].start {
+    if @fits(chars, words, other)
+        and @is_clear(chars, earlier, other)
+        and other.start == words[index].start {
       result is some(term) and displaces(term, other)
     }
   }
@@ -214,16 +253,44 @@ fn Vocabulary.longest_at(self, chars: [Char], words: [Word], index: Size) -> Occ
   terms = @finder.occurrences_at(chars, start)
   var longest: Occurrence? = none
   for count, term in terms {
-    invariant if longest is some(best) { terms[..count].has(best) and @fits(chars, words, best) }
+    invariant if longest is some(best) {
+      terms[..count].has(best) and @fits(chars, words, best) and @is_clear(chars, earlier, best)
+    }
+
     invariant every other in terms[..count] {
-      if @fits(chars, words, other) { longest is some(best) and displaces(best, other) }
+      if @fits(chars, words, other) and @is_clear(chars, earlier, other) {
+        longest is some(best) and displaces(best, other)
+      }
     }
 
     is_longer = term.end > (longest?.end else start)
-    if is_longer and is_replaceable(words, index, term.end) { longest = term }
+    if is_longer
+        and is_replaceable(words, index, term.end)
+        and not @would_join(chars, earlier, term) {
+      longest = term
+    }
   }
 
   longest
+}
+
+// Whether the term's target would run into a word of another script. A replacement after it needn't
+// be foreseen, since that keeps a letter at its start, and is passed over if it would add one.
+fn Vocabulary.would_join(self, chars: [Char], earlier: [Occurrence], term: Occurrence) -> Bool {
+  proved require term.key < @terms.size and @lead_up_to(chars, earlier, term.start)
+  claim result == not @is_clear(chars, earlier, term)
+
+  target = @terms[term.key].target
+  before = if earlier.last() is some(previous) and previous.end == term.start {
+    @terms[previous.key].target.last()
+  } else {
+    chars.get(term.start - 1)
+  }
+
+  (before is some(left) and is_foreign_letter(left) and is_foreign_letter(target[0]))
+    or (chars.get(term.end) is some(right)
+      and is_foreign_letter(right)
+      and is_foreign_letter(target[target.size - 1]))
 }
 
 // Whether one of the words from `first` on ends at `end`, with no protected name on the way there.

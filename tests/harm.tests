@@ -52,10 +52,13 @@ test "no term that's accepted breaks up a word of another script" {
   for source in sides {
     for target in sides {
       term = Term(source, target) catch _ { continue }
+      converter = Converter(Tables { vocabulary: [term] })
       input = "x{source}y"
-      output = Converter(Tables { vocabulary: [term] }).convert(input).text
-      expect output == "x{target}y"
+      output = converter.convert(input).text
+      is_clear = target.starts_with("国") and target.ends_with("国")
+      expect output == "x{if is_clear { target } else { source }}y"
       expect input.split_text("国").all(word => output.contains(word))
+      expect converter.convert("x {source} y").text == "x {target} y"
     }
   }
 }

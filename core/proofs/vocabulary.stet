@@ -6,6 +6,10 @@ spec fn Vocabulary.are_real(self, chars: [Char], found: [Occurrence]) -> Bool {
   are_apart(found) and every term in found { term.is_real(chars, @finder.keys) }
 }
 
+spec fn Vocabulary.lead_up_to(self, chars: [Char], found: [Occurrence], at: Int) -> Bool {
+  @are_real(chars, found) and every term in found { term.end <= at }
+}
+
 // Whether the first `count` marks are just those that come before `at`.
 spec fn are_all_before(marks: [Mark], count: Int, at: Int) -> Bool {
   count <= marks.size and every index, mark in marks { (index < count) == (mark.start < at) }
