@@ -63,6 +63,13 @@ test "a phrase that keeps a regional term out is needed" {
     .is_empty()
 }
 
+test "a phrase that only puts a mark on a regional term is needed" {
+  phrases = "内存 內存\n存款 存款"
+  expect converter(phrases, "內存 記憶體").convert("内存款").marked() == "[記憶體]款"
+  expect converter("内存 內存", "內存 記憶體").convert("内存款").marked() == "記憶體款"
+  expect redundant(phrases, "內存 記憶體").is_empty()
+}
+
 test "a phrase that holds back a lighter one is needed" {
   expect redundant("中国 中國 2\n中国 中囯 1") == [(1, :outweighed)]
 }
@@ -78,6 +85,11 @@ test "a phrase that keeps a regional term out of its own middle isn't listed apa
   expect poem.convert("海内存知己").text == "海內存知己"
   expect converter("", "內存 記憶體").convert("海内存知己").text == "海記憶體知己"
   expect poem.boundary_phrases().is_empty()
+}
+
+test "a phrase that only keeps a term's mark out of its own middle isn't listed apart" {
+  expect converter("", "文件 文件 檔案").convert("文件夹").marked() == "[文件]夹"
+  expect converter("文件夹 文件夹", "文件 文件 檔案").boundary_phrases().is_empty()
 }
 
 test "a needed phrase isn't listed apart because a redundant entry stands in for it" {

@@ -1,0 +1,57 @@
+// The marks that the vocabulary puts on its own guesses.
+
+import ./samples { regional }
+
+test "a term with several targets is marked, and one with a single target isn't" {
+  converter = regional("程序 程式 程序\n內存 記憶體")
+  expect converter.convert("内存和法律程序").marked() == "記憶體和法律[程式]"
+}
+
+test "targets on several lines count, even if the first is spelled like the term" {
+  expect regional("文件 文件\n文件 檔案").convert("文件").marked() == "[文件]"
+}
+
+test "a target that's repeated, or a comment, is no doubt" {
+  result = regional(each("內存 記憶體\n內存 記憶體", "內存 記憶體 # RAM")).convert("内存")
+  expect result.text == "記憶體" and result.marks.is_empty()
+}
+
+test "a term is marked if an equally good division has a word across its end" {
+  result = regional("內存 記憶體", "内存 內存\n存款 存款").convert("卡内存款")
+  expect result.marked() == "卡[記憶體]款"
+}
+
+test "a term is marked if an equally good division has a word across its start" {
+  result = regional("內存 記憶體", "人体 人體\n体内 體內").convert("人体内存")
+  expect result.marked() == "人體[記憶體]"
+}
+
+test "a weight that settles the division leaves no mark" {
+  term_wins = regional("內存 記憶體", "内存 內存 5\n存款 存款").convert("卡内存款")
+  expect term_wins.text == "卡記憶體款" and term_wins.marks.is_empty()
+  term_loses = regional("內存 記憶體", "内存 內存\n存款 存款 5").convert("卡内存款")
+  expect term_loses.text == "卡內存款" and term_loses.marks.is_empty()
+}
+
+test "a tie that's all inside a term is no doubt" {
+  result = regional("體內存 身體", "体内 體內\n内存 內存").convert("体内存")
+  expect result.text == "身體" and result.marks.is_empty()
+}
+
+test "a term that isn't applied gets no mark, even in a tie" {
+  result = regional("內存 記憶體", "体内 體內\n内存 內存").convert("体内存")
+  expect result.text == "體內存" and result.marks.is_empty()
+}
+
+test "a guessed character keeps its mark inside a guessed term, and they're shown as one" {
+  result = regional("發佈 發布 公布").convert("发布")
+  expect result.marked() == "[發布]"
+  expect result.marks.map(mark => (mark.start, mark.end)) == [(0, 2), (0, 2)]
+}
+
+test "a target that's passed over is no doubt there" {
+  converter = regional("文化衫 T恤 汗衫")
+  expect converter.convert("文化衫").marked() == "[T恤]"
+  expect converter.convert("XL文化衫").marked() == "XL汗衫"
+  expect regional("文化衫 汗衫 T恤\n可樂 Coke").convert("可乐文化衫").marked() == "Coke汗衫"
+}
