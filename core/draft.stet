@@ -4,13 +4,17 @@ import ./division { Division, Word, covers, is_covered }
 import ./entries { is_han }
 import ./lexicon { Lexicon }
 
-// A guess. All three positions count characters, from 0.
+// A guess about a character, or about a regional term. All three positions count characters, from
+// 0. Just one of the two lists has choices, and it begins with the guess.
 pub data Mark {
-  source_at: Size,      // Where the uncertain character is in the input.
-  start: Size,          // Where the part of the output that rests on the guess begins.
-  end: Size,            // The position after that part.
-  choices: List<Char>,  // What the character could have become, beginning with the guess.
+  source_at: Size,                // Where the character or the term begins in the input.
+  start: Size,                    // Where the part of the output that rests on the guess begins.
+  end: Size,                      // The position after that part.
+  choices: List<Char>,            // What the character could have become.
+  term_choices: List<Text> = [],  // What the term could have become.
 }
+
+pub fn Mark.is_on_term(self) -> Bool { not @term_choices.is_empty() }
 
 // Converted characters, and their marks in order.
 pub data Draft { chars: List<Char>, marks: List<Mark> }

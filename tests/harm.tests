@@ -62,3 +62,16 @@ test "no term that's accepted breaks up a word of another script" {
     }
   }
 }
+
+// If nothing was a guess, it can't matter which of a term's targets was listed first.
+test "a text with no marks is the same with the vocabulary in reverse order" (seed: u64) {
+  var rng = random.new(seed)
+  world = World.random(edit rng)
+  converter = world.converter()
+  reversed = World { ..world, terms: world.terms.reversed() }.converter()
+  for _ in 0..20 {
+    input = Text.from_chars(random_text(edit rng, rng.below(6)))
+    result = converter.convert(input)
+    if result.marks.is_empty() { expect reversed.convert(input) == result }
+  }
+}

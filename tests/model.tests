@@ -1,5 +1,6 @@
 // Compares the package with a slow model that lists every division of a text.
 
+import hanzi { Mark }
 import random
 import ./worlds { World, character_table, random_text }
 
@@ -69,30 +70,47 @@ fn would_join(left: [Char], right: [Char]) -> Bool {
   left.last() is some('a' | 'T' | '2') and right.first() is some('a' | 'T' | '2')
 }
 
-// Returns how many of the first words a term replaces, and with what. `before` is the output so
-// far.
-fn first_term(world: World, before: [Char], pieces: [Piece]) -> (Int, List<Char>)? {
+// Returns how many of the first words a term replaces, and the targets that it may take there.
+// `before` is the output so far.
+fn first_term(world: World, before: [Char], pieces: [Piece]) -> (Int, List<List<Char>>)? {
   for count in reverse 1..=pieces.size {
     if pieces[..count].any(piece => piece.is_name) { continue }
+    var targets = List<List<Char>>()
     for (source, target) in world.terms {
       if would_join(before, target) or would_join(target, spelled(pieces[count..])) { continue }
-      if spelled(pieces[..count]) == source { return (count, target) }
+      if spelled(pieces[..count]) == source { targets.push(target) }
     }
+
+    if not targets.is_empty() { return (count, targets) }
   }
 
   none
 }
 
-// Returns the regional text, and for each character of the input, the part of it that it became.
-fn regional(world: World, pieces: [Piece]) -> (List<Char>, List<(Int, Int)>) {
-  var text = List<Char>(), places = List<(Int, Int)>(), next = 0
+fn breaks_at(pieces: [Piece], at: Int) -> Bool {
+  List.filled_by(pieces.size + 1, count => spelled(pieces[..count]).size).has(at)
+}
+
+// `places` has, for each character of the input, the part of the text that it became.
+data Regional { text: List<Char>, places: List<(Int, Int)>, term_marks: List<Mark> }
+
+fn regional(world: World, best: [List<Piece>]) -> Regional {
+  pieces = best[0]
+  var text = List<Char>(), places = List<(Int, Int)>(), term_marks = List<Mark>(), next = 0
   while next < pieces.size {
-    if first_term(world, text, pieces[next..]) is some((count, target)) {
-      for _ in spelled(pieces[next..next + count]) {
-        places.push((text.size, text.size + target.size))
+    if first_term(world, text, pieces[next..]) is some((count, targets)) {
+      term = spelled(pieces[next..next + count])
+      (from, to) = (places.size, places.size + term.size)
+      (start, end) = (text.size, text.size + targets[0].size)
+      is_tied = best.any(other => not breaks_at(other, from) or not breaks_at(other, to))
+      if is_tied or Set.of(targets).size > 1 {
+        words = if is_tied { targets + [term] } else { targets }
+        term_choices = Set.of(words).keys().map(word => Text.from_chars(word))
+        term_marks.push(Mark { source_at: from, start, end, choices: [], term_choices })
       }
 
-      text.extend(target)
+      for _ in term { places.push((start, end)) }
+      text.extend(targets[0])
       next += count
     } else {
       for char in spelled(pieces[next..next + 1]) {
@@ -104,7 +122,7 @@ fn regional(world: World, pieces: [Piece]) -> (List<Char>, List<(Int, Int)>) {
     }
   }
 
-  (text, places)
+  Regional { text, places, term_marks }
 }
 
 test "words, text and marks are those of the model" (seed: u64) {
@@ -125,16 +143,19 @@ test "words, text and marks are those of the model" (seed: u64) {
       == best[0].map(piece => piece.choices.size)
 
     result = converter.convert(input)
-    (expected, places) = regional(world, best[0])
-    expect result.text == Text.from_chars(expected)
+    expected = regional(world, best)
+    expect result.text == Text.from_chars(expected.text)
     expect result.marked("", "") == result.text
+    expect result.marks.filter(mark => mark.is_on_term()) == expected.term_marks
+    expect result.marks.map(mark => (mark.source_at, not mark.is_on_term())).is_sorted()
 
     doubts = List.filled_by(text.size, at => Int(at)).filter(at => choices_at(best, at).size > 1)
-    expect result.marks.map(mark => Int(mark.source_at)) == doubts
-    for mark in result.marks {
+    character_marks = result.marks.filter(mark => not mark.is_on_term())
+    expect character_marks.map(mark => Int(mark.source_at)) == doubts
+    for mark in character_marks {
       expect mark.choices.sorted() == choices_at(best, mark.source_at).keys().sorted()
       expect mark.choices[0] == spelled(best[0])[mark.source_at]
-      expect (Int(mark.start), Int(mark.end)) == places[mark.source_at]
+      expect (Int(mark.start), Int(mark.end)) == expected.places[mark.source_at]
     }
   }
 }
