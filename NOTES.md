@@ -14,9 +14,6 @@
   words, so 內存 → 記憶體 leaves 海內/存/知己 alone.
 - **May a term move another script?** Here, not away from either end of the term. K歌 → 唱K is refused,
   because it would break the word OK in OK歌手, though it would be harmless in most texts.
-- **Should the vocabulary's own guesses be marked?** Here they aren't. If 内存 and 存款 weigh the same,
-  卡内存款 becomes 卡記憶體款 with no mark, though an equally good division gives 卡內存款. The line
-  `文件 檔案 文件` always gives 檔案, unmarked. Marking these would need choices that are whole words.
 - **Are Japanese kanji another script?** Here Chinese means Unicode's Han script, so この国 becomes
   この國, unless it's a protected name. Sparing kanji would mean guessing a passage's language.
 - **Should a variation selector protect its character?** Here it doesn't. It stays where it is, and so
@@ -33,8 +30,9 @@
 2. A protected name never changes, wherever it appears.
 3. Text in other scripts never changes.
 4. Without a vocabulary, I get back exactly as many characters as I put in.
-5. Every character that was a guess is marked. The vocabulary keeps those marks, and adds none.
-6. If I delete phrases that I was told add nothing, no conversion changes.
+5. Every character that was a guess is marked, and the vocabulary loses none of those marks. A
+   replacement is marked just when it was a guess.
+6. If I delete phrases that I was told add nothing, no text and no mark changes, even a term's.
 7. The vocabulary never joins a letter or digit to a word of another script, and never replaces a
    term that begins or ends inside one.
 
@@ -56,6 +54,8 @@
   aren't Han, so kana, Hangul, Zhuyin and ２ count, but ② and _ don't. A combining accent or vowel sign
   counts too, so that é is a letter however it's encoded. A variation selector doesn't.
 - If a term replaces a guessed character, the mark covers the whole replacement.
+- Marks are in the input's order, and a term's mark comes before those of the characters in it.
+- A term whose only target is itself is still marked in a tie, with that one choice.
 - `marked` doesn't escape delimiters that were already in the text. `marks` is the exact record.
 - If I edit the marks, `marked` shows those that overlap as one, and leaves out any that's empty.
 - Redundant phrases are judged against the converter's own names and vocabulary. Deleting them may

@@ -1,8 +1,8 @@
 // Converts between Simplified and Traditional Chinese, with tables that the caller supplies.
 //
 // The tables decide the direction. A text is divided into words, and each word is converted by its
-// phrase, or by the character table if it's a character on its own. Every guess is marked.
-// The regional vocabulary is then applied to the result.
+// phrase, or by the character table if it's a character on its own. The regional vocabulary is
+// then applied to the result. Every guess is marked.
 
 pub module
 
@@ -41,10 +41,10 @@ pub fn parse_characters(text: Str) -> List<Character> fails BadLine { reader.cha
 // gives a phrase for each, all with the same weight.
 pub fn parse_phrases(text: Str) -> List<Phrase> fails BadLine { reader.phrases(text) }
 
-// Reads lines such as "軟件 軟體". Of several terms for one source, the first is preferred.
+// Reads lines such as "軟件 軟體". Of several targets for one source, the first is used and marked.
 pub fn parse_vocabulary(text: Str) -> List<Term> fails BadLine { reader.terms(text) }
 
-// The converted text, and a mark for each character of the input that had to be guessed, in order.
+// The converted text, and a mark for each character or term that had to be guessed, in order.
 pub data Conversion { text: Text, marks: List<Mark> }
 
 // Returns the text with each uncertain part between `open` and `close`. If you make or edit a
@@ -97,8 +97,8 @@ pub fn Converter.convert(self, text: Str) -> Conversion {
   claim @lexicon.is_best(input, division) and division.breaks_ties()
   claim plain.converts(@lexicon, input, division)
 
-  // The vocabulary replaces whole words, and the marks move with the text.
-  claim @vocabulary.gives(plain, division.chosen, output, result.marks)
+  // The vocabulary replaces whole words and marks its guesses, and the marks move with the text.
+  claim @vocabulary.gives(plain, division, output, result.marks)
   claim display.are_in_order(result.marks, output.size) and display.are_apart(result.marks)
 
   // Whatever the tables say, names and other scripts come back whole and in order.
@@ -114,12 +114,12 @@ pub fn Converter.convert(self, text: Str) -> Conversion {
 
   source = text.char_list()
   best = @lexicon.divide(source)
-  converted = @vocabulary.apply(Draft(@lexicon, source, best), best.chosen)
+  converted = @vocabulary.apply(Draft(@lexicon, source, best), best)
   proof lexicon.names_are_words(@lexicon, source, best.chosen)
   proof vocabulary.spares_fixed(
     @vocabulary,
     plain,
-    best.chosen,
+    best,
     @lexicon.fixed(source),
     converted.chars,
     converted.marks,

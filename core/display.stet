@@ -3,11 +3,14 @@
 import ./draft { Mark }
 
 // Whether each mark is on some of the text, and after those before it, both here and in the input.
-// Several guesses in one regional term share its place.
+// Several guesses in one regional term share its place, and the term's own comes first.
 pub spec fn are_in_order(marks: [Mark], size: Int) -> Bool {
   every later, mark in marks {
     mark.start < mark.end <= size and every earlier in marks[..later] {
-      earlier.source_at < mark.source_at
+      (earlier.source_at < mark.source_at
+          or (earlier.source_at == mark.source_at
+            and earlier.is_on_term()
+            and not mark.is_on_term()))
         and (earlier.end <= mark.start or (earlier.start == mark.start and earlier.end == mark.end))
     }
   }

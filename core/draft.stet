@@ -93,7 +93,9 @@ pub spec fn Draft.converts(self, lexicon: Lexicon, text: [Char], division: Divis
     and @has_marks_in_place()
 }
 
-spec fn Mark.is_at(self, at: Int) -> Bool { @source_at == at and @start == at and @end == at + 1 }
+spec fn Mark.is_at(self, at: Int) -> Bool {
+  @source_at == at and @start == at and @end == at + 1 and not @is_on_term()
+}
 
 pub fn Draft.new(lexicon: Lexicon, text: [Char], division: Division) -> Draft {
   proved require lexicon.is_division(text, division.chosen)

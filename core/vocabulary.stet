@@ -1,9 +1,10 @@
-// The regional layer, which replaces whole words of a text that has already been converted.
+// The regional layer, which replaces whole words of a text that has already been converted, and
+// marks each replacement that was a guess.
 
 part proofs/vocabulary
 
 import ./display
-import ./division { Word, is_tiling, words_ascend }
+import ./division { Division, Word, is_tiling, words_ascend }
 import ./draft { Draft, Mark }
 import ./entries { Term, carries, is_foreign_letter, is_han, places_in }
 import ./trie { Occurrence, Trie }
@@ -99,11 +100,13 @@ pub spec fn Vocabulary.moves(
   term = term_at(found, mark.start)
   moved.source_at == mark.source_at
     and moved.choices == mark.choices
+    and moved.term_choices == mark.term_choices
     and moved.start == @written(chars, found, term?.start else mark.start).size
     and moved.end == @written(chars, found, term?.end else mark.end).size
 }
 
-// Whether the output is the draft with just these terms replaced, and with all of its marks.
+// Whether the output is the draft with just these terms replaced, and its marks on characters are
+// just the draft's.
 pub spec fn Vocabulary.rewrites(
   self,
   draft: Draft,
@@ -112,8 +115,122 @@ pub spec fn Vocabulary.rewrites(
   marks: [Mark],
 ) -> Bool {
   chars == @written(draft.chars, found, draft.chars.size)
-    and marks.size == draft.marks.size
-    and every index, mark in draft.marks { @moves(draft.chars, found, mark, marks[index]) }
+    and (every mark in draft.marks {
+      any moved in marks { @moves(draft.chars, found, mark, moved) }
+    })
+    and every moved in marks {
+      moved.is_on_term() or any mark in draft.marks { @moves(draft.chars, found, mark, moved) }
+    }
+}
+
+// Whether one of these words runs across the place.
+pub spec fn is_crossed(words: [Word], at: Int) -> Bool {
+  any word in words { word.start < at < word.end }
+}
+
+// Whether an equally good division has a word that runs across either end of the term.
+pub spec fn is_tied(contenders: [Word], term: Occurrence) -> Bool {
+  is_crossed(contenders, term.start) or is_crossed(contenders, term.end)
+}
+
+spec fn Vocabulary.source_of(self, term: Occurrence) -> [Char] {
+  @terms.get(term.key)?.source else []
+}
+
+spec fn Vocabulary.target_of(self, term: Occurrence) -> [Char] {
+  @terms.get(term.key)?.target else []
+}
+
+// Whether `other` is an entry for the same term, perhaps its own, that isn't passed over there.
+spec fn Vocabulary.is_option(
+  self,
+  chars: [Char],
+  found: [Occurrence],
+  term: Occurrence,
+  other: Occurrence,
+) -> Bool {
+  other.is_real(chars, @finder.keys)
+    and other.start == term.start
+    and other.end == term.end
+    and @is_clear(chars, found, other)
+}
+
+pub spec fn Vocabulary.is_guess(
+  self,
+  chars: [Char],
+  found: [Occurrence],
+  term: Occurrence,
+  tied: Bool,
+) -> Bool {
+  tied or any other: Occurrence {
+    @is_option(chars, found, term, other) and @target_of(other) != @target_of(term)
+  }
+}
+
+// Whether these are the term's targets, and in a tie the term itself, once each and beginning with
+// the one that was used.
+pub spec fn Vocabulary.are_choices(
+  self,
+  chars: [Char],
+  found: [Occurrence],
+  term: Occurrence,
+  tied: Bool,
+  choices: [Text],
+) -> Bool {
+  choices.size > 0
+    and choices[0].char_list() == @target_of(term)
+    and (every later, choice in choices { not choices[..later].has(choice) })
+    and (if tied { spells(choices, @source_of(term)) })
+    and (every other: Occurrence {
+      if @is_option(chars, found, term, other) { spells(choices, @target_of(other)) }
+    })
+    and every choice in choices {
+      (tied and choice.char_list() == @source_of(term)) or any other: Occurrence {
+        @is_option(chars, found, term, other) and choice.char_list() == @target_of(other)
+      }
+    }
+}
+
+spec fn spells(choices: [Text], word: [Char]) -> Bool {
+  any choice in choices { choice.char_list() == word }
+}
+
+// Whether the term was a guess, and this mark covers its replacement and has its choices.
+pub spec fn Vocabulary.is_mark_of(
+  self,
+  chars: [Char],
+  contenders: [Word],
+  found: [Occurrence],
+  term: Occurrence,
+  mark: Mark,
+) -> Bool {
+  @is_guess(chars, found, term, is_tied(contenders, term))
+    and mark.source_at == term.start
+    and mark.start == @written(chars, found, term.start).size
+    and mark.end == @written(chars, found, term.end).size
+    and mark.choices.is_empty()
+    and @are_choices(chars, found, term, is_tied(contenders, term), mark.term_choices)
+}
+
+// Whether the marks on terms are just those of the guesses in the first `size` characters.
+pub spec fn Vocabulary.marks_guesses(
+  self,
+  chars: [Char],
+  contenders: [Word],
+  found: [Occurrence],
+  marks: [Mark],
+  size: Int,
+) -> Bool {
+  (every term in found {
+    if term.start < size and @is_guess(chars, found, term, is_tied(contenders, term)) {
+      any mark in marks { mark.is_on_term() and mark.source_at == term.start }
+    }
+  })
+    and every mark in marks {
+      if mark.is_on_term() {
+        any term in found { @is_mark_of(chars, contenders, found, term, mark) }
+      }
+    }
 }
 
 // Whether the place before `chars[at]` is inside a word of another script.
@@ -136,17 +253,18 @@ pub spec fn Vocabulary.spares_foreign_words(
   }
 }
 
-// Whether this is what the vocabulary makes of a draft that was divided into these words.
+// Whether this is what the vocabulary makes of a draft that came from this division.
 pub spec fn Vocabulary.gives(
   self,
   draft: Draft,
-  words: [Word],
+  division: Division,
   chars: [Char],
   marks: [Mark],
 ) -> Bool {
   any found: List<Occurrence> {
-    @picks(draft.chars, words, found)
+    @picks(draft.chars, division.chosen, found)
       and @rewrites(draft, found, chars, marks)
+      and @marks_guesses(draft.chars, division.contenders, found, marks, draft.chars.size)
       and @spares_foreign_words(draft.chars, found, chars)
   }
 }
@@ -158,35 +276,38 @@ pub fn Vocabulary.new(take terms: List<Term>) -> Vocabulary {
   Vocabulary { terms, finder }
 }
 
-// `words` is the division that the draft was made from. A mark inside a replaced term grows to
-// cover the replacement, since all of that rests on the guess.
-pub fn Vocabulary.apply(self, take draft: Draft, words: [Word]) -> Draft {
-  proved require is_tiling(words, draft.chars.size) and draft.has_marks_in_place()
+// `division` is the one that the draft was made from. A mark inside a replaced term grows to cover
+// the replacement, since all of that rests on the guess.
+pub fn Vocabulary.apply(self, take draft: Draft, division: Division) -> Draft {
+  proved require is_tiling(division.chosen, draft.chars.size) and draft.has_marks_in_place()
+  proved require every word in division.contenders { word.start < word.end <= draft.chars.size }
   claim never panics
-  claim @gives(old draft, words, result.chars, result.marks)
+  claim @gives(old draft, division, result.chars, result.marks)
   claim display.are_in_order(result.marks, result.chars.size)
   claim if @terms.is_empty() { result == old draft }
 
-  found = @replacements(draft.chars, words)
+  found = @replacements(draft.chars, division.chosen)
   if found.is_empty() {
     proof written_as_is(self, draft.chars, found, 0, draft.chars.size)
     return draft
   }
 
+  crossed = crossed_places(division.contenders, draft.chars.size)
   var output = Draft { chars: [], marks: [] }, done: Size = 0
   for index, term in found {
     invariant done == if index == 0 { 0 } else { found[index - 1].end }
 
     // The output is right up to the end of the last term.
     invariant @has_rewritten(draft, found, output, done)
+    invariant @marks_guesses(draft.chars, division.contenders, found, output.marks, done)
 
+    choices = @doubts(draft.chars, found[..index], term, crossed[term.start] or crossed[term.end])
     @keep(edit output, draft, found, done, term.start)
-    @replace(edit output, draft, found, term)
+    @replace(edit output, draft, found, term, choices)
     done = term.end
   }
 
   @keep(edit output, draft, found, done, draft.chars.size)
-  proof marks_stay_in_order(self, draft, found, output)
   output
 }
 
@@ -308,6 +429,44 @@ fn is_replaceable(words: [Word], first: Size, end: Size) -> Bool {
   stop is some(word) and word.kind is not :protected and word.end == end
 }
 
+// Says of each place in a text, including its end, whether one of these words runs across it.
+fn crossed_places(words: [Word], size: Size) -> List<Bool> {
+  proved require every word in words { word.start < word.end <= size }
+  claim result.size == size + 1
+  claim every at in 0..=size { result[at] == is_crossed(words, at) }
+
+  var crossed = List.filled(size + 1, false)
+  for word in words { crossed[word.start + 1..word.end].fill(true) }
+
+  crossed
+}
+
+// Returns the choices for a term that's replaced, or none at all if it's no guess.
+fn Vocabulary.doubts(
+  self,
+  chars: [Char],
+  earlier: [Occurrence],
+  term: Occurrence,
+  tied: Bool,
+) -> List<Text> {
+  proved require @lead_up_to(chars, earlier, term.start) and @is_option(chars, earlier, term, term)
+  claim result.is_empty() == not @is_guess(chars, earlier, term, tied)
+  claim result.is_empty() or @are_choices(chars, earlier, term, tied, result)
+
+  var choices: List<Text> = [Text.from_chars(@terms[term.key].target)]
+  for other in @finder.occurrences_at(chars, term.start) {
+    if other.end == term.end and not @would_join(chars, earlier, other) {
+      choices.push_unique(Text.from_chars(@terms[other.key].target))
+    }
+  }
+
+  if tied {
+    choices.push_unique(Text.from_chars(@terms[term.key].source))
+  }
+
+  if tied or choices.size > 1 { choices } else { [] }
+}
+
 // Copies a part of the draft to the output, and moves its marks with it. Here and in `replace`,
 // `found` is only for the proof.
 fn Vocabulary.keep(
@@ -326,22 +485,21 @@ fn Vocabulary.keep(
   proof written_as_is(self, draft.chars, found, from, to)
   shift = output.chars.size - from
   output.chars.extend(draft.chars[from..to])
-  first = marks_before(draft, from)
-  for index in first..marks_before(draft, to) {
-    invariant output.marks.size == index and @has_moved(draft, found, output.marks)
-
+  for index in marks_before(draft, from)..marks_before(draft, to) {
     mark = draft.marks[index]
     output.marks.push(Mark { ..mark, start: mark.start + shift, end: mark.end + shift })
   }
 }
 
-// Adds a term's target to the output, and gives each mark inside the term the whole of that.
+// Adds a term's target to the output, with a mark if it has choices, and gives each mark inside the
+// term the whole of that.
 fn Vocabulary.replace(
   self,
   edit output: Draft,
   draft: Draft,
   found: [Occurrence],
   term: Occurrence,
+  take term_choices: List<Text>,
 ) {
   proved require @are_real(draft.chars, found) and found.has(term) and draft.has_marks_in_place()
   proved require @has_rewritten(draft, found, output, term.start)
@@ -350,11 +508,13 @@ fn Vocabulary.replace(
   proof written_as_target(self, draft.chars, found, term, term.end)
   start = output.chars.size
   output.chars.extend(@terms[term.key].target)
-  first = marks_before(draft, term.start)
-  for index in first..marks_before(draft, term.end) {
-    invariant output.marks.size == index and @has_moved(draft, found, output.marks)
+  end = output.chars.size
+  if not term_choices.is_empty() {
+    output.marks.push(Mark { source_at: term.start, start, end, choices: [], term_choices })
+  }
 
-    output.marks.push(Mark { ..draft.marks[index], start, end: output.chars.size })
+  for index in marks_before(draft, term.start)..marks_before(draft, term.end) {
+    output.marks.push(Mark { ..draft.marks[index], start, end })
   }
 }
 

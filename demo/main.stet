@@ -10,6 +10,7 @@ const sentences: List<Text> = [
   "皇后回头发现头发干了。",
   "这个软件用了 2 GB 内存。",
   "海内存知己",
+  "这个程序",
   "余光中在读诗，其余的人在吃面包。",
 ]
 
@@ -26,7 +27,13 @@ fn main() {
     Console.print(converter.words(sentence).join("/"))
     Console.print(result.marked())
     for mark in result.marks {
-      Console.print("  character {mark.source_at} could be any of {Text.from_chars(mark.choices)}")
+      if mark.is_on_term() {
+        Console.print("  the term at {mark.source_at} could be {mark.term_choices.join(" or ")}")
+      } else {
+        Console.print(
+          "  character {mark.source_at} could be any of {Text.from_chars(mark.choices)}"
+        )
+      }
     }
 
     Console.print("")

@@ -52,12 +52,15 @@ fn main() -> u8 {
   Console.print("{listed} phrases listed in {Clock.monotonic() - converted}")
 
   tables.vocabulary = words[..1000].map(word => Term(spelled(word, 1), "\u{9fa0}"))
+  tables.vocabulary.append(words[..500].map(word => Term(spelled(word, 1), "\u{9fa1}")))
   regional = Converter(tables).convert(text)
+  term_marks = regional.marks.count(mark => mark.is_on_term())
   is_right = result.text.char_count() == text.char_count()
     and result.text.count(name) == word_count / 100
     and regional.text.count(name) == word_count / 100
     and regional.text.char_count() < text.char_count()
-    and regional.marks.size == result.marks.size
+    and term_marks > 0
+    and regional.marks.size - term_marks == result.marks.size
     and result.marked().count("[") == result.marks.size
 
   if is_right { 0 } else { 1 }

@@ -1,14 +1,22 @@
 // The marks that the vocabulary puts on its own guesses.
 
+import hanzi { Mark }
 import ./samples { regional }
 
+fn term_mark(source_at: Size, start: Size, end: Size, term_choices: List<Text>) -> Mark {
+  Mark { source_at, start, end, choices: [], term_choices }
+}
+
 test "a term with several targets is marked, and one with a single target isn't" {
-  converter = regional("程序 程式 程序\n內存 記憶體")
-  expect converter.convert("内存和法律程序").marked() == "記憶體和法律[程式]"
+  result = regional("程序 程式 程序\n內存 記憶體").convert("内存和法律程序")
+  expect result.marked() == "記憶體和法律[程式]"
+  expect result.marks == [term_mark(5, 6, 8, ["程式", "程序"])]
 }
 
 test "targets on several lines count, even if the first is spelled like the term" {
-  expect regional("文件 文件\n文件 檔案").convert("文件").marked() == "[文件]"
+  result = regional("文件 文件\n文件 檔案").convert("文件")
+  expect result.marked() == "[文件]"
+  expect result.marks == [term_mark(0, 0, 2, ["文件", "檔案"])]
 }
 
 test "a target that's repeated, or a comment, is no doubt" {
@@ -19,11 +27,21 @@ test "a target that's repeated, or a comment, is no doubt" {
 test "a term is marked if an equally good division has a word across its end" {
   result = regional("內存 記憶體", "内存 內存\n存款 存款").convert("卡内存款")
   expect result.marked() == "卡[記憶體]款"
+  expect result.marks == [term_mark(1, 1, 4, ["記憶體", "內存"])]
 }
 
 test "a term is marked if an equally good division has a word across its start" {
   result = regional("內存 記憶體", "人体 人體\n体内 體內").convert("人体内存")
   expect result.marked() == "人體[記憶體]"
+}
+
+test "a term with both reasons has one mark, which lists each choice once" {
+  tie = "内存 內存\n存款 存款"
+  expect regional("內存 記憶體 主存 記憶體", tie).convert("内存款").marks
+    == [term_mark(0, 0, 3, ["記憶體", "主存", "內存"])]
+  expect regional("內存 記憶體 內存 主存", tie).convert("内存款").marks
+    == [term_mark(0, 0, 3, ["記憶體", "內存", "主存"])]
+  expect regional("內存 內存", tie).convert("内存款").marks == [term_mark(0, 0, 2, ["內存"])]
 }
 
 test "a weight that settles the division leaves no mark" {
@@ -46,12 +64,17 @@ test "a term that isn't applied gets no mark, even in a tie" {
 test "a guessed character keeps its mark inside a guessed term, and they're shown as one" {
   result = regional("發佈 發布 公布").convert("发布")
   expect result.marked() == "[發布]"
-  expect result.marks.map(mark => (mark.start, mark.end)) == [(0, 2), (0, 2)]
+  expect result.marks == [
+    term_mark(0, 0, 2, ["發布", "公布"]),
+    Mark { source_at: 0, start: 0, end: 2, choices: ['發', '髮'] },
+  ]
+  expect result.marks.map(mark => mark.is_on_term()) == [true, false]
 }
 
 test "a target that's passed over is no doubt there" {
   converter = regional("文化衫 T恤 汗衫")
   expect converter.convert("文化衫").marked() == "[T恤]"
+  expect converter.convert("文化衫").marks == [term_mark(0, 0, 2, ["T恤", "汗衫"])]
   expect converter.convert("XL文化衫").marked() == "XL汗衫"
   expect regional("文化衫 汗衫 T恤\n可樂 Coke").convert("可乐文化衫").marked() == "Coke汗衫"
 }

@@ -227,8 +227,8 @@ pub proof fn outputs_agree(
   new_words = deletion.pruned.best.chosen
 
   require deletion.is_fair(), deletion.full.gives(before), deletion.pruned.gives(after)
-  require vocabulary.gives(before, words, output.chars, output.marks),
-    vocabulary.gives(after, new_words, new_output.chars, new_output.marks)
+  require vocabulary.gives(before, deletion.full.best, output.chars, output.marks),
+    vocabulary.gives(after, deletion.pruned.best, new_output.chars, new_output.marks)
 
   claim output.chars == new_output.chars
   claim are_among(output.marks, new_output.marks) and are_among(new_output.marks, output.marks)

@@ -113,30 +113,6 @@ proof fn unit_is_written(vocabulary: Vocabulary, chars: [Char], found: [Occurren
   }
 }
 
-proof fn marks_stay_in_order(
-  vocabulary: Vocabulary,
-  draft: Draft,
-  found: [Occurrence],
-  output: Draft,
-) {
-  require vocabulary.are_real(draft.chars, found), draft.has_marks_in_place()
-  require vocabulary.rewrites(draft, found, output.chars, output.marks)
-  claim display.are_in_order(output.marks, output.chars.size)
-
-  prove every index, mark in output.marks { mark.start < mark.end <= output.chars.size } by {
-    unit_is_written(vocabulary, draft.chars, found, draft.marks[index].start)
-  }
-
-  prove every later, mark in output.marks {
-    every index, earlier in output.marks[..later] {
-      earlier.source_at < mark.source_at
-        and (earlier.end <= mark.start or (earlier.start == mark.start and earlier.end == mark.end))
-    }
-  } by {
-    units_ascend(vocabulary, draft.chars, found, draft.marks[index].start, draft.marks[later].start)
-  }
-}
-
 // Where a character goes, if it's outside the terms or of another script.
 spec fn Vocabulary.place(self, chars: [Char], found: [Occurrence], at: Int) -> Int {
   start = @written(chars, found, unit_start(found, at)).size
@@ -199,12 +175,14 @@ proof fn carried_to(input: [Char], is_fixed: [Bool], output: [Char], chosen: [In
 pub proof fn spares_fixed(
   vocabulary: Vocabulary,
   draft: Draft,
-  words: [Word],
+  division: Division,
   is_fixed: [Bool],
   chars: [Char],
   marks: [Mark],
 ) {
-  require vocabulary.gives(draft, words, chars, marks), chars.size <= 1 << 48
+  words = division.chosen
+
+  require vocabulary.gives(draft, division, chars, marks), chars.size <= 1 << 48
   require is_fixed.size == draft.chars.size <= 1 << 48
   require every at, char in draft.chars {
     if is_fixed[at] and is_han(char) {
