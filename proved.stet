@@ -103,7 +103,8 @@ pub fn convert_before_and_after(
   unwanted: [Size],
   text: Str,
 ) -> (Conversion, Conversion) {
-  // The text is the same, and so is each mark's place, its guess and its set of choices.
+  // The text is the same, and so is each mark's place, its guess and its set of choices, whether
+  // it's on a character or on a term.
   // - That the choices after the guess keep their order is only tested.
   claim result.0.text == result.1.text
   claim are_among(result.0.marks, result.1.marks) and are_among(result.1.marks, result.0.marks)

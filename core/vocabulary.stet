@@ -195,6 +195,21 @@ spec fn spells(choices: [Text], word: [Char]) -> Bool {
   any choice in choices { choice.char_list() == word }
 }
 
+// Whether the mark is at the term in the input, on its replacement in the output, and on no
+// character.
+spec fn Vocabulary.covers(
+  self,
+  chars: [Char],
+  found: [Occurrence],
+  term: Occurrence,
+  mark: Mark,
+) -> Bool {
+  mark.source_at == term.start
+    and mark.start == @written(chars, found, term.start).size
+    and mark.end == @written(chars, found, term.end).size
+    and mark.choices.is_empty()
+}
+
 // Whether the term was a guess, and this mark covers its replacement and has its choices.
 pub spec fn Vocabulary.is_mark_of(
   self,
@@ -205,10 +220,7 @@ pub spec fn Vocabulary.is_mark_of(
   mark: Mark,
 ) -> Bool {
   @is_guess(chars, found, term, is_tied(contenders, term))
-    and mark.source_at == term.start
-    and mark.start == @written(chars, found, term.start).size
-    and mark.end == @written(chars, found, term.end).size
-    and mark.choices.is_empty()
+    and @covers(chars, found, term, mark)
     and @are_choices(chars, found, term, is_tied(contenders, term), mark.term_choices)
 }
 
@@ -238,19 +250,19 @@ pub spec fn is_in_foreign_word(chars: [Char], at: Int) -> Bool {
   0 < at < chars.size and is_foreign_letter(chars[at - 1]) and is_foreign_letter(chars[at])
 }
 
-// Whether no term began or ended inside a word of another script, and no replacement does.
+// Whether the term didn't begin or end inside a word of another script, and nor does its
+// replacement.
 pub spec fn Vocabulary.spares_foreign_words(
   self,
   chars: [Char],
   found: [Occurrence],
+  term: Occurrence,
   output: [Char],
 ) -> Bool {
-  every term in found {
-    not is_in_foreign_word(chars, term.start)
-      and not is_in_foreign_word(chars, term.end)
-      and not is_in_foreign_word(output, @written(chars, found, term.start).size)
-      and not is_in_foreign_word(output, @written(chars, found, term.end).size)
-  }
+  not is_in_foreign_word(chars, term.start)
+    and not is_in_foreign_word(chars, term.end)
+    and not is_in_foreign_word(output, @written(chars, found, term.start).size)
+    and not is_in_foreign_word(output, @written(chars, found, term.end).size)
 }
 
 // Whether this is what the vocabulary makes of a draft that came from this division.
@@ -265,7 +277,7 @@ pub spec fn Vocabulary.gives(
     @picks(draft.chars, division.chosen, found)
       and @rewrites(draft, found, chars, marks)
       and @marks_guesses(draft.chars, division.contenders, found, marks, draft.chars.size)
-      and @spares_foreign_words(draft.chars, found, chars)
+      and every term in found { @spares_foreign_words(draft.chars, found, term, chars) }
   }
 }
 
@@ -301,6 +313,7 @@ pub fn Vocabulary.apply(self, take draft: Draft, division: Division) -> Draft {
     invariant @has_rewritten(draft, found, output, done)
     invariant @marks_guesses(draft.chars, division.contenders, found, output.marks, done)
 
+    proof later_terms_dont_matter(self, draft.chars, found, index)
     choices = @doubts(draft.chars, found[..index], term, crossed[term.start] or crossed[term.end])
     @keep(edit output, draft, found, done, term.start)
     @replace(edit output, draft, found, term, choices)
@@ -308,6 +321,12 @@ pub fn Vocabulary.apply(self, take draft: Draft, division: Division) -> Draft {
   }
 
   @keep(edit output, draft, found, done, draft.chars.size)
+  prove every term in found {
+    @spares_foreign_words(draft.chars, found, term, output.chars)
+  } by {
+    spares_words_beside(self, draft.chars, found, term)
+  }
+
   output
 }
 
@@ -454,7 +473,20 @@ fn Vocabulary.doubts(
   claim result.is_empty() or @are_choices(chars, earlier, term, tied, result)
 
   var choices: List<Text> = [Text.from_chars(@terms[term.key].target)]
-  for other in @finder.occurrences_at(chars, term.start) {
+  others = @finder.occurrences_at(chars, term.start)
+  for count, other in others {
+    invariant choices.size > 0 and choices[0].char_list() == @target_of(term)
+    invariant every later, choice in choices { not choices[..later].has(choice) }
+    invariant every choice in choices {
+      any each: Occurrence {
+        @is_option(chars, earlier, term, each) and choice.char_list() == @target_of(each)
+      }
+    }
+
+    invariant every each in others[..count] {
+      if @is_option(chars, earlier, term, each) { spells(choices, @target_of(each)) }
+    }
+
     if other.end == term.end and not @would_join(chars, earlier, other) {
       choices.push_unique(Text.from_chars(@terms[other.key].target))
     }
@@ -480,15 +512,17 @@ fn Vocabulary.keep(
   proved require from <= to <= draft.chars.size and draft.has_marks_in_place()
   proved require every term in found { term.end <= from or to <= term.start }
   proved require @has_rewritten(draft, found, output, from)
-  claim @has_rewritten(draft, found, output, to)
+  claim @has_rewritten(draft, found, output, to) and adds_no_term((old output).marks, output.marks)
 
   proof written_as_is(self, draft.chars, found, from, to)
   shift = output.chars.size - from
   output.chars.extend(draft.chars[from..to])
-  for index in marks_before(draft, from)..marks_before(draft, to) {
-    mark = draft.marks[index]
-    output.marks.push(Mark { ..mark, start: mark.start + shift, end: mark.end + shift })
-  }
+  inside = draft.marks[marks_before(draft, from)..marks_before(draft, to)]
+  output.marks.append(inside.map(mark => Mark {
+    ..mark,
+    start: mark.start + shift,
+    end: mark.end + shift,
+  }))
 }
 
 // Adds a term's target to the output, with a mark if it has choices, and gives each mark inside the
@@ -504,6 +538,15 @@ fn Vocabulary.replace(
   proved require @are_real(draft.chars, found) and found.has(term) and draft.has_marks_in_place()
   proved require @has_rewritten(draft, found, output, term.start)
   claim @has_rewritten(draft, found, output, term.end)
+  claim (old output).marks.is_prefix_of(output.marks)
+  claim every mark in output.marks[(old output).marks.size..] {
+    if mark.is_on_term() {
+      @covers(draft.chars, found, term, mark) and mark.term_choices == old term_choices
+    }
+  }
+
+  claim (old term_choices).is_empty()
+    or any mark in output.marks { mark.is_on_term() and mark.source_at == term.start }
 
   proof written_as_target(self, draft.chars, found, term, term.end)
   start = output.chars.size
@@ -513,9 +556,8 @@ fn Vocabulary.replace(
     output.marks.push(Mark { source_at: term.start, start, end, choices: [], term_choices })
   }
 
-  for index in marks_before(draft, term.start)..marks_before(draft, term.end) {
-    output.marks.push(Mark { ..draft.marks[index], start, end })
-  }
+  inside = draft.marks[marks_before(draft, term.start)..marks_before(draft, term.end)]
+  output.marks.append(inside.map(mark => Mark { ..mark, start, end }))
 }
 
 fn marks_before(draft: Draft, at: Size) -> Size {

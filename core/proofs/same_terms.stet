@@ -6,13 +6,17 @@ import ../draft { Draft, Mark }
 import ../lexicon { names_are_words }
 import ../reasons { lets_terms_in }
 import ../trie { Occurrence }
-import ../vocabulary { Vocabulary, displaces }
+import ../vocabulary {
+  Vocabulary, are_apart, displaces, is_crossed, is_tied, later_terms_dont_matter,
+}
 import ./deletion {
   Deletion, cut_remains, drafts_agree, idle_agrees, lost_was_chosen, spare_spreads,
   stretch_is_mirrored,
 }
 import ./inside { ways_to_overlap }
-import ./twins { Setting, agree, cut_is_break, has_chosen_twin, lists, mirrors }
+import ./twins {
+  Setting, agree, cut_is_break, has_chosen_twin, has_contending_twin, lists, mirrors,
+}
 
 // A spare phrase is converted to its target, so no term begins or ends inside it.
 proof fn term_clears_spare(
@@ -59,6 +63,17 @@ proof fn break_is_mirrored(one: Setting, other: Setting, from: Int, to: Int, at:
   }
 }
 
+proof fn crossing_is_mirrored(one: Setting, other: Setting, from: Int, to: Int, at: Int) {
+  require mirrors(one, other, from, to, 0), from <= at < to, is_crossed(one.best.contenders, at)
+  claim is_crossed(other.best.contenders, at)
+
+  if one.best.contenders.first_where(each => each.start < at < each.end) is some(word) {
+    has_contending_twin(one, other, from, to, 0, word)
+  }
+}
+
+// Outside the spare phrases, the chosen division breaks as it did, and so do those that tie with
+// it.
 proof fn breaks_agree(deletion: Deletion, at: Int) {
   full = deletion.full
 
@@ -68,6 +83,7 @@ proof fn breaks_agree(deletion: Deletion, at: Int) {
   }
 
   claim full.breaks_at(at) == deletion.pruned.breaks_at(at)
+  claim is_crossed(full.best.contenders, at) == is_crossed(deletion.pruned.best.contenders, at)
 
   if full.best.words.first_where(each => each.start < at < each.end) is some(word) {
     prove every spare in full.best.words {
@@ -83,6 +99,15 @@ proof fn breaks_agree(deletion: Deletion, at: Int) {
     // A break in either division is also in the other.
     if full.breaks_at(at) { break_is_mirrored(full, deletion.pruned, from, to, at) }
     if deletion.pruned.breaks_at(at) { break_is_mirrored(deletion.pruned, full, from, to, at) }
+
+    // So is a contender that runs across the place.
+    if is_crossed(full.best.contenders, at) {
+      crossing_is_mirrored(full, deletion.pruned, from, to, at)
+    }
+
+    if is_crossed(deletion.pruned.best.contenders, at) {
+      crossing_is_mirrored(deletion.pruned, full, from, to, at)
+    }
   } else {
     cut_remains(deletion, at)
     cut_is_break(full, at)
@@ -115,6 +140,9 @@ proof fn fits_agree(deletion: Deletion, before: Draft, after: Draft, term: Occur
 
   claim vocabulary.fits(before.chars, deletion.full.best.chosen, term)
     == vocabulary.fits(before.chars, deletion.pruned.best.chosen, term)
+  claim if term.is_real(before.chars, vocabulary.finder.keys) {
+    is_tied(deletion.full.best.contenders, term) == is_tied(deletion.pruned.best.contenders, term)
+  }
 
   if term.is_real(before.chars, vocabulary.finder.keys) {
     prove every word in deletion.full.best.words {
@@ -172,6 +200,12 @@ proof fn next_is_no_later(
   require 0 <= count < one.size, count <= other.size, one[..count] == other[..count]
   claim count < other.size
     and (other[count].start < one[count].start or displaces(other[count], one[count]))
+
+  later_terms_dont_matter(vocabulary, chars, one, count)
+  if count < other.size { later_terms_dont_matter(vocabulary, chars, other, count) }
+  prove if count == other.size or one[count].start <= other[count].start {
+    vocabulary.is_clear(chars, other, one[count])
+  }
 }
 
 // Whether each of these marks is among the others: in the same place, with the same guess and the
@@ -187,7 +221,10 @@ spec fn are_alike(mark: Mark, other: Mark) -> Bool {
     and mark.start == other.start
     and mark.end == other.end
     and mark.choices.first() == other.choices.first()
-    and every form: Char { mark.choices.has(form) == other.choices.has(form) }
+    and (every form: Char { mark.choices.has(form) == other.choices.has(form) })
+    and mark.term_choices.first() == other.term_choices.first()
+    and (every word in mark.term_choices { other.term_choices.has(word) })
+    and every word in other.term_choices { mark.term_choices.has(word) }
 }
 
 proof fn mark_is_kept(one: Setting, draft: Draft, other: Setting, other_draft: Draft, mark: Mark) {
@@ -200,19 +237,60 @@ proof fn mark_is_kept(one: Setting, draft: Draft, other: Setting, other_draft: D
   prove mark.choices[1] != mark.choices[0] and lists(draft, mark.source_at, mark.choices[1])
 }
 
-// The same terms move alike marks to the same places.
-proof fn moved_alike(
+// The same terms move alike marks to the same places, and with the same ties, get alike marks.
+proof fn marked_alike(
   vocabulary: Vocabulary,
   found: [Occurrence],
   draft: Draft,
+  contenders: [Word],
   output: Draft,
   other: Draft,
+  other_contenders: [Word],
   other_output: Draft,
 ) {
-  require draft.chars == other.chars, are_among(draft.marks, other.marks)
+  chars = draft.chars
+
+  require chars == other.chars, are_among(draft.marks, other.marks)
   require vocabulary.rewrites(draft, found, output.chars, output.marks),
     vocabulary.rewrites(other, found, other_output.chars, other_output.marks)
+  require are_apart(found),
+    every term in found {
+      term.start < term.end <= chars.size
+        and is_tied(contenders, term) == is_tied(other_contenders, term)
+    }
+
+  require vocabulary.marks_guesses(chars, contenders, found, output.marks, chars.size),
+    vocabulary.marks_guesses(chars, other_contenders, found, other_output.marks, chars.size)
+
   claim are_among(output.marks, other_output.marks)
+
+  prove every mark in output.marks {
+    any twin in other_output.marks { are_alike(mark, twin) }
+  } by {
+    if mark.is_on_term() {
+      if found.first_where(each => vocabulary.is_mark_of(chars, contenders, found, each, mark))
+          is some(term) {
+        if other_output.marks.first_where(
+          each => each.is_on_term() and each.source_at == term.start
+        ) is some(twin) {
+          prove vocabulary.is_mark_of(chars, other_contenders, found, term, twin)
+          prove every word in mark.term_choices {
+            every its_word in twin.term_choices {
+              if word.char_list() == its_word.char_list() { word == its_word }
+            }
+          } by {
+            is_same_text(word, its_word)
+          }
+
+          prove are_alike(mark, twin)
+        }
+      }
+    }
+  }
+}
+
+proof fn is_same_text(one: Text, other: Text) {
+  claim if one.char_list() == other.char_list() { one == other }
 }
 
 pub proof fn outputs_agree(
@@ -225,6 +303,8 @@ pub proof fn outputs_agree(
   vocabulary = deletion.vocabulary
   words = deletion.full.best.chosen
   new_words = deletion.pruned.best.chosen
+  contenders = deletion.full.best.contenders
+  new_contenders = deletion.pruned.best.contenders
 
   require deletion.is_fair(), deletion.full.gives(before), deletion.pruned.gives(after)
   require vocabulary.gives(before, deletion.full.best, output.chars, output.marks),
@@ -252,6 +332,9 @@ pub proof fn outputs_agree(
 
   prove every term: Occurrence {
     vocabulary.fits(before.chars, words, term) == vocabulary.fits(after.chars, new_words, term)
+      and if vocabulary.fits(before.chars, words, term) {
+        is_tied(contenders, term) == is_tied(new_contenders, term)
+      }
   } by {
     fits_agree(deletion, before, after, term)
   }
@@ -260,7 +343,13 @@ pub proof fn outputs_agree(
     every new_found: List<Occurrence> {
       if vocabulary.picks(before.chars, words, found)
           and vocabulary.rewrites(before, found, output.chars, output.marks)
+          and vocabulary.marks_guesses(
+            before.chars, contenders, found, output.marks, before.chars.size,
+          )
           and vocabulary.picks(after.chars, new_words, new_found)
+          and vocabulary.marks_guesses(
+            after.chars, new_contenders, new_found, new_output.marks, after.chars.size,
+          )
           and vocabulary.rewrites(after, new_found, new_output.chars, new_output.marks) {
         output.chars == new_output.chars
           and are_among(output.marks, new_output.marks)
@@ -277,7 +366,7 @@ pub proof fn outputs_agree(
       max(found.size, new_found.size),
     )
     prove found == new_found
-    moved_alike(vocabulary, found, before, output, after, new_output)
-    moved_alike(vocabulary, found, after, new_output, before, output)
+    marked_alike(vocabulary, found, before, contenders, output, after, new_contenders, new_output)
+    marked_alike(vocabulary, found, after, new_contenders, new_output, before, contenders, output)
   }
 }

@@ -121,7 +121,7 @@ proof fn twin_contends(
   gains_as_much(one, other, from, to, shift, word.end)
 }
 
-proof fn has_contending_twin(
+pub proof fn has_contending_twin(
   one: Setting,
   other: Setting,
   from: Int,

@@ -15,9 +15,27 @@ spec fn are_all_before(marks: [Mark], count: Int, at: Int) -> Bool {
   count <= marks.size and every index, mark in marks { (index < count) == (mark.start < at) }
 }
 
-spec fn Vocabulary.has_moved(self, draft: Draft, found: [Occurrence], marks: [Mark]) -> Bool {
-  marks.size <= draft.marks.size
-    and every index, moved in marks { @moves(draft.chars, found, draft.marks[index], moved) }
+// Whether the marks on characters are the draft's, and include all of those before `done`.
+spec fn Vocabulary.has_moved(
+  self,
+  draft: Draft,
+  found: [Occurrence],
+  marks: [Mark],
+  done: Int,
+) -> Bool {
+  (every mark in draft.marks {
+    if mark.start < done {
+      any moved in marks { @moves(draft.chars, found, mark, moved) }
+    }
+  })
+    and every moved in marks {
+      moved.is_on_term() or any mark in draft.marks { @moves(draft.chars, found, mark, moved) }
+    }
+}
+
+// Whether the marks begin as they did, and any that were added are on characters.
+spec fn adds_no_term(before: [Mark], marks: [Mark]) -> Bool {
+  before.is_prefix_of(marks) and every mark in marks[before.size..] { not mark.is_on_term() }
 }
 
 // Whether the output is right for the draft's first `done` characters.
@@ -29,8 +47,9 @@ spec fn Vocabulary.has_rewritten(
   done: Int,
 ) -> Bool {
   output.chars == @written(draft.chars, found, done)
-    and are_all_before(draft.marks, output.marks.size, done)
-    and @has_moved(draft, found, output.marks)
+    and @has_moved(draft, found, output.marks, done)
+    and display.are_in_order(output.marks, output.chars.size)
+    and every mark in output.marks { mark.source_at < done }
 }
 
 proof fn written_as_is(
@@ -82,6 +101,85 @@ proof fn written_grows(
   if from < to { written_grows(vocabulary, chars, found, from, to - 1) }
 }
 
+// Terms that start later make no difference to what comes before a place.
+pub proof fn later_terms_dont_matter(
+  vocabulary: Vocabulary,
+  chars: [Char],
+  found: [Occurrence],
+  index: Int,
+) {
+  require vocabulary.are_real(chars, found), 0 <= index < found.size
+  claim every at in 0..=found[index].start {
+    vocabulary.char_before(chars, found, at) == vocabulary.char_before(chars, found[..index], at)
+  }
+}
+
+// A term keeps a letter at either of its ends, so a target that's clear breaks into no word.
+proof fn spares_words_beside(
+  vocabulary: Vocabulary,
+  chars: [Char],
+  found: [Occurrence],
+  term: Occurrence,
+) {
+  require vocabulary.are_real(chars, found), found.has(term)
+  require every each in found { vocabulary.is_clear(chars, found, each) }
+  claim vocabulary.spares_foreign_words(
+    chars,
+    found,
+    term,
+    vocabulary.written(chars, found, chars.size),
+  )
+
+  keeps_ends(vocabulary, chars, found, term)
+  if found.first_where(each => each.end == term.start) is some(previous) {
+    keeps_ends(vocabulary, chars, found, previous)
+  }
+
+  starts_clear(vocabulary, chars, found, term)
+  if found.first_where(each => each.start == term.end) is some(next) {
+    starts_clear(vocabulary, chars, found, next)
+  } else if term.end < chars.size {
+    written_as_target(vocabulary, chars, found, term, term.end)
+    written_as_is(vocabulary, chars, found, term.end, term.end + 1)
+    written_grows(vocabulary, chars, found, term.end + 1, chars.size)
+  }
+}
+
+proof fn keeps_ends(vocabulary: Vocabulary, chars: [Char], found: [Occurrence], term: Occurrence) {
+  require vocabulary.are_real(chars, found), found.has(term)
+  claim is_han(chars[term.start]) or vocabulary.target_of(term).first() == chars[term.start]
+  claim is_han(chars[term.end - 1]) or vocabulary.target_of(term).last() == chars[term.end - 1]
+
+  source = vocabulary.terms[term.key].source
+  prove source[0] == chars[term.start] and source[source.size - 1] == chars[term.end - 1]
+}
+
+proof fn starts_clear(
+  vocabulary: Vocabulary,
+  chars: [Char],
+  found: [Occurrence],
+  term: Occurrence,
+) {
+  before = vocabulary.written(chars, found, term.start)
+
+  require vocabulary.are_real(chars, found),
+    found.has(term),
+    vocabulary.is_clear(chars, found, term)
+
+  claim not is_in_foreign_word(vocabulary.written(chars, found, chars.size), before.size)
+
+  prove before.last() == vocabulary.char_before(chars, found, term.start) by {
+    if found.first_where(each => each.end == term.start) is some(previous) {
+      written_as_target(vocabulary, chars, found, previous, previous.end)
+    } else if term.start > 0 {
+      written_as_is(vocabulary, chars, found, term.start - 1, term.start)
+    }
+  }
+
+  written_as_target(vocabulary, chars, found, term, term.end)
+  written_grows(vocabulary, chars, found, term.end, chars.size)
+}
+
 // A character's unit is the term that replaces it, or else the character itself.
 spec fn unit_start(found: [Occurrence], at: Int) -> Int { term_at(found, at)?.start else at }
 spec fn unit_end(found: [Occurrence], at: Int) -> Int { term_at(found, at)?.end else at + 1 }
@@ -100,17 +198,6 @@ proof fn units_ascend(
     or (unit_end(found, earlier) <= unit_start(found, later)
       and vocabulary.written(chars, found, unit_end(found, earlier)).size
         <= vocabulary.written(chars, found, unit_start(found, later)).size)
-}
-
-proof fn unit_is_written(vocabulary: Vocabulary, chars: [Char], found: [Occurrence], at: Int) {
-  require vocabulary.are_real(chars, found), 0 <= at < chars.size
-  claim vocabulary.written(chars, found, unit_start(found, at)).size
-    < vocabulary.written(chars, found, unit_end(found, at)).size
-    <= vocabulary.written(chars, found, chars.size).size
-
-  if term_at(found, at) is some(term) {
-    written_as_target(vocabulary, chars, found, term, term.end)
-  }
 }
 
 // Where a character goes, if it's outside the terms or of another script.
