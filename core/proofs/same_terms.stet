@@ -203,9 +203,6 @@ proof fn next_is_no_later(
 
   later_terms_dont_matter(vocabulary, chars, one, count)
   if count < other.size { later_terms_dont_matter(vocabulary, chars, other, count) }
-  prove if count == other.size or one[count].start <= other[count].start {
-    vocabulary.is_clear(chars, other, one[count])
-  }
 }
 
 // Whether each of these marks is among the others: in the same place, with the same guess and the
@@ -365,6 +362,8 @@ pub proof fn outputs_agree(
       new_found,
       max(found.size, new_found.size),
     )
+
+    // The same terms are replaced, so only their marks are left to compare.
     prove found == new_found
     marked_alike(vocabulary, found, before, contenders, output, after, new_contenders, new_output)
     marked_alike(vocabulary, found, after, new_contenders, new_output, before, contenders, output)

@@ -149,9 +149,6 @@ proof fn keeps_ends(vocabulary: Vocabulary, chars: [Char], found: [Occurrence], 
   require vocabulary.are_real(chars, found), found.has(term)
   claim is_han(chars[term.start]) or vocabulary.target_of(term).first() == chars[term.start]
   claim is_han(chars[term.end - 1]) or vocabulary.target_of(term).last() == chars[term.end - 1]
-
-  source = vocabulary.terms[term.key].source
-  prove source[0] == chars[term.start] and source[source.size - 1] == chars[term.end - 1]
 }
 
 proof fn starts_clear(
@@ -171,12 +168,9 @@ proof fn starts_clear(
   prove before.last() == vocabulary.char_before(chars, found, term.start) by {
     if found.first_where(each => each.end == term.start) is some(previous) {
       written_as_target(vocabulary, chars, found, previous, previous.end)
-    } else if term.start > 0 {
-      written_as_is(vocabulary, chars, found, term.start - 1, term.start)
     }
   }
 
-  written_as_target(vocabulary, chars, found, term, term.end)
   written_grows(vocabulary, chars, found, term.end, chars.size)
 }
 
