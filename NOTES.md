@@ -1,28 +1,7 @@
 # Notes
 
 ## Open questions about the spec
-- **What does a weight mean?** Here it's a score, and the best division is the one whose words'
-  weights add up to the most. It isn't a frequency.
-- **What is an unsupported choice?** Here it's a character with several counterparts that no phrase
-  settles, or one that equally good divisions convert differently. A Han character that's in no
-  table is taken to be the same in both sets, and isn't marked, since published tables list only the
-  characters that change.
-- **When does a phrase add nothing?** Here, when removing it changes no text and no mark for any
-  input. A phrase that converts just as its characters do may still keep a wrong phrase out, so that
-  alone isn't enough.
-- **Does the vocabulary respect word boundaries?** Here it does: a term replaces one or more whole
-  words, so 內存 → 記憶體 leaves 海內/存/知己 alone.
-- **May a term move another script?** Here, not away from either end of the term. K歌 → 唱K is refused,
-  because it would break the word OK in OK歌手, though it would be harmless in most texts.
-- **Are Japanese kanji another script?** Here Chinese means Unicode's Han script, so この国 becomes
-  この國, unless it's a protected name. Sparing kanji would mean guessing a passage's language.
-- **Should a variation selector protect its character?** Here it doesn't. It stays where it is, and so
-  follows whatever its character became, even a replaced term.
-- **May a regional term hold a space?** Here only if it's made in code. In a table a space parts two
-  targets, so `可樂 Coca Cola` gives Coca, with no error. The alternative
-  is to refuse such lines, or to part targets only at tabs.
-- **May a name match across two words?** Here it does, so the name 王发 leaves 国王发现 as 國王发現, with
-  no mark. The alternative is to mark such a place, since the name must never change.
+None.
 
 ## Rules that must always hold
 1. My text is divided into words in the best way, and a phrase applies only where that division has
