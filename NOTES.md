@@ -9,11 +9,15 @@ None.
 2. A protected name never changes, wherever it appears.
 3. Text in other scripts never changes.
 4. Without a vocabulary, I get back exactly as many characters as I put in.
-5. Every character that was a guess is marked, and the vocabulary loses none of those marks. A
-   replacement is marked just when it was a guess.
-6. If I delete phrases that I was told add nothing, no text and no mark changes, even a term's.
+5. Every guess, about a character or a replacement, is either marked or listed as settled, never
+   both, and is settled only to one of its own choices. The vocabulary loses none of them, and a
+   replacement that was no guess is neither marked nor settled.
+6. If I delete phrases that I was told add nothing, no text, no mark and nothing settled changes,
+   even a term's.
 7. The vocabulary never joins a letter or digit to a word of another script, and never replaces a
    term that begins or ends inside one.
+8. No decision changes a protected name, another script or the division. Without a vocabulary,
+   decisions change only characters that were marked.
 
 ## Other rules
 - Punctuation is never converted.
@@ -37,8 +41,16 @@ None.
 - A term whose only target is itself is still marked in a tie, with that one choice.
 - `marked` doesn't escape delimiters that were already in the text. `marks` is the exact record.
 - If I edit the marks, `marked` shows those that overlap as one, and leaves out any that's empty.
-- Redundant phrases are judged against the converter's own names and vocabulary. Deleting them may
-  change what `words` returns, and may reveal more.
+- A decision made in code is refused if its part or its choice is empty, and for nothing else.
+- A decision that's listed twice counts twice, so both positions are given, in the table's order.
+- A decision doesn't say whether it's for a character or a term, so it may settle both in one place.
+- A term that's settled to its own spelling still counts as replaced, so no other term applies in it.
+- A decision that was outranked, or that disagreed with its equals, settled nothing there.
+- Only `[` and `]` are square brackets, in a line and in a context. White space is Unicode's.
+- If a decision begins with a byte order mark, as a context at the start of a file may, its line
+  begins with a space, so that it reads back even as a table's first line.
+- Redundant phrases are judged against the converter's own names, vocabulary and decisions. Deleting
+  them may change what `words` returns, and may reveal more.
 - A boundary phrase converts the same on its own without its entry, before the vocabulary and after
-  it, whichever of the redundant phrases are deleted too. Each is judged with the other
-  boundary phrases in place.
+  it, and with the same things settled, whichever of the redundant phrases are deleted too. Each is
+  judged with the other boundary phrases in place.
