@@ -20,6 +20,8 @@ import ./core/vocabulary { Vocabulary }
 pub type Character = entries.Character
 pub type Phrase = entries.Phrase
 pub type Term = entries.Term
+pub type Decision = entries.Decision
+pub type Passage = entries.Passage
 pub type BadEntry = entries.BadEntry
 pub type BadLine = reader.BadLine
 pub type Reason = entries.Reason
@@ -43,6 +45,9 @@ pub fn parse_phrases(text: Str) -> List<Phrase> fails BadLine { reader.phrases(t
 
 // Reads lines such as "軟件 軟體". Of several targets for one source, the first is used and marked.
 pub fn parse_vocabulary(text: Str) -> List<Term> fails BadLine { reader.terms(text) }
+
+// Reads lines such as "头发[干]了 乾", which have input with a part in brackets, and its choice.
+pub fn parse_decisions(text: Str) -> List<Decision> fails BadLine { reader.decisions(text) }
 
 // The converted text, and a mark for each character or term that had to be guessed, in order.
 pub data Conversion { text: Text, marks: List<Mark> }

@@ -12,6 +12,8 @@ pub table Reason       | explanation: Str {
   different_length     | "should have as many characters on the right as on the left"
   changes_other_script | "would change text that isn't Chinese"
   bad_weight           | "needs a weight that's a whole number from 1 to 2^63 - 1"
+  bad_brackets         | "needs just one pair of square brackets, around a part that isn't empty"
+  several_choices      | "should have just one choice"
 }
 
 pub BadEntry is Shown {
@@ -188,6 +190,39 @@ fn other_scripts(chars: [Char]) -> List<Size> {
   }
 
   found
+}
+
+// A part of an input text, and its context on each side.
+pub data Passage { before: List<Char>, part: List<Char>, after: List<Char> }
+
+pub Passage is Shown {
+  fn text(self) -> Text {
+    "{Text.from_chars(@before)}[{Text.from_chars(@part)}]{Text.from_chars(@after)}"
+  }
+}
+
+// An editor's choice for a passage's part. It may hold any characters, since it only ever picks
+// among the choices that a mark already has.
+pub type Decision { pub readonly passage: Passage, pub readonly choice: List<Char> }
+  claim @passage.part.size > 0 and @choice.size > 0
+
+// The arguments are in a line's order, so `Decision("头发", "干", "了", "乾")` is `头发[干]了 乾`.
+pub fn Decision.new(before: Str, part: Str, after: Str, choice: Str) -> Decision fails BadEntry {
+  claim succeeds == (part.char_list().size > 0 and choice.char_list().size > 0)
+  claim if succeeds {
+    result.passage.before == before.char_list()
+      and result.passage.part == part.char_list()
+      and result.passage.after == after.char_list()
+      and result.choice == choice.char_list()
+  }
+
+  passage = Passage { before: before.char_list(), part: part.char_list(), after: after.char_list() }
+  chosen = choice.char_list()
+  if passage.part.is_empty() or chosen.is_empty() {
+    fail BadEntry { source: "{passage}", reason: :empty }
+  }
+
+  Decision { passage, choice: chosen }
 }
 
 pub fn is_han(char: Char) -> Bool { unicode.script(char) == :han }

@@ -2,7 +2,7 @@
 // them. A field that begins with # starts a comment, and a line with no other field is skipped.
 
 import unicode
-import ./entries { BadEntry, Character, Phrase, Term, is_han }
+import ./entries { BadEntry, Character, Decision, Phrase, Term, is_han }
 
 // The first line that was refused. Lines are counted from 1.
 pub data BadLine { line_number: Int, entry: BadEntry }
@@ -36,6 +36,22 @@ pub fn phrases(text: Str) -> List<Phrase> fails BadLine {
 
 pub fn terms(text: Str) -> List<Term> fails BadLine {
   rows(text, (source, targets) => targets.map(target => Term(source, target)))
+}
+
+pub fn decisions(text: Str) -> List<Decision> fails BadLine {
+  rows(text, (source, choices) => {
+    (before, part, after) = bracketed(source) else fail BadEntry { source, reason: :bad_brackets }
+    [choice] = choices else fail BadEntry { source, reason: :several_choices }
+    [Decision(before, part, after, choice)]
+  })
+}
+
+// Returns what's before, inside and after a field's one pair of brackets.
+fn bracketed(field: Str) -> (Str, Str, Str)? {
+  if field.count("[") != 1 or field.count("]") != 1 { return none }
+  (before, rest) = field.cut('[')
+  (part, after) = (try rest).cut(']')
+  if part.is_empty() { none } else { (before, part, try after) }
 }
 
 fn rows<Entry: Owned>(

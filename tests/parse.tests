@@ -1,4 +1,4 @@
-import hanzi { BadEntry, BadLine, Character, Phrase, Term }
+import hanzi { BadEntry, BadLine, Character, Decision, Phrase, Term }
 import random
 import unicode
 import ./worlds { World }
@@ -118,6 +118,8 @@ test "a space or a tab parts a row's fields, and any other white space ends the 
   expect hanzi.parse_phrases(rows) == [Phrase("头", "頭"), Phrase("国", "國")]
   expect hanzi.parse_vocabulary(rows) == [Term("头", "頭"), Term("国", "國")]
   expect hanzi.parse_vocabulary("{rows}{end}内") fails BadLine { line_number: 5, .. }
+  expect hanzi.parse_decisions("[发]{gap}發{end}[干]{gap}乾")
+    == [Decision("", "发", "", "發"), Decision("", "干", "", "乾")]
 }
 
 // Python writes CR CR LF on Windows if it's given CR LF.
