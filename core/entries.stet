@@ -2,6 +2,7 @@
 // could change another script or the length of a text.
 
 import unicode
+import ./reader
 
 // Says which entry was refused, and why.
 pub data BadEntry { source: Text, reason: Reason }
@@ -14,6 +15,7 @@ pub table Reason       | explanation: Str {
   bad_weight           | "needs a weight that's a whole number from 1 to 2^63 - 1"
   bad_brackets         | "needs just one pair of square brackets, around a part that isn't empty"
   several_choices      | "should have just one choice"
+  unwritable           | "holds white space, a bracket or a # where no line can"
 }
 
 pub BadEntry is Shown {
@@ -223,6 +225,19 @@ pub fn Decision.new(before: Str, part: Str, after: Str, choice: Str) -> Decision
   }
 
   Decision { passage, choice: chosen }
+}
+
+// Returns a line for a table of decisions, with no line end. It's read back here, so that what may
+// be written can't drift from what's read.
+pub fn Decision.line(self) -> Text fails BadEntry {
+  claim if succeeds { reader.decisions(result) == [self] }
+
+  // A byte order mark would be dropped from the very start of a table.
+  indent = if @passage.before.first() == '\u{feff}' { " " } else { "" }
+  line = "{indent}{@passage} {Text.from_chars(@choice)}"
+  reads_back = (reader.decisions(line) == [self]) catch _ { false }
+  if not reads_back { fail BadEntry { source: "{@passage}", reason: :unwritable } }
+  line
 }
 
 pub fn is_han(char: Char) -> Bool { unicode.script(char) == :han }

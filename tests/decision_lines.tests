@@ -48,3 +48,35 @@ test "a decision made in code needs only a part and a choice" {
   expect Decision("头发", "", "了", "乾") fails BadEntry { reason: :empty, .. }
   expect Decision("头发", "干", "了", "") fails BadEntry { reason: :empty, .. }
 }
+
+test "a decision is written as a line, unless no line can hold it" {
+  expect Decision("一", "只", "猫", "隻").line() == "一[只]猫 隻"
+  expect Decision("A ", "干", "", "乾").line() fails BadEntry {
+    source: "A [干]",
+    reason: :unwritable,
+  }
+
+  expect Decision("", "可乐", "", "Coca Cola").line() fails BadEntry { reason: :unwritable, .. }
+  expect Decision("", "干", "", "乾\n[只] 隻").line() fails BadEntry { reason: :unwritable, .. }
+}
+
+const awkward: List<Text> = ["", "干", "#", "a#", "[", "]", " ", "\u{3000}", "\n", "\u{feff}"]
+
+test "a decision is refused just for white space, brackets or a leading #, or else reads back" {
+  (before, after) = (each(awkward), each(awkward))
+  for part in awkward[1..] {
+    for choice in awkward[1..] {
+      decision = Decision(before, part, after, choice)
+      passage = "{before}{part}{after}"
+      if "{passage}{choice}".chars.any(char => char.is_space())
+          or passage.chars.any(char => char is '[' | ']')
+          or before.starts_with("#")
+          or choice.starts_with("#") {
+        expect decision.line() fails BadEntry { reason: :unwritable, .. }
+      } else {
+        line = decision.line()
+        expect hanzi.parse_decisions("{line}\n{line}") == [decision, decision]
+      }
+    }
+  }
+}
