@@ -2,12 +2,13 @@
 //
 // The tables decide the direction. A text is divided into words, and each word is converted by its
 // phrase, or by the character table if it's a character on its own. The regional vocabulary is
-// then applied to the result. Every guess is marked.
+// then applied to the result. Every guess is marked, unless the editors' decisions settle it.
 
 pub module
 
 must only panic explicitly
 
+import ./core/decisions { Decisions }
 import ./core/display
 import ./core/draft { Draft }
 import ./core/entries
@@ -15,6 +16,7 @@ import ./core/lexicon { Lexicon }
 import ./core/reader
 import ./core/reasons
 import ./core/redundancy
+import ./core/settling
 import ./core/vocabulary { Vocabulary }
 
 pub type Character = entries.Character
@@ -26,6 +28,7 @@ pub type BadEntry = entries.BadEntry
 pub type BadLine = reader.BadLine
 pub type Reason = entries.Reason
 pub type Mark = draft.Mark
+pub type Settled = settling.Settled
 pub type RedundantPhrase = redundancy.RedundantPhrase
 pub type Redundancy = reasons.Redundancy
 
@@ -34,6 +37,7 @@ pub data Tables {
   phrases: List<Phrase> = [],
   vocabulary: List<Term> = [],
   protected_names: List<Text> = [],  // Spelled as they are in the input.
+  decisions: List<Decision> = [],
 }
 
 // Reads lines such as "发 發 髮", which have a character and its counterparts, the likeliest first.
@@ -50,7 +54,8 @@ pub fn parse_vocabulary(text: Str) -> List<Term> fails BadLine { reader.terms(te
 pub fn parse_decisions(text: Str) -> List<Decision> fails BadLine { reader.decisions(text) }
 
 // The converted text, and a mark for each character or term that had to be guessed, in order.
-pub data Conversion { text: Text, marks: List<Mark> }
+// A guess that decisions settled is in `settled` instead, in the same order.
+pub data Conversion { text: Text, marks: List<Mark>, settled: List<Settled> = [] }
 
 // Returns the text with each uncertain part between `open` and `close`. If you make or edit a
 // Conversion yourself, its marks have to stay inside its text, but may be in any order.
@@ -72,11 +77,16 @@ pub fn Conversion.marked(self, open: Str = "[", close: Str = "]") -> Text {
 
 // Build one for each direction, and use it for any number of texts. The fields are `internal` so
 // that proved.stet can state rules about them.
-pub type Converter { internal readonly lexicon: Lexicon, internal readonly vocabulary: Vocabulary }
+pub type Converter {
+  internal readonly lexicon: Lexicon,
+  internal readonly vocabulary: Vocabulary,
+  internal readonly decisions: Decisions,
+}
 
 pub fn Converter.new(take tables: Tables) -> Converter {
   claim result.lexicon.phrases == (old tables).phrases
     and result.vocabulary.terms == (old tables).vocabulary
+    and result.decisions.all == (old tables).decisions
   claim result.lexicon.has_characters((old tables).characters)
   claim result.lexicon.names().size == (old tables).protected_names.size
   claim every index, name in (old tables).protected_names {
@@ -86,6 +96,7 @@ pub fn Converter.new(take tables: Tables) -> Converter {
   Converter {
     lexicon: Lexicon(tables.characters, take tables.phrases, tables.protected_names),
     vocabulary: Vocabulary(take tables.vocabulary),
+    decisions: Decisions(take tables.decisions),
   }
 }
 
@@ -119,7 +130,8 @@ pub fn Converter.convert(self, text: Str) -> Conversion {
 
   source = text.char_list()
   best = @lexicon.divide(source)
-  converted = @vocabulary.apply(Draft(@lexicon, source, best), best)
+  matches = @decisions.matches(source)
+  converted = settling.finish(Draft(@lexicon, source, best), best, @vocabulary, matches)
   proof lexicon.names_are_words(@lexicon, source, best.chosen)
   proof vocabulary.spares_fixed(
     @vocabulary,
@@ -129,7 +141,11 @@ pub fn Converter.convert(self, text: Str) -> Conversion {
     converted.chars,
     converted.marks,
   )
-  Conversion { text: Text.from_chars(converted.chars), marks: converted.marks }
+  Conversion {
+    text: Text.from_chars(converted.chars),
+    marks: converted.marks,
+    settled: converted.settled,
+  }
 }
 
 // Returns the division that `convert` uses. A character that's in no phrase is a word of its own.

@@ -1,6 +1,6 @@
 // Compares the package with a slow model that lists every division of a text.
 
-import hanzi { Mark }
+import hanzi { Mark, Settled }
 import random
 import ./worlds { World, character_table, random_text }
 
@@ -66,6 +66,48 @@ fn choices_at(best: [List<Piece>], at: Int) -> Set<Char> {
   Set.of(best.flat_map(pieces => copy pieces.flat_map(piece => piece.choices)[at]))
 }
 
+// The choice that the decisions settle `text[from..to]` to, if they do, and those that counted.
+data Verdict { choice: List<Char>, decisions: List<Size> }
+
+fn verdict(world: World, text: [Char], from: Int, to: Int, choices: [List<Char>]) -> Verdict? {
+  var fitting = List<(Size, Int)>()
+  for index, decision in world.decisions {
+    passage = decision.passage
+    if text[from..to] == passage.part
+        and text[..from].last_items(passage.before.size) == passage.before
+        and text[to..].first_items(passage.after.size) == passage.after
+        and choices.has(decision.choice) {
+      fitting.push((index, passage.before.size + passage.after.size))
+    }
+  }
+
+  most = fitting.map(each => each.1).max()
+  decisions = fitting.filter(each => each.1 == most).map(each => each.0)
+  [choice] = Set.of(decisions.map(index => world.decisions[index].choice)).keys() else return none
+  Verdict { choice, decisions }
+}
+
+fn character_verdict(world: World, text: [Char], best: [List<Piece>], at: Int) -> Verdict? {
+  choices = choices_at(best, at).keys().map(char => List.filled(1, char))
+  if choices.size > 1 { verdict(world, text, at, at + 1, choices) } else { none }
+}
+
+// Returns the chosen division, with each settled character's choice put first.
+fn with_characters_settled(world: World, text: [Char], best: [List<Piece>]) -> List<Piece> {
+  var pieces = copy best[0], at = 0
+  for edit piece in pieces {
+    for edit choices in piece.choices {
+      if character_verdict(world, text, best, at) is some(found) {
+        choices.insert(0, found.choice[0])
+      }
+
+      at += 1
+    }
+  }
+
+  pieces
+}
+
 fn would_join(left: [Char], right: [Char]) -> Bool {
   left.last() is some('a' | 'T' | '2') and right.first() is some('a' | 'T' | '2')
 }
@@ -94,8 +136,8 @@ fn breaks_at(pieces: [Piece], at: Int) -> Bool {
 // `places` has, for each character of the input, the part of the text that it became.
 data Regional { text: List<Char>, places: List<(Int, Int)>, term_marks: List<Mark> }
 
-fn regional(world: World, best: [List<Piece>]) -> Regional {
-  pieces = best[0]
+fn regional(world: World, input: [Char], best: [List<Piece>]) -> Regional {
+  pieces = with_characters_settled(world, input, best)
   var text = List<Char>(), places = List<(Int, Int)>(), term_marks = List<Mark>(), next = 0
   while next < pieces.size {
     if first_term(world, text, pieces[next..]) is some((count, targets)) {
@@ -125,34 +167,51 @@ fn regional(world: World, best: [List<Piece>]) -> Regional {
   Regional { text, places, term_marks }
 }
 
-test "words, text and marks are those of the model" (seed: u64) {
-  var rng = random.new(seed)
-  world = World.random(edit rng)
-  converter = world.converter()
-  for _ in 0..20 {
-    // Half of the text is made of the tables' own phrases, which random characters seldom spell.
-    var text = List<Char>()
-    for _ in 0..rng.below(3) {
-      text.extend(random_text(edit rng, rng.below(3)))
-      if rng.choice(world.phrases) is some(phrase) { text.extend(phrase.source) }
-    }
+// Half of the text is made of the tables' own phrases, which random characters seldom spell.
+fn sample_text(edit rng: random.Rng, world: World) -> List<Char> {
+  var text = List<Char>()
+  for _ in 0..rng.below(3) {
+    text.extend(random_text(edit rng, rng.below(3)))
+    if rng.choice(world.phrases) is some(phrase) { text.extend(phrase.source) }
+  }
 
+  text
+}
+
+fn Verdict.of(item: Settled) -> Verdict {
+  Verdict { choice: item.choice.char_list(), decisions: item.decisions }
+}
+
+test "words, text, marks and what's settled are those of the model" (seed: u64) {
+  var rng = random.new(seed)
+  undecided = World.random(edit rng)
+  for round in 0..40 {
+    text = sample_text(edit rng, undecided)
+    world = if round < 20 { undecided } else { undecided.deciding(edit rng, text) }
+    converter = world.converter()
     input = Text.from_chars(text)
     best = best_divisions(world, text)
     expect converter.words(input).map(word => word.char_count())
       == best[0].map(piece => piece.choices.size)
 
     result = converter.convert(input)
-    expected = regional(world, best)
+    expected = regional(world, text, best)
     expect result.text == Text.from_chars(expected.text)
     expect result.marked("", "") == result.text
     expect result.marks.filter(mark => mark.is_on_term()) == expected.term_marks
-    expect result.marks.map(mark => (mark.source_at, not mark.is_on_term())).is_sorted()
+    settled_marks = result.settled.map(item => item.mark)
+    for marks in [result.marks, settled_marks] {
+      expect marks.map(mark => (mark.source_at, not mark.is_on_term())).is_sorted()
+    }
 
     doubts = List.filled_by(text.size, at => Int(at)).filter(at => choices_at(best, at).size > 1)
     character_marks = result.marks.filter(mark => not mark.is_on_term())
-    expect character_marks.map(mark => Int(mark.source_at)) == doubts
-    for mark in character_marks {
+    expect character_marks.map(mark => Int(mark.source_at))
+      == doubts.filter(at => character_verdict(world, text, best, at) is none)
+    settled_characters = result.settled.filter(item => not item.mark.is_on_term())
+    expect settled_characters.map(item => (Int(item.mark.source_at), Verdict.of(item)))
+      == doubts.filter_map(at => (at, try character_verdict(world, text, best, at)))
+    for mark in character_marks + settled_characters.map(item => item.mark) {
       expect mark.choices.sorted() == choices_at(best, mark.source_at).keys().sorted()
       expect mark.choices[0] == spelled(best[0])[mark.source_at]
       expect (Int(mark.start), Int(mark.end)) == expected.places[mark.source_at]

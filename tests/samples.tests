@@ -27,3 +27,15 @@ pub fn regional(vocabulary: Str, phrases: Str = "") -> Converter {
     vocabulary: hanzi.parse_vocabulary(vocabulary),
   })
 }
+
+// The tables of the examples about decisions, with these lines.
+pub fn decided(decisions: Str, phrases: Str = "", vocabulary: Str = "") -> Tables {
+  Tables {
+    characters: hanzi.parse_characters(
+      "发 發 髮\n干 幹 乾 干\n只 只 隻\n头 頭\n内 內\n布 佈\n乐 樂\n猫 貓"
+    ),
+    phrases: hanzi.parse_phrases(phrases),
+    vocabulary: hanzi.parse_vocabulary(vocabulary),
+    decisions: hanzi.parse_decisions(decisions),
+  }
+}

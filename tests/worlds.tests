@@ -1,6 +1,6 @@
 // Random tables over a few characters, so that entries often overlap and tie.
 
-import hanzi { Character, Converter, Phrase, Tables, Term }
+import hanzi { Character, Converter, Decision, Phrase, Tables, Term }
 import random
 
 // Each character of the input, and what a phrase may make of it.
@@ -20,6 +20,7 @@ pub data World {
   phrases: List<Row>,
   terms: List<(List<Char>, List<Char>)>,
   names: List<List<Char>>,
+  decisions: List<Decision> = [],
 }
 
 pub fn World.random(edit rng: random.Rng) -> World {
@@ -69,6 +70,28 @@ fn World.add_term(edit self, edit rng: random.Rng) {
   }
 }
 
+// Returns the same tables, with decisions about parts of this text. Many of them fit no mark, and
+// some are repeated or disagree.
+pub fn World.deciding(self, edit rng: random.Rng, text: [Char]) -> World {
+  var world = copy self
+  if text.is_empty() { return world }
+  for _ in 0..rng.below(4 * text.size) {
+    start = rng.below(text.size)
+    part = text[start..].first_items(1 + rng.below(1 + rng.below(3)))
+    var before = copy text[..start].last_items(rng.below(1 + rng.below(3)))
+    var after = copy text[start + part.size..].first_items(rng.below(1 + rng.below(3)))
+    if rng.below(8) == 0 { before = random_text(edit rng, 1) }
+    if rng.below(8) == 0 { after = random_text(edit rng, 1) }
+    var choice = random_target(edit rng, part)
+    targets = @terms.filter(((source, _)) => source.size == part.size).map(((_, target)) => target)
+    if rng.below(3) > 0 and rng.choice(targets) is some(target) { choice = target }
+    texts = [before, part, after, choice].map(chars => Text.from_chars(chars))
+    world.decisions.push(Decision(texts[0], texts[1], texts[2], texts[3]))
+  }
+
+  world
+}
+
 pub fn random_text(edit rng: random.Rng, size: Int) -> List<Char> {
   List.filled_by(size, _ => alphabet[rng.below(alphabet.size)].0)
 }
@@ -102,5 +125,6 @@ pub fn World.converter(self) -> Converter {
       ((source, target)) => Term(Text.from_chars(source), Text.from_chars(target))
     ),
     protected_names: @names.map(name => Text.from_chars(name)),
+    decisions: @decisions,
   })
 }

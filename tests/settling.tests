@@ -1,0 +1,68 @@
+// What the editors' decisions make of the marks.
+
+import hanzi { Converter, Decision, Mark, Settled, Tables }
+import ./samples { decided }
+
+fn gan(at: Size) -> Mark {
+  Mark { source_at: at, start: at, end: at + 1, choices: ['幹', '乾', '干'] }
+}
+
+test "the decision with the most context settles a mark, even if the guess was right" {
+  result = Converter(decided("[干] 幹\n头发[干]了 乾", "头发 頭髮")).convert("头发干了，干活")
+  expect result.text == "頭髮乾了，幹活" and result.marks.is_empty()
+  expect result.settled == [
+    Settled { mark: gan(2), choice: "乾", decisions: [1] },
+    Settled { mark: gan(5), choice: "幹", decisions: [0] },
+  ]
+}
+
+test "decisions that disagree leave the mark as it was" {
+  result = Converter(decided("发[干] 乾\n[干]部 幹", "头发 頭髮")).convert("头发干部")
+  expect result.marked() == "頭髮[幹]部"
+  expect result.marks == [gan(2)] and result.settled.is_empty()
+}
+
+test "a decision doesn't fit unless its choice is one of the mark's" {
+  result = Converter(decided("头发[干] 髮\n[干] 乾", "头发 頭髮")).convert("头发干部")
+  expect result.marked() == "頭髮乾部"
+  expect result.settled == [Settled { mark: gan(2), choice: "乾", decisions: [1] }]
+}
+
+test "decisions that agree all count" {
+  result = Converter(decided("发[干] 乾\n[干]部 乾", "头发 頭髮")).convert("头发干部")
+  expect result.marked() == "頭髮乾部"
+  expect result.settled == [Settled { mark: gan(2), choice: "乾", decisions: [0, 1] }]
+}
+
+test "a decision leaves a phrase and a name alone" {
+  converter =
+    Converter(Tables { ..decided("一[只] 隻\n[干] 乾", "只有 只有"), protected_names: ["干宝"] })
+  expect converter.convert("一只猫").marked() == "一隻貓"
+  expect converter.convert("唯一只有干宝") == hanzi.Conversion { text: "唯一只有干宝", marks: [] }
+}
+
+test "a context may run across names, other scripts and other marks, as the input spells them" {
+  tables = decided("干宝A只[发]干 髮\n干宝A隻[发]乾。 發\n[只] 隻\n[干] 乾")
+  converter = Converter(Tables { ..tables, protected_names: ["干宝"] })
+  expect converter.convert("干宝A只发干。").marked() == "干宝A隻髮乾。"
+}
+
+test "a decision made in code may have a space in its context" {
+  converter = Converter(Tables { ..decided(""), decisions: [Decision("A ", "干", "", "乾")] })
+  expect converter.convert("A 干").marked() == "A 乾"
+  expect converter.convert("A干").marked() == "A[幹]"
+}
+
+const release_and_hair = "發佈 發布 公布\n頭髮 頭毛"
+
+test "a settled character may keep a term out" {
+  result = Converter(decided("[发]布 髮", vocabulary: release_and_hair)).convert("发布")
+  expect result.text == "髮佈" and result.marks.is_empty()
+}
+
+test "a settled character may bring a term in, and then covers all of it" {
+  result = Converter(decided("头[发] 髮", vocabulary: release_and_hair)).convert("头发")
+  expect result.text == "頭毛" and result.marks.is_empty()
+  mark = Mark { source_at: 1, start: 0, end: 2, choices: ['發', '髮'] }
+  expect result.settled == [Settled { mark, choice: "髮", decisions: [0] }]
+}
