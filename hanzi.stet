@@ -105,6 +105,7 @@ pub fn Converter.convert(self, text: Str) -> Conversion {
   spec output = result.text.char_list()
   spec division = @lexicon.divide(input)
   spec plain = Draft(@lexicon, input, division)  // The conversion before the vocabulary.
+  spec regional = @vocabulary.apply(plain, division)
 
   claim never panics
   claim terminates
@@ -114,7 +115,11 @@ pub fn Converter.convert(self, text: Str) -> Conversion {
   claim plain.converts(@lexicon, input, division)
 
   // The vocabulary replaces whole words and marks its guesses, and the marks move with the text.
-  claim @vocabulary.gives(plain, division, output, result.marks)
+  claim @vocabulary.gives(plain, division, regional)
+  claim if @decisions.all.is_empty() {
+    output == regional.output.chars and result.marks == regional.output.marks
+  }
+
   claim display.are_in_order(result.marks, output.size) and display.are_apart(result.marks)
 
   // Whatever the tables say, names and other scripts come back whole and in order.
@@ -133,14 +138,7 @@ pub fn Converter.convert(self, text: Str) -> Conversion {
   matches = @decisions.matches(source)
   converted = settling.finish(Draft(@lexicon, source, best), best, @vocabulary, matches)
   proof lexicon.names_are_words(@lexicon, source, best.chosen)
-  proof vocabulary.spares_fixed(
-    @vocabulary,
-    plain,
-    best,
-    @lexicon.fixed(source),
-    converted.chars,
-    converted.marks,
-  )
+  proof vocabulary.spares_fixed(@vocabulary, plain, best, @lexicon.fixed(source), regional)
   Conversion {
     text: Text.from_chars(converted.chars),
     marks: converted.marks,

@@ -137,13 +137,13 @@ pub fn convert_before_and_after(
   new_best = pruned.lexicon.divide(input)
   plain = Draft(full.lexicon, input, best)
   new_plain = Draft(pruned.lexicon, input, new_best)
-  output = Draft { chars: before.text.char_list(), marks: before.marks }
-  new_output = Draft { chars: after.text.char_list(), marks: after.marks }
+  spec output = full.vocabulary.apply(plain, best)
+  spec new_output = pruned.vocabulary.apply(new_plain, new_best)
   prove identical(full.vocabulary, pruned.vocabulary)
   prove deletion.is_pruned(full.lexicon, pruned.lexicon, kept)
   prove every overlaps: Overlaps {
     if redundancy.justifies(overlaps, full.lexicon, full.vocabulary, listed) {
-      output.chars == new_output.chars
+      output.output.chars == new_output.output.chars
         and are_among(before.marks, after.marks)
         and are_among(after.marks, before.marks)
     }

@@ -188,7 +188,7 @@ fn is_same_without(
   pruned = lexicon.divide_without(text, deleted)
   draft = Draft(lexicon, text, full)
   draft == Draft(lexicon, text, pruned)
-    and vocabulary.apply(draft, full) == vocabulary.apply(draft, pruned)
+    and vocabulary.apply(draft, full).output == vocabulary.apply(draft, pruned).output
 }
 
 // Says of each phrase whether a term could begin or end inside its conversion. A term has to be

@@ -54,7 +54,7 @@ pub fn finish(
   proved require is_tiling(division.chosen, draft.chars.size) and draft.has_marks_in_place()
   proved require every word in division.contenders { word.start < word.end <= draft.chars.size }
 
-  sort_out(vocabulary.apply(settle_characters(draft, matches), division), matches)
+  sort_out(vocabulary.apply(settle_characters(draft, matches), division).output, matches)
 }
 
 pub fn settle_characters(take draft: Draft, matches: Matches) -> Draft {

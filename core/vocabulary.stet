@@ -6,12 +6,28 @@ part proofs/vocabulary
 import ./display
 import ./division { Division, Word, is_tiling, words_ascend }
 import ./draft { Draft, Mark }
-import ./entries { Term, carries, is_foreign_letter, is_han, places_in }
+import ./entries { Term, carries, is_foreign_letter, is_han, keeps_other_scripts, places_in }
 import ./trie { Occurrence, Trie }
 
 pub type Vocabulary { pub readonly terms: List<Term>, pub readonly finder: Trie }
   claim @finder.keys.size == @terms.size
   claim every index, term in @terms { @finder.keys[index] == term.source }
+
+// A term that's replaced at `start..end` of a draft. `key` is the entry whose target is the guess.
+pub data Replacement {
+  start: Size,
+  end: Size,
+  key: Size,
+  choices: List<Text>,  // What it could become, or nothing if it's no guess.
+  word: List<Char>,     // What it becomes.
+}
+
+pub spec fn Replacement.term(self) -> Occurrence {
+  Occurrence { start: @start, end: @end, key: @key }
+}
+
+// What the vocabulary made of a draft, and the terms that it replaced there, in order.
+pub data Rewrite { output: Draft, found: List<Replacement> }
 
 // Whether a term is spelled here by one or more whole words, none of which is protected.
 pub spec fn Vocabulary.fits(self, chars: [Char], words: [Word], term: Occurrence) -> Bool {
@@ -24,25 +40,20 @@ pub spec fn Vocabulary.fits(self, chars: [Char], words: [Word], term: Occurrence
 }
 
 // The character that the output has just before a place, which may be the last of a replacement.
-pub spec fn Vocabulary.char_before(self, chars: [Char], found: [Occurrence], at: Int) -> Char? {
+pub spec fn char_before(chars: [Char], found: [Replacement], at: Int) -> Char? {
   previous = found.first_where(term => term.end == at) else return chars.get(at - 1)
-  @terms.get(previous.key)?.target.last()
+  previous.word.last()
 }
 
 spec fn are_joined(left: Char?, right: Char?) -> Bool {
   left is some(one) and right is some(other) and is_foreign_letter(one) and is_foreign_letter(other)
 }
 
-// Whether the term's target would be clear of any word of another script beside it, once the terms
-// in `found` are replaced.
-pub spec fn Vocabulary.is_clear(
-  self,
-  chars: [Char],
-  found: [Occurrence],
-  term: Occurrence,
-) -> Bool {
+// Whether the term's target would be clear of any word of another script beside it, if the output
+// has `before` just before it.
+pub spec fn Vocabulary.is_clear(self, chars: [Char], before: Char?, term: Occurrence) -> Bool {
   entry = @terms.get(term.key) else return false
-  not are_joined(@char_before(chars, found, term.start), entry.target.first())
+  not are_joined(before, entry.target.first())
     and not are_joined(entry.target.last(), chars.get(term.end))
 }
 
@@ -54,7 +65,7 @@ pub spec fn displaces(term: Occurrence, other: Occurrence) -> Bool {
       and (other.end < term.end or (other.end == term.end and term.key <= other.key)))
 }
 
-pub spec fn are_apart(found: [Occurrence]) -> Bool {
+pub spec fn are_apart(found: [Replacement]) -> Bool {
   every later, term in found {
     every earlier in found[..later] { earlier.end <= term.start }
   }
@@ -62,64 +73,52 @@ pub spec fn are_apart(found: [Occurrence]) -> Bool {
 
 // Whether these terms fit, are clear and don't overlap, and any other that fits and is clear is
 // displaced by one of them.
-pub spec fn Vocabulary.picks(self, chars: [Char], words: [Word], found: [Occurrence]) -> Bool {
+pub spec fn Vocabulary.picks(self, chars: [Char], words: [Word], found: [Replacement]) -> Bool {
   are_apart(found)
-    and (every term in found { @fits(chars, words, term) and @is_clear(chars, found, term) })
+    and (every each in found {
+      @fits(chars, words, each.term())
+        and @is_clear(chars, char_before(chars, found, each.start), each.term())
+    })
     and every other: Occurrence {
-      if @fits(chars, words, other) and @is_clear(chars, found, other) {
-        any term in found { displaces(term, other) }
+      if @fits(chars, words, other)
+          and @is_clear(chars, char_before(chars, found, other.start), other) {
+        any each in found { displaces(each.term(), other) }
       }
     }
 }
 
 // The term that replaces the character at `at`, if any does.
-pub spec fn term_at(found: [Occurrence], at: Int) -> Occurrence? {
+pub spec fn term_at(found: [Replacement], at: Int) -> Replacement? {
   found.first_where(term => term.start <= at < term.end)
 }
 
-// What the first `size` characters become. A term's first character becomes its whole target.
-pub spec fn Vocabulary.written(self, chars: [Char], found: [Occurrence], size: Int) -> [Char] {
+// What the first `size` characters become. A term's first character becomes its whole word.
+pub spec fn written(chars: [Char], found: [Replacement], size: Int) -> [Char] {
   char = chars.get(size - 1) else return []
-  before = @written(chars, found, size - 1)
+  before = written(chars, found, size - 1)
   term = term_at(found, size - 1) else return before + [char]
-  if term.start == size - 1 and @terms.get(term.key) is some(entry) {
-    before + entry.target
-  } else {
-    before
-  }
+  if term.start == size - 1 { before + term.word } else { before }
 }
 
 // Whether this is the same mark, now on what its character became or on the term that replaced it.
-pub spec fn Vocabulary.moves(
-  self,
-  chars: [Char],
-  found: [Occurrence],
-  mark: Mark,
-  moved: Mark,
-) -> Bool {
+pub spec fn moves(chars: [Char], found: [Replacement], mark: Mark, moved: Mark) -> Bool {
   term = term_at(found, mark.start)
   moved.source_at == mark.source_at
     and moved.choices == mark.choices
     and moved.term_choices == mark.term_choices
-    and moved.start == @written(chars, found, term?.start else mark.start).size
-    and moved.end == @written(chars, found, term?.end else mark.end).size
+    and moved.start == written(chars, found, term?.start else mark.start).size
+    and moved.end == written(chars, found, term?.end else mark.end).size
 }
 
 // Whether the output is the draft with just these terms replaced, and its marks on characters are
 // just the draft's.
-pub spec fn Vocabulary.rewrites(
-  self,
-  draft: Draft,
-  found: [Occurrence],
-  chars: [Char],
-  marks: [Mark],
-) -> Bool {
-  chars == @written(draft.chars, found, draft.chars.size)
+pub spec fn rewrites(draft: Draft, found: [Replacement], chars: [Char], marks: [Mark]) -> Bool {
+  chars == written(draft.chars, found, draft.chars.size)
     and (every mark in draft.marks {
-      any moved in marks { @moves(draft.chars, found, mark, moved) }
+      any moved in marks { moves(draft.chars, found, mark, moved) }
     })
     and every moved in marks {
-      moved.is_on_term() or any mark in draft.marks { @moves(draft.chars, found, mark, moved) }
+      moved.is_on_term() or any mark in draft.marks { moves(draft.chars, found, mark, moved) }
     }
 }
 
@@ -145,34 +144,34 @@ spec fn Vocabulary.target_of(self, term: Occurrence) -> [Char] {
 spec fn Vocabulary.is_option(
   self,
   chars: [Char],
-  found: [Occurrence],
+  before: Char?,
   term: Occurrence,
   other: Occurrence,
 ) -> Bool {
   other.is_real(chars, @finder.keys)
     and other.start == term.start
     and other.end == term.end
-    and @is_clear(chars, found, other)
+    and @is_clear(chars, before, other)
 }
 
 pub spec fn Vocabulary.is_guess(
   self,
   chars: [Char],
-  found: [Occurrence],
+  before: Char?,
   term: Occurrence,
   tied: Bool,
 ) -> Bool {
   tied or any other: Occurrence {
-    @is_option(chars, found, term, other) and @target_of(other) != @target_of(term)
+    @is_option(chars, before, term, other) and @target_of(other) != @target_of(term)
   }
 }
 
 // Whether these are the term's targets, and in a tie the term itself, once each and beginning with
-// the one that was used.
+// the guess.
 pub spec fn Vocabulary.are_choices(
   self,
   chars: [Char],
-  found: [Occurrence],
+  before: Char?,
   term: Occurrence,
   tied: Bool,
   choices: [Text],
@@ -182,11 +181,11 @@ pub spec fn Vocabulary.are_choices(
     and (every later, choice in choices { not choices[..later].has(choice) })
     and (if tied { spells(choices, @source_of(term)) })
     and (every other: Occurrence {
-      if @is_option(chars, found, term, other) { spells(choices, @target_of(other)) }
+      if @is_option(chars, before, term, other) { spells(choices, @target_of(other)) }
     })
     and every choice in choices {
       (tied and choice.char_list() == @source_of(term)) or any other: Occurrence {
-        @is_option(chars, found, term, other) and choice.char_list() == @target_of(other)
+        @is_option(chars, before, term, other) and choice.char_list() == @target_of(other)
       }
     }
 }
@@ -195,52 +194,49 @@ spec fn spells(choices: [Text], word: [Char]) -> Bool {
   any choice in choices { choice.char_list() == word }
 }
 
-// Whether the mark is at the term in the input, on its replacement in the output, and on no
-// character.
-spec fn Vocabulary.covers(
+// Whether the replacement has its choices just when it's a guess, and the right word.
+pub spec fn Vocabulary.chooses(
   self,
   chars: [Char],
-  found: [Occurrence],
-  term: Occurrence,
-  mark: Mark,
+  before: Char?,
+  tied: Bool,
+  each: Replacement,
 ) -> Bool {
-  mark.source_at == term.start
-    and mark.start == @written(chars, found, term.start).size
-    and mark.end == @written(chars, found, term.end).size
-    and mark.choices.is_empty()
+  each.choices.is_empty() == not @is_guess(chars, before, each.term(), tied)
+    and (each.choices.is_empty() or @are_choices(chars, before, each.term(), tied, each.choices))
+    and each.word == @target_of(each.term())
 }
 
-// Whether the term was a guess, and this mark covers its replacement and has its choices.
-pub spec fn Vocabulary.is_mark_of(
+pub spec fn Vocabulary.chooses_all(
   self,
   chars: [Char],
   contenders: [Word],
-  found: [Occurrence],
-  term: Occurrence,
-  mark: Mark,
+  found: [Replacement],
 ) -> Bool {
-  @is_guess(chars, found, term, is_tied(contenders, term))
-    and @covers(chars, found, term, mark)
-    and @are_choices(chars, found, term, is_tied(contenders, term), mark.term_choices)
+  every each in found {
+    @chooses(chars, char_before(chars, found, each.start), is_tied(contenders, each.term()), each)
+  }
+}
+
+// Whether the mark is at the term in the input and on its word in the output, and has its choices.
+pub spec fn is_mark_of(chars: [Char], found: [Replacement], term: Replacement, mark: Mark) -> Bool {
+  mark.source_at == term.start
+    and mark.start == written(chars, found, term.start).size
+    and mark.end == written(chars, found, term.end).size
+    and mark.choices.is_empty()
+    and mark.term_choices == term.choices
 }
 
 // Whether the marks on terms are just those of the guesses in the first `size` characters.
-pub spec fn Vocabulary.marks_guesses(
-  self,
-  chars: [Char],
-  contenders: [Word],
-  found: [Occurrence],
-  marks: [Mark],
-  size: Int,
-) -> Bool {
+pub spec fn marks_guesses(chars: [Char], found: [Replacement], marks: [Mark], size: Int) -> Bool {
   (every term in found {
-    if term.start < size and @is_guess(chars, found, term, is_tied(contenders, term)) {
+    if term.start < size and not term.choices.is_empty() {
       any mark in marks { mark.is_on_term() and mark.source_at == term.start }
     }
   })
     and every mark in marks {
       if mark.is_on_term() {
-        any term in found { @is_mark_of(chars, contenders, found, term, mark) }
+        any term in found { is_mark_of(chars, found, term, mark) }
       }
     }
 }
@@ -252,33 +248,27 @@ pub spec fn is_in_foreign_word(chars: [Char], at: Int) -> Bool {
 
 // Whether the term didn't begin or end inside a word of another script, and nor does its
 // replacement.
-pub spec fn Vocabulary.spares_foreign_words(
-  self,
+pub spec fn spares_foreign_words(
   chars: [Char],
-  found: [Occurrence],
-  term: Occurrence,
+  found: [Replacement],
+  term: Replacement,
   output: [Char],
 ) -> Bool {
   not is_in_foreign_word(chars, term.start)
     and not is_in_foreign_word(chars, term.end)
-    and not is_in_foreign_word(output, @written(chars, found, term.start).size)
-    and not is_in_foreign_word(output, @written(chars, found, term.end).size)
+    and not is_in_foreign_word(output, written(chars, found, term.start).size)
+    and not is_in_foreign_word(output, written(chars, found, term.end).size)
 }
 
 // Whether this is what the vocabulary makes of a draft that came from this division.
-pub spec fn Vocabulary.gives(
-  self,
-  draft: Draft,
-  division: Division,
-  chars: [Char],
-  marks: [Mark],
-) -> Bool {
-  any found: List<Occurrence> {
-    @picks(draft.chars, division.chosen, found)
-      and @rewrites(draft, found, chars, marks)
-      and @marks_guesses(draft.chars, division.contenders, found, marks, draft.chars.size)
-      and every term in found { @spares_foreign_words(draft.chars, found, term, chars) }
-  }
+pub spec fn Vocabulary.gives(self, draft: Draft, division: Division, rewrite: Rewrite) -> Bool {
+  found = rewrite.found
+  output = rewrite.output
+  @picks(draft.chars, division.chosen, found)
+    and @chooses_all(draft.chars, division.contenders, found)
+    and rewrites(draft, found, output.chars, output.marks)
+    and marks_guesses(draft.chars, found, output.marks, draft.chars.size)
+    and every term in found { spares_foreign_words(draft.chars, found, term, output.chars) }
 }
 
 pub fn Vocabulary.new(take terms: List<Term>) -> Vocabulary {
@@ -290,100 +280,134 @@ pub fn Vocabulary.new(take terms: List<Term>) -> Vocabulary {
 
 // `division` is the one that the draft was made from. A mark inside a replaced term grows to cover
 // the replacement, since all of that rests on the guess.
-pub fn Vocabulary.apply(self, take draft: Draft, division: Division) -> Draft {
+pub fn Vocabulary.apply(self, take draft: Draft, division: Division) -> Rewrite {
   proved require is_tiling(division.chosen, draft.chars.size) and draft.has_marks_in_place()
   proved require every word in division.contenders { word.start < word.end <= draft.chars.size }
   claim never panics
-  claim @gives(old draft, division, result.chars, result.marks)
-  claim display.are_in_order(result.marks, result.chars.size)
-  claim if @terms.is_empty() { result == old draft }
+  claim @gives(old draft, division, result)
+  claim display.are_in_order(result.output.marks, result.output.chars.size)
+  claim if @terms.is_empty() { result.output == old draft }
 
-  found = @replacements(draft.chars, division.chosen)
+  found = @replacements(draft.chars, division)
   if found.is_empty() {
-    proof written_as_is(self, draft.chars, found, 0, draft.chars.size)
-    return draft
+    proof written_as_is(draft.chars, found, 0, draft.chars.size)
+    return Rewrite { output: draft, found }
   }
 
-  crossed = crossed_places(division.contenders, draft.chars.size)
+  proof words_are_safe(self, draft.chars, division, found)
   var output = Draft { chars: [], marks: [] }, done: Size = 0
   for index, term in found {
     invariant done == if index == 0 { 0 } else { found[index - 1].end }
 
     // The output is right up to the end of the last term.
-    invariant @has_rewritten(draft, found, output, done)
-    invariant @marks_guesses(draft.chars, division.contenders, found, output.marks, done)
+    invariant has_rewritten(draft, found, output, done)
+    invariant marks_guesses(draft.chars, found, output.marks, done)
 
-    proof later_terms_dont_matter(self, draft.chars, found, index)
-    choices = @doubts(draft.chars, found[..index], term, crossed[term.start] or crossed[term.end])
-    @keep(edit output, draft, found, done, term.start)
-    @replace(edit output, draft, found, term, choices)
+    keep(edit output, draft, found, done, term.start)
+    replace_term(edit output, draft, found, term)
     done = term.end
   }
 
-  @keep(edit output, draft, found, done, draft.chars.size)
-  prove every term in found {
-    @spares_foreign_words(draft.chars, found, term, output.chars)
-  } by {
-    spares_words_beside(self, draft.chars, found, term)
+  keep(edit output, draft, found, done, draft.chars.size)
+  prove every term in found { spares_foreign_words(draft.chars, found, term, output.chars) } by {
+    spares_words_beside(draft.chars, found, term)
   }
 
-  output
+  Rewrite { output, found }
 }
 
 // Goes from left to right, and takes the longest term that applies at each word that's still free.
-fn Vocabulary.replacements(self, chars: [Char], words: [Word]) -> List<Occurrence> {
-  proved require is_tiling(words, chars.size)
+fn Vocabulary.replacements(self, chars: [Char], division: Division) -> List<Replacement> {
+  proved require is_tiling(division.chosen, chars.size)
+  proved require every word in division.contenders { word.start < word.end <= chars.size }
   claim never panics
-  claim @picks(chars, words, result)
+  claim @picks(chars, division.chosen, result) and @chooses_all(chars, division.contenders, result)
 
   if @terms.is_empty() { return [] }
+  words = division.chosen
   proof words_ascend(words, chars.size)
-  var found = List<Occurrence>(), done: Size = 0
+  crossed = crossed_places(division.contenders, chars.size)
+  var found = List<Replacement>(), done: Size = 0
   for index, word in words {
     invariant are_apart(found)
-      and every term in found { @fits(chars, words, term) and term.end <= done }
-    invariant every term in found { @is_clear(chars, found, term) }
+      and every each in found { @fits(chars, words, each.term()) and each.end <= done }
+    invariant every each in found {
+      @is_clear(chars, char_before(chars, found, each.start), each.term())
+    }
+
+    invariant @chooses_all(chars, division.contenders, found)
     invariant done == 0 or any term in found {
       term.end == done and any each in words[..index] { each.start == term.start }
     }
 
     invariant every other: Occurrence {
       if @fits(chars, words, other)
-          and @is_clear(chars, found, other)
+          and @is_clear(chars, char_before(chars, found, other.start), other)
           and any each in words[..index] { each.start == other.start } {
-        any term in found { displaces(term, other) }
+        any each in found { displaces(each.term(), other) }
       }
     }
 
     if word.start < done { continue }
-    term = @longest_at(chars, words, found, index) else continue
-    found.push(term)
+    before = last_written(chars, found, word.start)
+    term = @longest_at(chars, words, before, index) else continue
+    found.push(@replacement(chars, before, term, crossed[term.start] or crossed[term.end]))
     done = term.end
   }
 
   found
 }
 
+fn last_written(chars: [Char], earlier: [Replacement], at: Size) -> Char? {
+  proved require are_apart(earlier) and every term in earlier { term.start < term.end <= at }
+  claim result == char_before(chars, earlier, at)
+
+  if earlier.last() is some(previous) and previous.end == at {
+    previous.word.last()
+  } else {
+    chars.get(at - 1)
+  }
+}
+
+fn Vocabulary.replacement(
+  self,
+  chars: [Char],
+  before: Char?,
+  term: Occurrence,
+  tied: Bool,
+) -> Replacement {
+  proved require @is_option(chars, before, term, term)
+  claim result.term() == term and @chooses(chars, before, tied, result)
+
+  choices = @doubts(chars, before, term, tied)
+  Replacement {
+    start: term.start,
+    end: term.end,
+    key: term.key,
+    choices,
+    word: @terms[term.key].target,
+  }
+}
+
 // Returns the longest term that fits and is clear from the word with this index on, and the first
-// of those. `earlier` has the terms that are replaced before it.
+// of those. `before` is the character that the output has just before it.
 fn Vocabulary.longest_at(
   self,
   chars: [Char],
   words: [Word],
-  earlier: [Occurrence],
+  before: Char?,
   index: Size,
 ) -> Occurrence? {
   proved require is_tiling(words, chars.size) and index < words.size
-  proved require @lead_up_to(chars, earlier, words[index].start)
   claim if result is some(term) {
     @fits(chars, words, term)
-      and @is_clear(chars, earlier, term)
+      and @is_clear(chars, before, term)
       and term.start == words[index].start
   }
 
   claim every other: Occurrence {
     if @fits(chars, words, other)
-        and @is_clear(chars, earlier, other)
+        and @is_clear(chars, before, other)
         and other.start == words[index].start {
       result is some(term) and displaces(term, other)
     }
@@ -394,11 +418,11 @@ fn Vocabulary.longest_at(
   var longest: Occurrence? = none
   for count, term in terms {
     invariant if longest is some(best) {
-      terms[..count].has(best) and @fits(chars, words, best) and @is_clear(chars, earlier, best)
+      terms[..count].has(best) and @fits(chars, words, best) and @is_clear(chars, before, best)
     }
 
     invariant every other in terms[..count] {
-      if @fits(chars, words, other) and @is_clear(chars, earlier, other) {
+      if @fits(chars, words, other) and @is_clear(chars, before, other) {
         longest is some(best) and displaces(best, other)
       }
     }
@@ -406,7 +430,7 @@ fn Vocabulary.longest_at(
     is_longer = term.end > (longest?.end else start)
     if is_longer
         and is_replaceable(words, index, term.end)
-        and not @would_join(chars, earlier, term) {
+        and not @would_join(chars, before, term) {
       longest = term
     }
   }
@@ -416,17 +440,11 @@ fn Vocabulary.longest_at(
 
 // Whether the term's target would run into a word of another script. A replacement after it needn't
 // be foreseen, since that keeps a letter at its start, and is passed over if it would add one.
-fn Vocabulary.would_join(self, chars: [Char], earlier: [Occurrence], term: Occurrence) -> Bool {
-  proved require term.key < @terms.size and @lead_up_to(chars, earlier, term.start)
-  claim result == not @is_clear(chars, earlier, term)
+fn Vocabulary.would_join(self, chars: [Char], before: Char?, term: Occurrence) -> Bool {
+  proved require term.key < @terms.size
+  claim result == not @is_clear(chars, before, term)
 
   target = @terms[term.key].target
-  before = if earlier.last() is some(previous) and previous.end == term.start {
-    @terms[previous.key].target.last()
-  } else {
-    chars.get(term.start - 1)
-  }
-
   (before is some(left) and is_foreign_letter(left) and is_foreign_letter(target[0]))
     or (chars.get(term.end) is some(right)
       and is_foreign_letter(right)
@@ -464,13 +482,13 @@ fn crossed_places(words: [Word], size: Size) -> List<Bool> {
 fn Vocabulary.doubts(
   self,
   chars: [Char],
-  earlier: [Occurrence],
+  before: Char?,
   term: Occurrence,
   tied: Bool,
 ) -> List<Text> {
-  proved require @lead_up_to(chars, earlier, term.start) and @is_option(chars, earlier, term, term)
-  claim result.is_empty() == not @is_guess(chars, earlier, term, tied)
-  claim result.is_empty() or @are_choices(chars, earlier, term, tied, result)
+  proved require @is_option(chars, before, term, term)
+  claim result.is_empty() == not @is_guess(chars, before, term, tied)
+  claim result.is_empty() or @are_choices(chars, before, term, tied, result)
 
   var choices: List<Text> = [Text.from_chars(@terms[term.key].target)]
   others = @finder.occurrences_at(chars, term.start)
@@ -479,15 +497,15 @@ fn Vocabulary.doubts(
     invariant every later, choice in choices { not choices[..later].has(choice) }
     invariant every choice in choices {
       any each: Occurrence {
-        @is_option(chars, earlier, term, each) and choice.char_list() == @target_of(each)
+        @is_option(chars, before, term, each) and choice.char_list() == @target_of(each)
       }
     }
 
     invariant every each in others[..count] {
-      if @is_option(chars, earlier, term, each) { spells(choices, @target_of(each)) }
+      if @is_option(chars, before, term, each) { spells(choices, @target_of(each)) }
     }
 
-    if other.end == term.end and not @would_join(chars, earlier, other) {
+    if other.end == term.end and not @would_join(chars, before, other) {
       choices.push_unique(Text.from_chars(@terms[other.key].target))
     }
   }
@@ -499,22 +517,15 @@ fn Vocabulary.doubts(
   if tied or choices.size > 1 { choices } else { [] }
 }
 
-// Copies a part of the draft to the output, and moves its marks with it. Here and in `replace`,
-// `found` is only for the proof.
-fn Vocabulary.keep(
-  self,
-  edit output: Draft,
-  draft: Draft,
-  found: [Occurrence],
-  from: Size,
-  to: Size,
-) {
+// Copies a part of the draft to the output, and moves its marks with it. Here and in
+// `replace_term`, `found` is only for the proof.
+fn keep(edit output: Draft, draft: Draft, found: [Replacement], from: Size, to: Size) {
   proved require from <= to <= draft.chars.size and draft.has_marks_in_place()
   proved require every term in found { term.end <= from or to <= term.start }
-  proved require @has_rewritten(draft, found, output, from)
-  claim @has_rewritten(draft, found, output, to) and adds_no_term((old output).marks, output.marks)
+  proved require has_rewritten(draft, found, output, from)
+  claim has_rewritten(draft, found, output, to) and adds_no_term((old output).marks, output.marks)
 
-  proof written_as_is(self, draft.chars, found, from, to)
+  proof written_as_is(draft.chars, found, from, to)
   shift = output.chars.size - from
   output.chars.extend(draft.chars[from..to])
   inside = draft.marks[marks_before(draft, from)..marks_before(draft, to)]
@@ -525,35 +536,32 @@ fn Vocabulary.keep(
   }))
 }
 
-// Adds a term's target to the output, with a mark if it has choices, and gives each mark inside the
+// Adds a term's word to the output, with a mark if it has choices, and gives each mark inside the
 // term the whole of that.
-fn Vocabulary.replace(
-  self,
-  edit output: Draft,
-  draft: Draft,
-  found: [Occurrence],
-  term: Occurrence,
-  take term_choices: List<Text>,
-) {
-  proved require @are_real(draft.chars, found) and found.has(term) and draft.has_marks_in_place()
-  proved require @has_rewritten(draft, found, output, term.start)
-  claim @has_rewritten(draft, found, output, term.end)
+fn replace_term(edit output: Draft, draft: Draft, found: [Replacement], term: Replacement) {
+  proved require are_real(draft.chars, found) and found.has(term) and draft.has_marks_in_place()
+  proved require has_rewritten(draft, found, output, term.start)
+  claim has_rewritten(draft, found, output, term.end)
   claim (old output).marks.is_prefix_of(output.marks)
   claim every mark in output.marks[(old output).marks.size..] {
-    if mark.is_on_term() {
-      @covers(draft.chars, found, term, mark) and mark.term_choices == old term_choices
-    }
+    if mark.is_on_term() { is_mark_of(draft.chars, found, term, mark) }
   }
 
-  claim (old term_choices).is_empty()
+  claim term.choices.is_empty()
     or any mark in output.marks { mark.is_on_term() and mark.source_at == term.start }
 
-  proof written_as_target(self, draft.chars, found, term, term.end)
+  proof written_as_word(draft.chars, found, term, term.end)
   start = output.chars.size
-  output.chars.extend(@terms[term.key].target)
+  output.chars.extend(term.word)
   end = output.chars.size
-  if not term_choices.is_empty() {
-    output.marks.push(Mark { source_at: term.start, start, end, choices: [], term_choices })
+  if not term.choices.is_empty() {
+    output.marks.push(Mark {
+      source_at: term.start,
+      start,
+      end,
+      choices: [],
+      term_choices: term.choices,
+    })
   }
 
   inside = draft.marks[marks_before(draft, term.start)..marks_before(draft, term.end)]

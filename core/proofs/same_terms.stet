@@ -1,13 +1,14 @@
 // Shows that deleting redundant phrases changes nothing that the vocabulary does. The division may
 // change, but only inside phrases where no term can begin or end.
 
-import ../division { Word }
+import ../division { Division, Word }
 import ../draft { Draft, Mark }
 import ../lexicon { names_are_words }
 import ../reasons { lets_terms_in }
 import ../trie { Occurrence }
 import ../vocabulary {
-  Vocabulary, are_apart, displaces, is_crossed, is_tied, later_terms_dont_matter,
+  Replacement, Rewrite, Vocabulary, are_apart, char_before, displaces, is_crossed, is_mark_of,
+  is_tied, marks_guesses, moves, rewrites, term_at, written,
 }
 import ./deletion {
   Deletion, cut_remains, drafts_agree, idle_agrees, lost_was_chosen, spare_spreads,
@@ -160,49 +161,146 @@ proof fn fits_agree(deletion: Deletion, before: Draft, after: Draft, term: Occur
   }
 }
 
-// There's only one way to pick terms, as an induction from the left shows.
+spec fn are_same_words(one: [Text], other: [Text]) -> Bool {
+  one.first() == other.first()
+    and (every word in one { other.has(word) })
+    and every word in other { one.has(word) }
+}
+
+spec fn are_same(one: Replacement, other: Replacement) -> Bool {
+  one.term() == other.term()
+    and one.word == other.word
+    and are_same_words(one.choices, other.choices)
+}
+
+// Whether the first `count` replacements are the same, but for the order of their later choices.
+spec fn begin_alike(one: [Replacement], other: [Replacement], count: Int) -> Bool {
+  count <= one.size
+    and count <= other.size
+    and every index in 0..count { are_same(one[index], other[index]) }
+}
+
+spec fn match_up(one: [Replacement], other: [Replacement]) -> Bool {
+  one.size == other.size and begin_alike(one, other, one.size)
+}
+
+spec fn replaces(
+  vocabulary: Vocabulary,
+  chars: [Char],
+  division: Division,
+  found: [Replacement],
+) -> Bool {
+  vocabulary.picks(chars, division.chosen, found)
+    and vocabulary.chooses_all(chars, division.contenders, found)
+}
+
+// There's only one way to pick terms and their words, as an induction from the left shows.
 proof fn picks_are_unique(
   vocabulary: Vocabulary,
   chars: [Char],
-  words: [Word],
-  one: [Occurrence],
-  other: [Occurrence],
+  division: Division,
+  one: [Replacement],
+  other: [Replacement],
   count: Int,
 ) {
-  require vocabulary.picks(chars, words, one),
-    vocabulary.picks(chars, words, other),
+  require replaces(vocabulary, chars, division, one),
+    replaces(vocabulary, chars, division, other),
     0 <= count <= max(one.size, other.size)
   decreases count
-  claim count <= one.size and count <= other.size and one[..count] == other[..count]
+  claim begin_alike(one, other, count)
 
   if count > 0 {
-    picks_are_unique(vocabulary, chars, words, one, other, count - 1)
+    picks_are_unique(vocabulary, chars, division, one, other, count - 1)
     if count <= one.size {
-      next_is_no_later(vocabulary, chars, words, one, other, count - 1)
+      next_is_no_later(vocabulary, chars, division.chosen, one, other, count - 1)
     }
 
     // The same holds the other way round, so the next terms are equal.
     if count <= other.size {
-      next_is_no_later(vocabulary, chars, words, other, one, count - 1)
+      next_is_no_later(vocabulary, chars, division.chosen, other, one, count - 1)
     }
+
+    term = one[count - 1].term()
+    prove other[count - 1].term() == term
+    same_char_before(chars, one, other, count - 1)
+    chooses_alike(
+      vocabulary,
+      chars,
+      char_before(chars, one, term.start),
+      is_tied(division.contenders, term),
+      one[count - 1],
+      other[count - 1],
+    )
   }
+}
+
+// Terms that start later make no difference to what comes before a place.
+proof fn same_char_before(chars: [Char], one: [Replacement], other: [Replacement], count: Int) {
+  require are_apart(one), are_apart(other), 0 <= count < one.size, begin_alike(one, other, count)
+  require (every term in one { term.start < term.end }),
+    every term in other { term.start < term.end }
+  require count == other.size or one[count].start <= other[count].start
+  claim char_before(chars, one, one[count].start) == char_before(chars, other, one[count].start)
 }
 
 proof fn next_is_no_later(
   vocabulary: Vocabulary,
   chars: [Char],
   words: [Word],
-  one: [Occurrence],
-  other: [Occurrence],
+  one: [Replacement],
+  other: [Replacement],
   count: Int,
 ) {
   require vocabulary.picks(chars, words, one), vocabulary.picks(chars, words, other)
-  require 0 <= count < one.size, count <= other.size, one[..count] == other[..count]
+  require 0 <= count < one.size, begin_alike(one, other, count)
   claim count < other.size
-    and (other[count].start < one[count].start or displaces(other[count], one[count]))
+    and (other[count].start < one[count].start or displaces(other[count].term(), one[count].term()))
 
-  later_terms_dont_matter(vocabulary, chars, one, count)
-  if count < other.size { later_terms_dont_matter(vocabulary, chars, other, count) }
+  if count == other.size or one[count].start <= other[count].start {
+    same_char_before(chars, one, other, count)
+  }
+}
+
+proof fn chooses_alike(
+  vocabulary: Vocabulary,
+  chars: [Char],
+  before: Char?,
+  tied: Bool,
+  one: Replacement,
+  other: Replacement,
+) {
+  require vocabulary.chooses(chars, before, tied, one),
+    vocabulary.chooses(chars, before, tied, other),
+    one.term() == other.term()
+  claim are_same(one, other)
+
+  prove every word in one.choices {
+    every its_word in other.choices {
+      if word.char_list() == its_word.char_list() { word == its_word }
+    }
+  } by {
+    is_same_text(word, its_word)
+  }
+}
+
+proof fn same_term_at(one: [Replacement], other: [Replacement], at: Int) {
+  require match_up(one, other)
+  claim if term_at(one, at) is some(term) {
+    term_at(other, at) is some(twin) and are_same(term, twin)
+  } else {
+    term_at(other, at) is none
+  }
+}
+
+proof fn written_alike(chars: [Char], one: [Replacement], other: [Replacement], size: Int) {
+  require match_up(one, other)
+  decreases max(size, 0)
+  claim written(chars, one, size) == written(chars, other, size)
+
+  if size > 0 {
+    written_alike(chars, one, other, size - 1)
+    same_term_at(one, other, size - 1)
+  }
 }
 
 // Whether each of these marks is among the others: in the same place, with the same guess and the
@@ -219,9 +317,7 @@ spec fn are_alike(mark: Mark, other: Mark) -> Bool {
     and mark.end == other.end
     and mark.choices.first() == other.choices.first()
     and (every form: Char { mark.choices.has(form) == other.choices.has(form) })
-    and mark.term_choices.first() == other.term_choices.first()
-    and (every word in mark.term_choices { other.term_choices.has(word) })
-    and every word in other.term_choices { mark.term_choices.has(word) }
+    and are_same_words(mark.term_choices, other.term_choices)
 }
 
 proof fn mark_is_kept(one: Setting, draft: Draft, other: Setting, other_draft: Draft, mark: Mark) {
@@ -234,54 +330,42 @@ proof fn mark_is_kept(one: Setting, draft: Draft, other: Setting, other_draft: D
   prove mark.choices[1] != mark.choices[0] and lists(draft, mark.source_at, mark.choices[1])
 }
 
-// The same terms move alike marks to the same places, and with the same ties, get alike marks.
-proof fn marked_alike(
-  vocabulary: Vocabulary,
-  found: [Occurrence],
-  draft: Draft,
-  contenders: [Word],
-  output: Draft,
-  other: Draft,
-  other_contenders: [Word],
-  other_output: Draft,
-) {
+// The same terms move alike marks to the same places, and get alike marks of their own.
+proof fn marked_alike(draft: Draft, one: Rewrite, other_draft: Draft, other: Rewrite) {
   chars = draft.chars
 
-  require chars == other.chars, are_among(draft.marks, other.marks)
-  require vocabulary.rewrites(draft, found, output.chars, output.marks),
-    vocabulary.rewrites(other, found, other_output.chars, other_output.marks)
-  require are_apart(found),
-    every term in found {
-      term.start < term.end <= chars.size
-        and is_tied(contenders, term) == is_tied(other_contenders, term)
-    }
+  require chars == other_draft.chars,
+    are_among(draft.marks, other_draft.marks),
+    match_up(one.found, other.found)
+  require rewrites(draft, one.found, one.output.chars, one.output.marks),
+    rewrites(other_draft, other.found, other.output.chars, other.output.marks)
+  require are_apart(other.found), every term in other.found { term.start < term.end <= chars.size }
+  require marks_guesses(chars, one.found, one.output.marks, chars.size),
+    marks_guesses(chars, other.found, other.output.marks, chars.size)
 
-  require vocabulary.marks_guesses(chars, contenders, found, output.marks, chars.size),
-    vocabulary.marks_guesses(chars, other_contenders, found, other_output.marks, chars.size)
+  claim one.output.chars == other.output.chars and are_among(one.output.marks, other.output.marks)
 
-  claim are_among(output.marks, other_output.marks)
+  prove every size: Int {
+    written(chars, one.found, size) == written(chars, other.found, size)
+  } by {
+    written_alike(chars, one.found, other.found, size)
+  }
 
-  prove every mark in output.marks {
-    any twin in other_output.marks { are_alike(mark, twin) }
+  prove every mark in one.output.marks {
+    any twin in other.output.marks { are_alike(mark, twin) }
   } by {
     if mark.is_on_term() {
-      if found.first_where(each => vocabulary.is_mark_of(chars, contenders, found, each, mark))
-          is some(term) {
-        if other_output.marks.first_where(
+      if one.found.find_where(each => is_mark_of(chars, one.found, each, mark)) is some(index) {
+        term = other.found[index]
+        if other.output.marks.first_where(
           each => each.is_on_term() and each.source_at == term.start
         ) is some(twin) {
-          prove vocabulary.is_mark_of(chars, other_contenders, found, term, twin)
-          prove every word in mark.term_choices {
-            every its_word in twin.term_choices {
-              if word.char_list() == its_word.char_list() { word == its_word }
-            }
-          } by {
-            is_same_text(word, its_word)
-          }
-
+          prove is_mark_of(chars, other.found, term, twin)
           prove are_alike(mark, twin)
         }
       }
+    } else if draft.marks.first_where(each => moves(chars, one.found, each, mark)) is some(origin) {
+      same_term_at(one.found, other.found, origin.start)
     }
   }
 }
@@ -294,8 +378,8 @@ pub proof fn outputs_agree(
   deletion: Deletion,
   before: Draft,
   after: Draft,
-  output: Draft,
-  new_output: Draft,
+  one: Rewrite,
+  other: Rewrite,
 ) {
   vocabulary = deletion.vocabulary
   words = deletion.full.best.chosen
@@ -304,11 +388,12 @@ pub proof fn outputs_agree(
   new_contenders = deletion.pruned.best.contenders
 
   require deletion.is_fair(), deletion.full.gives(before), deletion.pruned.gives(after)
-  require vocabulary.gives(before, deletion.full.best, output.chars, output.marks),
-    vocabulary.gives(after, deletion.pruned.best, new_output.chars, new_output.marks)
+  require vocabulary.gives(before, deletion.full.best, one),
+    vocabulary.gives(after, deletion.pruned.best, other)
 
-  claim output.chars == new_output.chars
-  claim are_among(output.marks, new_output.marks) and are_among(new_output.marks, output.marks)
+  claim one.output.chars == other.output.chars
+  claim are_among(one.output.marks, other.output.marks)
+    and are_among(other.output.marks, one.output.marks)
 
   prove every at in 0..before.chars.size { agree(before, at, after, at) } by {
     drafts_agree(deletion, before, after, at)
@@ -336,36 +421,17 @@ pub proof fn outputs_agree(
     fits_agree(deletion, before, after, term)
   }
 
-  prove every found: List<Occurrence> {
-    every new_found: List<Occurrence> {
-      if vocabulary.picks(before.chars, words, found)
-          and vocabulary.rewrites(before, found, output.chars, output.marks)
-          and vocabulary.marks_guesses(
-            before.chars, contenders, found, output.marks, before.chars.size,
-          )
-          and vocabulary.picks(after.chars, new_words, new_found)
-          and vocabulary.marks_guesses(
-            after.chars, new_contenders, new_found, new_output.marks, after.chars.size,
-          )
-          and vocabulary.rewrites(after, new_found, new_output.chars, new_output.marks) {
-        output.chars == new_output.chars
-          and are_among(output.marks, new_output.marks)
-          and are_among(new_output.marks, output.marks)
-      }
-    }
-  } by {
-    picks_are_unique(
-      vocabulary,
-      before.chars,
-      words,
-      found,
-      new_found,
-      max(found.size, new_found.size),
-    )
+  prove replaces(vocabulary, before.chars, deletion.full.best, other.found)
+  picks_are_unique(
+    vocabulary,
+    before.chars,
+    deletion.full.best,
+    one.found,
+    other.found,
+    max(one.found.size, other.found.size),
+  )
 
-    // The same terms are replaced, so only their marks are left to compare.
-    prove found == new_found
-    marked_alike(vocabulary, found, before, contenders, output, after, new_contenders, new_output)
-    marked_alike(vocabulary, found, after, new_contenders, new_output, before, contenders, output)
-  }
+  // The same terms are replaced, so only their marks are left to compare.
+  marked_alike(before, one, after, other)
+  marked_alike(after, other, before, one)
 }
