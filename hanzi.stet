@@ -105,7 +105,9 @@ pub fn Converter.convert(self, text: Str) -> Conversion {
   spec output = result.text.char_list()
   spec division = @lexicon.divide(input)
   spec plain = Draft(@lexicon, input, division)  // The conversion before the vocabulary.
-  spec regional = @vocabulary.apply(plain, division)
+  spec matched = @decisions.matches(input)
+  spec decided = settling.settle_characters(plain, matched)
+  spec regional = @vocabulary.apply(decided, division, matched)
 
   claim never panics
   claim terminates
@@ -115,7 +117,7 @@ pub fn Converter.convert(self, text: Str) -> Conversion {
   claim plain.converts(@lexicon, input, division)
 
   // The vocabulary replaces whole words and marks its guesses, and the marks move with the text.
-  claim @vocabulary.gives(plain, division, regional)
+  claim @vocabulary.gives(decided, division, matched, regional)
   claim if @decisions.all.is_empty() {
     output == regional.output.chars and result.marks == regional.output.marks
   }
@@ -138,7 +140,14 @@ pub fn Converter.convert(self, text: Str) -> Conversion {
   matches = @decisions.matches(source)
   converted = settling.finish(Draft(@lexicon, source, best), best, @vocabulary, matches)
   proof lexicon.names_are_words(@lexicon, source, best.chosen)
-  proof vocabulary.spares_fixed(@vocabulary, plain, best, @lexicon.fixed(source), regional)
+  proof vocabulary.spares_fixed(
+    @vocabulary,
+    decided,
+    best,
+    matches,
+    @lexicon.fixed(source),
+    regional,
+  )
   Conversion {
     text: Text.from_chars(converted.chars),
     marks: converted.marks,

@@ -137,8 +137,9 @@ pub fn convert_before_and_after(
   new_best = pruned.lexicon.divide(input)
   plain = Draft(full.lexicon, input, best)
   new_plain = Draft(pruned.lexicon, input, new_best)
-  spec output = full.vocabulary.apply(plain, best)
-  spec new_output = pruned.vocabulary.apply(new_plain, new_best)
+  spec matches = full.decisions.matches(input)
+  spec output = full.vocabulary.apply(plain, best, matches)
+  spec new_output = pruned.vocabulary.apply(new_plain, new_best, matches)
   prove identical(full.vocabulary, pruned.vocabulary)
   prove deletion.is_pruned(full.lexicon, pruned.lexicon, kept)
   prove every overlaps: Overlaps {
@@ -156,7 +157,7 @@ pub fn convert_before_and_after(
     }
 
     prove change.is_fair()
-    outputs_agree(change, plain, new_plain, output, new_output)
+    outputs_agree(change, plain, new_plain, matches, output, new_output)
   }
 
   (before, after)

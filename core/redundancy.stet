@@ -3,6 +3,7 @@
 // It isn't enough that a phrase converts as it would without its entry. 回头 does, but it also
 // keeps 头发 out of 回头发现, and it may keep a regional term out of its middle.
 
+import ./decisions { Decisions }
 import ./division { Word }
 import ./draft { Draft }
 import ./entries { Phrase }
@@ -187,8 +188,11 @@ fn is_same_without(
   full = lexicon.divide(text)
   pruned = lexicon.divide_without(text, deleted)
   draft = Draft(lexicon, text, full)
+  decisions = Decisions([])
+  matches = decisions.matches(text)
   draft == Draft(lexicon, text, pruned)
-    and vocabulary.apply(draft, full).output == vocabulary.apply(draft, pruned).output
+    and vocabulary.apply(draft, full, matches).output
+      == vocabulary.apply(draft, pruned, matches).output
 }
 
 // Says of each phrase whether a term could begin or end inside its conversion. A term has to be

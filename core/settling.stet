@@ -5,7 +5,7 @@ import ./decisions { Doubt, Matches }
 import ./display
 import ./division { Division, is_tiling }
 import ./draft { Draft, Mark }
-import ./vocabulary { Vocabulary }
+import ./vocabulary { Replacement, Rewrite, Vocabulary }
 
 // A guess that decisions have settled.
 pub data Settled {
@@ -17,15 +17,16 @@ pub data Settled {
 // The final text, and each of its guesses in one list or the other.
 pub data Outcome { chars: List<Char>, marks: List<Mark>, settled: List<Settled> }
 
-fn doubt_of(mark: Mark) -> Doubt {
+fn character_doubt(mark: Mark) -> Doubt {
   proved require mark.source_at < Size.largest()
 
-  Doubt {
-    start: mark.source_at,
-    end: mark.source_at + 1,
-    choices: mark.choices,
-    term_choices: mark.term_choices,
-  }
+  Doubt { start: mark.source_at, end: mark.source_at + 1, choices: mark.choices, term_choices: [] }
+}
+
+// A mark doesn't say where its term ends in the input, so that's looked up among the replacements.
+pub fn doubt_of(mark: Mark, found: [Replacement]) -> Doubt {
+  if not mark.is_on_term() { return character_doubt(mark) }
+  found[found.partition_point(term => term.start < mark.source_at)].doubt()
 }
 
 // Whether each settled character has its choice, and the rest of the draft is as it was.
@@ -34,13 +35,13 @@ pub spec fn respells(matches: Matches, draft: Draft, decided: Draft) -> Bool {
     and decided.chars.size == draft.chars.size
     and (every at, char in decided.chars {
       char == draft.chars[at] or any mark in draft.marks {
-        mark.source_at == at and matches.settles(doubt_of(mark), [char])
+        mark.source_at == at and matches.settles(character_doubt(mark), [char])
       }
     })
     and every mark in draft.marks {
-      matches.leaves_open(doubt_of(mark))
+      matches.leaves_open(character_doubt(mark))
         or (decided.chars.get(mark.source_at) is some(char)
-          and matches.settles(doubt_of(mark), [char]))
+          and matches.settles(character_doubt(mark), [char]))
     }
 }
 
@@ -54,7 +55,7 @@ pub fn finish(
   proved require is_tiling(division.chosen, draft.chars.size) and draft.has_marks_in_place()
   proved require every word in division.contenders { word.start < word.end <= draft.chars.size }
 
-  sort_out(vocabulary.apply(settle_characters(draft, matches), division).output, matches)
+  sort_out(vocabulary.apply(settle_characters(draft, matches), division, matches), matches)
 }
 
 pub fn settle_characters(take draft: Draft, matches: Matches) -> Draft {
@@ -62,26 +63,25 @@ pub fn settle_characters(take draft: Draft, matches: Matches) -> Draft {
   claim respells(matches, old draft, result)
 
   for mark in draft.marks {
-    if matches.choice(doubt_of(mark)) is some(choice) { draft.chars[mark.source_at] = choice[0] }
+    if matches.choice(character_doubt(mark)) is some(choice) {
+      draft.chars[mark.source_at] = choice[0]
+    }
   }
 
   draft
 }
 
-fn sort_out(take guessed: Draft, matches: Matches) -> Outcome {
+fn sort_out(take rewrite: Rewrite, matches: Matches) -> Outcome {
   var marks = List<Mark>(), settled = List<Settled>()
-  for mark in take guessed.marks {
-    doubt = doubt_of(mark)
-    if not mark.is_on_term() and matches.choice(doubt) is some(choice) {
-      settled.push(Settled {
-        choice: Text.from_chars(choice),
-        decisions: matches.counted(doubt),
-        mark,
-      })
+  for mark in take rewrite.output.marks {
+    doubt = doubt_of(mark, rewrite.found)
+    if matches.choice(doubt) is some(choice) {
+      decisions = matches.counted(doubt)
+      settled.push(Settled { choice: Text.from_chars(choice), decisions, mark })
     } else {
       marks.push(mark)
     }
   }
 
-  Outcome { chars: guessed.chars, marks, settled }
+  Outcome { chars: rewrite.output.chars, marks, settled }
 }

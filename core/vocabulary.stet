@@ -1,8 +1,10 @@
 // The regional layer, which replaces whole words of a text that has already been converted, and
-// marks each replacement that was a guess.
+// marks each replacement that was a guess. A guess that decisions settle takes their choice, and
+// its mark is set apart later.
 
 part proofs/vocabulary
 
+import ./decisions { Doubt, Matches }
 import ./display
 import ./division { Division, Word, is_tiling, words_ascend }
 import ./draft { Draft, Mark }
@@ -19,11 +21,15 @@ pub data Replacement {
   end: Size,
   key: Size,
   choices: List<Text>,  // What it could become, or nothing if it's no guess.
-  word: List<Char>,     // What it becomes.
+  word: List<Char>,     // What it becomes: the guess, or the choice that it's settled to.
 }
 
 pub spec fn Replacement.term(self) -> Occurrence {
   Occurrence { start: @start, end: @end, key: @key }
+}
+
+pub fn Replacement.doubt(self) -> Doubt {
+  Doubt { start: @start, end: @end, choices: [], term_choices: @choices }
 }
 
 // What the vocabulary made of a draft, and the terms that it replaced there, in order.
@@ -194,27 +200,37 @@ spec fn spells(choices: [Text], word: [Char]) -> Bool {
   any choice in choices { choice.char_list() == word }
 }
 
-// Whether the replacement has its choices just when it's a guess, and the right word.
+// Whether the replacement has its choices just when it's a guess, and its word is the one that it's
+// settled to, or else its entry's target.
 pub spec fn Vocabulary.chooses(
   self,
   chars: [Char],
   before: Char?,
   tied: Bool,
+  matches: Matches,
   each: Replacement,
 ) -> Bool {
   each.choices.is_empty() == not @is_guess(chars, before, each.term(), tied)
     and (each.choices.is_empty() or @are_choices(chars, before, each.term(), tied, each.choices))
-    and each.word == @target_of(each.term())
+    and (matches.settles(each.doubt(), each.word)
+      or (matches.leaves_open(each.doubt()) and each.word == @target_of(each.term())))
 }
 
 pub spec fn Vocabulary.chooses_all(
   self,
   chars: [Char],
   contenders: [Word],
+  matches: Matches,
   found: [Replacement],
 ) -> Bool {
   every each in found {
-    @chooses(chars, char_before(chars, found, each.start), is_tied(contenders, each.term()), each)
+    @chooses(
+      chars,
+      char_before(chars, found, each.start),
+      is_tied(contenders, each.term()),
+      matches,
+      each,
+    )
   }
 }
 
@@ -261,11 +277,17 @@ pub spec fn spares_foreign_words(
 }
 
 // Whether this is what the vocabulary makes of a draft that came from this division.
-pub spec fn Vocabulary.gives(self, draft: Draft, division: Division, rewrite: Rewrite) -> Bool {
+pub spec fn Vocabulary.gives(
+  self,
+  draft: Draft,
+  division: Division,
+  matches: Matches,
+  rewrite: Rewrite,
+) -> Bool {
   found = rewrite.found
   output = rewrite.output
   @picks(draft.chars, division.chosen, found)
-    and @chooses_all(draft.chars, division.contenders, found)
+    and @chooses_all(draft.chars, division.contenders, matches, found)
     and rewrites(draft, found, output.chars, output.marks)
     and marks_guesses(draft.chars, found, output.marks, draft.chars.size)
     and every term in found { spares_foreign_words(draft.chars, found, term, output.chars) }
@@ -280,21 +302,21 @@ pub fn Vocabulary.new(take terms: List<Term>) -> Vocabulary {
 
 // `division` is the one that the draft was made from. A mark inside a replaced term grows to cover
 // the replacement, since all of that rests on the guess.
-pub fn Vocabulary.apply(self, take draft: Draft, division: Division) -> Rewrite {
+pub fn Vocabulary.apply(self, take draft: Draft, division: Division, matches: Matches) -> Rewrite {
   proved require is_tiling(division.chosen, draft.chars.size) and draft.has_marks_in_place()
   proved require every word in division.contenders { word.start < word.end <= draft.chars.size }
   claim never panics
-  claim @gives(old draft, division, result)
+  claim @gives(old draft, division, matches, result)
   claim display.are_in_order(result.output.marks, result.output.chars.size)
   claim if @terms.is_empty() { result.output == old draft }
 
-  found = @replacements(draft.chars, division)
+  found = @replacements(draft.chars, division, matches)
   if found.is_empty() {
     proof written_as_is(draft.chars, found, 0, draft.chars.size)
     return Rewrite { output: draft, found }
   }
 
-  proof words_are_safe(self, draft.chars, division, found)
+  proof words_are_safe(self, draft.chars, division, matches, found)
   var output = Draft { chars: [], marks: [] }, done: Size = 0
   for index, term in found {
     invariant done == if index == 0 { 0 } else { found[index - 1].end }
@@ -317,11 +339,17 @@ pub fn Vocabulary.apply(self, take draft: Draft, division: Division) -> Rewrite 
 }
 
 // Goes from left to right, and takes the longest term that applies at each word that's still free.
-fn Vocabulary.replacements(self, chars: [Char], division: Division) -> List<Replacement> {
+fn Vocabulary.replacements(
+  self,
+  chars: [Char],
+  division: Division,
+  matches: Matches,
+) -> List<Replacement> {
   proved require is_tiling(division.chosen, chars.size)
   proved require every word in division.contenders { word.start < word.end <= chars.size }
   claim never panics
-  claim @picks(chars, division.chosen, result) and @chooses_all(chars, division.contenders, result)
+  claim @picks(chars, division.chosen, result)
+    and @chooses_all(chars, division.contenders, matches, result)
 
   if @terms.is_empty() { return [] }
   words = division.chosen
@@ -335,7 +363,7 @@ fn Vocabulary.replacements(self, chars: [Char], division: Division) -> List<Repl
       @is_clear(chars, char_before(chars, found, each.start), each.term())
     }
 
-    invariant @chooses_all(chars, division.contenders, found)
+    invariant @chooses_all(chars, division.contenders, matches, found)
     invariant done == 0 or any term in found {
       term.end == done and any each in words[..index] { each.start == term.start }
     }
@@ -351,7 +379,8 @@ fn Vocabulary.replacements(self, chars: [Char], division: Division) -> List<Repl
     if word.start < done { continue }
     before = last_written(chars, found, word.start)
     term = @longest_at(chars, words, before, index) else continue
-    found.push(@replacement(chars, before, term, crossed[term.start] or crossed[term.end]))
+    tied = crossed[term.start] or crossed[term.end]
+    found.push(@replacement(chars, before, term, tied, matches))
     done = term.end
   }
 
@@ -375,18 +404,15 @@ fn Vocabulary.replacement(
   before: Char?,
   term: Occurrence,
   tied: Bool,
+  matches: Matches,
 ) -> Replacement {
   proved require @is_option(chars, before, term, term)
-  claim result.term() == term and @chooses(chars, before, tied, result)
+  claim result.term() == term and @chooses(chars, before, tied, matches, result)
 
   choices = @doubts(chars, before, term, tied)
-  Replacement {
-    start: term.start,
-    end: term.end,
-    key: term.key,
-    choices,
-    word: @terms[term.key].target,
-  }
+  doubt = Doubt { start: term.start, end: term.end, choices: [], term_choices: choices }
+  word = copy (matches.choice(doubt) else @terms[term.key].target)
+  Replacement { start: term.start, end: term.end, key: term.key, choices, word }
 }
 
 // Returns the longest term that fits and is clear from the word with this index on, and the first

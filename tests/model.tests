@@ -134,25 +134,37 @@ fn breaks_at(pieces: [Piece], at: Int) -> Bool {
 }
 
 // `places` has, for each character of the input, the part of the text that it became.
-data Regional { text: List<Char>, places: List<(Int, Int)>, term_marks: List<Mark> }
+data Regional {
+  text: List<Char>,
+  places: List<(Int, Int)>,
+  term_marks: List<Mark>,
+  settled_terms: List<Settled>,
+}
 
 fn regional(world: World, input: [Char], best: [List<Piece>]) -> Regional {
   pieces = with_characters_settled(world, input, best)
-  var text = List<Char>(), places = List<(Int, Int)>(), term_marks = List<Mark>(), next = 0
+  var text = List<Char>(), places = List<(Int, Int)>(), next = 0
+  var term_marks = List<Mark>(), settled_terms = List<Settled>()
   while next < pieces.size {
     if first_term(world, text, pieces[next..]) is some((count, targets)) {
       term = spelled(pieces[next..next + count])
       (from, to) = (places.size, places.size + term.size)
-      (start, end) = (text.size, text.size + targets[0].size)
       is_tied = best.any(other => not breaks_at(other, from) or not breaks_at(other, to))
-      if is_tied or Set.of(targets).size > 1 {
-        words = if is_tied { targets + [term] } else { targets }
-        term_choices = Set.of(words).keys().map(word => Text.from_chars(word))
-        term_marks.push(Mark { source_at: from, start, end, choices: [], term_choices })
+      words = Set.of(if is_tied { targets + [term] } else { targets }).keys()
+      is_guess = is_tied or words.size > 1
+      found = if is_guess { verdict(world, input, from, to, words) } else { none }
+      word = found?.choice else targets[0]
+      (start, end) = (text.size, text.size + word.size)
+      term_choices = words.map(each => Text.from_chars(each))
+      mark = Mark { source_at: from, start, end, choices: [], term_choices }
+      if found is some(Verdict { decisions, .. }) {
+        settled_terms.push(Settled { mark, choice: Text.from_chars(word), decisions })
+      } else if is_guess {
+        term_marks.push(mark)
       }
 
       for _ in term { places.push((start, end)) }
-      text.extend(targets[0])
+      text.extend(word)
       next += count
     } else {
       for char in spelled(pieces[next..next + 1]) {
@@ -164,7 +176,7 @@ fn regional(world: World, input: [Char], best: [List<Piece>]) -> Regional {
     }
   }
 
-  Regional { text, places, term_marks }
+  Regional { text, places, term_marks, settled_terms }
 }
 
 // Half of the text is made of the tables' own phrases, which random characters seldom spell.
@@ -199,6 +211,7 @@ test "words, text, marks and what's settled are those of the model" (seed: u64) 
     expect result.text == Text.from_chars(expected.text)
     expect result.marked("", "") == result.text
     expect result.marks.filter(mark => mark.is_on_term()) == expected.term_marks
+    expect result.settled.filter(item => item.mark.is_on_term()) == expected.settled_terms
     settled_marks = result.settled.map(item => item.mark)
     for marks in [result.marks, settled_marks] {
       expect marks.map(mark => (mark.source_at, not mark.is_on_term())).is_sorted()

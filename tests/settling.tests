@@ -66,3 +66,67 @@ test "a settled character may bring a term in, and then covers all of it" {
   mark = Mark { source_at: 1, start: 0, end: 2, choices: ['發', '髮'] }
   expect result.settled == [Settled { mark, choice: "髮", decisions: [0] }]
 }
+
+fn term_mark(source_at: Size, start: Size, end: Size, term_choices: List<Text>) -> Mark {
+  Mark { source_at, start, end, choices: [], term_choices }
+}
+
+const computing = "內存 記憶體\n程序 程式 程序"
+
+test "a settled term has its places in the input and in the final output" {
+  result =
+    Converter(decided("法律[程序] 程序", vocabulary: computing)).convert("内存程序和法律程序")
+  expect result.marked() == "記憶體[程式]和法律程序"
+  expect result.settled
+    == [Settled { mark: term_mark(7, 8, 10, ["程式", "程序"]), choice: "程序", decisions: [0] }]
+}
+
+test "a term in a tie may be settled to itself, by its spelling in the input" {
+  tie = "内存 內存\n存款 存款"
+  expect Converter(decided("卡[内存]款 內存", tie, computing)).convert("卡内存款").marked()
+    == "卡內存款"
+  unfit = Converter(decided("卡[內存]款 內存", tie, computing)).convert("卡内存款")
+  expect unfit.marked() == "卡[記憶體]款" and unfit.settled.is_empty()
+}
+
+test "a term that's no guess isn't settled" {
+  result =
+    Converter(decided(each("[内存] 內存", "[内存] 記憶體"), vocabulary: computing)).convert("内存")
+  expect result == hanzi.Conversion { text: "記憶體", marks: [] }
+}
+
+test "settling a term leaves its characters marked, on the chosen word" {
+  result = Converter(decided("[发布] 公布", vocabulary: release_and_hair)).convert("发布")
+  expect result.marked() == "[公布]"
+  expect result.marks == [Mark { source_at: 0, start: 0, end: 2, choices: ['發', '髮'] }]
+  longer = Converter(decided("[发布] 公告周知", vocabulary: "發佈 發布 公告周知")).convert("发布干")
+  expect longer.marked() == "[公告周知][幹]"
+}
+
+test "a settled term is listed before the settled characters in it" {
+  result = Converter(decided("[发] 發\n[发布] 公布", vocabulary: release_and_hair)).convert("发布")
+  expect result.marked() == "公布"
+  expect result.settled.map(item => item.choice) == ["公布", "發"]
+}
+
+const drinks_and_shirts = "可樂 汽水 Coke\n文化衫 T恤 汗衫"
+
+test "the next term's targets are judged against the choice that was made" {
+  expect Converter(decided("", vocabulary: drinks_and_shirts)).convert("可乐文化衫").marked()
+    == "[汽水][T恤]"
+  converter = Converter(decided("[可乐] Coke\n[文化衫] T恤", vocabulary: drinks_and_shirts))
+  result = converter.convert("可乐文化衫")
+  expect result.text == "Coke汗衫" and result.marks.is_empty()
+  expect result.settled
+    == [Settled { mark: term_mark(0, 0, 4, ["汽水", "Coke"]), choice: "Coke", decisions: [0] }]
+}
+
+test "a choice frees a target that the guess would have kept out" {
+  converter = Converter(decided("[可乐] 汽水", vocabulary: "可樂 Coke 汽水\n文化衫 T恤 汗衫"))
+  expect converter.convert("可乐文化衫").marked() == "汽水[T恤]"
+}
+
+test "a decision can't bring back a target that was passed over" {
+  converter = Converter(decided("[可乐] Coke\n[文化衫] T恤", vocabulary: drinks_and_shirts))
+  expect converter.convert("可乐2瓶") == hanzi.Conversion { text: "汽水2瓶", marks: [] }
+}

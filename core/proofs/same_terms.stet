@@ -1,6 +1,7 @@
 // Shows that deleting redundant phrases changes nothing that the vocabulary does. The division may
 // change, but only inside phrases where no term can begin or end.
 
+import ../decisions { Matches }
 import ../division { Division, Word }
 import ../draft { Draft, Mark }
 import ../lexicon { names_are_words }
@@ -188,10 +189,11 @@ spec fn replaces(
   vocabulary: Vocabulary,
   chars: [Char],
   division: Division,
+  matches: Matches,
   found: [Replacement],
 ) -> Bool {
   vocabulary.picks(chars, division.chosen, found)
-    and vocabulary.chooses_all(chars, division.contenders, found)
+    and vocabulary.chooses_all(chars, division.contenders, matches, found)
 }
 
 // There's only one way to pick terms and their words, as an induction from the left shows.
@@ -199,18 +201,19 @@ proof fn picks_are_unique(
   vocabulary: Vocabulary,
   chars: [Char],
   division: Division,
+  matches: Matches,
   one: [Replacement],
   other: [Replacement],
   count: Int,
 ) {
-  require replaces(vocabulary, chars, division, one),
-    replaces(vocabulary, chars, division, other),
+  require replaces(vocabulary, chars, division, matches, one),
+    replaces(vocabulary, chars, division, matches, other),
     0 <= count <= max(one.size, other.size)
   decreases count
   claim begin_alike(one, other, count)
 
   if count > 0 {
-    picks_are_unique(vocabulary, chars, division, one, other, count - 1)
+    picks_are_unique(vocabulary, chars, division, matches, one, other, count - 1)
     if count <= one.size {
       next_is_no_later(vocabulary, chars, division.chosen, one, other, count - 1)
     }
@@ -228,6 +231,7 @@ proof fn picks_are_unique(
       chars,
       char_before(chars, one, term.start),
       is_tied(division.contenders, term),
+      matches,
       one[count - 1],
       other[count - 1],
     )
@@ -266,11 +270,12 @@ proof fn chooses_alike(
   chars: [Char],
   before: Char?,
   tied: Bool,
+  matches: Matches,
   one: Replacement,
   other: Replacement,
 ) {
-  require vocabulary.chooses(chars, before, tied, one),
-    vocabulary.chooses(chars, before, tied, other),
+  require vocabulary.chooses(chars, before, tied, matches, one),
+    vocabulary.chooses(chars, before, tied, matches, other),
     one.term() == other.term()
   claim are_same(one, other)
 
@@ -378,6 +383,7 @@ pub proof fn outputs_agree(
   deletion: Deletion,
   before: Draft,
   after: Draft,
+  matches: Matches,
   one: Rewrite,
   other: Rewrite,
 ) {
@@ -388,8 +394,8 @@ pub proof fn outputs_agree(
   new_contenders = deletion.pruned.best.contenders
 
   require deletion.is_fair(), deletion.full.gives(before), deletion.pruned.gives(after)
-  require vocabulary.gives(before, deletion.full.best, one),
-    vocabulary.gives(after, deletion.pruned.best, other)
+  require vocabulary.gives(before, deletion.full.best, matches, one),
+    vocabulary.gives(after, deletion.pruned.best, matches, other)
 
   claim one.output.chars == other.output.chars
   claim are_among(one.output.marks, other.output.marks)
@@ -421,11 +427,12 @@ pub proof fn outputs_agree(
     fits_agree(deletion, before, after, term)
   }
 
-  prove replaces(vocabulary, before.chars, deletion.full.best, other.found)
+  prove replaces(vocabulary, before.chars, deletion.full.best, matches, other.found)
   picks_are_unique(
     vocabulary,
     before.chars,
     deletion.full.best,
+    matches,
     one.found,
     other.found,
     max(one.found.size, other.found.size),

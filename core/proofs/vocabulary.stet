@@ -21,10 +21,11 @@ proof fn words_are_safe(
   vocabulary: Vocabulary,
   chars: [Char],
   division: Division,
+  matches: Matches,
   found: [Replacement],
 ) {
   require vocabulary.picks(chars, division.chosen, found),
-    vocabulary.chooses_all(chars, division.contenders, found)
+    vocabulary.chooses_all(chars, division.contenders, matches, found)
   claim are_real(chars, found)
   claim every term in found { term.is_clear(chars, char_before(chars, found, term.start)) }
 }
@@ -202,13 +203,14 @@ pub proof fn spares_fixed(
   vocabulary: Vocabulary,
   draft: Draft,
   division: Division,
+  matches: Matches,
   is_fixed: [Bool],
   rewrite: Rewrite,
 ) {
   found = rewrite.found
   chars = rewrite.output.chars
 
-  require vocabulary.gives(draft, division, rewrite)
+  require vocabulary.gives(draft, division, matches, rewrite)
   require is_fixed.size == draft.chars.size <= 1 << 48
   require every at, char in draft.chars {
     if is_fixed[at] and is_han(char) {
@@ -218,7 +220,7 @@ pub proof fn spares_fixed(
 
   claim any places: List<Size> { carries(draft.chars, is_fixed, chars, places) }
 
-  words_are_safe(vocabulary, draft.chars, division, found)
+  words_are_safe(vocabulary, draft.chars, division, matches, found)
   chosen = range_list(0, is_fixed.size)
     .map(at => if is_fixed.get(at) == true { place_of(draft.chars, found, at) } else { 0 })
 
