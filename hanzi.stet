@@ -170,8 +170,9 @@ pub fn Converter.words(self, text: Str) -> List<Text> {
   best.chosen.map(word => Text.from_chars(source[word.start..word.end]))
 }
 
-// Returns phrases that add nothing, in the table's order. Deleting any or all of them changes no
-// text and no mark that `convert` returns, for any input, while the other tables stay the same.
+// Returns phrases that add nothing, in the table's order. Deleting any or all of them changes
+// nothing that `convert` returns, for any input, while the other tables and the decisions stay the
+// same.
 //
 // It leaves out any that it can't be sure of, and may find more once those have been deleted.
 pub fn Converter.redundant_phrases(self) -> List<RedundantPhrase> {
@@ -188,12 +189,12 @@ pub fn Converter.redundant_phrases(self) -> List<RedundantPhrase> {
   // None is listed twice, so deleting by index from the last to the first takes no other phrase.
   claim redundancy.are_in_order(result)
 
-  redundancy.redundant_phrases(@lexicon, @vocabulary)
+  redundancy.redundant_phrases(@lexicon, @vocabulary, @decisions)
 }
 
 // Returns the other phrases that convert the same on their own without their entry, whichever of
 // the redundant ones are deleted too. They can only matter by where they divide a text. Deleting
 // one may change its neighbors, so try real text first.
 pub fn Converter.boundary_phrases(self) -> List<Phrase> {
-  redundancy.boundary_phrases(@lexicon, @vocabulary)
+  redundancy.boundary_phrases(@lexicon, @vocabulary, @decisions)
 }

@@ -143,7 +143,7 @@ pub fn convert_before_and_after(
   prove identical(full.vocabulary, pruned.vocabulary)
   prove deletion.is_pruned(full.lexicon, pruned.lexicon, kept)
   prove every overlaps: Overlaps {
-    if redundancy.justifies(overlaps, full.lexicon, full.vocabulary, listed) {
+    if redundancy.justifies(overlaps, full.lexicon, full.vocabulary, full.decisions, listed) {
       output.output.chars == new_output.output.chars
         and are_among(before.marks, after.marks)
         and are_among(after.marks, before.marks)
@@ -153,6 +153,7 @@ pub fn convert_before_and_after(
       full: deletion.unpruned(full.lexicon, input, best),
       pruned: Setting { lexicon: pruned.lexicon, text: input, best: new_best, origins: kept },
       vocabulary: full.vocabulary,
+      decisions: full.decisions,
       overlaps,
     }
 

@@ -1,5 +1,6 @@
 // The reasons why a phrase may add nothing, and exactly what each of them means.
 
+import ./decisions { Decisions }
 import ./division { Division, Word, total_weight }
 import ./draft { Draft }
 import ./entries { Phrase }
@@ -20,6 +21,7 @@ pub spec fn is_reason(
   reason: Redundancy,
   lexicon: Lexicon,
   vocabulary: Vocabulary,
+  decisions: Decisions,
   overlaps: Overlaps,
   index: Int,
 ) -> Bool {
@@ -29,7 +31,7 @@ pub spec fn is_reason(
     :outweighed => is_outweighed(lexicon, phrase)
     :repeated => lexicon.phrases[..index].has(phrase)
     :no_effect => is_idle(lexicon, vocabulary, overlaps, index)
-      or is_aloof(lexicon, vocabulary, overlaps, index)
+      or is_aloof(lexicon, vocabulary, decisions, overlaps, index)
   }
 }
 
@@ -65,16 +67,19 @@ pub spec fn is_idle(
   }
 }
 
-// Whether nothing crosses the phrase, it keeps no term out, and on its own it isn't needed.
+// Whether nothing crosses the phrase, it keeps no term out however it's settled, and on its own it
+// isn't needed.
 pub spec fn is_aloof(
   lexicon: Lexicon,
   vocabulary: Vocabulary,
+  decisions: Decisions,
   overlaps: Overlaps,
   index: Int,
 ) -> Bool {
   phrase = lexicon.phrases.get(index) else return false
   overlaps.is_crossed.get(index) == false
     and lets_terms_in(vocabulary, phrase.target)
+    and is_steady(lexicon, vocabulary, decisions, phrase)
     and is_needless(lexicon, phrase.source, index)
 }
 
@@ -91,6 +96,45 @@ pub spec fn lets_terms_in(vocabulary: Vocabulary, chars: [Char]) -> Bool {
       not runs_into(chars, term.source, count)
         and not runs_into(term.source, chars, count)
         and not (occurs_at(chars, count, term.source) and term.source.size < chars.size)
+    }
+  }
+}
+
+// Whether some decision, in some context, makes this form of the character, and some term holds it.
+pub spec fn feeds_term(
+  vocabulary: Vocabulary,
+  decisions: Decisions,
+  char: Char,
+  form: Char,
+) -> Bool {
+  (any decision in decisions.all {
+    decision.passage.part == [char] and decision.choice == [form]
+  }) and any term in vocabulary.terms { term.source.has(form) }
+}
+
+// Whether no decision could change a guess in the phrase to a character that a term holds.
+pub spec fn is_steady(
+  lexicon: Lexicon,
+  vocabulary: Vocabulary,
+  decisions: Decisions,
+  phrase: Phrase,
+) -> Bool {
+  any alone: Draft {
+    comes_from(alone, lexicon, phrase.source, none)
+      and feeds_no_term(vocabulary, decisions, phrase, alone)
+  }
+}
+
+pub spec fn feeds_no_term(
+  vocabulary: Vocabulary,
+  decisions: Decisions,
+  phrase: Phrase,
+  alone: Draft,
+) -> Bool {
+  every mark in alone.marks {
+    mark.source_at < phrase.source.size and every form in mark.choices {
+      form == phrase.target[mark.source_at]
+        or not feeds_term(vocabulary, decisions, phrase.source[mark.source_at], form)
     }
   }
 }

@@ -1,4 +1,4 @@
-// Finds phrases that can be deleted without changing how any text is converted or marked.
+// Finds phrases that can be deleted without changing how any text is converted, marked or settled.
 //
 // It isn't enough that a phrase converts as it would without its entry. 回头 does, but it also
 // keeps 头发 out of 回头发现, and it may keep a regional term out of its middle.
@@ -10,9 +10,10 @@ import ./entries { Phrase }
 import ./lexicon { Lexicon, names_are_words }
 import ./overlaps { Overlaps }
 import ./reasons {
-  Redundancy, holds_name, is_needless, is_never_chosen, is_outweighed, is_reason, lets_terms_in,
-  restates,
+  Redundancy, feeds_no_term, feeds_term, holds_name, is_needless, is_never_chosen, is_outweighed,
+  is_reason, is_steady, lets_terms_in, restates,
 }
+import ./settling
 import ./trie { runs_into }
 import ./vocabulary { Vocabulary }
 
@@ -28,10 +29,11 @@ pub spec fn justifies(
   overlaps: Overlaps,
   lexicon: Lexicon,
   vocabulary: Vocabulary,
+  decisions: Decisions,
   found: [RedundantPhrase],
 ) -> Bool {
   overlaps.is_complete(lexicon.phrases) and every each in found {
-    is_reason(each.reason, lexicon, vocabulary, overlaps, each.index)
+    is_reason(each.reason, lexicon, vocabulary, decisions, overlaps, each.index)
   }
 }
 
@@ -41,7 +43,11 @@ pub spec fn are_in_order(found: [RedundantPhrase]) -> Bool {
   }
 }
 
-pub fn redundant_phrases(lexicon: Lexicon, vocabulary: Vocabulary) -> List<RedundantPhrase> {
+pub fn redundant_phrases(
+  lexicon: Lexicon,
+  vocabulary: Vocabulary,
+  decisions: Decisions,
+) -> List<RedundantPhrase> {
   claim are_in_order(result)
   claim every found in result { lexicon.phrases.get(found.index) == found.phrase }
   claim every index in 0..lexicon.phrases.size {
@@ -50,16 +56,16 @@ pub fn redundant_phrases(lexicon: Lexicon, vocabulary: Vocabulary) -> List<Redun
     }
   }
 
-  claim any overlaps: Overlaps { justifies(overlaps, lexicon, vocabulary, result) }
+  claim any overlaps: Overlaps { justifies(overlaps, lexicon, vocabulary, decisions, result) }
 
   overlaps = Overlaps(lexicon)
-  has_no_effect = without_effect(lexicon, vocabulary, overlaps)
+  has_no_effect = without_effect(lexicon, vocabulary, decisions, overlaps)
   var found = List<RedundantPhrase>()
   for index, phrase in lexicon.phrases {
     invariant are_in_order(found) and every each in found { each.index < index }
     invariant every each in found {
       lexicon.phrases.get(each.index) == each.phrase
-        and is_reason(each.reason, lexicon, vocabulary, overlaps, each.index)
+        and is_reason(each.reason, lexicon, vocabulary, decisions, overlaps, each.index)
     }
 
     if why_never_chosen(lexicon, index) is some(reason) {
@@ -72,8 +78,12 @@ pub fn redundant_phrases(lexicon: Lexicon, vocabulary: Vocabulary) -> List<Redun
   found
 }
 
-pub fn boundary_phrases(lexicon: Lexicon, vocabulary: Vocabulary) -> List<Phrase> {
-  redundant = Set.of(redundant_phrases(lexicon, vocabulary).map(each => each.index))
+pub fn boundary_phrases(
+  lexicon: Lexicon,
+  vocabulary: Vocabulary,
+  decisions: Decisions,
+) -> List<Phrase> {
+  redundant = Set.of(redundant_phrases(lexicon, vocabulary, decisions).map(each => each.index))
   var found = List<Phrase>()
   for index, phrase in lexicon.phrases {
     if redundant.has(index) { continue }
@@ -84,8 +94,8 @@ pub fn boundary_phrases(lexicon: Lexicon, vocabulary: Vocabulary) -> List<Phrase
     inside = lexicon.phrase_finder.occurrences(text).map(each => each.key)
     deleted = inside.filter(other => other == index or redundant.has(other))
     alike = deleted.filter(other => lexicon.phrases[other].target == phrase.target)
-    if is_same_without(lexicon, vocabulary, text, deleted)
-        and (alike == deleted or is_same_without(lexicon, vocabulary, text, alike)) {
+    if is_same_without(lexicon, vocabulary, decisions, text, deleted)
+        and (alike == deleted or is_same_without(lexicon, vocabulary, decisions, text, alike)) {
       found.push(phrase)
     }
   }
@@ -137,14 +147,22 @@ fn why_never_chosen(lexicon: Lexicon, index: Size) -> Redundancy? {
 //
 // Phrases that are never chosen still count as neighbors here. The user may keep one of those, and
 // it could be chosen once another has gone.
-fn without_effect(lexicon: Lexicon, vocabulary: Vocabulary, overlaps: Overlaps) -> List<Bool> {
+fn without_effect(
+  lexicon: Lexicon,
+  vocabulary: Vocabulary,
+  decisions: Decisions,
+  overlaps: Overlaps,
+) -> List<Bool> {
   proved require overlaps.is_complete(lexicon.phrases)
   claim result.size == lexicon.phrases.size
   claim every index, has_no_effect in result {
-    if has_no_effect { is_reason(:no_effect, lexicon, vocabulary, overlaps, index) }
+    if has_no_effect {
+      is_reason(:no_effect, lexicon, vocabulary, decisions, overlaps, index)
+    }
   }
 
   blocks_term = may_block_term(lexicon.phrases, vocabulary)
+  feeding = feeding_pairs(vocabulary, decisions)
   var group_matters = List.filled(lexicon.phrases.size, false)
   for index, phrase in lexicon.phrases {
     invariant every done, each in lexicon.phrases[..index] {
@@ -157,9 +175,12 @@ fn without_effect(lexicon: Lexicon, vocabulary: Vocabulary, overlaps: Overlaps) 
   }
 
   List.filled_by(lexicon.phrases.size, index => {
-    is_apart = not overlaps.is_crossed[index] and not blocks_term[index]
+    phrase = lexicon.phrases[index]
+    is_apart = not overlaps.is_crossed[index]
+      and not blocks_term[index]
+      and not may_feed_term(lexicon, phrase, feeding)
     not group_matters[overlaps.groups[index]]
-      or (is_apart and is_same_without(lexicon, vocabulary, lexicon.phrases[index].source, [index]))
+      or (is_apart and is_same_without(lexicon, vocabulary, decisions, phrase.source, [index]))
   })
 }
 
@@ -175,11 +196,12 @@ fn restates_characters(lexicon: Lexicon, phrase: Phrase) -> Bool {
   true
 }
 
-// Whether a text gets the same characters and marks without the phrases that have these indexes,
-// both before the vocabulary and after it.
+// Whether a text gets the same characters and guesses without the phrases that have these indexes,
+// both before the decisions and the vocabulary and after them.
 fn is_same_without(
   lexicon: Lexicon,
   vocabulary: Vocabulary,
+  decisions: Decisions,
   text: [Char],
   deleted: [Size],
 ) -> Bool {
@@ -188,11 +210,40 @@ fn is_same_without(
   full = lexicon.divide(text)
   pruned = lexicon.divide_without(text, deleted)
   draft = Draft(lexicon, text, full)
-  decisions = Decisions([])
   matches = decisions.matches(text)
   draft == Draft(lexicon, text, pruned)
-    and vocabulary.apply(draft, full, matches).output
-      == vocabulary.apply(draft, pruned, matches).output
+    and settling.finish(draft, full, vocabulary, matches)
+      == settling.finish(draft, pruned, vocabulary, matches)
+}
+
+// Returns each input character and form where a decision makes the one of the other, and a term
+// holds the form.
+fn feeding_pairs(vocabulary: Vocabulary, decisions: Decisions) -> Set<(Char, Char)> {
+  claim every char: Char {
+    every form: Char {
+      if feeds_term(vocabulary, decisions, char, form) { result.has((char, form)) }
+    }
+  }
+
+  in_terms = Set.of(vocabulary.terms.flat_map(term => term.source))
+  var pairs = Set<(Char, Char)>()
+  for decision in decisions.all {
+    if decision.passage.part is [char] and decision.choice is [form] and in_terms.has(form) {
+      pairs.add((char, form))
+    }
+  }
+
+  pairs
+}
+
+// Whether one of these pairs could change a guess in the phrase. A term might then begin or end
+// inside it, though none does in its own conversion.
+fn may_feed_term(lexicon: Lexicon, phrase: Phrase, feeding: Set<(Char, Char)>) -> Bool {
+  if feeding.is_empty() { return false }
+  alone = Draft(lexicon, phrase.source, lexicon.divide(phrase.source))
+  alone.marks.any(mark => mark.choices.any(form => {
+    form != phrase.target[mark.source_at] and feeding.has((phrase.source[mark.source_at], form))
+  }))
 }
 
 // Says of each phrase whether a term could begin or end inside its conversion. A term has to be

@@ -3,17 +3,20 @@ import random
 import ./samples
 import ./worlds { Row, World, random_target, random_text }
 
-fn converter(phrases: Str, vocabulary: Str = "") -> Converter {
+fn converter(phrases: Str, vocabulary: Str = "", decisions: Str = "") -> Converter {
   Converter(Tables {
     characters: samples.characters(),
     phrases: hanzi.parse_phrases(phrases),
     vocabulary: hanzi.parse_vocabulary(vocabulary),
     protected_names: ["余光中"],
+    decisions: hanzi.parse_decisions(decisions),
   })
 }
 
-fn redundant(phrases: Str, vocabulary: Str = "") -> List<(Int, Redundancy)> {
-  converter(phrases, vocabulary).redundant_phrases().map(found => (found.index, found.reason))
+fn redundant(phrases: Str, vocabulary: Str = "", decisions: Str = "") -> List<(Int, Redundancy)> {
+  converter(phrases, vocabulary, decisions)
+    .redundant_phrases()
+    .map(found => (found.index, found.reason))
 }
 
 test "a phrase that changes a character, or only takes its mark away, is needed" {
@@ -68,6 +71,30 @@ test "a phrase that only puts a mark on a regional term is needed" {
   expect converter(phrases, "內存 記憶體").convert("内存款").marked() == "[記憶體]款"
   expect converter("内存 內存", "內存 記憶體").convert("内存款").marked() == "記憶體款"
   expect redundant(phrases, "內存 記憶體").is_empty()
+}
+
+// The first phrase only ties with its parts, so its 发 is a guess with its entry or without.
+const tied_hair = "头发 頭發 2\n头 頭 2"
+
+test "a phrase that keeps out a term which a decision would bring in is needed" {
+  (vocabulary, decisions) = each(("髮 毛", "白头[发] 髮"), ("髮型 造型", "[发] 髮"))
+  expect converter(tied_hair, vocabulary, decisions).convert("白头发型").text == "白頭髮型"
+  expect converter("头 頭 2", vocabulary, decisions).convert("白头发型").text != "白頭髮型"
+  expect redundant(tied_hair, vocabulary) == [(0, :no_effect)]
+  expect redundant(tied_hair, vocabulary, decisions).is_empty()
+}
+
+test "a decision that can't bring a term in makes no phrase needed" {
+  expect redundant(tied_hair, each("", "內存 記憶體"), "[发] 髮") == [(0, :no_effect)]
+  expect redundant(tied_hair, "髮型 造型", each("[发] 發", "[干] 髮")) == [(0, :no_effect)]
+  expect redundant("头发 頭髮\n白头发 白頭髮", "發現 找到", "[发] 發") == [(1, :no_effect)]
+}
+
+test "a phrase isn't listed apart if on its own it keeps out a term that a decision brings in" {
+  for (decisions, is_listed) in [("白头[发] 髮", true), ("[发] 髮", false)] {
+    found = converter(tied_hair, "髮 毛", decisions).boundary_phrases()
+    expect found.has(hanzi.Phrase("头发", "頭發", 2)) == is_listed
+  }
 }
 
 test "a phrase that holds back a lighter one is needed" {
@@ -136,6 +163,10 @@ test "a phrase is listed apart just when it isn't redundant, but alone converts 
       world.phrases.push(Row { source: row.source, target, weight: 1 + rng.below(3) })
     }
 
+    if rng.below(2) == 0 {
+      world = world.deciding(edit rng, world.phrases.flat_map(row => row.source))
+    }
+
     full = world.converter()
     listed = full.redundant_phrases().map(found => found.index)
     var expected = List<Text>()
@@ -176,24 +207,38 @@ fn tricky_text(edit rng: random.Rng, world: World) -> Text {
   Text.from_chars(text + random_text(edit rng, rng.below(3)))
 }
 
+fn expect_safe_deletions(edit rng: random.Rng, world: World) {
+  full = world.converter()
+  found = full.redundant_phrases()
+  if found.is_empty() { return }
+  for round in 0..3 {
+    var pruned = copy world
+    for each in reverse found {
+      if round == 0 or rng.below(2) == 0 { pruned.phrases.remove(each.index) }
+    }
+
+    smaller = pruned.converter()
+    for _ in 0..20 {
+      text = tricky_text(edit rng, world)
+      expect smaller.convert(text) == full.convert(text)
+    }
+  }
+}
+
 test "deleting any of the redundant phrases changes no conversion" (seed: u64) {
   var rng = random.new(seed)
-  for _ in 0..10 {
-    world = World.random(edit rng)
-    full = world.converter()
-    found = full.redundant_phrases()
-    if found.is_empty() { continue }
-    for round in 0..3 {
-      var pruned = copy world
-      for each in reverse found {
-        if round == 0 or rng.below(2) == 0 { pruned.phrases.remove(each.index) }
-      }
+  for _ in 0..10 { expect_safe_deletions(edit rng, World.random(edit rng)) }
+}
 
-      smaller = pruned.converter()
-      for _ in 0..20 {
-        text = tricky_text(edit rng, world)
-        expect smaller.convert(text) == full.convert(text)
-      }
-    }
+// Random tables seldom have a redundant phrase with a guess in it, so these begin with one.
+test "deleting any of the redundant phrases changes nothing that's settled" (seed: u64) {
+  var rng = random.new(seed)
+  for _ in 0..10 {
+    var world = World.random(edit rng)
+    world.phrases.truncate(rng.below(3))
+    world.phrases.push(Row { source: ['头', '发'], target: ['頭', '發'], weight: 2 })
+    world.phrases.push(Row { source: ['头'], target: ['頭'], weight: 2 })
+    sample = tricky_text(edit rng, world).char_list()
+    expect_safe_deletions(edit rng, world.deciding(edit rng, sample))
   }
 }

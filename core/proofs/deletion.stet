@@ -5,6 +5,7 @@
 // - Under an aloof phrase that was deleted, where the text converts as that phrase does on its own.
 // - In a stretch between those, where each contender was kept, or repeats one that was.
 
+import ../decisions { Decisions }
 import ../division { Division, Word, is_covered }
 import ../draft { Draft, offers }
 import ../entries { Phrase }
@@ -27,6 +28,7 @@ pub spec data Deletion {
   full: Setting,
   pruned: Setting,
   vocabulary: Vocabulary,
+  decisions: Decisions,
   overlaps: Overlaps,
 }
 
@@ -56,8 +58,9 @@ pub spec fn Deletion.is_fair(self) -> Bool {
     and is_pruned(lexicon, @pruned.lexicon, @pruned.origins)
     and @overlaps.is_complete(lexicon.phrases)
     and every index in 0..lexicon.phrases.size {
-      @pruned.origins.has(index)
-        or any reason: Redundancy { is_reason(reason, lexicon, @vocabulary, @overlaps, index) }
+      @pruned.origins.has(index) or any reason: Redundancy {
+        is_reason(reason, lexicon, @vocabulary, @decisions, @overlaps, index)
+      }
     }
 }
 
@@ -66,7 +69,8 @@ pub spec fn Deletion.is_idle(self, index: Int) -> Bool {
 }
 
 pub spec fn Deletion.lost_aloof(self, index: Int) -> Bool {
-  not @pruned.origins.has(index) and is_aloof(@full.lexicon, @vocabulary, @overlaps, index)
+  not @pruned.origins.has(index)
+    and is_aloof(@full.lexicon, @vocabulary, @decisions, @overlaps, index)
 }
 
 // Whether this is a word that the division may have used, and may now have to do without.
