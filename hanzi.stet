@@ -18,6 +18,7 @@ import ./core/reasons
 import ./core/redundancy
 import ./core/settling
 import ./core/vocabulary { Vocabulary }
+import ./core/worksheet
 
 pub type Character = entries.Character
 pub type Phrase = entries.Phrase
@@ -29,6 +30,11 @@ pub type BadLine = reader.BadLine
 pub type Reason = entries.Reason
 pub type Mark = draft.Mark
 pub type Settled = settling.Settled
+pub type Worksheet = worksheet.Worksheet
+pub type Question = worksheet.Question
+pub type Place = worksheet.Place
+pub type UnusedDecision = worksheet.UnusedDecision
+pub type Width = worksheet.Width
 pub type RedundantPhrase = redundancy.RedundantPhrase
 pub type Redundancy = reasons.Redundancy
 
@@ -155,6 +161,12 @@ pub fn Converter.convert(self, text: Str) -> Conversion {
   }
 }
 
+// Lists the marks that are still open in these texts, with one question for those that are alike in
+// `width` characters on each side, and the decisions that settled nothing there.
+pub fn Converter.worksheet(self, texts: [Text], width: Width) -> Worksheet {
+  worksheet.of_texts(@lexicon, @vocabulary, @decisions, texts, width)
+}
+
 // Returns the division that `convert` uses. A character that's in no phrase is a word of its own.
 pub fn Converter.words(self, text: Str) -> List<Text> {
   spec input = text.char_list()
@@ -171,7 +183,7 @@ pub fn Converter.words(self, text: Str) -> List<Text> {
 }
 
 // Returns phrases that add nothing, in the table's order. Deleting any or all of them changes
-// nothing that `convert` returns, for any input, while the other tables and the decisions stay the
+// nothing that `convert` returns, for any input, while the other tables and decisions stay the
 // same.
 //
 // It leaves out any that it can't be sure of, and may find more once those have been deleted.

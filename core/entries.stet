@@ -16,6 +16,7 @@ pub table Reason       | explanation: Str {
   bad_brackets         | "needs just one pair of square brackets, around a part that isn't empty"
   several_choices      | "should have just one choice"
   unwritable           | "holds white space, a bracket or a # where no line can"
+  not_a_choice         | "doesn't have that among its choices"
 }
 
 pub BadEntry is Shown {

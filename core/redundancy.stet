@@ -213,7 +213,7 @@ fn is_same_without(
   matches = decisions.matches(text)
   draft == Draft(lexicon, text, pruned)
     and settling.finish(draft, full, vocabulary, matches)
-      == settling.finish(draft, pruned, vocabulary, matches)
+      .looks_like(settling.finish(draft, pruned, vocabulary, matches))
 }
 
 // Returns each input character and form where a decision makes the one of the other, and a term

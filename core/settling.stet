@@ -14,8 +14,18 @@ pub data Settled {
   decisions: List<Size>,  // The positions in the table of those that counted, from 0 and in order.
 }
 
-// The final text, and each of its guesses in one list or the other.
-pub data Outcome { chars: List<Char>, marks: List<Mark>, settled: List<Settled> }
+// The final text, each of its guesses in one list or the other, and the terms that were replaced.
+pub data Outcome {
+  chars: List<Char>,
+  marks: List<Mark>,
+  settled: List<Settled>,
+  found: List<Replacement>,
+}
+
+// Whether a caller would see no difference, as when only one of them replaced a term with itself.
+pub fn Outcome.looks_like(self, other: Outcome) -> Bool {
+  @chars == other.chars and @marks == other.marks and @settled == other.settled
+}
 
 fn character_doubt(mark: Mark) -> Doubt {
   proved require mark.source_at < Size.largest()
@@ -83,5 +93,5 @@ fn sort_out(take rewrite: Rewrite, matches: Matches) -> Outcome {
     }
   }
 
-  Outcome { chars: rewrite.output.chars, marks, settled }
+  Outcome { chars: rewrite.output.chars, marks, settled, found: rewrite.found }
 }

@@ -1,0 +1,124 @@
+// Gathers the marks that are still open in several texts, so that editors answer each doubt once.
+
+import ./decisions { Decisions, is_at }
+import ./draft { Draft, Mark }
+import ./entries { BadEntry, Decision, Passage }
+import ./lexicon { Lexicon }
+import ./settling
+import ./vocabulary { Vocabulary }
+
+// The most characters of context that a question has on each side.
+pub type Width = Int where it >= 0
+
+// Where a marked character or term begins: in which of the texts, and where in its input.
+pub data Place { text_index: Size, source_at: Size }
+
+// The marks that have the same kind, part, context and set of choices.
+pub data Question {
+  passage: Passage,
+  is_on_term: Bool,
+  choices: List<Text>,  // In the order that the first of the marks has them.
+  places: List<Place>,  // In order.
+}
+
+// `index` is the decision's position in the table, from 0.
+pub data UnusedDecision { index: Size, decision: Decision }
+
+pub data Worksheet {
+  questions: List<Question>,     // Those with the most places first, and then by their first marks.
+  unused: List<UnusedDecision>,  // The decisions that settled nothing, in the table's order.
+}
+
+pub fn Question.decide(self, choice: Str) -> Decision fails BadEntry {
+  claim if succeeds {
+    @choices.has(choice) and result.passage == @passage and result.choice == choice.char_list()
+  }
+
+  claim if @choices.has(choice) and @passage.part.size > 0 and choice.char_list().size > 0 {
+    succeeds
+  }
+
+  if not @choices.has(choice) {
+    fail BadEntry { source: "{@passage}", reason: :not_a_choice }
+  }
+
+  Decision(
+    Text.from_chars(@passage.before),
+    Text.from_chars(@passage.part),
+    Text.from_chars(@passage.after),
+    choice,
+  )
+}
+
+// What marks have in common if they share a question, and the rest of that question.
+data Topic { passage: Passage, is_on_term: Bool, sorted_choices: List<Text> }
+data Sightings { choices: List<Text>, places: List<Place> }
+
+pub fn of_texts(
+  lexicon: Lexicon,
+  vocabulary: Vocabulary,
+  decisions: Decisions,
+  texts: [Text],
+  width: Width,
+) -> Worksheet {
+  var topics = Map<Topic, Sightings>(), used = Set<Size>()
+  for text_index, text in texts {
+    input = text.char_list()
+    best = lexicon.divide(input)
+    outcome =
+      settling.finish(Draft(lexicon, input, best), best, vocabulary, decisions.matches(input))
+    for item in outcome.settled { used.extend(item.decisions) }
+    for mark in outcome.marks {
+      doubt = settling.doubt_of(mark, outcome.found)
+      choices = choices_of(mark)
+      topic = Topic {
+        passage: passage_at(input, doubt.start, doubt.end, width),
+        is_on_term: mark.is_on_term(),
+        sorted_choices: choices.sorted(),
+      }
+
+      edit seen = topics.get_or_insert(topic, Sightings { choices, places: [] })
+      seen.places.push(Place { text_index, source_at: mark.source_at })
+    }
+  }
+
+  // The map is in the order of the first marks, and the sort is stable.
+  var questions = topics.map((topic, seen) => Question {
+    passage: topic.passage,
+    is_on_term: topic.is_on_term,
+    choices: seen.choices,
+    places: seen.places,
+  })
+
+  questions.sort_by_int(question => -question.places.size)
+  var unused = List<UnusedDecision>()
+  for index, decision in decisions.all {
+    if not used.has(index) { unused.push(UnusedDecision { index, decision }) }
+  }
+
+  Worksheet { questions, unused }
+}
+
+fn choices_of(mark: Mark) -> List<Text> { mark.choices.map(char => "{char}") + mark.term_choices }
+
+// Returns this part of the input, with as much context as the width allows and a line can hold.
+fn passage_at(input: [Char], start: Size, end: Size, width: Width) -> Passage {
+  proved require start < end <= input.size
+  claim is_at(result, input, start, end)
+  claim result.before.size <= width and result.after.size <= width
+  claim every char in result.before + result.after { not ends_context(char) }
+  claim result.before.size == min(width, start)
+    or ends_context(input[start - result.before.size - 1])
+  claim result.after.size == min(width, input.size - end)
+    or ends_context(input[end + result.after.size])
+
+  left = input[..start].last_items(width)
+  right = input[end..].first_items(width)
+  Passage {
+    before: left[(left.find_last_where(ends_context) else -1) + 1..],
+    part: input[start..end],
+    after: right[..right.find_where(ends_context) else right.size],
+  }
+}
+
+fn ends_context(char: Char) -> Bool { char.is_space() or char is '[' | ']' | '#' }

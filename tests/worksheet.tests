@@ -1,0 +1,82 @@
+// The list of open marks, and the way from there to new decisions.
+
+import hanzi {
+  BadEntry, Converter, Decision, Place, Question, Tables, Term, UnusedDecision, Worksheet,
+}
+import ./samples { decided }
+
+const cats: List<Text> = ["干了 一只猫", "一只猫，一只狗"]
+
+// Each question's passage and its number of places.
+fn outline(sheet: Worksheet) -> Text {
+  sheet.questions.map(question => "{question.passage}×{question.places.size}").join(" ")
+}
+
+fn place(text_index: Size, source_at: Size) -> Place { Place { text_index, source_at } }
+
+test "marks share a question if they're alike within the width, and the commonest come first" {
+  converter = Converter(decided(""))
+  expect outline(converter.worksheet(cats, 0)) == "[只]×3 [干]×1"
+  expect outline(converter.worksheet(cats, 1)) == "一[只]猫×2 [干]了×1 一[只]狗×1"
+  expect outline(converter.worksheet(cats, 2)) == "[干]了×1 一[只]猫×1 一[只]猫，×1 ，一[只]狗×1"
+  expect converter.worksheet(cats, 1).questions.map(question => question.places)
+    == [[place(0, 4), place(1, 1)], [place(0, 0)], [place(1, 5)]]
+}
+
+test "a question makes a decision from one of its choices, which takes it off the worksheet" {
+  question = Converter(decided("")).worksheet(cats, 1).questions[0]
+  expect question.choices == ["只", "隻"] and not question.is_on_term
+  expect question.decide(each("髮", "", "隻隻")) fails BadEntry { reason: :not_a_choice, .. }
+  line = question.decide("隻").line()
+  expect line == "一[只]猫 隻"
+
+  sheet = Converter(decided("{line}\n[发] 髮")).worksheet(cats, 1)
+  expect outline(sheet) == "[干]了×1 一[只]狗×1"
+  expect sheet.unused == [UnusedDecision { index: 1, decision: Decision("", "发", "", "髮") }]
+}
+
+test "a context stops before white space, a square bracket or a #, however wide it may be" {
+  stop = each(" ", "\n", "\u{3000}", "\u{a0}", "[", "]", "#")
+  sheet =
+    Converter(decided("")).worksheet(["甲{stop}乙【干】丙{stop}丁"], each(3, 4, Int.max_value()))
+  expect outline(sheet) == "乙【[干]】丙×1"
+}
+
+test "a term's question has the whole term, as the input spells it" {
+  converter = Converter(decided("", vocabulary: "發佈 發布 公告周知\n內存 記憶體"))
+  sheet = converter.worksheet(["内存发布会"], 1)
+  expect outline(sheet) == "存[发布]会×1 存[发]布×1"
+  expect sheet.questions.map(question => (question.is_on_term, question.choices))
+    == [(true, ["發布", "公告周知"]), (false, ["發", "髮"])]
+}
+
+test "marks of different kinds, or with different choices, don't share a question" {
+  expect outline(Converter(decided("", vocabulary: "發 發 髮")).worksheet(["发"], 0))
+    == "[发]×1 [发]×1"
+  expect outline(Converter(decided("", "干活 幹活 乾活")).worksheet(["干活干"], 0))
+    == "[干]×1 [干]×1"
+}
+
+test "the same choices in another order share a question, in the order of its first mark" {
+  sheet = Converter(decided("", "头发 頭髮 頭發")).worksheet(["头发", "发"], 0)
+  expect outline(sheet) == "[发]×2" and sheet.questions[0].choices == ["髮", "發"]
+}
+
+test "a decision that's outranked, disagrees or fits nothing is unused" {
+  converter = Converter(decided("[只] 只\n一[只] 隻\n[干] 乾\n[干] 幹\n一[只] 隻\n[猫] 貓"))
+  expect converter.worksheet(cats, 0).unused.map(each => each.index) == [0, 2, 3, 5]
+  expect converter.worksheet([], 0).unused.size == 6
+}
+
+test "a question at the start of a file with a byte order mark can be answered in a table" {
+  text = "\u{feff}干了"
+  line = Converter(decided("")).worksheet([text], 1).questions[0].decide("乾").line()
+  expect Converter(decided(line)).convert("{text}，干了").marked() == "\u{feff}乾了，[幹]了"
+}
+
+test "a choice that no line can hold still makes a decision" {
+  tables = Tables { ..decided(""), vocabulary: [Term("可樂", "汽水"), Term("可樂", "Coca Cola")] }
+  decision = Converter(tables).worksheet(["可乐"], 1).questions[0].decide("Coca Cola")
+  expect Converter(Tables { ..tables, decisions: [decision] }).convert("可乐").marked()
+    == "Coca Cola"
+}
