@@ -75,3 +75,50 @@ test "a text with no marks is the same with the vocabulary in reverse order" (se
     if result.marks.is_empty() { expect reversed.convert(input) == result }
   }
 }
+
+// A text with a name in it if there's any, and tables with decisions about that text.
+fn decided_sample(edit rng: random.Rng) -> (World, Text) {
+  world = World.random(edit rng)
+  var text = random_text(edit rng, rng.below(8))
+  if rng.choice(world.names) is some(name) { text.extend(name) }
+  if rng.choice(world.phrases) is some(phrase) { text.extend(phrase.source) }
+  (world.deciding(edit rng, text), Text.from_chars(text))
+}
+
+test "no decision loses a name, or breaks or joins a Latin word" (seed: u64) {
+  var rng = random.new(seed)
+  for _ in 0..20 {
+    (world, input) = decided_sample(edit rng)
+    output = world.converter().convert(input).text
+    expect latin_words(output).filter(word => word != "T" and word != "2") == latin_words(input)
+    for name in world.names.map(each => Text.from_chars(each)) {
+      expect output.count(name) >= input.count(name)
+    }
+  }
+}
+
+test "the order of the decisions makes no difference to a text or its marks" (seed: u64) {
+  var rng = random.new(seed)
+  for _ in 0..20 {
+    (world, input) = decided_sample(edit rng)
+    result = world.converter().convert(input)
+    reversed = World { ..world, decisions: world.decisions.reversed() }.converter().convert(input)
+    expect reversed.text == result.text and reversed.marks == result.marks
+  }
+}
+
+test "an answer that's written as a line settles every place of its question" (seed: u64) {
+  var rng = random.new(seed)
+  world = World { ..World.random(edit rng), terms: [] }
+  texts = List.filled_by(3, _ => Text.from_chars(random_text(edit rng, rng.below(8))))
+  for question in world.converter().worksheet(texts, rng.below(4)).questions {
+    choice = question.choices[rng.below(question.choices.size)]
+    decisions = hanzi.parse_decisions(question.decide(choice).line())
+    converter = World { ..world, decisions }.converter()
+    for place in question.places {
+      result = converter.convert(texts[place.text_index])
+      expect "{result.text.char_list()[place.source_at]}" == choice
+      expect not result.marks.any(mark => mark.source_at == place.source_at)
+    }
+  }
+}

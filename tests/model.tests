@@ -1,6 +1,6 @@
 // Compares the package with a slow model that lists every division of a text.
 
-import hanzi { Mark, Settled }
+import hanzi { Mark, Passage, Place, Question, Settled }
 import random
 import ./worlds { World, character_table, random_text }
 
@@ -229,5 +229,86 @@ test "words, text, marks and what's settled are those of the model" (seed: u64) 
       expect mark.choices[0] == spelled(best[0])[mark.source_at]
       expect (Int(mark.start), Int(mark.end)) == expected.places[mark.source_at]
     }
+  }
+}
+
+// Takes characters one at a time from `at`, in the direction of `step`.
+fn context(text: [Char], at: Int, step: Int, width: Int) -> List<Char> {
+  var chars = List<Char>()
+  while chars.size < width {
+    char = text.get(at + step * chars.size) else break
+    if char is ' ' | '[' | ']' | '#' { break }
+    chars.push(char)
+  }
+
+  if step < 0 { chars.reversed() } else { chars }
+}
+
+// The question that each of a text's open marks would be on its own.
+fn lone_questions(world: World, text_index: Size, text: [Char], width: Int) -> List<Question> {
+  places = regional(world, text, best_divisions(world, text)).places
+  world.converter().convert(Text.from_chars(text)).marks.map(mark => {
+    from = mark.source_at
+    to = from + if mark.is_on_term() { places.count(place => place == places[from]) } else { 1 }
+    Question {
+      passage: Passage {
+        before: context(text, from - 1, -1, width),
+        part: text[from..to],
+        after: context(text, to, 1, width),
+      },
+      is_on_term: mark.is_on_term(),
+      choices: if mark.is_on_term() {
+        mark.term_choices
+      } else {
+        mark.choices.map(char => "{char}")
+      },
+      places: [Place { text_index, source_at: from }],
+    }
+  })
+}
+
+fn are_alike(one: Question, other: Question) -> Bool {
+  one.is_on_term == other.is_on_term
+    and one.passage == other.passage
+    and Set.of(one.choices) == Set.of(other.choices)
+}
+
+test "the worksheet is that of the model" (seed: u64) {
+  var rng = random.new(seed), texts = List<List<Char>>()
+  var world = World.random(edit rng)
+  for _ in 0..rng.below(8) {
+    var text = sample_text(edit rng, world)
+    if rng.below(2) == 0 {
+      text.insert(rng.below(text.size + 1), [' ', '[', ']', '#'][rng.below(4)])
+    }
+
+    if rng.below(4) == 0 {
+      world = world.deciding(edit rng, text.filter(char => Int(char) >= Int('a')))
+    }
+
+    texts.push(text)
+  }
+
+  converter = world.converter()
+  inputs = texts.map(text => Text.from_chars(text))
+  settled = inputs.flat_map(input => converter.convert(input).settled)
+  for width in 0..4 {
+    var questions = List<Question>()
+    for text_index, text in texts {
+      for lone in lone_questions(world, text_index, text, width) {
+        if questions.find_where(other => are_alike(lone, other)) is some(index) {
+          questions[index].places.extend(lone.places)
+        } else {
+          questions.push(lone)
+        }
+      }
+    }
+
+    sheet = converter.worksheet(inputs, width)
+    expect sheet.questions == questions.sorted_by(question => -question.places.size)
+    expect sheet.unused.map(each => each.index)
+      == List
+        .filled_by(world.decisions.size, index => Size(index))
+        .filter(index => not settled.any(item => item.decisions.has(index)))
   }
 }
