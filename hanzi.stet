@@ -110,10 +110,10 @@ pub fn Converter.convert(self, text: Str) -> Conversion {
   spec input = text.char_list()
   spec output = result.text.char_list()
   spec division = @lexicon.divide(input)
-  spec plain = Draft(@lexicon, input, division)  // The conversion before the vocabulary.
+  spec plain = Draft(@lexicon, input, division)  // Before the decisions and the vocabulary.
   spec matched = @decisions.matches(input)
   spec decided = settling.settle_characters(plain, matched)
-  spec regional = @vocabulary.apply(decided, division, matched)
+  spec regional = @vocabulary.apply(decided, division, matched)  // With every guess still marked.
 
   claim never panics
   claim terminates
@@ -122,23 +122,47 @@ pub fn Converter.convert(self, text: Str) -> Conversion {
   claim @lexicon.is_best(input, division) and division.breaks_ties()
   claim plain.converts(@lexicon, input, division)
 
-  // The vocabulary replaces whole words and marks its guesses, and the marks move with the text.
-  claim @vocabulary.gives(decided, division, matched, regional)
-  claim if @decisions.all.is_empty() {
-    output == regional.output.chars and result.marks == regional.output.marks
-  }
+  // The characters are settled first, by this converter's decisions about this input.
+  claim matched.table.all == @decisions.all and matched.input == input
+  claim settling.respells(matched, plain, decided)
 
+  // The vocabulary replaces whole words and marks its guesses, and the marks move with the text.
+  claim @vocabulary.gives(decided, division, matched, regional) and output == regional.output.chars
+
+  // Each of those guesses is then either left as a mark or listed as settled.
+  claim settling.sorts_out(matched, regional, result.marks, result.settled)
   claim display.are_in_order(result.marks, output.size) and display.are_apart(result.marks)
+  claim display.are_in_order(result.settled.map(item => item.mark), output.size)
+
+  // Whatever the decisions say, no guess is both, or is settled to anything but one of its choices.
+  claim settling.are_unmarked(result.settled, result.marks)
+  claim every item in result.settled { item.is_own_choice() }
+
+  // The text has the choice there, unless that's a character which a term may have replaced.
+  claim every item in result.settled {
+    if item.mark.is_on_term() or @vocabulary.terms.is_empty() { item.is_in(output) }
+  }
 
   // Whatever the tables say, names and other scripts come back whole and in order.
   claim any places: List<Size> {
     entries.carries(input, @lexicon.fixed(input), output, places)
   }
 
+  // Without a vocabulary, decisions change only characters that were marked.
   claim if @vocabulary.terms.is_empty() {
-    output == plain.chars
-      and result.marks == plain.marks
-      and result.text.char_count() == text.char_count()
+    result.text.char_count() == text.char_count()
+      and output.size == plain.chars.size
+      and every at, char in output {
+        char == plain.chars[at] or any mark in plain.marks { mark.source_at == at }
+      }
+  }
+
+  claim if @decisions.all.is_empty() {
+    decided == plain and result.marks == regional.output.marks and result.settled.is_empty()
+  }
+
+  claim if @vocabulary.terms.is_empty() and @decisions.all.is_empty() {
+    output == plain.chars and result.marks == plain.marks
   }
 
   source = text.char_list()
@@ -146,6 +170,7 @@ pub fn Converter.convert(self, text: Str) -> Conversion {
   matches = @decisions.matches(source)
   converted = settling.finish(Draft(@lexicon, source, best), best, @vocabulary, matches)
   proof lexicon.names_are_words(@lexicon, source, best.chosen)
+  proof settling.respelling_spares(matches, @lexicon, source, best, plain, decided)
   proof vocabulary.spares_fixed(
     @vocabulary,
     decided,
@@ -154,11 +179,15 @@ pub fn Converter.convert(self, text: Str) -> Conversion {
     @lexicon.fixed(source),
     regional,
   )
-  Conversion {
-    text: Text.from_chars(converted.chars),
-    marks: converted.marks,
-    settled: converted.settled,
-  }
+  proof settling.is_never_both(matches, regional, converted.marks, converted.settled)
+  proof settling.takes_own_choices(matches, regional.found, converted.settled)
+  proof settling.text_has_choices(
+    @vocabulary, plain, decided, best, matches, regional, converted.settled,
+  )
+  final_text = Text.from_chars(converted.chars)
+  prove final_text.char_list() == converted.chars
+  prove if @vocabulary.terms.is_empty() { converted.chars == decided.chars }
+  Conversion { text: final_text, marks: converted.marks, settled: converted.settled }
 }
 
 // Lists the marks that are still open in these texts, with one question for those that are alike in

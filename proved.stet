@@ -6,9 +6,12 @@ import ./core/draft { Draft }
 import ./core/lexicon { Lexicon, listed_for }
 import ./core/overlaps { Overlaps }
 import ./core/proofs/deletion
-import ./core/proofs/same_terms { are_among, outputs_agree }
+import ./core/proofs/same_terms {
+  are_among, are_settled_among, outputs_agree, rewrites_agree, sorted_out_alike,
+}
 import ./core/proofs/twins { Setting }
 import ./core/redundancy
+import ./core/settling { settle_characters }
 import ./hanzi { Character, Conversion, Converter, Phrase, Tables }
 
 // Whatever `convert` returns can be shown.
@@ -104,10 +107,12 @@ pub fn convert_before_and_after(
   text: Str,
 ) -> (Conversion, Conversion) {
   // The text is the same, and so is each mark's place, its guess and its set of choices, whether
-  // it's on a character or on a term.
+  // it's on a character or on a term. So is all that's settled, with its choice and decisions.
   // - That the choices after the guess keep their order is only tested.
   claim result.0.text == result.1.text
   claim are_among(result.0.marks, result.1.marks) and are_among(result.1.marks, result.0.marks)
+  claim are_settled_among(result.0.settled, result.1.settled)
+    and are_settled_among(result.1.settled, result.0.settled)
 
   full = Converter(tables)
   listed = full.redundant_phrases()
@@ -138,15 +143,16 @@ pub fn convert_before_and_after(
   plain = Draft(full.lexicon, input, best)
   new_plain = Draft(pruned.lexicon, input, new_best)
   spec matches = full.decisions.matches(input)
-  spec output = full.vocabulary.apply(plain, best, matches)
-  spec new_output = pruned.vocabulary.apply(new_plain, new_best, matches)
+  spec decided = settle_characters(plain, matches)
+  spec new_decided = settle_characters(new_plain, matches)
+  spec output = full.vocabulary.apply(decided, best, matches)
+  spec new_output = pruned.vocabulary.apply(new_decided, new_best, matches)
   prove identical(full.vocabulary, pruned.vocabulary)
+    and identical(full.decisions, pruned.decisions)
   prove deletion.is_pruned(full.lexicon, pruned.lexicon, kept)
   prove every overlaps: Overlaps {
     if redundancy.justifies(overlaps, full.lexicon, full.vocabulary, full.decisions, listed) {
-      output.output.chars == new_output.output.chars
-        and are_among(before.marks, after.marks)
-        and are_among(after.marks, before.marks)
+      rewrites_agree(output, new_output) and rewrites_agree(new_output, output)
     }
   } by {
     change = deletion.Deletion {
@@ -158,8 +164,14 @@ pub fn convert_before_and_after(
     }
 
     prove change.is_fair()
-    outputs_agree(change, plain, new_plain, matches, output, new_output)
+    outputs_agree(change, plain, new_plain, matches, decided, new_decided, output, new_output)
   }
 
+  proof sorted_out_alike(
+    matches, output, before.marks, before.settled, new_output, after.marks, after.settled,
+  )
+  proof sorted_out_alike(
+    matches, new_output, after.marks, after.settled, output, before.marks, before.settled,
+  )
   (before, after)
 }

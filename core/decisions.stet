@@ -1,10 +1,12 @@
 // Finds the decisions that fit a guess, and the choice that they agree on.
 
+part proofs/decisions
+
 import ./entries { Decision, Passage }
 import ./trie { Trie, occurs_at }
 
 // A guess about `input[start..end]`, with its choices as a mark has them.
-pub data Doubt { start: Size, end: Size, choices: [Char], term_choices: [Text] }
+pub data Doubt { start: Int, end: Int, choices: [Char], term_choices: [Text] }
 
 pub spec fn Doubt.offers(self, word: [Char]) -> Bool {
   (word.size == 1 and @choices.has(word[0]))
@@ -37,22 +39,6 @@ pub type Decisions { pub readonly all: List<Decision>, groups: List<Group>, find
     }
   }
 
-spec fn are_positions(
-  positions: Map<List<Char>, List<Size>>,
-  all: [Decision],
-  passage: Passage,
-) -> Bool {
-  every choice, listed in positions {
-    listed.size > 0 and every index in listed {
-      index < all.size and all[index].passage == passage and all[index].choice == choice
-    }
-  }
-}
-
-spec fn has_position(positions: Map<List<Char>, List<Size>>, choice: [Char], index: Int) -> Bool {
-  positions.get(choice) is some(listed) and any each in listed { each == index }
-}
-
 pub fn Decisions.new(take all: List<Decision>) -> Decisions {
   claim result.all == old all
 
@@ -79,20 +65,8 @@ pub type Matches {
   pub readonly input: [Char],
   groups_at: Map<(Int, Int), List<Size>>,
 }
-  claim every place, listed in @groups_at {
-    every index in listed {
-      index < @table.groups.size and is_at(@table.groups[index].passage, @input, place.0, place.1)
-    }
-  }
-
-  claim every index, group in @table.groups {
-    every start in 0..=@input.size {
-      if is_at(group.passage, @input, start, start + group.passage.part.size) {
-        @groups_at.get((start, start + group.passage.part.size)) is some(listed)
-          and listed.has(index)
-      }
-    }
-  }
+  claim are_matches(@groups_at, @table.groups, @input)
+  claim has_matches(@groups_at, @table.groups, @input, @input.size)
 
 pub fn Decisions.matches(self, input: [Char]) -> Matches {
   claim identical(result.table, self) and result.input == input
@@ -100,10 +74,20 @@ pub fn Decisions.matches(self, input: [Char]) -> Matches {
   var groups_at = Map<(Int, Int), List<Size>>()
   if @groups.is_empty() { return Matches { table: self, input, groups_at } }
   for from in 0..input.size {
-    for found in @finder.occurrences_at(input, from) {
+    invariant are_matches(groups_at, @groups, input)
+      and has_matches(groups_at, @groups, input, from)
+
+    occurrences = @finder.occurrences_at(input, from)
+    for count, found in occurrences {
+      invariant are_matches(groups_at, @groups, input)
+        and has_matches(groups_at, @groups, input, from)
+      invariant every each in occurrences[..count] {
+        has_match(groups_at, @groups[each.key].passage, each.key, from)
+      }
+
       passage = @groups[found.key].passage
-      place = (found.start + passage.before.size, found.end - passage.after.size)
-      groups_at.get_or_insert(place, []).push(found.key)
+      start = from + passage.before.size
+      groups_at.get_or_insert((start, start + passage.part.size), []).push(found.key)
     }
   }
 
@@ -151,27 +135,29 @@ pub spec fn Matches.are_counted(self, doubt: Doubt, positions: [Size]) -> Bool {
 // A decision that fits, and all of its positions in the table.
 data Answer { decision: read Decision, positions: [Size] }
 
-spec fn Matches.is_answer(self, answer: Answer, doubt: Doubt) -> Bool {
-  answer.positions.size > 0 and every index in answer.positions {
-    @fits(index, doubt) and @table.all.get(index) == answer.decision
-  }
-}
-
 // Returns the choice that the guess is settled to, if it is.
 pub fn Matches.choice(self, doubt: Doubt) -> [Char]? {
   claim if result is some(choice) { @settles(doubt, choice) } else { @leaves_open(doubt) }
 
   answers = @counting(doubt)
   choice = (try answers.first()).decision.choice[..]
+  prove every answer in answers {
+    @counts(answer.positions[0], doubt) and @table.all.get(answer.positions[0]) == answer.decision
+  }
+
   if answers.all(answer => answer.decision.choice == choice) { choice } else { none }
 }
 
+// Returns the positions of the decisions that count, once each even if the guess repeats a choice.
 pub fn Matches.counted(self, doubt: Doubt) -> List<Size> {
   claim @are_counted(doubt, result)
 
-  Set.of(@counting(doubt).flat_map(answer => copy answer.positions)).keys().sorted()
+  var positions = @counting(doubt).flat_map(answer => copy answer.positions).sorted()
+  positions.dedup()
+  positions
 }
 
+// Returns those that fit with the most context.
 fn Matches.counting(self, doubt: Doubt) -> List<Answer> {
   claim every answer in result { @is_answer(answer, doubt) }
   claim every index in 0..@table.all.size {
@@ -180,6 +166,8 @@ fn Matches.counting(self, doubt: Doubt) -> List<Answer> {
 
   answers = @fitting(doubt)
   closest = answers.max_by(answer => answer.context_size()) else return []
+  prove @fits(closest.positions[0], doubt)
+    and @table.all.get(closest.positions[0]) == closest.decision
   answers.filter(answer => answer.context_size() == closest.context_size())
 }
 
@@ -196,8 +184,15 @@ fn Matches.fitting(self, doubt: Doubt) -> List<Answer> {
   groups = @groups_at.get((doubt.start, doubt.end)) else return []
   words = doubt.words()
   var answers = List<Answer>()
-  for index in groups {
-    for word in words {
+  for done, index in groups {
+    invariant every answer in answers { @is_answer(answer, doubt) }
+    invariant every each in groups[..done] { has_answers(answers, @table.groups[each], words) }
+
+    for count, word in words {
+      invariant every answer in answers { @is_answer(answer, doubt) }
+      invariant every each in groups[..done] { has_answers(answers, @table.groups[each], words) }
+      invariant has_answers(answers, @table.groups[index], words[..count])
+
       positions = @table.groups[index].positions.get(word) else continue
       answers.push(Answer { decision: @table.all[positions[0]], positions })
     }

@@ -3,6 +3,8 @@
 // It isn't enough that a phrase converts as it would without its entry. 回头 does, but it also
 // keeps 头发 out of 回头发现, and it may keep a regional term out of its middle.
 
+part proofs/redundancy
+
 import ./decisions { Decisions }
 import ./division { Word }
 import ./draft { Draft }
@@ -10,8 +12,8 @@ import ./entries { Phrase }
 import ./lexicon { Lexicon, names_are_words }
 import ./overlaps { Overlaps }
 import ./reasons {
-  Redundancy, feeds_no_term, feeds_term, holds_name, is_needless, is_never_chosen, is_outweighed,
-  is_reason, is_steady, lets_terms_in, restates,
+  Redundancy, comes_from, feeds_no_term, is_steady, feeds_term, holds_name, is_needless,
+  is_never_chosen, is_outweighed, is_reason, lets_terms_in, restates,
 }
 import ./settling
 import ./trie { runs_into }
@@ -175,12 +177,17 @@ fn without_effect(
   }
 
   List.filled_by(lexicon.phrases.size, index => {
+    if not group_matters[overlaps.groups[index]] { return true }
     phrase = lexicon.phrases[index]
     is_apart = not overlaps.is_crossed[index]
       and not blocks_term[index]
       and not may_feed_term(lexicon, phrase, feeding)
-    not group_matters[overlaps.groups[index]]
-      or (is_apart and is_same_without(lexicon, vocabulary, decisions, phrase.source, [index]))
+    is_aloof = is_apart and is_same_without(lexicon, vocabulary, decisions, phrase.source, [index])
+    prove if is_aloof { is_steady(lexicon, vocabulary, decisions, phrase) } by {
+      stays_steady(lexicon, vocabulary, decisions, phrase, index, feeding)
+    }
+
+    is_aloof
   })
 }
 
@@ -216,18 +223,19 @@ fn is_same_without(
       .looks_like(settling.finish(draft, pruned, vocabulary, matches))
 }
 
-// Returns each input character and form where a decision makes the one of the other, and a term
-// holds the form.
+// Returns the pairs of an input character and a form that a decision gives it and a term holds.
 fn feeding_pairs(vocabulary: Vocabulary, decisions: Decisions) -> Set<(Char, Char)> {
-  claim every char: Char {
-    every form: Char {
-      if feeds_term(vocabulary, decisions, char, form) { result.has((char, form)) }
-    }
-  }
+  claim has_feeding_pairs(result, vocabulary, decisions)
 
   in_terms = Set.of(vocabulary.terms.flat_map(term => term.source))
   var pairs = Set<(Char, Char)>()
-  for decision in decisions.all {
+  for index, decision in decisions.all {
+    invariant every each in decisions.all[..index] {
+      if each.passage.part is [char] and each.choice is [form] and in_terms.has(form) {
+        pairs.has((char, form))
+      }
+    }
+
     if decision.passage.part is [char] and decision.choice is [form] and in_terms.has(form) {
       pairs.add((char, form))
     }
@@ -239,6 +247,10 @@ fn feeding_pairs(vocabulary: Vocabulary, decisions: Decisions) -> Set<(Char, Cha
 // Whether one of these pairs could change a guess in the phrase. A term might then begin or end
 // inside it, though none does in its own conversion.
 fn may_feed_term(lexicon: Lexicon, phrase: Phrase, feeding: Set<(Char, Char)>) -> Bool {
+  claim result or feeding.is_empty() or any alone: Draft {
+    comes_from(alone, lexicon, phrase.source, none) and avoids(alone, phrase, feeding)
+  }
+
   if feeding.is_empty() { return false }
   alone = Draft(lexicon, phrase.source, lexicon.divide(phrase.source))
   alone.marks.any(mark => mark.choices.any(form => {

@@ -11,7 +11,9 @@ import ../draft { Draft, offers }
 import ../entries { Phrase }
 import ../lexicon { Lexicon }
 import ../overlaps { Overlaps }
-import ../reasons { Redundancy, holds_name, is_aloof, is_idle, is_outweighed, is_reason }
+import ../reasons {
+  Redundancy, feeds_no_term, feeds_term, holds_name, is_aloof, is_idle, is_outweighed, is_reason,
+}
 import ../trie { occurs_at }
 import ../vocabulary { Vocabulary }
 import ./inside {
@@ -285,6 +287,9 @@ pub proof fn idle_agrees(
     idle.start <= at < idle.end
 
   claim agree(before, at, after, at) and before.chars[at] == phrase.target[at - idle.start]
+  claim every form: Char {
+    if lists(before, at, form) { form == before.chars[at] }
+  }
 
   only = phrase.target[at - idle.start]
   prove every word in full.best.words {
@@ -422,6 +427,70 @@ proof fn mirrors_without_entry(deletion: Deletion, whole: Word, phrase: Phrase, 
   }
 }
 
+proof fn lost_is_as_alone(
+  deletion: Deletion,
+  before: Draft,
+  whole: Word,
+  phrase: Phrase,
+  best: Division,
+  alone: Draft,
+  at: Int,
+) {
+  lexicon = deletion.full.lexicon
+
+  require deletion.is_lost(whole, phrase),
+    deletion.full.gives(before),
+    whole.start <= at < whole.end
+  require lexicon.explains(phrase.source, best, none), alone.converts(lexicon, phrase.source, best)
+
+  claim agree(alone, at - whole.start, before, at)
+
+  mirrors_with_entry(deletion, whole, phrase, best)
+  converts_alike(
+    unpruned(lexicon, phrase.source, best),
+    alone,
+    deletion.full,
+    before,
+    0,
+    phrase.source.size,
+    whole.start,
+    at - whole.start,
+  )
+}
+
+// So its guesses are those that it has on its own, which no decision can turn into part of a term.
+pub proof fn lost_feeds_no_term(
+  deletion: Deletion,
+  before: Draft,
+  whole: Word,
+  phrase: Phrase,
+  at: Int,
+  form: Char,
+) {
+  lexicon = deletion.full.lexicon
+
+  require deletion.is_lost(whole, phrase),
+    deletion.full.gives(before),
+    whole.start <= at < whole.end
+  require lists(before, at, form), form != before.chars[at], form != phrase.target[at - whole.start]
+
+  claim not feeds_term(deletion.vocabulary, deletion.decisions, deletion.full.text[at], form)
+
+  prove deletion.full.text[at] == phrase.source[at - whole.start]
+  prove every alone: Draft {
+    every best: Division {
+      if lexicon.explains(phrase.source, best, none)
+          and alone.converts(lexicon, phrase.source, best)
+          and feeds_no_term(deletion.vocabulary, deletion.decisions, phrase, alone) {
+        not feeds_term(deletion.vocabulary, deletion.decisions, deletion.full.text[at], form)
+      }
+    }
+  } by {
+    lost_is_as_alone(deletion, before, whole, phrase, best, alone, at)
+    prove lists(alone, at - whole.start, form)
+  }
+}
+
 proof fn lost_agrees(
   deletion: Deletion,
   before: Draft,
@@ -447,17 +516,7 @@ proof fn lost_agrees(
       }
     }
   } by {
-    mirrors_with_entry(deletion, whole, phrase, best)
-    converts_alike(
-      unpruned(lexicon, phrase.source, best),
-      same,
-      deletion.full,
-      before,
-      0,
-      phrase.source.size,
-      whole.start,
-      at - whole.start,
-    )
+    lost_is_as_alone(deletion, before, whole, phrase, best, same, at)
   }
 
   prove every same: Draft {

@@ -1,41 +1,54 @@
-// Shows that deleting redundant phrases changes nothing that the vocabulary does. The division may
-// change, but only inside phrases where no term can begin or end.
+// Shows that deleting redundant phrases changes nothing that the decisions and the vocabulary do.
+// The division may change, but only inside phrases where no term can begin or end.
 
-import ../decisions { Matches }
+import ../decisions { Doubt, Matches, settled_alike, settles_once }
 import ../division { Division, Word }
 import ../draft { Draft, Mark }
 import ../lexicon { names_are_words }
-import ../reasons { lets_terms_in }
-import ../trie { Occurrence }
+import ../reasons { feeds_term, lets_terms_in }
+import ../settling { Settled, doubt_about, is_verdict, respells, sorts_out }
+import ../trie { Occurrence, occurs_at, runs_into }
 import ../vocabulary {
   Replacement, Rewrite, Vocabulary, are_apart, char_before, displaces, is_crossed, is_mark_of,
   is_tied, marks_guesses, moves, rewrites, term_at, written,
 }
 import ./deletion {
-  Deletion, cut_remains, drafts_agree, idle_agrees, lost_was_chosen, spare_spreads,
-  stretch_is_mirrored,
+  Deletion, cut_remains, drafts_agree, idle_agrees, lost_feeds_no_term, lost_was_chosen,
+  spare_spreads, stretch_is_mirrored,
 }
 import ./inside { ways_to_overlap }
 import ./twins {
   Setting, agree, cut_is_break, has_chosen_twin, has_contending_twin, lists, mirrors,
 }
 
-// A spare phrase is converted to its target, so no term begins or ends inside it.
-proof fn term_clears_spare(
+// Whether `decided` is what the deletion's own decisions make of the draft from before it.
+pub spec fn decides(deletion: Deletion, matches: Matches, before: Draft, decided: Draft) -> Bool {
+  matches.table.all == deletion.decisions.all
+    and matches.input == deletion.full.text
+    and respells(matches, before, decided)
+}
+
+// A spare phrase is converted to its target, and decisions only give it characters that no term
+// has.
+proof fn spare_keeps_target(
   deletion: Deletion,
   before: Draft,
   after: Draft,
-  term: Occurrence,
+  matches: Matches,
+  decided: Draft,
   spare: Word,
+  at: Int,
 ) {
   require deletion.is_fair(), deletion.full.gives(before), deletion.pruned.gives(after)
-  require term.is_real(before.chars, deletion.vocabulary.finder.keys), deletion.is_spare(spare)
-  claim not (spare.start < term.start < spare.end) and not (spare.start < term.end < spare.end)
+  require decides(deletion, matches, before, decided),
+    deletion.is_spare(spare),
+    spare.start <= at < spare.end
+  claim decided.chars[at] == deletion.full.lexicon.phrases[spare.rank()].target[at - spare.start]
+    or every term in deletion.vocabulary.terms { not term.source.has(decided.chars[at]) }
 
   phrase = deletion.full.lexicon.phrases[spare.rank()]
-  prove every at in spare.start..spare.end {
-    before.chars[at] == phrase.target[at - spare.start]
-  } by {
+  form = decided.chars[at]
+  prove before.chars[at] == phrase.target[at - spare.start] by {
     if deletion.is_idle(spare.rank()) {
       idle_agrees(deletion, before, after, spare, phrase, at)
     } else {
@@ -43,17 +56,85 @@ proof fn term_clears_spare(
     }
   }
 
-  prove before.chars[spare.start..spare.end] == phrase.target
-    and lets_terms_in(deletion.vocabulary, phrase.target)
-  if spare.start < term.end and term.start < spare.end {
-    ways_to_overlap(
-      before.chars,
-      spare.start,
-      phrase.target,
-      term.start,
-      deletion.vocabulary.terms[term.key].source,
-    )
+  if form != before.chars[at] {
+    is_decided(matches, before, decided, at)
+    if deletion.is_idle(spare.rank()) {
+      idle_agrees(deletion, before, after, spare, phrase, at)
+    } else {
+      lost_feeds_no_term(deletion, before, spare, phrase, at, form)
+    }
   }
+}
+
+proof fn is_decided(matches: Matches, draft: Draft, decided: Draft, at: Int) {
+  require respells(matches, draft, decided),
+    draft.has_marks_in_place(),
+    matches.input.size == draft.chars.size
+  require 0 <= at < draft.chars.size, decided.chars[at] != draft.chars[at]
+  claim lists(draft, at, decided.chars[at])
+  claim any decision in matches.table.all {
+    decision.passage.part == [matches.input[at]] and decision.choice == [decided.chars[at]]
+  }
+
+  if draft.marks.first_where(each => each.source_at == at) is some(mark) {
+    settles_once(matches, doubt_about(mark, []), [decided.chars[at]])
+  }
+}
+
+// So no term begins or ends inside it.
+proof fn term_clears_spare(
+  deletion: Deletion,
+  before: Draft,
+  after: Draft,
+  matches: Matches,
+  decided: Draft,
+  term: Occurrence,
+  spare: Word,
+) {
+  require deletion.is_fair(), deletion.full.gives(before), deletion.pruned.gives(after)
+  require decides(deletion, matches, before, decided)
+  require term.is_real(decided.chars, deletion.vocabulary.finder.keys), deletion.is_spare(spare)
+  claim not (spare.start < term.start < spare.end) and not (spare.start < term.end < spare.end)
+
+  target = deletion.full.lexicon.phrases[spare.rank()].target
+  source = deletion.vocabulary.terms[term.key].source
+  prove every at in spare.start..spare.end {
+    if term.start <= at < term.end { decided.chars[at] == target[at - spare.start] }
+  } by {
+    spare_keeps_target(deletion, before, after, matches, decided, spare, at)
+    prove source[at - term.start] == decided.chars[at]
+  }
+
+  prove lets_terms_in(deletion.vocabulary, target)
+  if spare.start < term.end and term.start < spare.end {
+    overlap_where_they_agree(decided.chars, spare.start, target, term.start, source)
+  }
+}
+
+// A run that a text has only where it meets another still overlaps that one in the same ways.
+proof fn overlap_where_they_agree(
+  text: [Char],
+  start: Int,
+  run: [Char],
+  other_start: Int,
+  other: [Char],
+) {
+  end = start + run.size
+  other_end = other_start + other.size
+
+  require occurs_at(text, other_start, other),
+    0 <= start < end <= text.size,
+    start < other_end,
+    other_start < end
+  require every at in start..end {
+    if other_start <= at < other_end { text[at] == run[at - start] }
+  }
+
+  claim if start <= other_start and other_end <= end { occurs_at(run, other_start - start, other) }
+  claim if start < other_start and end < other_end { runs_into(run, other, end - other_start) }
+  claim if other_start < start and other_end < end { runs_into(other, run, other_end - start) }
+
+  ways_to_overlap(text[..start] + run + text[end..], start, run, other_start, other)
 }
 
 proof fn break_is_mirrored(one: Setting, other: Setting, from: Int, to: Int, at: Int) {
@@ -135,30 +216,38 @@ proof fn fits_between_breaks(
   names_are_words(setting.lexicon, setting.text, setting.best.chosen)
 }
 
-proof fn fits_agree(deletion: Deletion, before: Draft, after: Draft, term: Occurrence) {
+proof fn fits_agree(
+  deletion: Deletion,
+  before: Draft,
+  after: Draft,
+  matches: Matches,
+  decided: Draft,
+  term: Occurrence,
+) {
   vocabulary = deletion.vocabulary
 
   require deletion.is_fair(), deletion.full.gives(before), deletion.pruned.gives(after)
+  require decides(deletion, matches, before, decided)
 
-  claim vocabulary.fits(before.chars, deletion.full.best.chosen, term)
-    == vocabulary.fits(before.chars, deletion.pruned.best.chosen, term)
-  claim if term.is_real(before.chars, vocabulary.finder.keys) {
+  claim vocabulary.fits(decided.chars, deletion.full.best.chosen, term)
+    == vocabulary.fits(decided.chars, deletion.pruned.best.chosen, term)
+  claim if term.is_real(decided.chars, vocabulary.finder.keys) {
     is_tied(deletion.full.best.contenders, term) == is_tied(deletion.pruned.best.contenders, term)
   }
 
-  if term.is_real(before.chars, vocabulary.finder.keys) {
+  if term.is_real(decided.chars, vocabulary.finder.keys) {
     prove every word in deletion.full.best.words {
       if deletion.is_spare(word) {
         not (word.start < term.start < word.end) and not (word.start < term.end < word.end)
       }
     } by {
-      term_clears_spare(deletion, before, after, term, word)
+      term_clears_spare(deletion, before, after, matches, decided, term, word)
     }
 
     breaks_agree(deletion, term.start)
     breaks_agree(deletion, term.end)
-    fits_between_breaks(deletion.full, vocabulary, before.chars, term)
-    fits_between_breaks(deletion.pruned, vocabulary, before.chars, term)
+    fits_between_breaks(deletion.full, vocabulary, decided.chars, term)
+    fits_between_breaks(deletion.pruned, vocabulary, decided.chars, term)
   }
 }
 
@@ -286,6 +375,12 @@ proof fn chooses_alike(
   } by {
     is_same_text(word, its_word)
   }
+
+  prove are_same_words(one.choices, other.choices)
+
+  settled_alike(matches, one.doubt(), other.doubt())
+  if matches.settles(one.doubt(), one.word) { settles_once(matches, other.doubt(), one.word) }
+  if matches.settles(other.doubt(), other.word) { settles_once(matches, one.doubt(), other.word) }
 }
 
 proof fn same_term_at(one: [Replacement], other: [Replacement], at: Int) {
@@ -379,27 +474,47 @@ proof fn is_same_text(one: Text, other: Text) {
   claim if one.char_list() == other.char_list() { one == other }
 }
 
-pub proof fn outputs_agree(
+// Drafts with alike marks have their characters settled alike.
+proof fn respelled_alike(
+  matches: Matches,
+  draft: Draft,
+  decided: Draft,
+  other: Draft,
+  other_decided: Draft,
+  at: Int,
+) {
+  require respells(matches, draft, decided),
+    respells(matches, other, other_decided),
+    are_among(draft.marks, other.marks)
+  require draft.chars.size == other.chars.size,
+    0 <= at < draft.chars.size,
+    decided.chars[at] != draft.chars[at]
+  claim other_decided.chars[at] == decided.chars[at]
+
+  if draft.marks.first_where(
+    each => each.source_at == at and matches.settles(doubt_about(each, []), [decided.chars[at]])
+  ) is some(mark) {
+    if other.marks.first_where(each => are_alike(mark, each)) is some(twin) {
+      settled_alike(matches, doubt_about(mark, []), doubt_about(twin, []))
+      settles_once(matches, doubt_about(twin, []), [decided.chars[at]])
+      prove matches.settles(doubt_about(twin, []), [other_decided.chars[at]])
+    }
+  }
+}
+
+// The drafts have the same characters and alike marks, before they're settled and after.
+proof fn decided_drafts_agree(
   deletion: Deletion,
   before: Draft,
   after: Draft,
   matches: Matches,
-  one: Rewrite,
-  other: Rewrite,
+  decided: Draft,
+  new_decided: Draft,
 ) {
-  vocabulary = deletion.vocabulary
-  words = deletion.full.best.chosen
-  new_words = deletion.pruned.best.chosen
-  contenders = deletion.full.best.contenders
-  new_contenders = deletion.pruned.best.contenders
-
   require deletion.is_fair(), deletion.full.gives(before), deletion.pruned.gives(after)
-  require vocabulary.gives(before, deletion.full.best, matches, one),
-    vocabulary.gives(after, deletion.pruned.best, matches, other)
-
-  claim one.output.chars == other.output.chars
-  claim are_among(one.output.marks, other.output.marks)
-    and are_among(other.output.marks, one.output.marks)
+  require respells(matches, before, decided), respells(matches, after, new_decided)
+  claim decided.chars == new_decided.chars
+  claim are_among(decided.marks, new_decided.marks) and are_among(new_decided.marks, decided.marks)
 
   prove every at in 0..before.chars.size { agree(before, at, after, at) } by {
     drafts_agree(deletion, before, after, at)
@@ -418,20 +533,59 @@ pub proof fn outputs_agree(
     mark_is_kept(deletion.pruned, after, deletion.full, before, mark)
   }
 
+  prove every at in 0..before.chars.size { decided.chars[at] == new_decided.chars[at] } by {
+    if decided.chars[at] != before.chars[at] {
+      respelled_alike(matches, before, decided, after, new_decided, at)
+    } else if new_decided.chars[at] != after.chars[at] {
+      respelled_alike(matches, after, new_decided, before, decided, at)
+    }
+  }
+}
+
+// Whether the same terms were replaced by the same words, and the guesses are alike.
+pub spec fn rewrites_agree(one: Rewrite, other: Rewrite) -> Bool {
+  match_up(one.found, other.found)
+    and one.output.chars == other.output.chars
+    and are_among(one.output.marks, other.output.marks)
+}
+
+pub proof fn outputs_agree(
+  deletion: Deletion,
+  before: Draft,
+  after: Draft,
+  matches: Matches,
+  decided: Draft,
+  new_decided: Draft,
+  one: Rewrite,
+  other: Rewrite,
+) {
+  vocabulary = deletion.vocabulary
+  best = deletion.full.best
+  new_best = deletion.pruned.best
+
+  require deletion.is_fair(), deletion.full.gives(before), deletion.pruned.gives(after)
+  require decides(deletion, matches, before, decided), respells(matches, after, new_decided)
+  require vocabulary.gives(decided, best, matches, one),
+    vocabulary.gives(new_decided, new_best, matches, other)
+
+  claim rewrites_agree(one, other) and rewrites_agree(other, one)
+
+  decided_drafts_agree(deletion, before, after, matches, decided, new_decided)
+  chars = decided.chars
   prove every term: Occurrence {
-    vocabulary.fits(before.chars, words, term) == vocabulary.fits(after.chars, new_words, term)
-      and if vocabulary.fits(before.chars, words, term) {
-        is_tied(contenders, term) == is_tied(new_contenders, term)
+    vocabulary.fits(chars, best.chosen, term) == vocabulary.fits(chars, new_best.chosen, term)
+      and if vocabulary.fits(chars, best.chosen, term) {
+        is_tied(best.contenders, term) == is_tied(new_best.contenders, term)
       }
   } by {
-    fits_agree(deletion, before, after, term)
+    fits_agree(deletion, before, after, matches, decided, term)
   }
 
-  prove replaces(vocabulary, before.chars, deletion.full.best, matches, other.found)
+  prove replaces(vocabulary, chars, best, matches, other.found)
   picks_are_unique(
     vocabulary,
-    before.chars,
-    deletion.full.best,
+    chars,
+    best,
     matches,
     one.found,
     other.found,
@@ -439,6 +593,91 @@ pub proof fn outputs_agree(
   )
 
   // The same terms are replaced, so only their marks are left to compare.
-  marked_alike(before, one, after, other)
-  marked_alike(after, other, before, one)
+  marked_alike(decided, one, new_decided, other)
+  marked_alike(new_decided, other, decided, one)
+}
+
+// Whether each of these is among the others, with an alike mark, the same choice and the same
+// decisions.
+pub spec fn are_settled_among(settled: [Settled], others: [Settled]) -> Bool {
+  every item in settled {
+    any other in others { is_settled_like(item, other) }
+  }
+}
+
+spec fn is_settled_like(item: Settled, other: Settled) -> Bool {
+  are_alike(item.mark, other.mark)
+    and item.choice == other.choice
+    and item.decisions == other.decisions
+}
+
+proof fn same_doubt(one: [Replacement], mark: Mark, other: [Replacement], twin: Mark) {
+  require match_up(one, other), are_alike(mark, twin)
+  claim doubt_about(mark, one).end == doubt_about(twin, other).end
+  claim every word: List<Char> {
+    doubt_about(mark, one).offers(word) == doubt_about(twin, other).offers(word)
+  }
+}
+
+proof fn same_verdict(
+  matches: Matches,
+  one: [Replacement],
+  item: Settled,
+  other: [Replacement],
+  twin: Settled,
+) {
+  require match_up(one, other),
+    are_alike(item.mark, twin.mark),
+    is_verdict(matches, one, item),
+    is_verdict(matches, other, twin)
+  claim is_settled_like(item, twin)
+
+  same_doubt(one, item.mark, other, twin.mark)
+  settled_alike(matches, doubt_about(item.mark, one), doubt_about(twin.mark, other))
+  settles_once(matches, doubt_about(twin.mark, other), item.choice.char_list())
+  is_same_text(item.choice, twin.choice)
+  prove every index in item.decisions { twin.decisions.has(index) }
+  prove every index in twin.decisions { item.decisions.has(index) }
+  same_members_sorted(item.decisions, twin.decisions, (a, b) => a < b)
+}
+
+// Alike guesses are both left open, or both settled in the same way.
+pub proof fn sorted_out_alike(
+  matches: Matches,
+  one: Rewrite,
+  marks: [Mark],
+  settled: [Settled],
+  other: Rewrite,
+  other_marks: [Mark],
+  other_settled: [Settled],
+) {
+  require rewrites_agree(one, other),
+    sorts_out(matches, one, marks, settled),
+    sorts_out(matches, other, other_marks, other_settled)
+  claim are_among(marks, other_marks) and are_settled_among(settled, other_settled)
+
+  prove every mark in marks {
+    any twin in other_marks { are_alike(mark, twin) }
+  } by {
+    if other.output.marks.first_where(each => are_alike(mark, each)) is some(twin) {
+      same_doubt(one.found, mark, other.found, twin)
+      settled_alike(matches, doubt_about(mark, one.found), doubt_about(twin, other.found))
+      if other_settled.first_where(each => each.mark == twin) is some(item) {
+        settles_once(matches, doubt_about(twin, other.found), item.choice.char_list())
+      }
+    }
+  }
+
+  prove every item in settled {
+    any twin in other_settled { is_settled_like(item, twin) }
+  } by {
+    if other.output.marks.first_where(each => are_alike(item.mark, each)) is some(guess) {
+      same_doubt(one.found, item.mark, other.found, guess)
+      settled_alike(matches, doubt_about(item.mark, one.found), doubt_about(guess, other.found))
+      settles_once(matches, doubt_about(item.mark, one.found), item.choice.char_list())
+      if other_settled.first_where(each => each.mark == guess) is some(twin) {
+        same_verdict(matches, one.found, item, other.found, twin)
+      }
+    }
+  }
 }

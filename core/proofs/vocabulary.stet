@@ -28,6 +28,46 @@ proof fn words_are_safe(
     vocabulary.chooses_all(chars, division.contenders, matches, found)
   claim are_real(chars, found)
   claim every term in found { term.is_clear(chars, char_before(chars, found, term.start)) }
+
+  prove every term in found {
+    term.is_real(chars) and term.is_clear(chars, char_before(chars, found, term.start))
+  } by {
+    word_is_safe(
+      vocabulary,
+      chars,
+      char_before(chars, found, term.start),
+      is_tied(division.contenders, term.term()),
+      matches,
+      term,
+    )
+  }
+}
+
+// The word is a target that's clear, or the term itself, whose letters its targets keep at its
+// ends.
+proof fn word_is_safe(
+  vocabulary: Vocabulary,
+  chars: [Char],
+  before: Char?,
+  tied: Bool,
+  matches: Matches,
+  term: Replacement,
+) {
+  require vocabulary.is_option(chars, before, term.term(), term.term()),
+    vocabulary.chooses(chars, before, tied, matches, term)
+  claim term.is_real(chars) and term.is_clear(chars, before)
+
+  source = chars[term.start..term.end]
+  prove term.word == source or any other: Occurrence {
+    vocabulary.is_option(chars, before, term.term(), other)
+      and term.word == vocabulary.target_of(other)
+  }
+
+  keeps_itself(source)
+}
+
+proof fn keeps_itself(chars: [Char]) {
+  claim keeps_other_scripts(chars, chars, places_in(chars, chars))
 }
 
 // Whether the first `count` marks are just those that come before `at`.
@@ -86,6 +126,26 @@ proof fn written_grows(chars: [Char], found: [Replacement], from: Int, to: Int) 
   claim written(chars, found, from).is_prefix_of(written(chars, found, to))
 
   if from < to { written_grows(chars, found, from, to - 1) }
+}
+
+pub proof fn word_is_written(
+  vocabulary: Vocabulary,
+  draft: Draft,
+  division: Division,
+  matches: Matches,
+  rewrite: Rewrite,
+  term: Replacement,
+) {
+  start = written(draft.chars, rewrite.found, term.start).size
+  end = written(draft.chars, rewrite.found, term.end).size
+
+  require vocabulary.gives(draft, division, matches, rewrite), rewrite.found.has(term)
+
+  claim start <= end <= rewrite.output.chars.size and rewrite.output.chars[start..end] == term.word
+
+  words_are_safe(vocabulary, draft.chars, division, matches, rewrite.found)
+  written_as_word(draft.chars, rewrite.found, term, term.end)
+  written_grows(draft.chars, rewrite.found, term.end, draft.chars.size)
 }
 
 // A term keeps a letter at either of its ends, so a word that's clear breaks into no other.
