@@ -3,14 +3,12 @@
 
 part proofs/settling
 
-import ./decisions { Doubt, Matches, settled_alike, settles_once }
+import ./decisions { Doubt, Matches, settles_once }
 import ./display
 import ./division { Division, is_tiling }
 import ./draft { Draft, Mark, spares }
-import ./lexicon { Lexicon, forms_are_safe }
-import ./vocabulary {
-  Replacement, Rewrite, Vocabulary, are_apart, is_mark_of, moves, word_is_written,
-}
+import ./lexicon { Lexicon }
+import ./vocabulary { Replacement, Rewrite, Vocabulary, are_apart, is_mark_of, word_is_written }
 
 // A guess that decisions have settled.
 pub data Settled {
@@ -83,9 +81,8 @@ spec fn has_its_choice(matches: Matches, mark: Mark, chars: [Char]) -> Bool {
     or (chars.get(mark.source_at) is some(char) and matches.settles(doubt_about(mark, []), [char]))
 }
 
-// Whether each of the vocabulary's guesses is still a mark if the decisions leave it open, and is
-// otherwise listed with their choice and those of them that counted. Neither list has anything
-// else.
+// Whether each guess is still a mark if the decisions leave it open, and is otherwise listed with
+// their choice and those of them that counted. Neither list has anything else.
 pub spec fn sorts_out(
   matches: Matches,
   rewrite: Rewrite,
@@ -140,7 +137,6 @@ pub fn settle_characters(take draft: Draft, matches: Matches) -> Draft {
   claim respells(matches, old draft, result) and result.has_marks_in_place()
 
   for index, mark in draft.marks {
-    invariant draft.chars.size == (old draft).chars.size
     invariant every at, char in draft.chars {
       char == (old draft).chars[at] or any each in draft.marks {
         each.source_at == at and matches.settles(doubt_about(each, []), [char])
@@ -150,8 +146,6 @@ pub fn settle_characters(take draft: Draft, matches: Matches) -> Draft {
     invariant every each in draft.marks[..index] { has_its_choice(matches, each, draft.chars) }
 
     choice = matches.choice(doubt_of(mark, [])) else continue
-    proof settles_once(matches, doubt_about(mark, []), choice)
-    prove choice == [choice[0]]
     draft.chars[mark.source_at] = choice[0]
   }
 
@@ -174,6 +168,7 @@ fn sort_out(take rewrite: Rewrite, matches: Matches) -> Outcome {
   Draft { chars, marks: all_marks } = take output
   var marks = List<Mark>(), settled = List<Settled>()
   for index, mark in take all_marks {
+    // No guess is lost.
     invariant every guess in guesses[..index] {
       marks.has(guess) or any item in settled { item.mark == guess }
     }
@@ -187,8 +182,6 @@ fn sort_out(take rewrite: Rewrite, matches: Matches) -> Outcome {
     }
 
     invariant display.are_in_order(marks, chars.size)
-    invariant display.are_in_order(settled.map(item => item.mark), chars.size)
-    invariant if matches.table.all.is_empty() { marks == guesses[..index] }
 
     doubt = doubt_of(mark, found)
     if matches.choice(doubt) is some(choice) {

@@ -1,6 +1,6 @@
 // Reading decisions from lines, and writing them as lines.
 
-import hanzi { BadEntry, BadLine, Decision, Reason }
+import hanzi { BadEntry, Decision, Reason }
 
 test "a line has a part in brackets, with any context, and then its choice" {
   expect hanzi.parse_decisions("头发[干]了 乾\n[干] 幹\n法律[程序]\t程序\n[干]部 幹") == [

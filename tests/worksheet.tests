@@ -1,8 +1,6 @@
 // The list of open marks, and the way from there to new decisions.
 
-import hanzi {
-  BadEntry, Converter, Decision, Place, Question, Tables, Term, UnusedDecision, Worksheet,
-}
+import hanzi { BadEntry, Converter, Decision, Place, Tables, Term, UnusedDecision, Worksheet }
 import ./samples { decided }
 
 const cats: List<Text> = ["干了 一只猫", "一只猫，一只狗"]

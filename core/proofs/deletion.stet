@@ -476,7 +476,6 @@ pub proof fn lost_feeds_no_term(
 
   claim not feeds_term(deletion.vocabulary, deletion.decisions, deletion.full.text[at], form)
 
-  prove deletion.full.text[at] == phrase.source[at - whole.start]
   prove every alone: Draft {
     every best: Division {
       if lexicon.explains(phrase.source, best, none)

@@ -1,11 +1,11 @@
 // Shows that deleting redundant phrases changes nothing that the decisions and the vocabulary do.
 // The division may change, but only inside phrases where no term can begin or end.
 
-import ../decisions { Doubt, Matches, settled_alike, settles_once }
+import ../decisions { Matches, settled_alike, settles_once }
 import ../division { Division, Word }
 import ../draft { Draft, Mark }
 import ../lexicon { names_are_words }
-import ../reasons { feeds_term, lets_terms_in }
+import ../reasons { lets_terms_in }
 import ../settling { Settled, doubt_about, is_verdict, respells, sorts_out }
 import ../trie { Occurrence, occurs_at, runs_into }
 import ../vocabulary {
@@ -75,10 +75,6 @@ proof fn is_decided(matches: Matches, draft: Draft, decided: Draft, at: Int) {
   claim any decision in matches.table.all {
     decision.passage.part == [matches.input[at]] and decision.choice == [decided.chars[at]]
   }
-
-  if draft.marks.first_where(each => each.source_at == at) is some(mark) {
-    settles_once(matches, doubt_about(mark, []), [decided.chars[at]])
-  }
 }
 
 // So no term begins or ends inside it.
@@ -134,6 +130,7 @@ proof fn overlap_where_they_agree(
   claim if start < other_start and end < other_end { runs_into(run, other, end - other_start) }
   claim if other_start < start and other_end < end { runs_into(other, run, other_end - start) }
 
+  // Writing all of the run into the text leaves the other as it was.
   ways_to_overlap(text[..start] + run + text[end..], start, run, other_start, other)
 }
 
@@ -313,7 +310,6 @@ proof fn picks_are_unique(
     }
 
     term = one[count - 1].term()
-    prove other[count - 1].term() == term
     same_char_before(chars, one, other, count - 1)
     chooses_alike(
       vocabulary,
@@ -379,8 +375,6 @@ proof fn chooses_alike(
   prove are_same_words(one.choices, other.choices)
 
   settled_alike(matches, one.doubt(), other.doubt())
-  if matches.settles(one.doubt(), one.word) { settles_once(matches, other.doubt(), one.word) }
-  if matches.settles(other.doubt(), other.word) { settles_once(matches, one.doubt(), other.word) }
 }
 
 proof fn same_term_at(one: [Replacement], other: [Replacement], at: Int) {
@@ -460,7 +454,6 @@ proof fn marked_alike(draft: Draft, one: Rewrite, other_draft: Draft, other: Rew
         if other.output.marks.first_where(
           each => each.is_on_term() and each.source_at == term.start
         ) is some(twin) {
-          prove is_mark_of(chars, other.found, term, twin)
           prove are_alike(mark, twin)
         }
       }
@@ -520,7 +513,6 @@ proof fn decided_drafts_agree(
     drafts_agree(deletion, before, after, at)
   }
 
-  prove before.chars == after.chars
   prove every mark in before.marks {
     any twin in after.marks { are_alike(mark, twin) }
   } by {
@@ -581,6 +573,7 @@ pub proof fn outputs_agree(
     fits_agree(deletion, before, after, matches, decided, term)
   }
 
+  // So the terms that were picked after the deletion are right for the division before it too.
   prove replaces(vocabulary, chars, best, matches, other.found)
   picks_are_unique(
     vocabulary,
@@ -632,9 +625,7 @@ proof fn same_verdict(
     is_verdict(matches, other, twin)
   claim is_settled_like(item, twin)
 
-  same_doubt(one, item.mark, other, twin.mark)
   settled_alike(matches, doubt_about(item.mark, one), doubt_about(twin.mark, other))
-  settles_once(matches, doubt_about(twin.mark, other), item.choice.char_list())
   is_same_text(item.choice, twin.choice)
   prove every index in item.decisions { twin.decisions.has(index) }
   prove every index in twin.decisions { item.decisions.has(index) }
@@ -662,9 +653,6 @@ pub proof fn sorted_out_alike(
     if other.output.marks.first_where(each => are_alike(mark, each)) is some(twin) {
       same_doubt(one.found, mark, other.found, twin)
       settled_alike(matches, doubt_about(mark, one.found), doubt_about(twin, other.found))
-      if other_settled.first_where(each => each.mark == twin) is some(item) {
-        settles_once(matches, doubt_about(twin, other.found), item.choice.char_list())
-      }
     }
   }
 

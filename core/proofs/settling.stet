@@ -53,20 +53,12 @@ pub proof fn is_never_both(matches: Matches, rewrite: Rewrite, marks: [Mark], se
   require sorts_out(matches, rewrite, marks, settled),
     display.are_in_order(rewrite.output.marks, rewrite.output.chars.size)
   claim are_unmarked(settled, marks)
-
-  prove every item in settled { not marks.has(item.mark) } by {
-    settles_once(matches, doubt_about(item.mark, rewrite.found), item.choice.char_list())
-  }
 }
 
 pub proof fn takes_own_choices(matches: Matches, found: [Replacement], settled: [Settled]) {
   require every item in settled { is_verdict(matches, found, item) }
   claim every item in settled { item.is_own_choice() }
   claim if matches.table.all.is_empty() { settled.is_empty() }
-
-  prove every item in settled { item.is_own_choice() and not matches.table.all.is_empty() } by {
-    settles_once(matches, doubt_about(item.mark, found), item.choice.char_list())
-  }
 }
 
 pub proof fn text_has_choices(
@@ -93,8 +85,6 @@ pub proof fn text_has_choices(
       term_has_choice(vocabulary, decided, division, matches, rewrite, item)
     } else {
       prove doubt_about(item.mark, rewrite.found) == doubt_about(item.mark, [])
-      settles_once(matches, doubt_about(item.mark, []), item.choice.char_list())
-      prove item.choice.char_list() == [decided.chars[item.mark.source_at]]
     }
   }
 }

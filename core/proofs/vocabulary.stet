@@ -244,7 +244,7 @@ proof fn stay_in_order(chars: [Char], found: [Replacement], earlier: Int, later:
   }
 
   stays_in_unit(chars, found, earlier)
-  stays_in_unit(chars, found, later)
+  stays_in_unit(chars, found, later)  // Each stays in its unit, and the units are in order.
   units_ascend(chars, found, earlier, later)
   if term_at(found, later) is some(term) and term_at(found, earlier) == term {
     prove chars[term.start..term.end][earlier - term.start] == chars[earlier]
