@@ -136,6 +136,7 @@ pub fn settle_characters(take draft: Draft, matches: Matches) -> Draft {
   claim never panics
   claim respells(matches, old draft, result) and result.has_marks_in_place()
 
+  if matches.table.all.is_empty() { return draft }
   for index, mark in draft.marks {
     invariant every at, char in draft.chars {
       char == (old draft).chars[at] or any each in draft.marks {
@@ -166,6 +167,10 @@ fn sort_out(take rewrite: Rewrite, matches: Matches) -> Outcome {
 
   Rewrite { output, found } = take rewrite
   Draft { chars, marks: all_marks } = take output
+  if matches.table.all.is_empty() {
+    return Outcome { chars, marks: all_marks, settled: [], found }
+  }
+
   var marks = List<Mark>(), settled = List<Settled>()
   for index, mark in take all_marks {
     // No guess is lost.
