@@ -1,7 +1,11 @@
 # Notes
 
 ## Open questions about the spec
-None.
+- Should `redundant_phrases` allow for decisions that haven't been made yet? For now it judges by the
+  converter's own, as it does for the vocabulary, so with no decisions its list is as before. But a
+  later decision can make a deleted phrase matter. `头发 頭發 2` adds nothing beside `头 頭 2`, until
+  `[发] 髮` brings in a term 髮型 that it would have kept out of 头发型. This takes a vocabulary, and a
+  phrase with a guess inside it.
 
 ## Rules that must always hold
 1. My text is divided into words in the best way, and a phrase applies only where that division has

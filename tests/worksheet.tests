@@ -78,3 +78,10 @@ test "a choice that no line can hold still makes a decision" {
   expect Converter(Tables { ..tables, decisions: [decision] }).convert("可乐").marked()
     == "Coca Cola"
 }
+
+test "the README's round goes from a worksheet to settled text" {
+  sheet = Converter(decided("")).worksheet(cats, 1)
+  lines = [sheet.questions[0].decide("隻").line(), sheet.questions[1].decide("乾").line()]
+  converter = Converter(decided(lines.join("\n")))
+  expect cats.map(text => converter.convert(text).marked()) == ["乾了 一隻貓", "一隻貓，一[只]狗"]
+}
