@@ -1,17 +1,16 @@
 # Notes
 
 ## Open questions about the spec
-- Should `redundant_phrases` allow for decisions that haven't been made yet? For now it judges by the
-  converter's own, as it does for the vocabulary, so with no decisions its list is as before. But a
-  later decision can make a deleted phrase matter. `头发 頭發 2` adds nothing beside `头 頭 2`, until
-  `[发] 髮` brings in a term 髮型 that it would have kept out of 头发型. This takes a vocabulary, and a
-  phrase with a guess inside it.
+- Which quotation marks are "of my Chinese text"? English has the same ones, and ’ is its apostrophe,
+  so changing them all would break rule 3, and make don』t of don’t. For now a style leaves those
+  that the lines under "Quotation marks" below give to another script. So a line that's only “OK!”
+  stays as it is, even if it's dialogue in a Chinese book. Is that where you'd draw the line?
 
 ## Rules that must always hold
 1. My text is divided into words in the best way, and a phrase applies only where that division has
    it as a word.
-2. A protected name never changes, wherever it appears.
-3. Text in other scripts never changes.
+2. A protected name never changes, wherever it appears, and nor does a quotation mark in it.
+3. Text in other scripts never changes, and nor do its own apostrophes and quotation marks.
 4. Without a vocabulary, I get back exactly as many characters as I put in.
 5. Every guess, about a character or a replacement, is either marked or listed as settled, never
    both, and is settled only to one of its own choices. The vocabulary loses none of them, and a
@@ -22,9 +21,11 @@
    term that begins or ends inside one.
 8. No decision changes a protected name, another script or the division. Without a vocabulary,
    decisions change only characters that were marked.
+9. With no quotation style, no quotation mark changes. A style changes nothing but quotation marks,
+   each into its one counterpart. Every mark, and all that's settled, keeps its places and choices.
 
 ## Other rules
-- Punctuation is never converted.
+- No table converts punctuation. Only a quotation style does.
 - An entry that would change another script is refused, such as “ → 「 or U盤 → 隨身碟. A term that's
   all Han may bring one in, as 文化衫 → T恤 does.
 - Text isn't normalized. A variation selector counts as a character.
@@ -53,8 +54,21 @@
 - Only `[` and `]` are square brackets, in a line and in a context. White space is Unicode's.
 - If a decision begins with a byte order mark, as a context at the start of a file may, its line
   begins with a space, so that it reads back even as a table's first line.
-- Redundant phrases are judged against the converter's own names, vocabulary and decisions. Deleting
-  them may change what `words` returns, and may reveal more.
+- Redundant phrases are judged against the converter's own names, vocabulary and decisions, and not
+  against any that may be added later. Deleting them may change what `words` returns, and may reveal
+  more.
 - A boundary phrase converts the same on its own without its entry, before the vocabulary and after
   it, and with the same things settled, whichever of the redundant phrases are deleted too. Each is
-  judged with the other boundary phrases in place.
+  judged with the other boundary phrases in place, and in the converter's own quotation style.
+
+### Quotation marks
+- A style leaves every quotation mark in a replaced term, even one that came from the input, and even
+  if the term is replaced with itself.
+- Whether a quotation mark is another script's is judged from its own line of the input. It is if:
+  - The line has a word of another script, and nothing Chinese. Han characters are Chinese, and so is
+    full-width punctuation such as 。, ！ and 「, unless the line has kana and no Han.
+  - It's a ‘ or a ’ right between two letters or digits of another script, as in don’t.
+  - It's a ’ that closes nothing and follows a word of another script, as in the boys’ or the ’90s.
+  - It's in a curly pair that holds nothing Chinese, and has a space and then a word of another script
+    just outside either end, as in He said ‘no’.
+- There a word needs a letter, and any ASCII spaces, digits or punctuation on the way to it are skipped.
