@@ -3,6 +3,7 @@
 // The tables decide the direction. A text is divided into words, and each word is converted by its
 // phrase, or by the character table if it's a character on its own. The regional vocabulary is
 // then applied to the result. Every guess is marked, unless the editors' decisions settle it.
+// Last, the quotation marks are put in the caller's style, if there is one.
 
 pub module
 
@@ -13,6 +14,7 @@ import ./core/display
 import ./core/draft { Draft }
 import ./core/entries
 import ./core/lexicon { Lexicon }
+import ./core/quotation
 import ./core/reader
 import ./core/reasons
 import ./core/redundancy
@@ -28,6 +30,7 @@ pub type Passage = entries.Passage
 pub type BadEntry = entries.BadEntry
 pub type BadLine = reader.BadLine
 pub type Reason = entries.Reason
+pub type QuotationStyle = quotation.Style
 pub type Mark = draft.Mark
 pub type Settled = settling.Settled
 pub type Worksheet = worksheet.Worksheet
@@ -44,6 +47,7 @@ pub data Tables {
   vocabulary: List<Term> = [],
   protected_names: List<Text> = [],  // Spelled as they are in the input.
   decisions: List<Decision> = [],
+  quotation_style: QuotationStyle? = none,  // With none, quotation marks stay as they are.
 }
 
 // Reads lines such as "发 發 髮", which have a character and its counterparts, the likeliest first.
@@ -87,12 +91,14 @@ pub type Converter {
   internal readonly lexicon: Lexicon,
   internal readonly vocabulary: Vocabulary,
   internal readonly decisions: Decisions,
+  internal readonly quotation_style: QuotationStyle?,
 }
 
 pub fn Converter.new(take tables: Tables) -> Converter {
   claim result.lexicon.phrases == (old tables).phrases
     and result.vocabulary.terms == (old tables).vocabulary
     and result.decisions.all == (old tables).decisions
+    and result.quotation_style == (old tables).quotation_style
   claim result.lexicon.has_characters((old tables).characters)
   claim result.lexicon.names().size == (old tables).protected_names.size
   claim every index, name in (old tables).protected_names {
@@ -103,6 +109,7 @@ pub fn Converter.new(take tables: Tables) -> Converter {
     lexicon: Lexicon(tables.characters, take tables.phrases, tables.protected_names),
     vocabulary: Vocabulary(take tables.vocabulary),
     decisions: Decisions(take tables.decisions),
+    quotation_style: tables.quotation_style,
   }
 }
 
@@ -168,7 +175,7 @@ pub fn Converter.convert(self, text: Str) -> Conversion {
   source = text.char_list()
   best = @lexicon.divide(source)
   matches = @decisions.matches(source)
-  converted = settling.finish(Draft(@lexicon, source, best), best, @vocabulary, matches)
+  var converted = settling.finish(Draft(@lexicon, source, best), best, @vocabulary, matches)
   proof lexicon.names_are_words(@lexicon, source, best.chosen)
   proof settling.respelling_spares(matches, @lexicon, source, best, plain, decided)
   proof vocabulary.spares_fixed(
@@ -184,6 +191,7 @@ pub fn Converter.convert(self, text: Str) -> Conversion {
   proof settling.text_has_choices(
     @vocabulary, plain, decided, best, matches, regional, converted.settled,
   )
+  quotation.restyle(edit converted.chars, @quotation_style, @lexicon, source, converted.found)
   final_text = Text.from_chars(converted.chars)
   prove final_text.char_list() == converted.chars
   prove if @vocabulary.terms.is_empty() { converted.chars == decided.chars }

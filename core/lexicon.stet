@@ -100,7 +100,7 @@ pub fn Lexicon.new(characters: [Character], take phrases: List<Phrase>, names: [
 }
 
 // Says of each character whether it's inside a protected name. Names that overlap all count.
-fn Lexicon.protection(self, text: [Char]) -> List<Bool> {
+pub fn Lexicon.protection(self, text: [Char]) -> List<Bool> {
   claim result.size == text.size
   claim every at in 0..text.size { result[at] == @is_in_name(text, at) }
 

@@ -1,0 +1,48 @@
+// Puts the quotation marks of a converted text in one style. This comes last, so that the tables
+// and the decisions see them as the input spells them.
+
+import ./lexicon { Lexicon }
+import ./vocabulary { Replacement }
+
+// Taiwan's 「 」 and 『 』, or the mainland's “ ” and ‘ ’.
+pub type Style = corner | curly
+
+pub table in_style(style: Style, char: Char) -> Char {
+  :corner | '“'  => '「'
+  :corner | '”'  => '」'
+  :corner | '‘'  => '『'
+  :corner | '’'  => '』'
+  :curly  | '「' => '“'
+  :curly  | '」' => '”'
+  :curly  | '『' => '‘'
+  :curly  | '』' => '’'
+  _       | _    => char
+}
+
+// `output` is what the input became, with the terms in `found` replaced. Those stay as the
+// vocabulary spells them, and so do protected names.
+pub fn restyle(
+  edit output: List<Char>,
+  style: Style?,
+  lexicon: Lexicon,
+  input: [Char],
+  found: [Replacement],
+) {
+  wanted = style else return
+  is_kept = lexicon.protection(input)
+  var done: Size = 0, place: Size = 0
+  for term in found {
+    restyle_from(edit output, place, wanted, is_kept[done..term.start])
+    place += term.start - done + term.word.size
+    done = term.end
+  }
+
+  restyle_from(edit output, place, wanted, is_kept[done..])
+}
+
+// Restyles a character from `place` on for each item of `is_kept`, unless that's true.
+fn restyle_from(edit output: List<Char>, place: Size, style: Style, is_kept: [Bool]) {
+  for at, stays in is_kept {
+    if not stays { output[place + at] = in_style(style, output[place + at]) }
+  }
+}
