@@ -1,6 +1,7 @@
 // Puts the quotation marks of a converted text in one style. This comes last, so that the tables
 // and the decisions see them as the input spells them.
 
+import ./foreign_quotes
 import ./lexicon { Lexicon }
 import ./vocabulary { Replacement }
 
@@ -20,7 +21,7 @@ pub table in_style(style: Style, char: Char) -> Char {
 }
 
 // `output` is what the input became, with the terms in `found` replaced. Those stay as the
-// vocabulary spells them, and so do protected names.
+// vocabulary spells them, and so do protected names and the marks of other scripts.
 pub fn restyle(
   edit output: List<Char>,
   style: Style?,
@@ -29,7 +30,9 @@ pub fn restyle(
   found: [Replacement],
 ) {
   wanted = style else return
-  is_kept = lexicon.protection(input)
+  is_protected = lexicon.protection(input)
+  is_foreign = foreign_quotes.in_text(input)
+  is_kept = List.filled_by(input.size, at => is_protected[at] or is_foreign[at])
   var done: Size = 0, place: Size = 0
   for term in found {
     restyle_from(edit output, place, wanted, is_kept[done..term.start])

@@ -85,4 +85,6 @@ fn lines(text: Str) -> List<Str> {
   text.lines().flat_map(line => unicode.split_where(line.trim_end(), is_line_break))
 }
 
-fn is_line_break(char: Char) -> Bool { char is '\n'..='\r' | '\u{85}' | '\u{2028}' | '\u{2029}' }
+pub fn is_line_break(char: Char) -> Bool {
+  char is '\n'..='\r' | '\u{85}' | '\u{2028}' | '\u{2029}'
+}

@@ -84,3 +84,47 @@ test "a protected name keeps its quotation marks" {
   tables = Tables { ..corner("內存 記憶體"), protected_names: ["“小李”飞刀", "干宝"] }
   expect shown("内存‘“小李”飞刀’说“干宝”", tables) == "記憶體『“小李”飞刀』說「干宝」"
 }
+
+test "an apostrophe stays, even inside a quotation" {
+  expect shown("说“I don’t know”") == "說「I don’t know」"
+  expect shown("说‘O’Brien’和‘Hawai‘i’") == "說『O’Brien』和『Hawai‘i』"
+  expect shown("说“cafe\u{301}’s 1990’s”") == "說「cafe\u{301}’s 1990’s」"
+  expect shown("说“the boys’ books”，“the ’90s”，“Inc.’s”")
+    == "說「the boys’ books」，「the ’90s」，「Inc.’s」"
+  expect shown("‘好’，James’的书") == "『好』，James’的书"
+}
+
+test "a line in another script keeps all of its marks" {
+  text = each("“Hello,” he said.", "‘Tis the boys’", "“OK!”", "“Привет”", "“はい。”")
+  expect shown(text) == text
+  for line_end in ["\n", "\r\n", "\r", "\u{2029}"] {
+    expect shown(["“好”", text, "“好”"].join(line_end)) == ["「好」", text, "「好」"].join(line_end)
+  }
+}
+
+test "a line with no Han is still Chinese if it has Chinese punctuation, or no word at all" {
+  expect shown("“OK！”\n\u{3000}“OK”\n“……”\n“1984”") == "「OK！」\n\u{3000}「OK」\n「……」\n「1984」"
+}
+
+test "a quotation within a foreign sentence stays, in a Chinese line too" {
+  expect shown("说：“She said ‘no’.”") == "說：「She said ‘no’.」"
+  expect shown("说：“‘No,’ she said.”") == "說：「‘No,’ she said.」"
+  expect shown("读《The “‘Best’” Book》") == "读《The “‘Best’” Book》"
+  expect shown("说 rock ‘n’ roll") == "說 rock ‘n’ roll"
+}
+
+test "Chinese text may quote foreign words, and have them beside its quotations" {
+  expect shown("说“OK”，说‘OK’") == "說「OK」，說『OK』"
+  expect shown("“A”“B”, “C”三个") == "「A」「B」, 「C」三个"
+  expect shown("“OK!”Tom说，用Word“Save”2次") == "「OK!」Tom說，用Word「Save」2次"
+  expect shown("Tom “你好” Mary") == "Tom 「你好」 Mary"
+  expect shown("Tom “OK！” 说") == "Tom 「OK！」 說"
+  expect shown("1. “OK” 是好") == "1. 「OK」 是好"
+  expect shown("“OK，走\n走，OK”\n好。’Tom说") == "「OK，走\n走，OK」\n好。』Tom說"
+}
+
+test "the curly style leaves corner marks only in a line of kana" {
+  curly = Tables { quotation_style: :curly }
+  expect shown("「OK」\nHe said 『no』\n「はい。」", curly) == "“OK”\nHe said ‘no’\n「はい。」"
+  expect shown("彼は「はい」と", curly) == "彼は“はい”と"  // Kanji count as Chinese.
+}
