@@ -175,7 +175,8 @@ pub fn Converter.convert(self, text: Str) -> Conversion {
   source = text.char_list()
   best = @lexicon.divide(source)
   matches = @decisions.matches(source)
-  var converted = settling.finish(Draft(@lexicon, source, best), best, @vocabulary, matches)
+  finished = settling.finish(Draft(@lexicon, source, best), best, @vocabulary, matches)
+  converted = quotation.restyle(finished, @quotation_style, @lexicon, source)
   proof lexicon.names_are_words(@lexicon, source, best.chosen)
   proof settling.respelling_spares(matches, @lexicon, source, best, plain, decided)
   proof vocabulary.spares_fixed(
@@ -191,7 +192,6 @@ pub fn Converter.convert(self, text: Str) -> Conversion {
   proof settling.text_has_choices(
     @vocabulary, plain, decided, best, matches, regional, converted.settled,
   )
-  quotation.restyle(edit converted.chars, @quotation_style, @lexicon, source, converted.found)
   final_text = Text.from_chars(converted.chars)
   prove final_text.char_list() == converted.chars
   prove if @vocabulary.terms.is_empty() { converted.chars == decided.chars }
@@ -245,5 +245,5 @@ pub fn Converter.redundant_phrases(self) -> List<RedundantPhrase> {
 // the redundant ones are deleted too. They can only matter by where they divide a text. Deleting
 // one may change its neighbors, so try real text first.
 pub fn Converter.boundary_phrases(self) -> List<Phrase> {
-  redundancy.boundary_phrases(@lexicon, @vocabulary, @decisions)
+  redundancy.boundary_phrases(@lexicon, @vocabulary, @decisions, @quotation_style)
 }

@@ -3,7 +3,7 @@
 
 import ./foreign_quotes
 import ./lexicon { Lexicon }
-import ./vocabulary { Replacement }
+import ./settling { Outcome }
 
 // Taiwan's 「 」 and 『 』, or the mainland's “ ” and ‘ ’.
 pub type Style = corner | curly
@@ -20,27 +20,22 @@ pub table in_style(style: Style, char: Char) -> Char {
   _       | _    => char
 }
 
-// `output` is what the input became, with the terms in `found` replaced. Those stay as the
-// vocabulary spells them, and so do protected names and the marks of other scripts.
-pub fn restyle(
-  edit output: List<Char>,
-  style: Style?,
-  lexicon: Lexicon,
-  input: [Char],
-  found: [Replacement],
-) {
-  wanted = style else return
+// `outcome` is what the input became. Its replacements stay as the vocabulary spells them, and
+// protected names and the marks of other scripts stay as the input does.
+pub fn restyle(take outcome: Outcome, style: Style?, lexicon: Lexicon, input: [Char]) -> Outcome {
+  wanted = style else return outcome
   is_protected = lexicon.protection(input)
   is_foreign = foreign_quotes.in_text(input)
   is_kept = List.filled_by(input.size, at => is_protected[at] or is_foreign[at])
   var done: Size = 0, place: Size = 0
-  for term in found {
-    restyle_from(edit output, place, wanted, is_kept[done..term.start])
+  for term in outcome.found {
+    restyle_from(edit outcome.chars, place, wanted, is_kept[done..term.start])
     place += term.start - done + term.word.size
     done = term.end
   }
 
-  restyle_from(edit output, place, wanted, is_kept[done..])
+  restyle_from(edit outcome.chars, place, wanted, is_kept[done..])
+  outcome
 }
 
 // Restyles a character from `place` on for each item of `is_kept`, unless that's true.

@@ -11,6 +11,7 @@ import ./draft { Draft }
 import ./entries { Phrase }
 import ./lexicon { Lexicon, names_are_words }
 import ./overlaps { Overlaps }
+import ./quotation { Style, restyle }
 import ./reasons {
   Redundancy, comes_from, feeds_no_term, is_steady, feeds_term, holds_name, is_needless,
   is_never_chosen, is_outweighed, is_reason, lets_terms_in, restates,
@@ -84,6 +85,7 @@ pub fn boundary_phrases(
   lexicon: Lexicon,
   vocabulary: Vocabulary,
   decisions: Decisions,
+  style: Style?,
 ) -> List<Phrase> {
   redundant = Set.of(redundant_phrases(lexicon, vocabulary, decisions).map(each => each.index))
   var found = List<Phrase>()
@@ -96,8 +98,9 @@ pub fn boundary_phrases(
     inside = lexicon.phrase_finder.occurrences(text).map(each => each.key)
     deleted = inside.filter(other => other == index or redundant.has(other))
     alike = deleted.filter(other => lexicon.phrases[other].target == phrase.target)
-    if is_same_without(lexicon, vocabulary, decisions, text, deleted)
-        and (alike == deleted or is_same_without(lexicon, vocabulary, decisions, text, alike)) {
+    if is_same_without(lexicon, vocabulary, decisions, text, deleted, style)
+        and (alike == deleted
+          or is_same_without(lexicon, vocabulary, decisions, text, alike, style)) {
       found.push(phrase)
     }
   }
@@ -204,13 +207,15 @@ fn restates_characters(lexicon: Lexicon, phrase: Phrase) -> Bool {
 }
 
 // Whether a text gets the same characters and guesses without the phrases that have these indexes,
-// both before the decisions and the vocabulary and after them.
+// both before the decisions and the vocabulary and after them. A style matters only to a phrase
+// that keeps a term out, since even a term that's replaced with itself keeps its quotation marks.
 fn is_same_without(
   lexicon: Lexicon,
   vocabulary: Vocabulary,
   decisions: Decisions,
   text: [Char],
   deleted: [Size],
+  style: Style? = none,
 ) -> Bool {
   claim if result and deleted is [index] { is_needless(lexicon, text, index) }
 
@@ -219,8 +224,9 @@ fn is_same_without(
   draft = Draft(lexicon, text, full)
   matches = decisions.matches(text)
   draft == Draft(lexicon, text, pruned)
-    and settling.finish(draft, full, vocabulary, matches)
-      .looks_like(settling.finish(draft, pruned, vocabulary, matches))
+    and restyle(settling.finish(draft, full, vocabulary, matches), style, lexicon, text).looks_like(
+      restyle(settling.finish(draft, pruned, vocabulary, matches), style, lexicon, text)
+    )
 }
 
 // Returns the pairs of an input character and a form that a decision gives it and a term holds.

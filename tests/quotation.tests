@@ -128,3 +128,11 @@ test "the curly style leaves corner marks only in a line of kana" {
   expect shown("「OK」\nHe said 『no』\n「はい。」", curly) == "“OK”\nHe said ‘no’\n「はい。」"
   expect shown("彼は「はい」と", curly) == "彼は“はい”と"  // Kanji count as Chinese.
 }
+
+test "a phrase isn't listed apart if the term that it keeps out would keep a quotation mark" {
+  tables = corner("“好 “好", "“好” “好”")
+  expect shown("“好”", tables) == "「好」" and shown("“好”", corner("“好 “好")) == "“好」"
+  expect Converter(tables).boundary_phrases().is_empty()
+  expect Converter(tables).redundant_phrases().is_empty()
+  expect Converter(Tables { ..tables, quotation_style: none }).boundary_phrases() == tables.phrases
+}
