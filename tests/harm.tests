@@ -4,7 +4,7 @@ import hanzi { Converter, Tables, Term }
 import random
 import unicode
 import ./samples
-import ./worlds { World, all_texts, random_text }
+import ./worlds { World, all_texts, quotation_marks, random_dialogue, random_text }
 
 test "no protected name and no Latin letter is lost" (seed: u64) {
   var rng = random.new(seed)
@@ -120,5 +120,53 @@ test "an answer that's written as a line settles every place of its question" (s
       expect "{result.text.char_list()[place.source_at]}" == choice
       expect not result.marks.any(mark => mark.source_at == place.source_at)
     }
+  }
+}
+
+fn quoted_sample(edit rng: random.Rng) -> (World, Text) {
+  (decided, text) = decided_sample(edit rng)
+  (world, quoted) = decided.quoting(edit rng, text.char_list())
+  (world, Text.from_chars(quoted))
+}
+
+test "a style changes only quotation marks, and no name, mark, word or question" (seed: u64) {
+  var rng = random.new(seed)
+  for _ in 0..10 {
+    (world, input) = quoted_sample(edit rng)
+    (styled, plain) = (world.converter(), World { ..world, style: none }.converter())
+    (result, before) = (styled.convert(input), plain.convert(input))
+    (chars, old_chars) = (result.text.char_list(), before.text.char_list())
+    expect chars.size == old_chars.size
+    for at, char in chars {
+      change = if world.style == :corner { (old_chars[at], char) } else { (char, old_chars[at]) }
+      expect char == old_chars[at] or quotation_marks.has(change)
+    }
+
+    for name in world.names.map(each => Text.from_chars(each)) {
+      expect result.text.count(name) >= input.count(name)
+    }
+
+    expect result.marks == before.marks and result.settled == before.settled
+    expect styled.words(input) == plain.words(input)
+    expect styled.worksheet([input], 2) == plain.worksheet([input], 2)
+    expect styled.redundant_phrases() == plain.redundant_phrases()
+  }
+}
+
+test "no style changes an English text" (seed: u64) {
+  var rng = random.new(seed)
+  converter = Converter(Tables { quotation_style: each(:corner, :curly) })
+  chars = random_dialogue(edit rng, 40).filter(char => Int(char) < 0x3000)
+  text = Text.from_chars(chars).replace("\n", "a\n") + "a"
+  expect converter.convert(text).text == text
+}
+
+test "a text in a style is the same whether it's converted whole or a line at a time" (seed: u64) {
+  var rng = random.new(seed)
+  for _ in 0..10 {
+    (world, input) = quoted_sample(edit rng)
+    converter = world.converter()
+    expect input.split('\n').map(line => converter.convert(line).text).join("\n")
+      == converter.convert(input).text
   }
 }

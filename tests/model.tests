@@ -2,7 +2,7 @@
 
 import hanzi { Mark, Passage, Place, Question, Settled }
 import random
-import ./worlds { World, character_table, random_text }
+import ./worlds { World, character_table, quotation_marks, random_dialogue, random_text }
 
 // A word, with the choices for each of its characters.
 data Piece { choices: List<List<Char>>, weight: Int, is_name: Bool }
@@ -109,7 +109,7 @@ fn with_characters_settled(world: World, text: [Char], best: [List<Piece>]) -> L
 }
 
 fn would_join(left: [Char], right: [Char]) -> Bool {
-  left.last() is some('a' | 'T' | '2') and right.first() is some('a' | 'T' | '2')
+  left.last() is some('a' | 'T' | '2' | 'の') and right.first() is some('a' | 'T' | '2' | 'の')
 }
 
 // Returns how many of the first words a term replaces, and the targets that it may take there.
@@ -137,6 +137,7 @@ fn breaks_at(pieces: [Piece], at: Int) -> Bool {
 data Regional {
   text: List<Char>,
   places: List<(Int, Int)>,
+  unreplaced: List<Int>,  // The positions in the input that no term took.
   term_marks: List<Mark>,
   settled_terms: List<Settled>,
 }
@@ -144,7 +145,7 @@ data Regional {
 fn regional(world: World, input: [Char], best: [List<Piece>]) -> Regional {
   pieces = with_characters_settled(world, input, best)
   var text = List<Char>(), places = List<(Int, Int)>(), next = 0
-  var term_marks = List<Mark>(), settled_terms = List<Settled>()
+  var term_marks = List<Mark>(), settled_terms = List<Settled>(), unreplaced = List<Int>()
   while next < pieces.size {
     if first_term(world, text, pieces[next..]) is some((count, targets)) {
       term = spelled(pieces[next..next + count])
@@ -168,6 +169,7 @@ fn regional(world: World, input: [Char], best: [List<Piece>]) -> Regional {
       next += count
     } else {
       for char in spelled(pieces[next..next + 1]) {
+        unreplaced.push(places.size)
         places.push((text.size, text.size + 1))
         text.push(char)
       }
@@ -176,7 +178,7 @@ fn regional(world: World, input: [Char], best: [List<Piece>]) -> Regional {
     }
   }
 
-  Regional { text, places, term_marks, settled_terms }
+  Regional { text, places, unreplaced, term_marks, settled_terms }
 }
 
 // Half of the text is made of the tables' own phrases, which random characters seldom spell.
@@ -310,5 +312,87 @@ test "the worksheet is that of the model" (seed: u64) {
       == List
         .filled_by(world.decisions.size, index => Size(index))
         .filter(index => not settled.any(item => item.decisions.has(index)))
+  }
+}
+
+fn is_apostrophe(line: [Char], at: Int) -> Bool {
+  line[at] is '‘' | '’' and would_join(line[..at], line[at + 1..])
+}
+
+// Where the mark is that this one closes, if it closes any.
+fn opening(line: [Char], at: Int) -> Int? {
+  if line[at] is not '”' | '’' or is_apostrophe(line, at) { return none }
+  opener = if line[at] == '”' { '“' } else { '‘' }
+  for earlier in reverse 0..at {
+    if is_apostrophe(line, earlier) { continue }
+    if line[earlier] == opener { return earlier }
+    if line[earlier] == line[at] { return none }
+  }
+
+  none
+}
+
+fn leads_to_word(line: [Char], from: Int, step: Int) -> Bool {
+  var at = from
+  while line.get(at) is some(' ' | ',' | '2') { at += step }
+  line.get(at) is some('a' | 'の')
+}
+
+fn is_in_foreign_pair(line: [Char], at: Int) -> Bool {
+  for last in at..line.size {
+    first = opening(line, last) else continue
+    if first > at or line[first..last].any(char => not "“”‘’a ,2の".contains("{char}")) { continue }
+    if line.get(first - 1) == ' ' and leads_to_word(line, first - 1, -1) { return true }
+    if line.get(last + 1) == ' ' and leads_to_word(line, last + 1, 1) { return true }
+  }
+
+  false
+}
+
+// Whether the quotation mark at this place is another script's, by the rules in NOTES.md.
+fn is_foreign_mark(text: [Char], place: Int) -> Bool {
+  start = (text[..place].find_last_where(char => char == '\n') else -1) + 1
+  line = text[start..][..text[start..].find('\n') else text.size - start]
+  at = place - start
+  has_han = line.any(char => char is '一'..='\u{9fff}')
+  is_chinese = has_han or (line.any(char => "。「」『』".contains("{char}")) and not line.has('の'))
+  (line.any(char => char is 'a' | 'の') and not is_chinese)
+    or is_apostrophe(line, at)
+    or (line[at] == '’' and opening(line, at) is none and leads_to_word(line, at - 1, -1))
+    or is_in_foreign_pair(line, at)
+}
+
+fn restyled(world: World, input: [Char]) -> Text {
+  unstyled = regional(world, input, best_divisions(world, input))
+  var text = copy unstyled.text
+  for at in unstyled.unreplaced {
+    for (curly, corner) in quotation_marks {
+      (from, to) = if world.style == :corner { (curly, corner) } else { (corner, curly) }
+      if input[at] == from and not is_in_name(world, input, at) and not is_foreign_mark(input, at) {
+        text[unstyled.places[at].0] = to
+      }
+    }
+  }
+
+  Text.from_chars(text)
+}
+
+test "the text in a quotation style is that of the model" (seed: u64) {
+  var rng = random.new(seed)
+  plain = World.random(edit rng)
+  for _ in 0..20 {
+    sample = sample_text(edit rng, plain)
+    (world, text) = plain.deciding(edit rng, sample).quoting(edit rng, sample)
+    expect world.converter().convert(Text.from_chars(text)).text == restyled(world, text)
+  }
+}
+
+test "the quotation marks that are left to other scripts are those of the model" (seed: u64) {
+  var rng = random.new(seed)
+  world = World { phrases: [], terms: [], names: [], style: :corner }
+  converter = world.converter()
+  for _ in 0..100 {
+    text = ['好'] + random_dialogue(edit rng, rng.below(20))
+    expect converter.convert(Text.from_chars(text)).text == restyled(world, text)
   }
 }

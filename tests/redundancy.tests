@@ -242,3 +242,14 @@ test "deleting any of the redundant phrases changes nothing that's settled" (see
     expect_safe_deletions(edit rng, world.deciding(edit rng, sample))
   }
 }
+
+test "deleting the redundant phrases changes no text in a quotation style" (seed: u64) {
+  var rng = random.new(seed)
+  for _ in 0..30 {
+    plain = World.random(edit rng)
+    (world, chars) = plain.quoting(edit rng, tricky_text(edit rng, plain).char_list())
+    full = world.converter()
+    pruned = without(world, full.redundant_phrases().map(found => found.index)).converter()
+    expect pruned.convert(Text.from_chars(chars)) == full.convert(Text.from_chars(chars))
+  }
+}

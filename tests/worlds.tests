@@ -1,6 +1,6 @@
 // Random tables over a few characters, so that entries often overlap and tie.
 
-import hanzi { Character, Converter, Decision, Phrase, Tables, Term }
+import hanzi { Character, Converter, Decision, Phrase, QuotationStyle, Tables, Term }
 import random
 
 // Each character of the input, and what a phrase may make of it.
@@ -21,6 +21,7 @@ pub data World {
   terms: List<(List<Char>, List<Char>)>,
   names: List<List<Char>>,
   decisions: List<Decision> = [],
+  style: QuotationStyle? = none,
 }
 
 pub fn World.random(edit rng: random.Rng) -> World {
@@ -92,6 +93,52 @@ pub fn World.deciding(self, edit rng: random.Rng, text: [Char]) -> World {
   world
 }
 
+// Each curly quotation mark, and its counterpart.
+pub const quotation_marks: List<(Char, Char)> = [('“', '「'), ('”', '」'), ('‘', '『'), ('’', '』')]
+
+// Returns these tables with a style, and a text for them. One quotation mark takes the place of
+// every a, so that names, phrases, terms and decisions hold it, and another that of every T. The
+// text gets more of them, among things that may make them another script's.
+pub fn World.quoting(self, edit rng: random.Rng, text: [Char]) -> (World, List<Char>) {
+  is_corner = rng.below(3) > 0
+  marks = quotation_marks.map(((curly, corner)) => if is_corner { curly } else { corner })
+  swaps = Map.of_pairs([('a', marks[rng.below(4)]), ('T', marks[rng.below(4)])])
+  world = World {
+    phrases: @phrases.map(row => Row {
+      ..row,
+      source: swapped(row.source, swaps),
+      target: swapped(row.target, swaps),
+    }),
+    terms: @terms.map(((source, target)) => (swapped(source, swaps), swapped(target, swaps))),
+    names: @names.map(name => swapped(name, swaps)),
+    decisions: @decisions.map(decision => {
+      passage = decision.passage
+      texts = [passage.before, passage.part, passage.after, decision.choice].map(
+        chars => Text.from_chars(swapped(chars, swaps))
+      )
+      Decision(texts[0], texts[1], texts[2], texts[3])
+    }),
+    style: if is_corner { :corner } else { :curly },
+  }
+
+  var quoted = swapped(text, swaps)
+  for _ in 0..rng.below(4) {
+    at = rng.below(quoted.size + 1)
+    quoted = quoted[..at] + random_dialogue(edit rng, rng.below(6)) + quoted[at..]
+  }
+
+  (world, quoted)
+}
+
+fn swapped(chars: [Char], swaps: Map<Char, Char>) -> List<Char> {
+  chars.map(char => swaps.get(char) else char)
+}
+
+pub fn random_dialogue(edit rng: random.Rng, size: Int) -> List<Char> {
+  chars = "““””‘‘’’’「」『』aaaaa   ,2。の好\n".char_list()
+  List.filled_by(size, _ => chars[rng.below(chars.size)])
+}
+
 pub fn random_text(edit rng: random.Rng, size: Int) -> List<Char> {
   List.filled_by(size, _ => alphabet[rng.below(alphabet.size)].0)
 }
@@ -126,5 +173,6 @@ pub fn World.converter(self) -> Converter {
     ),
     protected_names: @names.map(name => Text.from_chars(name)),
     decisions: @decisions,
+    quotation_style: @style,
   })
 }
