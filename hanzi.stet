@@ -13,6 +13,7 @@ import ./core/decisions { Decisions }
 import ./core/display
 import ./core/draft { Draft }
 import ./core/entries
+import ./core/foreign_quotes
 import ./core/lexicon { Lexicon }
 import ./core/quotation
 import ./core/reader
@@ -121,6 +122,9 @@ pub fn Converter.convert(self, text: Str) -> Conversion {
   spec matched = @decisions.matches(input)
   spec decided = settling.settle_characters(plain, matched)
   spec regional = @vocabulary.apply(decided, division, matched)  // With every guess still marked.
+  spec unstyled = settling.finish(plain, division, @vocabulary, matched)
+  spec is_foreign = foreign_quotes.in_text(input)
+  spec styled = quotation.styled_input(@quotation_style, @lexicon, input, is_foreign)
 
   claim never panics
   claim terminates
@@ -134,7 +138,22 @@ pub fn Converter.convert(self, text: Str) -> Conversion {
   claim settling.respells(matched, plain, decided)
 
   // The vocabulary replaces whole words and marks its guesses, and the marks move with the text.
-  claim @vocabulary.gives(decided, division, matched, regional) and output == regional.output.chars
+  claim @vocabulary.gives(decided, division, matched, regional)
+    and unstyled.chars == regional.output.chars
+
+  // The style changes each quotation mark that isn't a name's, another script's or in a term.
+  claim quotation.follows_style(@quotation_style, @lexicon, input, is_foreign, styled)
+    and foreign_quotes.are_plausible(input, is_foreign)
+    and output == vocabulary.written(
+      quotation.with_marks(decided.chars, input, styled, regional.found),
+      regional.found,
+      input.size,
+    )
+
+  // It changes nothing else, and has no say in what's marked or settled.
+  claim quotation.changes_only_marks(@quotation_style, unstyled.chars, output)
+  claim if @quotation_style is none { output == unstyled.chars and styled == input }
+  claim result.marks == unstyled.marks and result.settled == unstyled.settled
 
   // Each of those guesses is then either left as a mark or listed as settled.
   claim settling.sorts_out(matched, regional, result.marks, result.settled)
@@ -150,16 +169,22 @@ pub fn Converter.convert(self, text: Str) -> Conversion {
     if item.mark.is_on_term() or @vocabulary.terms.is_empty() { item.is_in(output) }
   }
 
-  // Whatever the tables say, names and other scripts come back whole and in order.
+  // Whatever the tables say, names and other scripts come back whole and in order, but for the
+  // quotation marks that the style changed.
   claim any places: List<Size> {
-    entries.carries(input, @lexicon.fixed(input), output, places)
+    entries.carries(
+      quotation.with_marks(input, input, styled, regional.found),
+      @lexicon.fixed(input),
+      output,
+      places,
+    )
   }
 
   // Without a vocabulary, decisions change only characters that were marked.
   claim if @vocabulary.terms.is_empty() {
     result.text.char_count() == text.char_count()
       and output.size == plain.chars.size
-      and every at, char in output {
+      and every at, char in unstyled.chars {
         char == plain.chars[at] or any mark in plain.marks { mark.source_at == at }
       }
   }
@@ -169,7 +194,7 @@ pub fn Converter.convert(self, text: Str) -> Conversion {
   }
 
   claim if @vocabulary.terms.is_empty() and @decisions.all.is_empty() {
-    output == plain.chars and result.marks == plain.marks
+    unstyled.chars == plain.chars and result.marks == plain.marks
   }
 
   source = text.char_list()
@@ -179,22 +204,34 @@ pub fn Converter.convert(self, text: Str) -> Conversion {
   converted = quotation.restyle(finished, @quotation_style, @lexicon, source)
   proof lexicon.names_are_words(@lexicon, source, best.chosen)
   proof settling.respelling_spares(matches, @lexicon, source, best, plain, decided)
-  proof vocabulary.spares_fixed(
-    @vocabulary,
-    decided,
-    best,
-    matches,
+  prove quotation.is_restyled(
+    @quotation_style, source, styled, decided.chars, regional.found, converted.chars,
+  )
+  proof quotation.does_no_harm(
+    @quotation_style, source, styled, decided.chars, regional.found, converted.chars,
+  )
+  proof quotation.spares_fixed(
+    @quotation_style,
+    source,
+    styled,
+    decided.chars,
+    regional.found,
+    converted.chars,
     @lexicon.fixed(source),
-    regional,
   )
   proof settling.is_never_both(matches, regional, converted.marks, converted.settled)
   proof settling.takes_own_choices(matches, regional.found, converted.settled)
   proof settling.text_has_choices(
     @vocabulary, plain, decided, best, matches, regional, converted.settled,
   )
+  proof quotation.guesses_are_han(@lexicon, source, best, plain)
+  proof quotation.keeps_choices(
+    @quotation_style, source, styled, @vocabulary, decided, best, matches, regional,
+    converted.settled, converted.chars,
+  )
   final_text = Text.from_chars(converted.chars)
   prove final_text.char_list() == converted.chars
-  prove if @vocabulary.terms.is_empty() { converted.chars == decided.chars }
+  prove if @vocabulary.terms.is_empty() { unstyled.chars == decided.chars }
   Conversion { text: final_text, marks: converted.marks, settled: converted.settled }
 }
 

@@ -3,16 +3,18 @@
 
 import ./core/division { Division, is_covered }
 import ./core/draft { Draft }
+import ./core/foreign_quotes
 import ./core/lexicon { Lexicon, listed_for }
 import ./core/overlaps { Overlaps }
 import ./core/proofs/deletion
 import ./core/proofs/same_terms {
-  are_among, are_settled_among, outputs_agree, rewrites_agree, sorted_out_alike,
+  are_among, are_settled_among, outputs_agree, restyled_alike, rewrites_agree, sorted_out_alike,
 }
 import ./core/proofs/twins { Setting }
+import ./core/quotation { changes_only_marks, styled_input }
 import ./core/redundancy
 import ./core/settling { settle_characters }
-import ./hanzi { Character, Conversion, Converter, Phrase, Tables }
+import ./hanzi { Character, Conversion, Converter, Phrase, Tables, Width }
 
 // Whatever `convert` returns can be shown.
 pub fn convert_and_show(converter: Converter, text: Str, open: Str, close: Str) -> Text {
@@ -99,6 +101,33 @@ proof fn lists_the_rows(characters: [Character], char: Char) {
   if characters.size > 0 { lists_the_rows(characters[..characters.size - 1], char) }
 }
 
+// Converts a text without the tables' quotation style, and then with it.
+pub fn convert_without_and_with_style(tables: Tables, text: Str) -> (Conversion, Conversion) {
+  claim changes_only_marks(
+    tables.quotation_style,
+    result.0.text.char_list(),
+    result.1.text.char_list(),
+  )
+  claim result.0.marks == result.1.marks and result.0.settled == result.1.settled
+
+  plain = Converter(Tables { ..tables, quotation_style: none })
+  styled = Converter(tables)
+  prove identical(plain.lexicon, styled.lexicon)
+    and identical(plain.vocabulary, styled.vocabulary)
+    and identical(plain.decisions, styled.decisions)
+  (plain.convert(text), styled.convert(text))
+}
+
+// The division into words and the worksheet are the same whatever the style.
+pub fn divide_and_ask_in_any_style(tables: Tables, text: Str, texts: [Text], width: Width) -> Bool {
+  claim result
+
+  plain = Converter(Tables { ..tables, quotation_style: none })
+  styled = Converter(tables)
+  plain.words(text) == styled.words(text)
+    and plain.worksheet(texts, width) == styled.worksheet(texts, width)
+}
+
 // Converts a text with the tables as they are, and again after deleting any of the phrases that
 // `redundant_phrases` lists: those whose indexes are in `unwanted`.
 pub fn convert_before_and_after(
@@ -152,7 +181,9 @@ pub fn convert_before_and_after(
   prove deletion.is_pruned(full.lexicon, pruned.lexicon, kept)
   prove every overlaps: Overlaps {
     if redundancy.justifies(overlaps, full.lexicon, full.vocabulary, full.decisions, listed) {
-      rewrites_agree(output, new_output) and rewrites_agree(new_output, output)
+      rewrites_agree(output, new_output)
+        and rewrites_agree(new_output, output)
+        and decided.chars == new_decided.chars
     }
   } by {
     change = deletion.Deletion {
@@ -167,6 +198,10 @@ pub fn convert_before_and_after(
     outputs_agree(change, plain, new_plain, matches, decided, new_decided, output, new_output)
   }
 
+  spec is_foreign = foreign_quotes.in_text(input)
+  spec styled = styled_input(tables.quotation_style, full.lexicon, input, is_foreign)
+  prove styled == styled_input(tables.quotation_style, pruned.lexicon, input, is_foreign)
+  proof restyled_alike(decided.chars, input, styled, output, new_output)
   proof sorted_out_alike(
     matches, output, before.marks, before.settled, new_output, after.marks, after.settled,
   )

@@ -5,11 +5,41 @@ import unicode
 import ./entries { is_foreign_letter, is_han }
 import ./reader { is_line_break }
 
+// Whether this is an apostrophe as in don’t, which neither opens nor closes a quotation.
+pub spec fn is_apostrophe(text: [Char], at: Int) -> Bool {
+  0 < at < text.size - 1
+    and text[at] is '‘' | '’'
+    and is_foreign_letter(text[at - 1])
+    and is_foreign_letter(text[at + 1])
+}
+
+// Whether each such apostrophe is found to be foreign, and nothing is in a text that has no letter
+// or digit of another script.
+pub spec fn are_plausible(text: [Char], is_foreign: [Bool]) -> Bool {
+  every at, found in is_foreign {
+    if found {
+      any char in text { is_foreign_letter(char) }
+    } else {
+      not is_apostrophe(text, at)
+    }
+  }
+}
+
 // Says of each quotation mark whether it's another script's. Each line is judged on its own, so
 // that a text may be converted a paragraph at a time.
 pub fn in_text(text: [Char]) -> List<Bool> {
+  claim never panics
+  claim terminates
+  claim result.size == text.size and are_plausible(text, result)
+
   var is_foreign = List<Bool>()
   while is_foreign.size < text.size {
+    invariant is_foreign.size <= text.size and are_plausible(text, is_foreign)
+    invariant is_foreign.size == 0
+      or is_foreign.size == text.size
+      or is_line_break(text[is_foreign.size - 1])
+    decreases text.size - is_foreign.size
+
     rest = text[is_foreign.size..]
     last = rest.find_where(is_line_break) else rest.size - 1
     is_foreign.append(in_line(rest[..last + 1]))
@@ -19,16 +49,28 @@ pub fn in_text(text: [Char]) -> List<Bool> {
 }
 
 fn in_line(line: [Char]) -> List<Bool> {
+  claim result.size == line.size and are_plausible(line, result)
+
   if is_foreign_line(line) { return List.filled(line.size, true) }
   var is_foreign = List.filled(line.size, false)
-  var open = Map<Char, Size>()  // For each closing mark that's awaited, where its pair began.
+  var open: [Size?; 2] = [none, none]  // Where a double quotation began, and a single one.
   for at, char in line {
+    invariant is_foreign.size == line.size and every each in open {
+      if each is some(start) { start < at }
+    }
+
+    invariant every done in 0..at { is_foreign[done] or not is_apostrophe(line, done) }
+    invariant if is_foreign.has(true) {
+      any each in line { is_foreign_letter(each) }
+    }
+
+    kind = if char is '“' | '”' { 0 } else { 1 }
     if is_inside_word(line, at) {
       is_foreign[at] = true
     } else if char is '“' | '‘' {
-      open[if char == '“' { '”' } else { '’' }] = at
+      open[kind] = at
     } else if char is '”' | '’' {
-      if open.swap_remove(char) is some(start) {
+      if open[kind].take() is some(start) {
         if is_foreign_pair(line, start, at + 1) { is_foreign[start..at + 1].fill(true) }
       } else if char == '’' and ends_in_word(line[..at]) {
         is_foreign[at] = true  // As in the boys’, or the ’90s.
@@ -42,11 +84,13 @@ fn in_line(line: [Char]) -> List<Bool> {
 // Japanese shares its full-width punctuation with Chinese, so beside kana that shows nothing.
 fn is_foreign_line(line: [Char]) -> Bool {
   not line.any(is_han)
-    and (line.any(is_kana) or (line.any(is_word_letter) and not line.any(is_full_width)))
+    and line.any(is_word_letter)
+    and (line.any(is_kana) or not line.any(is_full_width))
 }
 
-// Whether this is an apostrophe as in don’t, which neither opens nor closes a quotation.
 fn is_inside_word(line: [Char], at: Size) -> Bool {
+  claim result == is_apostrophe(line, at)
+
   0 < at < line.size - 1
     and line[at] is '‘' | '’'
     and is_foreign_letter(line[at - 1])
@@ -56,6 +100,8 @@ fn is_inside_word(line: [Char], at: Size) -> Bool {
 // Whether `line[start..end]` is a quotation within a foreign sentence. Chinese quotes foreign words
 // too, and may have others beside them, but it puts no space there.
 fn is_foreign_pair(line: [Char], start: Size, end: Size) -> Bool {
+  proved require start <= end <= line.size
+
   (before, after) = (line[..start], line[end..])
   is_in_sentence = (before.last() == ' ' and ends_in_word(before))
     or (after.first() == ' ' and starts_with_word(after))

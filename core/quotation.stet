@@ -1,9 +1,19 @@
 // Puts the quotation marks of a converted text in one style. This comes last, so that the tables
 // and the decisions see them as the input spells them.
 
+part proofs/quotation
+
+import ./decisions { Matches }
+import ./division { Division }
+import ./draft { Draft }
+import ./entries { carries, is_han }
 import ./foreign_quotes
 import ./lexicon { Lexicon }
-import ./settling { Outcome }
+import ./settling { Outcome, Settled }
+import ./vocabulary {
+  Replacement, Rewrite, Vocabulary, are_real, carries_fixed, is_mark_of, term_at, word_is_written,
+  written, written_as_is, written_as_word, written_grows,
+}
 
 // Taiwan's 「 」 and 『 』, or the mainland's “ ” and ‘ ’.
 pub type Style = corner | curly
@@ -20,27 +30,149 @@ pub table in_style(style: Style, char: Char) -> Char {
   _       | _    => char
 }
 
-// `outcome` is what the input became. Its replacements stay as the vocabulary spells them, and
-// protected names and the marks of other scripts stay as the input does.
-pub fn restyle(take outcome: Outcome, style: Style?, lexicon: Lexicon, input: [Char]) -> Outcome {
-  wanted = style else return outcome
+// This says again what the table does, so that one slip can't change both.
+pub spec fn is_counterpart(style: Style?, char: Char, other: Char) -> Bool {
+  (style == :corner and are_twins(char, other)) or (style == :curly and are_twins(other, char))
+}
+
+spec fn are_twins(curly: Char, corner: Char) -> Bool {
+  (curly == '“' and corner == '「')
+    or (curly == '”' and corner == '」')
+    or (curly == '‘' and corner == '『')
+    or (curly == '’' and corner == '』')
+}
+
+// Whether the texts differ only in quotation marks, each of which became its one counterpart.
+pub spec fn changes_only_marks(style: Style?, before: [Char], after: [Char]) -> Bool {
+  before.size == after.size
+    and every at, char in before { after[at] == char or is_counterpart(style, char, after[at]) }
+}
+
+// Whether the marks that changed are just those that aren't in a name or another script's.
+pub spec fn follows_style(
+  style: Style?,
+  lexicon: Lexicon,
+  input: [Char],
+  is_foreign: [Bool],
+  styled: [Char],
+) -> Bool {
+  changes_only_marks(style, input, styled) and every at, char in input {
+    if lexicon.is_in_name(input, at) or is_foreign.get(at) == true {
+      styled[at] == char
+    } else {
+      every other: Char {
+        if is_counterpart(style, char, other) { styled[at] == other }
+      }
+    }
+  }
+}
+
+// These characters, with each mark that `styled` changed in the input, unless a term replaces it.
+pub spec fn with_marks(
+  chars: [Char],
+  input: [Char],
+  styled: [Char],
+  found: [Replacement],
+) -> [Char] {
+  claim result.size == chars.size
+  claim every at, char in chars {
+    result[at]
+      == if term_at(found, at) is none and styled.get(at) is some(mark) and input.get(at) != mark {
+        mark
+      } else {
+        char
+      }
+  }
+
+  range_list(0, chars.size)
+    .map(
+      at => if term_at(found, at) is none
+          and styled.get(at) is some(mark)
+          and input.get(at) != mark {
+        mark
+      } else {
+        chars.get(at) else ' '
+      }
+    )
+}
+
+// The input with its quotation marks in the style, apart from those of names and other scripts.
+pub spec fn styled_input(
+  style: Style?,
+  lexicon: Lexicon,
+  input: [Char],
+  is_foreign: [Bool],
+) -> [Char] {
+  claim follows_style(style, lexicon, input, is_foreign, result)
+
+  wanted = style else return input
+  range_list(0, input.size).map(at => {
+    char = input.get(at) else ' '
+    if lexicon.is_in_name(input, at) or is_foreign.get(at) == true {
+      char
+    } else {
+      in_style(wanted, char)
+    }
+  })
+}
+
+fn style_input(style: Style, lexicon: Lexicon, input: [Char]) -> List<Char> {
+  claim result == styled_input(style, lexicon, input, foreign_quotes.in_text(input))
+
   is_protected = lexicon.protection(input)
   is_foreign = foreign_quotes.in_text(input)
-  is_kept = List.filled_by(input.size, at => is_protected[at] or is_foreign[at])
+  List.filled_by(input.size, at => {
+    if is_protected[at] or is_foreign[at] { input[at] } else { in_style(style, input[at]) }
+  })
+}
+
+// `outcome` is what the input became, whose replacements stay as the vocabulary spells them.
+pub fn restyle(take outcome: Outcome, style: Style?, lexicon: Lexicon, input: [Char]) -> Outcome {
+  spec found = (old outcome).found
+  spec decided = (old outcome).decided
+  spec is_foreign = foreign_quotes.in_text(input)
+  spec restyled = with_marks(decided, input, styled_input(style, lexicon, input, is_foreign), found)
+
+  proved require outcome.comes_from_text(input.size)
+  claim never panics
+  claim result.chars == written(restyled, found, input.size)
+  claim result.marks == (old outcome).marks and result.settled == (old outcome).settled
+
+  prove if style is none { restyled == decided }
+  wanted = style else return outcome
+  styled = style_input(wanted, lexicon, input)
+  proof stays_real(decided, input, styled, found)
   var done: Size = 0, place: Size = 0
-  for term in outcome.found {
-    restyle_from(edit outcome.chars, place, wanted, is_kept[done..term.start])
+  for index, term in outcome.found {
+    invariant done == if index == 0 { 0 } else { found[index - 1].end }
+    invariant is_written_to(outcome.chars, decided, restyled, found, done, place)
+
+    spec before = outcome.chars
+    proof has_room(decided, found, done, term.start)
+    copy_marks(edit outcome.chars, place, input[done..term.start], styled[done..term.start])
+    proof passes_gap(before, outcome.chars, decided, input, styled, found, done, term.start, place)
+    proof passes_term(outcome.chars, decided, restyled, found, term, place + term.start - done)
     place += term.start - done + term.word.size
     done = term.end
   }
 
-  restyle_from(edit outcome.chars, place, wanted, is_kept[done..])
+  spec before_last = outcome.chars
+  proof has_room(decided, found, done, input.size)
+  copy_marks(edit outcome.chars, place, input[done..], styled[done..])
+  proof passes_gap(
+    before_last, outcome.chars, decided, input, styled, found, done, input.size, place,
+  )
   outcome
 }
 
-// Restyles a character from `place` on for each item of `is_kept`, unless that's true.
-fn restyle_from(edit output: List<Char>, place: Size, style: Style, is_kept: [Bool]) {
-  for at, stays in is_kept {
-    if not stays { output[place + at] = in_style(style, output[place + at]) }
+// Copies the marks that changed in a part of the input, which the output has from `place` on.
+fn copy_marks(edit output: List<Char>, place: Size, input: [Char], styled: [Char]) {
+  proved require input.size == styled.size and place + input.size <= output.size
+  claim has_copied(old output, output, place, input, styled, input.size)
+
+  for at, char in styled {
+    invariant has_copied(old output, output, place, input, styled, at)
+
+    if char != input[at] { output[place + at] = char }
   }
 }

@@ -223,10 +223,11 @@ fn is_same_without(
   pruned = lexicon.divide_without(text, deleted)
   draft = Draft(lexicon, text, full)
   matches = decisions.matches(text)
-  draft == Draft(lexicon, text, pruned)
-    and restyle(settling.finish(draft, full, vocabulary, matches), style, lexicon, text).looks_like(
-      restyle(settling.finish(draft, pruned, vocabulary, matches), style, lexicon, text)
-    )
+  if draft != Draft(lexicon, text, pruned) { return false }
+
+  one = settling.finish(draft, full, vocabulary, matches)
+  other = settling.finish(draft, pruned, vocabulary, matches)
+  restyle(one, style, lexicon, text).looks_like(restyle(other, style, lexicon, text))
 }
 
 // Returns the pairs of an input character and a form that a decision gives it and a term holds.

@@ -8,7 +8,10 @@ import ./display
 import ./division { Division, is_tiling }
 import ./draft { Draft, Mark, spares }
 import ./lexicon { Lexicon }
-import ./vocabulary { Replacement, Rewrite, Vocabulary, are_apart, is_mark_of, word_is_written }
+import ./vocabulary {
+  Replacement, Rewrite, Vocabulary, are_apart, are_real, is_mark_of, word_is_written,
+  words_are_safe, written,
+}
 
 // A guess that decisions have settled.
 pub data Settled {
@@ -42,6 +45,12 @@ pub data Outcome {
   marks: List<Mark>,
   settled: List<Settled>,
   found: List<Replacement>,
+  decided: ProofOnly<List<Char>>,  // The text before those were.
+}
+
+// Whether its text is one of this size, with the terms replaced.
+pub spec fn Outcome.comes_from_text(self, size: Int) -> Bool {
+  @decided.size == size and are_real(@decided, @found) and @chars == written(@decided, @found, size)
 }
 
 // Whether a caller would see no difference, as when only one of them replaced a term with itself.
@@ -115,7 +124,8 @@ pub fn finish(
 ) -> Outcome {
   proved require is_tiling(division.chosen, draft.chars.size) and draft.has_marks_in_place()
   proved require every word in division.contenders { word.start < word.end <= draft.chars.size }
-  spec rewrite = vocabulary.apply(settle_characters(old draft, matches), division, matches)
+  spec decided = settle_characters(old draft, matches)
+  spec rewrite = vocabulary.apply(decided, division, matches)
 
   claim never panics
   claim result.chars == rewrite.output.chars
@@ -124,11 +134,18 @@ pub fn finish(
   claim display.are_in_order(result.settled.map(item => item.mark), result.chars.size)
   claim if matches.table.all.is_empty() { result.marks == rewrite.output.marks }
   claim are_traced(result.marks, result.found, (old draft).chars.size)
+  claim respells(matches, old draft, decided) and decided.has_marks_in_place()
+  claim vocabulary.gives(decided, division, matches, rewrite)
+  claim result.found == rewrite.found and result.decided == decided.chars
+  claim result.comes_from_text((old draft).chars.size)
 
   spec size = draft.chars.size
-  guessed = vocabulary.apply(settle_characters(draft, matches), division, matches)
+  respelled = settle_characters(draft, matches)
+  spec before_terms = respelled.chars
+  guessed = vocabulary.apply(respelled, division, matches)
   prove are_traced(guessed.output.marks, guessed.found, size)
-  sort_out(guessed, matches)
+  proof words_are_safe(vocabulary, before_terms, division, matches, guessed.found)
+  sort_out(guessed, matches, proof_only(before_terms))
 }
 
 pub fn settle_characters(take draft: Draft, matches: Matches) -> Draft {
@@ -153,13 +170,14 @@ pub fn settle_characters(take draft: Draft, matches: Matches) -> Draft {
   draft
 }
 
-fn sort_out(take rewrite: Rewrite, matches: Matches) -> Outcome {
+fn sort_out(take rewrite: Rewrite, matches: Matches, decided: ProofOnly<List<Char>>) -> Outcome {
   spec guesses = (old rewrite).output.marks
 
   proved require display.are_in_order(rewrite.output.marks, rewrite.output.chars.size)
   proved require every mark in rewrite.output.marks { is_traced(mark, rewrite.found) }
   claim never panics
   claim result.chars == (old rewrite).output.chars and result.found == (old rewrite).found
+  claim result.decided == decided
   claim sorts_out(matches, old rewrite, result.marks, result.settled)
   claim display.are_in_order(result.marks, result.chars.size)
   claim display.are_in_order(result.settled.map(item => item.mark), result.chars.size)
@@ -168,7 +186,7 @@ fn sort_out(take rewrite: Rewrite, matches: Matches) -> Outcome {
   Rewrite { output, found } = take rewrite
   Draft { chars, marks: all_marks } = take output
   if matches.table.all.is_empty() {
-    return Outcome { chars, marks: all_marks, settled: [], found }
+    return Outcome { chars, marks: all_marks, settled: [], found, decided }
   }
 
   var marks = List<Mark>(), settled = List<Settled>()
@@ -197,7 +215,7 @@ fn sort_out(take rewrite: Rewrite, matches: Matches) -> Outcome {
     }
   }
 
-  Outcome { chars, marks, settled, found }
+  Outcome { chars, marks, settled, found, decided }
 }
 
 // A mark doesn't say where its term ends in the input, so that's looked up among the replacements.

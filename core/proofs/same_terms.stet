@@ -5,6 +5,7 @@ import ../decisions { Matches, settled_alike, settles_once }
 import ../division { Division, Word }
 import ../draft { Draft, Mark }
 import ../lexicon { names_are_words }
+import ../quotation { with_marks }
 import ../reasons { lets_terms_in }
 import ../settling { Settled, doubt_about, is_verdict, respells, sorts_out }
 import ../trie { Occurrence, occurs_at, runs_into }
@@ -397,6 +398,31 @@ proof fn written_alike(chars: [Char], one: [Replacement], other: [Replacement], 
   }
 }
 
+// The same terms keep the same quotation marks from a style.
+pub proof fn restyled_alike(
+  chars: [Char],
+  input: [Char],
+  styled: [Char],
+  one: Rewrite,
+  other: Rewrite,
+) {
+  restyled = with_marks(chars, input, styled, one.found)
+
+  require rewrites_agree(one, other)
+
+  claim written(restyled, one.found, input.size)
+    == written(with_marks(chars, input, styled, other.found), other.found, input.size)
+
+  prove every at in 0..chars.size {
+    restyled[at] == with_marks(chars, input, styled, other.found)[at]
+  } by {
+    same_term_at(one.found, other.found, at)
+  }
+
+  prove restyled == with_marks(chars, input, styled, other.found)
+  written_alike(restyled, one.found, other.found, input.size)
+}
+
 // Whether each of these marks is among the others: in the same place, with the same guess and the
 // same choices.
 pub spec fn are_among(marks: [Mark], others: [Mark]) -> Bool {
@@ -561,6 +587,7 @@ pub proof fn outputs_agree(
     vocabulary.gives(new_decided, new_best, matches, other)
 
   claim rewrites_agree(one, other) and rewrites_agree(other, one)
+  claim decided.chars == new_decided.chars
 
   decided_drafts_agree(deletion, before, after, matches, decided, new_decided)
   chars = decided.chars

@@ -9,7 +9,7 @@ spec fn Replacement.is_real(self, chars: [Char]) -> Bool {
     and keeps_other_scripts(chars[@start..@end], @word, places_in(chars[@start..@end], @word))
 }
 
-spec fn are_real(chars: [Char], found: [Replacement]) -> Bool {
+pub spec fn are_real(chars: [Char], found: [Replacement]) -> Bool {
   are_apart(found) and every term in found { term.is_real(chars) }
 }
 
@@ -17,7 +17,7 @@ spec fn Replacement.is_clear(self, chars: [Char], before: Char?) -> Bool {
   not are_joined(before, @word.first()) and not are_joined(@word.last(), chars.get(@end))
 }
 
-proof fn words_are_safe(
+pub proof fn words_are_safe(
   vocabulary: Vocabulary,
   chars: [Char],
   division: Division,
@@ -100,7 +100,7 @@ spec fn has_rewritten(draft: Draft, found: [Replacement], output: Draft, done: I
     and every mark in output.marks { mark.source_at < done }
 }
 
-proof fn written_as_is(chars: [Char], found: [Replacement], from: Int, to: Int) {
+pub proof fn written_as_is(chars: [Char], found: [Replacement], from: Int, to: Int) {
   require 0 <= from <= to <= chars.size,
     every term in found { term.end <= from or to <= term.start }
   decreases to
@@ -112,7 +112,7 @@ proof fn written_as_is(chars: [Char], found: [Replacement], from: Int, to: Int) 
   if from < to { written_as_is(chars, found, from, to - 1) }
 }
 
-proof fn written_as_word(chars: [Char], found: [Replacement], term: Replacement, to: Int) {
+pub proof fn written_as_word(chars: [Char], found: [Replacement], term: Replacement, to: Int) {
   require are_real(chars, found), found.has(term), term.start < to <= term.end
   decreases to
   claim written(chars, found, to) == written(chars, found, term.start) + term.word
@@ -120,7 +120,7 @@ proof fn written_as_word(chars: [Char], found: [Replacement], term: Replacement,
   if term.start + 1 < to { written_as_word(chars, found, term, to - 1) }
 }
 
-proof fn written_grows(chars: [Char], found: [Replacement], from: Int, to: Int) {
+pub proof fn written_grows(chars: [Char], found: [Replacement], from: Int, to: Int) {
   require 0 <= from <= to <= chars.size
   decreases to
   claim written(chars, found, from).is_prefix_of(written(chars, found, to))
@@ -258,36 +258,24 @@ proof fn carried_to(input: [Char], is_fixed: [Bool], output: [Char], chosen: [In
   claim any places: List<Size> { carries(input, is_fixed, output, places) }
 }
 
-// A vocabulary carries over the characters of other scripts, and those of protected words.
-pub proof fn spares_fixed(
-  vocabulary: Vocabulary,
-  draft: Draft,
-  division: Division,
-  matches: Matches,
-  is_fixed: [Bool],
-  rewrite: Rewrite,
-) {
-  found = rewrite.found
-  chars = rewrite.output.chars
+// Replacing terms carries over the characters of other scripts, and those that are outside them.
+pub proof fn carries_fixed(chars: [Char], found: [Replacement], is_fixed: [Bool]) {
+  output = written(chars, found, chars.size)
 
-  require vocabulary.gives(draft, division, matches, rewrite)
-  require is_fixed.size == draft.chars.size <= 1 << 48
-  require every at, char in draft.chars {
-    if is_fixed[at] and is_han(char) {
-      any word in division.chosen { word.start == at and word.kind is :protected }
-    }
+  require are_real(chars, found), is_fixed.size == chars.size <= 1 << 48, output.size <= 1 << 48
+  require every at, char in chars {
+    if is_fixed[at] and is_han(char) { term_at(found, at) is none }
   }
 
-  claim any places: List<Size> { carries(draft.chars, is_fixed, chars, places) }
+  claim any places: List<Size> { carries(chars, is_fixed, output, places) }
 
-  words_are_safe(vocabulary, draft.chars, division, matches, found)
   chosen = range_list(0, is_fixed.size)
-    .map(at => if is_fixed.get(at) == true { place_of(draft.chars, found, at) } else { 0 })
+    .map(at => if is_fixed.get(at) == true { place_of(chars, found, at) } else { 0 })
 
-  prove every at, char in draft.chars {
-    if is_fixed[at] { chars.get(chosen[at]) == char }
+  prove every at, char in chars {
+    if is_fixed[at] { output.get(chosen[at]) == char }
   } by {
-    stays_in_unit(draft.chars, found, at)
+    stays_in_unit(chars, found, at)
   }
 
   prove every at in 0..is_fixed.size {
@@ -297,8 +285,8 @@ pub proof fn spares_fixed(
       }
     }
   } by {
-    stay_in_order(draft.chars, found, earlier, at)
+    stay_in_order(chars, found, earlier, at)
   }
 
-  carried_to(draft.chars, is_fixed, chars, chosen)
+  carried_to(chars, is_fixed, output, chosen)
 }
