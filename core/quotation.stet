@@ -138,7 +138,6 @@ pub fn restyle(take outcome: Outcome, style: Style?, lexicon: Lexicon, input: [C
   claim result.chars == written(restyled, found, input.size)
   claim result.marks == (old outcome).marks and result.settled == (old outcome).settled
 
-  prove if style is none { restyled == decided }
   wanted = style else return outcome
   styled = style_input(wanted, lexicon, input)
   proof stays_real(decided, input, styled, found)
@@ -171,8 +170,6 @@ fn copy_marks(edit output: List<Char>, place: Size, input: [Char], styled: [Char
   claim has_copied(old output, output, place, input, styled, input.size)
 
   for at, char in styled {
-    invariant has_copied(old output, output, place, input, styled, at)
-
     if char != input[at] { output[place + at] = char }
   }
 }

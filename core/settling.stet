@@ -196,6 +196,7 @@ fn sort_out(take rewrite: Rewrite, matches: Matches, decided: ProofOnly<List<Cha
       marks.has(guess) or any item in settled { item.mark == guess }
     }
 
+    // Those that are still marks are the open ones.
     invariant every each in marks {
       guesses[..index].has(each) and matches.leaves_open(doubt_about(each, found))
     }
@@ -203,8 +204,6 @@ fn sort_out(take rewrite: Rewrite, matches: Matches, decided: ProofOnly<List<Cha
     invariant every item in settled {
       guesses[..index].has(item.mark) and is_verdict(matches, found, item)
     }
-
-    invariant display.are_in_order(marks, chars.size)
 
     doubt = doubt_of(mark, found)
     if matches.choice(doubt) is some(choice) {

@@ -57,7 +57,6 @@ proof fn has_room(chars: [Char], found: [Replacement], from: Int, to: Int) {
   claim written(chars, found, from).size + to - from <= written(chars, found, chars.size).size
 
   written_as_is(chars, found, from, to)
-  written_grows(chars, found, to, chars.size)
 }
 
 proof fn passes_gap(
@@ -83,7 +82,6 @@ proof fn passes_gap(
   written_as_is(chars, found, from, to)
   written_as_is(restyled, found, from, to)
   written_grows(chars, found, to, chars.size)
-  prove before[place..place + to - from] == chars[from..to]
   prove after[place..place + to - from] == restyled[from..to]
 }
 
@@ -100,7 +98,6 @@ proof fn passes_term(
   claim is_written_to(output, chars, restyled, found, term.end, place + term.word.size)
 
   written_as_word(chars, found, term, term.end)
-  written_as_word(restyled, found, term, term.end)
   written_grows(chars, found, term.end, chars.size)
 }
 
@@ -193,7 +190,6 @@ proof fn spares_terms(
   }
 
   written_differs_in_marks(style, chars, restyled, found, term.start)
-  written_differs_in_marks(style, chars, restyled, found, term.end)
   written_as_word(restyled, found, term, term.end)
   written_grows(restyled, found, term.end, chars.size)
 }
@@ -277,7 +273,4 @@ pub proof fn spares_fixed(
   restyled = with_marks(chars, input, styled, found)
   stays_real(chars, input, styled, found)
   carries_fixed(restyled, found, is_fixed)
-  prove every at, char in with_marks(input, input, styled, found) {
-    if is_fixed[at] { restyled[at] == char }
-  }
 }

@@ -415,11 +415,8 @@ pub proof fn restyled_alike(
 
   prove every at in 0..chars.size {
     restyled[at] == with_marks(chars, input, styled, other.found)[at]
-  } by {
-    same_term_at(one.found, other.found, at)
   }
 
-  prove restyled == with_marks(chars, input, styled, other.found)
   written_alike(restyled, one.found, other.found, input.size)
 }
 
