@@ -69,6 +69,8 @@
     full-width punctuation such as 。, ！ and 「, unless the line has kana and no Han.
   - It's a ‘ or a ’ right between two letters or digits of another script, as in don’t.
   - It's a ’ that closes nothing and follows a word of another script, as in the boys’ or the ’90s.
+  - It's a ’ right after a letter of another script, before a space and another such word, as in
+    ‘我读了boys’ books’. If the open quotation holds something Chinese, that ’ doesn't close it.
   - It's in a curly pair that holds nothing Chinese, and has a space and then a word of another script
     just outside either end, as in He said ‘no’.
 - There a word needs a letter, and any ASCII spaces, digits or punctuation on the way to it are skipped.

@@ -54,6 +54,7 @@ fn in_line(line: [Char]) -> List<Bool> {
   if is_foreign_line(line) { return List.filled(line.size, true) }
   var is_foreign = List.filled(line.size, false)
   var open: [Size?; 2] = [none, none]  // Where a double quotation began, and a single one.
+  var last_chinese = -1
   for at, char in line {
     invariant is_foreign.size == line.size and every each in open {
       if each is some(start) { start < at }
@@ -65,13 +66,22 @@ fn in_line(line: [Char]) -> List<Bool> {
     }
 
     kind = if char is '“' | '”' { 0 } else { 1 }
+    if is_han(char) or is_full_width(char) { last_chinese = at }
     if is_inside_word(line, at) {
       is_foreign[at] = true
     } else if char is '“' | '‘' {
       open[kind] = at
     } else if char is '”' | '’' {
-      if open[kind].take() is some(start) {
-        if is_foreign_pair(line, start, at + 1) { is_foreign[start..at + 1].fill(true) }
+      if open[kind] is some(start) {
+        if start < last_chinese and is_between_words(line, at) {
+          is_foreign[at] = true  // As in ‘我读了boys’ books’, which is still open.
+          continue
+        }
+
+        open[kind] = none
+        if last_chinese < start and is_in_sentence(line, start, at + 1) {
+          is_foreign[start..at + 1].fill(true)
+        }
       } else if char == '’' and ends_in_word(line[..at]) {
         is_foreign[at] = true  // As in the boys’, or the ’90s.
       }
@@ -97,23 +107,33 @@ fn is_inside_word(line: [Char], at: Size) -> Bool {
     and is_foreign_letter(line[at + 1])
 }
 
-// Whether `line[start..end]` is a quotation within a foreign sentence. Chinese quotes foreign words
-// too, and may have others beside them, but it puts no space there.
-fn is_foreign_pair(line: [Char], start: Size, end: Size) -> Bool {
+// Whether this is a ’ that ends one foreign word, before a space and another.
+fn is_between_words(line: [Char], at: Size) -> Bool {
+  proved require at < line.size
+
+  line[at] == '’'
+    and line.get(at - 1) is some(last)
+    and is_word_letter(last)
+    and goes_on(line[at + 1..])
+}
+
+// Whether `line[start..end]` is within a foreign sentence. Chinese quotes foreign words too, and
+// may have others beside them, but it puts no space there.
+fn is_in_sentence(line: [Char], start: Size, end: Size) -> Bool {
   proved require start <= end <= line.size
 
-  (before, after) = (line[..start], line[end..])
-  is_in_sentence = (before.last() == ' ' and ends_in_word(before))
-    or (after.first() == ' ' and starts_with_word(after))
-  is_in_sentence and not line[start..end].any(char => is_han(char) or is_full_width(char))
+  (line.get(start - 1) == ' ' and ends_in_word(line[..start])) or goes_on(line[end..])
 }
 
 fn ends_in_word(chars: [Char]) -> Bool {
   chars.last_where(char => not is_neutral(char)) is some(last) and is_word_letter(last)
 }
 
-fn starts_with_word(chars: [Char]) -> Bool {
-  chars.first_where(char => not is_neutral(char)) is some(first) and is_word_letter(first)
+// Whether these begin with a space, and then a foreign word.
+fn goes_on(chars: [Char]) -> Bool {
+  chars.first() == ' '
+    and chars.first_where(char => not is_neutral(char)) is some(first)
+    and is_word_letter(first)
 }
 
 // ASCII's spaces, digits and punctuation, which text in any script may have.

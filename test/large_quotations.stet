@@ -31,6 +31,7 @@ fn main() -> u8 {
     "“小李”說：「『記憶體』幹了“三通”，I don’t say ‘no’。」\n",
   )
     and restyles(converter, "“", "「")
+    and restyles(converter, "‘好{"a’ ".repeat(300_000)}a", "『好{"a’ ".repeat(300_000)}a")
     and restyles(converter, " ’", " 』")
     and restyles(converter, "a “‘", "a 「『")
     and restyles(converter, "a “‘b’” ", "a “‘b’” ")

@@ -316,7 +316,23 @@ test "the worksheet is that of the model" (seed: u64) {
 }
 
 fn is_apostrophe(line: [Char], at: Int) -> Bool {
+  is_inside_word(line, at) or is_possessive(line, at)
+}
+
+fn is_inside_word(line: [Char], at: Int) -> Bool {
   line[at] is '‘' | '’' and would_join(line[..at], line[at + 1..])
+}
+
+fn holds_chinese(chars: [Char]) -> Bool { chars.any(char => not "“”‘’a ,2の".contains("{char}")) }
+
+fn is_possessive(line: [Char], at: Int) -> Bool {
+  var start = at
+  while start > 0 and (line[start] != '‘' or is_inside_word(line, start)) { start -= 1 }
+  line[at] == '’'
+    and line.get(at - 1) is some('a' | 'の')
+    and line.get(at + 1) == ' '
+    and leads_to_word(line, at + 1, 1)
+    and holds_chinese(line[start..at])
 }
 
 // Where the mark is that this one closes, if it closes any.
@@ -341,7 +357,7 @@ fn leads_to_word(line: [Char], from: Int, step: Int) -> Bool {
 fn is_in_foreign_pair(line: [Char], at: Int) -> Bool {
   for last in at..line.size {
     first = opening(line, last) else continue
-    if first > at or line[first..last].any(char => not "“”‘’a ,2の".contains("{char}")) { continue }
+    if first > at or holds_chinese(line[first..last]) { continue }
     if line.get(first - 1) == ' ' and leads_to_word(line, first - 1, -1) { return true }
     if line.get(last + 1) == ' ' and leads_to_word(line, last + 1, 1) { return true }
   }

@@ -91,6 +91,7 @@ test "an apostrophe stays, even inside a quotation" {
   expect shown("说“cafe\u{301}’s 1990’s”") == "說「cafe\u{301}’s 1990’s」"
   expect shown("说“the boys’ books”，“the ’90s”，“Inc.’s”")
     == "說「the boys’ books」，「the ’90s」，「Inc.’s」"
+  expect shown("‘说boys’ books’，‘说OK’ 好") == "『說boys’ books』，『說OK』 好"
   expect shown("‘好’，James’的书") == "『好』，James’的书"
 }
 
