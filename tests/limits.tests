@@ -27,3 +27,11 @@ test "a target that holds a space has to be made in code" {
 test "a term may not move another script away from its end" {
   expect Term("K歌", "唱K") fails BadEntry { reason: :changes_other_script, .. }
 }
+
+test "whose a quotation mark is can only be judged from its line" {
+  converter = Converter(Tables { quotation_style: :corner })
+  expect converter.convert("“OK!”\n“OK！”").text == "“OK!”\n「OK！」"
+  expect converter.convert("‘我读了James’的书’").text == "『我读了James』的书』"
+  named = Converter(Tables { quotation_style: :corner, protected_names: ["James’"] })
+  expect named.convert("‘我读了James’的书’").text == "『我读了James’的书』"
+}
