@@ -71,3 +71,84 @@ corner unless it says otherwise.
 - **Joined files of decisions.** If the second file begins with a byte order mark, that becomes part of
   its first decision's context, which then doesn't fit. It's listed as unused, where the other three
   tables refuse the line.
+
+## 2027-01-09, a second review, of commit 0c8b7a7
+The code is the same as above, so those three bugs are still there, and aren't repeated here.
+
+### What was tried
+- Adding the package to a new project. There `stet prove deps` and `stet release` pass, and every call
+  below was made from that project.
+- 20,000 random sets of tables against a new model that shares no code with the package, with rare Han
+  characters, accents and digits. Every text, word, mark, settled item and worksheet agreed, in order.
+  Each boundary phrase converted the same without its entry, with every subset of the redundant
+  phrases deleted.
+- Real tables, made from ICU's, in both directions, on 1.4 million characters of translated software
+  messages. One round of answers settled every mark, and left no decision unused. Deleting the
+  redundant phrases changed nothing.
+- Every Unicode character as a question's context. Each answer was written, read back and applied.
+- Thousands of copies of one name, phrase, term, character or decision, and very wide worksheets. No
+  call took over 3 s. The most memory was 2.3 GB, for a name listed 10,000 times and used as often.
+- About 140 more lines that mix scripts, some with a protected name that holds an apostrophe.
+
+Again, only the corner style gave wrong answers.
+
+### Bugs
+Each has `quotation_style: :corner`, and empty tables unless it gives a name. None is marked.
+
+**4. In a single Chinese quotation, ’s after a full stop or a sign becomes 』s.** It's an English
+apostrophe, so it never changes (NOTES.md, rule 3). Outside such a quotation it's kept. If the
+quotation ends in English, its real closing mark is then left.
+
+| Input | Right | It gave |
+|-|-|-|
+| 他说：“‘这是Apple Inc.’s新产品’。” | 他说：「『这是Apple Inc.’s新产品』。」 | 他说：「『这是Apple Inc.』s新产品』。」 |
+| 他说：“‘这是the U.S.’s policy’。” | 他说：「『这是the U.S.’s policy』。」 | 他说：「『这是the U.S.』s policy’。」 |
+| 他说：“‘我用C++’s STL’。” | 他说：「『我用C++’s STL』。」 | 他说：「『我用C++』s STL’。」 |
+
+**5. A ‘ that begins a word of a foreign name becomes 『.** Romanized Arabic is spelled so, and Chinese
+books give it in brackets after a name. Text in other scripts never changes (SPEC.md). The first row's
+‘ is between two Latin words, and nothing closes it.
+
+| Input | Right | It gave |
+|-|-|-|
+| 伊本·阿拉比（Ibn ‘Arabi）是哲学家。 | The same | 伊本·阿拉比（Ibn 『Arabi）是哲学家。 |
+| 阿里（‘Ali）是第四任哈里发。 | The same | 阿里（『Ali）是第四任哈里发。 |
+
+**6. A foreign quotation is changed if it holds another with the same marks.** Each of these is a curly
+pair that holds nothing Chinese and follows a foreign word and a space, which NOTES.md says is left.
+With "rock and roll", the first row is right.
+
+| Input | Right | It gave |
+|-|-|-|
+| 他说：“He said ‘rock ‘n’ roll is good’.” | 他说：「He said ‘rock ‘n’ roll is good’.」 | 他说：「He said 『rock ‘n’ roll is good’.」 |
+| 他说：“She said ‘it was “a ‘big’ deal” to me’.” | 他说：「She said ‘it was “a ‘big’ deal” to me’.」 | 他说：「She said 『it was “a ‘big’ deal” to me’.」 |
+
+**7. Protecting a name with an apostrophe, as README.md advises, keeps the name but spoils another mark.**
+A Chinese closing mark is left, or an English apostrophe is changed. Each line is right if the name has
+no apostrophe. So protecting the name isn't a safe way around bugs 4 and 5.
+
+| Name | Input | Right | It gave |
+|-|-|-|-|
+| James’ | ‘我读了James’的blog’ | 『我读了James’的blog』 | 『我读了James’的blog’ |
+| Apple Inc.’s | 他说：“‘这是Apple Inc.’s iPhone’。” | 他说：「『这是Apple Inc.’s iPhone』。」 | 他说：「『这是Apple Inc.’s iPhone’。」 |
+| ‘Ali | 阿里（‘Ali）说：“It is the boys’.” | 阿里（‘Ali）说：「It is the boys’.」 | 阿里（‘Ali）说：「It is the boys』.」 |
+
+Whoever fixes bugs 1 and 2 should also try these. Chinese shortens years as English does, and
+中国’99昆明世博会 gives 中国』99昆明世博会. With a no-break space after "said", 他说：“He said ‘no’.” gives
+他说：「He said 『no』.」.
+
+### For the owner to decide
+These follow the rules as they're written. The style is corner.
+- **Should a doubtful quotation mark be reported?** All seven bugs, and the next three items, come from
+  guessing whose a mark is. Mending each rule will leave other cases, and editors are shown none of them.
+- **A quotation that runs over a line's end may be half changed,** as in verse or wrapped text. The lines
+  他说：“请打开 and README.md” give 「 and keep ”. The lines He said, “It was in and 1984.” keep “ and give 」.
+- **Chinese marks that are left.** Markup counts as foreign words, so the line `<p>“……”</p>` stays,
+  though “……” is changed. So does the first pair in 他说：“Hello.” Tom回答：“你好。”. And
+  他说：“这叫‘卡拉OK’ KTV里都有。” gives 他说：「这叫『卡拉OK’ KTV里都有。」.
+- **Primes.** DNA从5’端向3’端合成 gives DNA从5』端向3』端合成, and 导数是f’’(x) gives 导数是f’』(x).
+- **Chinese punctuation in a vocabulary goes into the text, unmarked.** `程序 程式、程序` makes 程式、程序 of
+  every 程序, and `內存 ＃待定`, with a full-width ＃, makes ＃待定 of every 內存. Should those lines be refused?
+- **A question that no answer settles.** With `头发[干]了 乾` and `头发[干]了 幹`, the worksheet at width 1
+  asks 发[干]了. Its answer is outranked by those two, so it's asked again in every round. All three are
+  listed as unused, but nothing says which disagree.
