@@ -19,6 +19,9 @@ pub data Question {
   is_on_term: Bool,
   choices: List<Text>,  // In the order that the first of the marks has them.
   places: List<Place>,  // In order.
+  // How many more guesses in the texts have this passage, so that an answer may fit them too. They
+  // may be marked or settled, of either kind and with any choices.
+  other_guesses: Int = 0,
 }
 
 // `index` is the decision's position in the table, from 0.

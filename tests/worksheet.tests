@@ -10,6 +10,11 @@ fn outline(sheet: Worksheet) -> Text {
   sheet.questions.map(question => "{question.passage}×{question.places.size}").join(" ")
 }
 
+// The same, and after a + the number of other guesses that have the passage.
+fn counts(sheet: Worksheet) -> Text {
+  sheet.questions.map(each => "{each.passage}×{each.places.size}+{each.other_guesses}").join(" ")
+}
+
 fn place(text_index: Size, source_at: Size) -> Place { Place { text_index, source_at } }
 
 test "marks share a question if they're alike within the width, and the commonest come first" {
@@ -58,6 +63,31 @@ test "marks of different kinds, or with different choices, don't share a questio
 test "the same choices in another order share a question, in the order of its first mark" {
   sheet = Converter(decided("", "头发 頭髮 頭發")).worksheet(["头发", "发"], 0)
   expect outline(sheet) == "[发]×2" and sheet.questions[0].choices == ["髮", "發"]
+}
+
+test "a question counts the other guesses that have its passage, marked or settled" {
+  texts: List<Text> = ["干", "干活", "能干活"]
+  expect counts(Converter(decided("")).worksheet(texts, 2)) == "[干]×1+2 [干]活×1+1 能[干]活×1+0"
+  expect counts(Converter(decided("能[干]活 幹")).worksheet(texts, 2)) == "[干]×1+2 [干]活×1+1"
+  expect counts(Converter(decided("")).worksheet(texts, 0)) == "[干]×3+0"
+}
+
+test "a term's question counts the other guesses that have its passage" {
+  converter = Converter(Tables { vocabulary: hanzi.parse_vocabulary("程序 程式 程序") })
+  expect counts(converter.worksheet(["程序", "法律程序"], 2)) == "[程序]×1+1 法律[程序]×1+0"
+}
+
+test "a guess of another kind or with other choices is counted, even in the question's place" {
+  expect counts(Converter(decided("", vocabulary: "發 發 髮")).worksheet(["发"], 0))
+    == "[发]×1+1 [发]×1+1"
+  expect counts(Converter(decided("", "干活 幹活 乾活")).worksheet(["干活干"], 0))
+    == "[干]×1+1 [干]×1+1"
+}
+
+test "the same characters aren't counted where they're no guess, or another part is" {
+  expect counts(Converter(decided("", "干活 幹活")).worksheet(["干", "干活"], 2)) == "[干]×1+0"
+  expect counts(Converter(decided("", vocabulary: "發佈 發布 公告")).worksheet(["发布"], 2))
+    == "[发布]×1+0 [发]布×1+0"
 }
 
 test "a decision that's outranked, disagrees or fits nothing is unused" {
