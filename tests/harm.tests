@@ -123,6 +123,22 @@ test "an answer that's written as a line settles every place of its question" (s
   }
 }
 
+// With no terms, decisions don't change what's guessed, so an answer on its own settles all it
+// fits.
+test "no answer fits more guesses than its question showed and counted" (seed: u64) {
+  var rng = random.new(seed)
+  chars = List.filled_by(6, _ => random_text(edit rng, rng.below(6)))
+  world = World { ..World.random(edit rng), terms: [] }.deciding(edit rng, chars[0])
+  texts = chars.chunks(2).map(pair => pair.map(each => Text.from_chars(each)).join(" "))
+  for question in world.converter().worksheet(texts, rng.below(5)).questions {
+    for choice in question.choices {
+      converter = World { ..world, decisions: [question.decide(choice)] }.converter()
+      expect texts.sum(text => converter.convert(text).settled.size)
+        <= question.places.size + question.other_guesses
+    }
+  }
+}
+
 fn quoted_sample(edit rng: random.Rng) -> (World, Text) {
   (decided, text) = decided_sample(edit rng)
   (world, quoted) = decided.quoting(edit rng, text.char_list())

@@ -246,12 +246,37 @@ fn context(text: [Char], at: Int, step: Int, width: Int) -> List<Char> {
   if step < 0 { chars.reversed() } else { chars }
 }
 
+// Each of these marks in a text, with the start and the end of its part of the input.
+fn with_parts(world: World, text: [Char], marks: [Mark]) -> List<(Mark, Size, Int)> {
+  places = regional(world, text, best_divisions(world, text)).places
+  marks.map(mark => {
+    from = mark.source_at
+    size = if mark.is_on_term() { places.count(place => place == places[from]) } else { 1 }
+    (mark, from, from + size)
+  })
+}
+
+// Each of a text's guesses, marked or settled, with the whole text as its context.
+fn guesses(world: World, text: [Char]) -> List<Passage> {
+  result = world.converter().convert(Text.from_chars(text))
+  with_parts(world, text, result.marks + result.settled.map(item => item.mark))
+    .map(((_, from, to)) => Passage {
+      before: text[..from],
+      part: text[from..to],
+      after: text[to..],
+    })
+}
+
+fn has_passage(guess: Passage, passage: Passage) -> Bool {
+  guess.part == passage.part
+    and guess.before.ends_with(passage.before)
+    and guess.after.starts_with(passage.after)
+}
+
 // The question that each of a text's open marks would be on its own.
 fn lone_questions(world: World, text_index: Size, text: [Char], width: Int) -> List<Question> {
-  places = regional(world, text, best_divisions(world, text)).places
-  world.converter().convert(Text.from_chars(text)).marks.map(mark => {
-    from = mark.source_at
-    to = from + if mark.is_on_term() { places.count(place => place == places[from]) } else { 1 }
+  marks = world.converter().convert(Text.from_chars(text)).marks
+  with_parts(world, text, marks).map(((mark, from, to)) => {
     Question {
       passage: Passage {
         before: context(text, from - 1, -1, width),
@@ -294,6 +319,7 @@ test "the worksheet is that of the model" (seed: u64) {
   converter = world.converter()
   inputs = texts.map(text => Text.from_chars(text))
   settled = inputs.flat_map(input => converter.convert(input).settled)
+  all_guesses = texts.flat_map(text => guesses(world, text))
   for width in 0..4 {
     var questions = List<Question>()
     for text_index, text in texts {
@@ -304,6 +330,11 @@ test "the worksheet is that of the model" (seed: u64) {
           questions.push(lone)
         }
       }
+    }
+
+    for edit question in questions {
+      question.other_guesses =
+        all_guesses.count(guess => has_passage(guess, question.passage)) - question.places.size
     }
 
     sheet = converter.worksheet(inputs, width)
