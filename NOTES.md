@@ -23,6 +23,7 @@
    decisions change only characters that were marked.
 9. With no quotation style, no quotation mark changes. A style changes nothing but quotation marks,
    each into its one counterpart. Every mark, and all that's settled, keeps its places and choices.
+10. A question shows or counts every guess in those texts that an answer to it would fit.
 
 ## Other rules
 - No table converts punctuation. Only a quotation style does.
@@ -49,6 +50,7 @@
 - A decision made in code is refused if its part or its choice is empty, and for nothing else.
 - A decision that's listed twice counts twice, so both positions are given, in the table's order.
 - A decision doesn't say whether it's for a character or a term, so it may settle both in one place.
+- So if a character and a term are both guessed in one place, each one's question counts the other.
 - A term that's settled to its own spelling still counts as replaced, so no other term applies in it.
 - A decision that was outranked, or that disagreed with its equals, settled nothing there.
 - Only `[` and `]` are square brackets, in a line and in a context. White space is Unicode's.

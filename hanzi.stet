@@ -236,7 +236,8 @@ pub fn Converter.convert(self, text: Str) -> Conversion {
 }
 
 // Lists the marks that are still open in these texts, with one question for those that are alike in
-// `width` characters on each side, and the decisions that settled nothing there.
+// `width` characters on each side, and the decisions that settled nothing there. Each question also
+// counts the other guesses that its answer may fit.
 pub fn Converter.worksheet(self, texts: [Text], width: Width) -> Worksheet {
   worksheet.of_texts(@lexicon, @vocabulary, @decisions, texts, width)
 }

@@ -5,6 +5,7 @@ import ./draft { Draft, Mark }
 import ./entries { BadEntry, Decision, Passage }
 import ./lexicon { Lexicon }
 import ./settling
+import ./tally
 import ./vocabulary { Vocabulary }
 
 // The most characters of context that a question has on each side.
@@ -54,7 +55,7 @@ pub fn Question.decide(self, choice: Str) -> Decision fails BadEntry {
 }
 
 // What marks have in common if they share a question, and the rest of that question.
-data Topic { passage: Passage, is_on_term: Bool, sorted_choices: List<Text> }
+data Topic { passage_index: Size, is_on_term: Bool, sorted_choices: List<Text> }
 data Sightings { choices: List<Text>, places: List<Place> }
 
 pub fn of_texts(
@@ -65,17 +66,28 @@ pub fn of_texts(
   width: Width,
 ) -> Worksheet {
   var topics = Map<Topic, Sightings>(), used = Set<Size>()
+  var passages = Map<Passage, Int>()  // How many guesses have each, whether marked or settled.
   for text_index, text in texts {
+    invariant every topic, _ in topics { topic.passage_index < passages.size }
+
     input = text.char_list()
     best = lexicon.divide(input)
     outcome =
       settling.finish(Draft(lexicon, input, best), best, vocabulary, decisions.matches(input))
-    for item in outcome.settled { used.extend(item.decisions) }
+    for item in outcome.settled {
+      doubt = settling.doubt_of(item.mark, outcome.found)
+      passages.increment(passage_at(input, doubt.start, doubt.end, width))
+      used.extend(item.decisions)
+    }
+
     for mark in outcome.marks {
       doubt = settling.doubt_of(mark, outcome.found)
+      passage_index =
+        passages.position_or_insert(passage_at(input, doubt.start, doubt.end, width), 0)
+      passages.value_at(passage_index) += 1
       choices = choices_of(mark)
       topic = Topic {
-        passage: passage_at(input, doubt.start, doubt.end, width),
+        passage_index,
         is_on_term: mark.is_on_term(),
         sorted_choices: choices.sorted(),
       }
@@ -85,12 +97,15 @@ pub fn of_texts(
     }
   }
 
+  guesses = tally.with_wider(passages)
+
   // The map is in the order of the first marks, and the sort is stable.
   var questions = topics.map((topic, seen) => Question {
-    passage: topic.passage,
+    passage: passages.key_at(topic.passage_index),
     is_on_term: topic.is_on_term,
     choices: seen.choices,
     places: seen.places,
+    other_guesses: guesses[topic.passage_index] - seen.places.size,
   })
 
   questions.sort_by_int(question => -question.places.size)

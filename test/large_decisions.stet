@@ -44,6 +44,19 @@ fn settled_count(tables: Tables, text: Text) -> Int? {
   if is_right { result.settled.size } else { none }
 }
 
+// Whether the counts are right for lines of 1 to `longest` 干, where most contexts are within
+// others.
+fn counts_nested_contexts(converter: Converter, longest: Size) -> Bool {
+  start = Clock.monotonic()
+  sheet = converter.worksheet(List.filled_by(longest + 1, size => "干".repeat(size)), longest)
+  Console.print("{sheet.questions.size} nested questions in {Clock.monotonic() - start}")
+  sheet.questions.size == longest * (longest + 1) / 2 and sheet.questions.all(question => {
+    // A line that's one longer than the question's has its passage twice, and so on.
+    spare = longest - question.passage.before.size - question.passage.after.size
+    question.other_guesses == spare * (spare + 1) / 2 - 1
+  })
+}
+
 fn main() -> u8 {
   var rng = random.new(1)
   alphabet = "发干只布头猫了一，".char_list()
@@ -58,6 +71,7 @@ fn main() -> u8 {
   is_right = settled_count(Tables { ..tables, decisions }, text) is some(count)
     and count > text_size / 3
     and settled_count(Tables { ..tables, decisions: useless_decisions() }, text) == 0
+    and counts_nested_contexts(Converter(tables), 300)
 
   if is_right { 0 } else { 1 }
 }
