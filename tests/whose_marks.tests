@@ -19,3 +19,32 @@ test "a quotation within an English sentence stays, whatever punctuation is besi
   )
   expect styled("他说：“{sentence}”") == "他说：「{sentence}」"
 }
+
+test "an apostrophe that begins a word stays, and so does any other mark with no partner there" {
+  text = each("中国’99昆明世博会", "阿里（‘Ali）是哈里发", "DNA从5’端向3’端合成", "‘OK’Tom说")
+  expect styled(text) == text
+  expect styled("他说：“’Tis the season.”") == "他说：「’Tis the season.」"
+}
+
+test "a Chinese quotation is changed around the apostrophes that it holds" {
+  expect styled("这首歌叫‘Summer of ’69’。") == "这首歌叫『Summer of ’69』。"
+  expect styled("我喜欢‘Dunkin’ Donuts’的咖啡") == "我喜欢『Dunkin’ Donuts』的咖啡"
+  expect styled("‘这是Apple Inc.’s新产品’") == "『这是Apple Inc.’s新产品』"
+}
+
+test "a single mark needs a partner only if it has foreign text on one side" {
+  expect styled("‘A’和‘B’") == "『A』和『B』"
+  expect styled("‘好。") == "『好。" and styled("好。’") == "好。』"
+  expect styled("‘OK，走吧。") == "‘OK，走吧。"
+  expect styled("‘OK，\n走吧，OK’") == "‘OK，\n走吧，OK’"
+  expect styled("Tom‘s 好。’") == "Tom‘s 好。』"
+}
+
+test "a full-width letter or digit is foreign text, though full-width punctuation is Chinese" {
+  expect styled("中国’９９年，‘Ｎｏ’, ｓｈｅ") == "中国’９９年，‘Ｎｏ’, ｓｈｅ"
+  expect styled("OK！’，OK") == "OK！』，OK"
+}
+
+test "a double quotation stays inside a single one that's within a foreign sentence" {
+  expect styled("他说：He said ‘“don’t”’ to me。") == "他说：He said ‘“don’t”’ to me。"
+}
