@@ -5,22 +5,49 @@ import unicode
 import ./entries { is_foreign_letter, is_han }
 import ./reader { is_line_break }
 
-// Whether this is an apostrophe as in don’t, which neither opens nor closes a quotation.
-pub spec fn is_apostrophe(text: [Char], at: Int) -> Bool {
-  0 < at < text.size - 1
-    and text[at] is '‘' | '’'
-    and is_foreign_letter(text[at - 1])
-    and is_foreign_letter(text[at + 1])
+// Whether a letter or digit of another script comes before anything Chinese, going left from `at`
+// along its line.
+pub spec fn has_foreign_before(text: [Char], at: Int) -> Bool {
+  any letter, char in text {
+    letter < at and is_foreign_letter(char) and is_clear(text, letter + 1, at)
+  }
 }
 
-// Whether each such apostrophe is found to be foreign, and nothing is in a text that has no letter
-// or digit of another script.
+// The same, going right.
+pub spec fn has_foreign_after(text: [Char], at: Int) -> Bool {
+  any letter, char in text {
+    at < letter and is_foreign_letter(char) and is_clear(text, at + 1, letter)
+  }
+}
+
+// Whether there's nothing Chinese and no line break from `start` up to `end`.
+spec fn is_clear(text: [Char], start: Int, end: Int) -> Bool {
+  every at, char in text {
+    if start <= at < end {
+      not (is_han(char) or is_full_width(char) or is_line_break(char))
+    }
+  }
+}
+
+spec fn is_one_line(line: [Char]) -> Bool {
+  every at, char in line { at == line.size - 1 or not is_line_break(char) }
+}
+
+// Whether each ‘ or ’ with foreign text on both sides is found to be foreign, and none that has it
+// on neither side, unless the text may be Japanese. Nor is any mark in a text that has no letter or
+// digit of another script.
 pub spec fn are_plausible(text: [Char], is_foreign: [Bool]) -> Bool {
   every at, found in is_foreign {
+    is_single = text.get(at) is some('‘' | '’')
     if found {
-      any char in text { is_foreign_letter(char) }
+      (any char in text { is_foreign_letter(char) })
+        and if is_single {
+          has_foreign_before(text, at)
+            or has_foreign_after(text, at)
+            or any char in text { is_kana(char) }
+        }
     } else {
-      not is_apostrophe(text, at)
+      not (is_single and has_foreign_before(text, at) and has_foreign_after(text, at))
     }
   }
 }
@@ -49,6 +76,7 @@ pub fn in_text(text: [Char]) -> List<Bool> {
 }
 
 fn in_line(line: [Char]) -> List<Bool> {
+  proved require is_one_line(line)
   claim result.size == line.size and are_plausible(line, result)
 
   if is_foreign_line(line) { return List.filled(line.size, true) }
@@ -60,7 +88,6 @@ fn in_line(line: [Char]) -> List<Bool> {
       if each is some(start) { start < at }
     }
 
-    invariant every done in 0..at { is_foreign[done] or not is_apostrophe(line, done) }
     invariant if is_foreign.has(true) {
       any each in line { is_foreign_letter(each) }
     }
@@ -99,8 +126,6 @@ fn is_foreign_line(line: [Char]) -> Bool {
 }
 
 fn is_inside_word(line: [Char], at: Size) -> Bool {
-  claim result == is_apostrophe(line, at)
-
   0 < at < line.size - 1
     and line[at] is '‘' | '’'
     and is_foreign_letter(line[at - 1])

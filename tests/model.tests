@@ -396,6 +396,40 @@ fn is_in_foreign_pair(line: [Char], at: Int) -> Bool {
   false
 }
 
+fn has_foreign_text(line: [Char], from: Int, step: Int) -> Bool {
+  var at = from + step
+  while line.get(at) is some('“' | '”' | '‘' | '’' | ' ' | ',') { at += step }
+  line.get(at) is some('a' | '2' | 'の')
+}
+
+fn foreign_sides(line: [Char], at: Int) -> Int {
+  [-1, 1].count(step => has_foreign_text(line, at, step))
+}
+
+// Where each pair of single marks has its ‘ and its ’.
+fn single_pairs(line: [Char]) -> List<(Int, Int)> {
+  marks = List
+    .filled_by(line.size, at => Int(at))
+    .filter(at => line[at] == '‘' or (line[at] == '’' and foreign_sides(line, at) < 2))
+  var pairs = List<(Int, Int)>()
+  for index, first in marks {
+    next = marks.get(index + 1) else break
+    if line[first] == '‘' and line[next] == '’' { pairs.push((first, next)) }
+  }
+
+  pairs
+}
+
+fn is_foreign_single(line: [Char], at: Int) -> Bool {
+  match foreign_sides(line, at) {
+    0 => false
+    2 => true
+    else => not single_pairs(line).any(((first, last)) => {
+      at == first or (at == last and not is_foreign_single(line, first))
+    })
+  }
+}
+
 // Whether the quotation mark at this place is another script's, by the rules in NOTES.md.
 fn is_foreign_mark(text: [Char], place: Int) -> Bool {
   start = (text[..place].find_last_where(char => char == '\n') else -1) + 1
@@ -403,10 +437,8 @@ fn is_foreign_mark(text: [Char], place: Int) -> Bool {
   at = place - start
   has_han = line.any(char => char is '一'..='\u{9fff}')
   is_chinese = has_han or (line.any(char => "。「」『』".contains("{char}")) and not line.has('の'))
-  (line.any(char => char is 'a' | 'の') and not is_chinese)
-    or is_apostrophe(line, at)
-    or (line[at] == '’' and opening(line, at) is none and leads_to_word(line, at - 1, -1))
-    or is_in_foreign_pair(line, at)
+  if line.any(char => char is 'a' | 'の') and not is_chinese { return true }
+  if line[at] is '‘' | '’' { is_foreign_single(line, at) } else { is_in_foreign_pair(line, at) }
 }
 
 fn restyled(world: World, input: [Char]) -> Text {
