@@ -1,16 +1,14 @@
 # Notes
 
 ## Open questions about the spec
-- Which quotation marks are "of my Chinese text"? English has the same ones, and ’ is its apostrophe,
-  so changing them all would break rule 3, and make don』t of don’t. For now a style leaves those
-  that the lines under "Quotation marks" below give to another script. So a line that's only “OK!”
-  stays as it is, even if it's dialogue in a Chinese book. Is that where you'd draw the line?
+None.
 
 ## Rules that must always hold
 1. My text is divided into words in the best way, and a phrase applies only where that division has
    it as a word.
 2. A protected name never changes, wherever it appears, and nor does a quotation mark in it.
-3. Text in other scripts never changes, and nor do its own apostrophes and quotation marks.
+3. Text in other scripts never changes, and nor do its own apostrophes and quotation marks, as far as
+   the rules below can tell them. A ‘ or ’ with foreign text on both sides never changes.
 4. Without a vocabulary, I get back exactly as many characters as I put in.
 5. Every guess, about a character or a replacement, is either marked or listed as settled, never
    both, and is settled only to one of its own choices. The vocabulary loses none of them, and a
@@ -66,13 +64,18 @@
 ### Quotation marks
 - A style leaves every quotation mark in a replaced term, even one that came from the input, and even
   if the term is replaced with itself.
-- Whether a quotation mark is another script's is judged from its own line of the input. It is if:
-  - The line has a word of another script, and nothing Chinese. Han characters are Chinese, and so is
-    full-width punctuation such as 。, ！ and 「, unless the line has kana and no Han.
-  - It's a ‘ or a ’ right between two letters or digits of another script, as in don’t.
-  - It's a ’ that closes nothing and follows a word of another script, as in the boys’ or the ’90s.
-  - It's a ’ right after a letter of another script, before a space and another such word, as in
-    ‘我读了boys’ books’. If the open quotation holds something Chinese, that ’ doesn't close it.
-  - It's in a curly pair that holds nothing Chinese, and has a space and then a word of another script
-    just outside either end, as in He said ‘no’.
-- There a word needs a letter, and any ASCII spaces, digits or punctuation on the way to it are skipped.
+- Whose a quotation mark is, is judged from its own line of the input, whatever terms are replaced. A
+  doubtful one isn't reported.
+- Han characters are Chinese, and so is full-width punctuation such as 。, ！ and 「, unless the line has
+  kana and no Han. A line with a word of another script and nothing Chinese keeps all of its marks.
+- In any other line, a ‘ or ’ has *foreign text* on a side if, going that way, a letter or digit of
+  another script comes before anything Chinese. A full-width one, such as ９, counts as foreign.
+  - With foreign text on neither side, it changes. With foreign text on both, it stays.
+  - With foreign text on one side, it changes only as half of a pair, and not if that pair's ‘ stays.
+  - To find the pairs, skip each ’ that has foreign text on both sides. A pair is then a ‘ and the
+    next single mark on its line, if that's a ’.
+- A “ or ” stays if it's in a curly pair, double or single, that holds nothing Chinese and has a space
+  and then a word of another script just outside either end, as in He said “no”.
+  - That pair is an opening mark and the next of its kind, if that's a closing one. A ‘ or ’ right
+    between two letters or digits of another script, as in don’t, is skipped.
+  - A word needs a letter, and any ASCII spaces, digits or punctuation on the way to it are skipped.

@@ -33,6 +33,15 @@ spec fn is_one_line(line: [Char]) -> Bool {
   every at, char in line { at == line.size - 1 or not is_line_break(char) }
 }
 
+// Whether a ‘ or ’ that's foreign has foreign text on some side, and one that isn't, not on both.
+spec fn fits_sides(text: [Char], at: Int, is_foreign: Bool) -> Bool {
+  if is_foreign {
+    has_foreign_before(text, at) or has_foreign_after(text, at)
+  } else {
+    not (has_foreign_before(text, at) and has_foreign_after(text, at))
+  }
+}
+
 // Whether each ‘ or ’ with foreign text on both sides is found to be foreign, and none that has it
 // on neither side, unless the text may be Japanese. Nor is any mark in a text that has no letter or
 // digit of another script.
@@ -80,6 +89,19 @@ fn in_line(line: [Char]) -> List<Bool> {
   claim result.size == line.size and are_plausible(line, result)
 
   if is_foreign_line(line) { return List.filled(line.size, true) }
+  var is_foreign = in_foreign_pairs(line)
+  judge_single_marks(line, edit is_foreign)
+  is_foreign
+}
+
+// Says of each character whether it's in a quotation that holds nothing Chinese, and is within a
+// foreign sentence. That only decides the double marks, but the quotation may be a single one.
+fn in_foreign_pairs(line: [Char]) -> List<Bool> {
+  claim result.size == line.size
+  claim if result.has(true) {
+    any char in line { is_foreign_letter(char) }
+  }
+
   var is_foreign = List.filled(line.size, false)
   var open: [Size?; 2] = [none, none]  // Where a double quotation began, and a single one.
   var last_chinese = -1
@@ -92,31 +114,67 @@ fn in_line(line: [Char]) -> List<Bool> {
       any each in line { is_foreign_letter(each) }
     }
 
+    if is_chinese(char) { last_chinese = at }
+    if is_inside_word(line, at) { continue }
     kind = if char is '“' | '”' { 0 } else { 1 }
-    if is_han(char) or is_full_width(char) { last_chinese = at }
-    if is_inside_word(line, at) {
-      is_foreign[at] = true
-    } else if char is '“' | '‘' {
+    if char is '“' | '‘' {
       open[kind] = at
-    } else if char is '”' | '’' {
-      if open[kind] is some(start) {
-        if start < last_chinese and is_between_words(line, at) {
-          is_foreign[at] = true  // As in ‘我读了boys’ books’, which is still open.
-          continue
-        }
-
-        open[kind] = none
-        if last_chinese < start and is_in_sentence(line, start, at + 1) {
-          is_foreign[start..at + 1].fill(true)
-        }
-      } else if char == '’' and ends_in_word(line[..at]) {
-        is_foreign[at] = true  // As in the boys’, or the ’90s.
+    } else if char is '”' | '’' and open[kind] is some(start) {
+      open[kind] = none
+      if last_chinese < start and is_in_sentence(line, start, at + 1) {
+        is_foreign[start..at + 1].fill(true)
       }
     }
   }
 
   is_foreign
 }
+
+// Decides each ‘ and ’. A doubtful one is left, since an editor can search for it. One with foreign
+// text on just one side is changed only as half of a pair whose ‘ is changed.
+fn judge_single_marks(line: [Char], edit is_foreign: List<Bool>) {
+  proved require is_one_line(line) and is_foreign.size == line.size
+  claim is_foreign.size == line.size and every at, char in line {
+    if char is '‘' | '’' {
+      fits_sides(line, at, is_foreign[at])
+    } else {
+      is_foreign[at] == (old is_foreign)[at]
+    }
+  }
+
+  var open: Size? = none  // The last mark, if it's a ‘ that a partner would change.
+  var gap = Gap { end: 0, is_foreign_before: false, is_foreign_after: false }
+  for at, char in line {
+    if char is not '‘' | '’' { continue }
+    if gap.end <= at { gap = gap_around(line, at) }
+    is_amid_foreign = gap.is_foreign_before and gap.is_foreign_after
+    is_foreign[at] = gap.is_foreign_before or gap.is_foreign_after
+    if char == '‘' {
+      open = if is_amid_foreign { none } else { at }
+    } else if not is_amid_foreign and open is some(start) {
+      open = none
+      is_foreign[start] = false
+      is_foreign[at] = false
+    }
+  }
+}
+
+// A run of characters that are neither foreign nor Chinese, and what's on each side of it. All of
+// its marks share that, so a long run of them is only searched once.
+data Gap { end: Size, is_foreign_before: Bool, is_foreign_after: Bool }
+
+fn gap_around(line: [Char], at: Size) -> Gap {
+  proved require at < line.size
+
+  end = at + (line[at..].find_where(ends_gap) else line.size - at)
+  Gap {
+    end,
+    is_foreign_before: line[..at].last_where(ends_gap) is some(char) and is_foreign_letter(char),
+    is_foreign_after: line.get(end) is some(char) and is_foreign_letter(char),
+  }
+}
+
+fn ends_gap(char: Char) -> Bool { is_chinese(char) or is_foreign_letter(char) }
 
 // Japanese shares its full-width punctuation with Chinese, so beside kana that shows nothing.
 fn is_foreign_line(line: [Char]) -> Bool {
@@ -125,21 +183,12 @@ fn is_foreign_line(line: [Char]) -> Bool {
     and (line.any(is_kana) or not line.any(is_full_width))
 }
 
+// Whether this is an apostrophe as in don’t, which neither opens nor closes a quotation.
 fn is_inside_word(line: [Char], at: Size) -> Bool {
   0 < at < line.size - 1
     and line[at] is '‘' | '’'
     and is_foreign_letter(line[at - 1])
     and is_foreign_letter(line[at + 1])
-}
-
-// Whether this is a ’ that ends one foreign word, before a space and another.
-fn is_between_words(line: [Char], at: Size) -> Bool {
-  proved require at < line.size
-
-  line[at] == '’'
-    and line.get(at - 1) is some(last)
-    and is_word_letter(last)
-    and goes_on(line[at + 1..])
 }
 
 // Whether `line[start..end]` is within a foreign sentence. Chinese quotes foreign words too, and
@@ -165,6 +214,8 @@ fn goes_on(chars: [Char]) -> Bool {
 fn is_neutral(char: Char) -> Bool { Int(char) < 0x80 and char is not 'a'..='z' | 'A'..='Z' }
 
 fn is_word_letter(char: Char) -> Bool { is_foreign_letter(char) and not unicode.is_digit(char) }
+
+fn is_chinese(char: Char) -> Bool { is_han(char) or is_full_width(char) }
 
 fn is_kana(char: Char) -> Bool { unicode.script(char) is :hiragana | :katakana }
 

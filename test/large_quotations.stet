@@ -31,9 +31,10 @@ fn main() -> u8 {
     "“小李”說：「『記憶體』幹了“三通”，I don’t say ‘no’。」\n",
   )
     and restyles(converter, "“", "「")
-    and restyles(converter, "‘好{"a’ ".repeat(300_000)}a", "『好{"a’ ".repeat(300_000)}a")
+    and restyles(converter, "‘好{"a’ ".repeat(300_000)}a好", "『好{"a’ ".repeat(300_000)}a好")
     and restyles(converter, " ’", " 』")
-    and restyles(converter, "a “‘", "a 「『")
+    and restyles(converter, "a “‘", "a 「‘")
+    and restyles(converter, "a{"‘’".repeat(500_000)}好", "a{"『』".repeat(500_000)}好")
     and restyles(converter, "a “‘b’” ", "a “‘b’” ")
     and restyles(converter, "{dots} “” ’", "{dots} 「」 』")
 

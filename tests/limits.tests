@@ -31,7 +31,12 @@ test "a term may not move another script away from its end" {
 test "whose a quotation mark is can only be judged from its line" {
   converter = Converter(Tables { quotation_style: :corner })
   expect converter.convert("“OK!”\n“OK！”").text == "“OK!”\n「OK！」"
+  expect converter.convert("‘OK，走吧。").text == "‘OK，走吧。"
+  expect converter.convert("我按了‘OK’3次").text == "我按了‘OK’3次"
   expect converter.convert("‘我读了James’的书’").text == "『我读了James』的书』"
+  expect converter.convert("他说：“‘No,’ said the boys’.”").text
+    == "他说：「『No,’ said the boys』.」"
+  expect converter.convert("The word “道” means way").text == "The word 「道」 means way"
   named = Converter(Tables { quotation_style: :corner, protected_names: ["James’"] })
   expect named.convert("‘我读了James’的书’").text == "『我读了James’的书』"
 }

@@ -87,7 +87,7 @@ test "a protected name keeps its quotation marks" {
 
 test "an apostrophe stays, even inside a quotation" {
   expect shown("说“I don’t know”") == "說「I don’t know」"
-  expect shown("说‘O’Brien’和‘Hawai‘i’") == "說『O’Brien』和『Hawai‘i』"
+  expect shown("说‘O’Brien’和‘Hawai‘i’") == "說『O’Brien』和‘Hawai‘i’"
   expect shown("说“cafe\u{301}’s 1990’s”") == "說「cafe\u{301}’s 1990’s」"
   expect shown("说“the boys’ books”，“the ’90s”，“Inc.’s”")
     == "說「the boys’ books」，「the ’90s」，「Inc.’s」"
@@ -121,7 +121,7 @@ test "Chinese text may quote foreign words, and have them beside its quotations"
   expect shown("Tom “你好” Mary") == "Tom 「你好」 Mary"
   expect shown("Tom “OK！” 说") == "Tom 「OK！」 說"
   expect shown("1. “OK” 是好") == "1. 「OK」 是好"
-  expect shown("“OK，走\n走，OK”\n好。’Tom说") == "「OK，走\n走，OK」\n好。』Tom說"
+  expect shown("“OK，走\n走，OK”\n好。’Tom说") == "「OK，走\n走，OK」\n好。’Tom說"
 }
 
 test "the curly style leaves corner marks only in a line of kana" {
