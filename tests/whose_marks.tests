@@ -48,3 +48,18 @@ test "a full-width letter or digit is foreign text, though full-width punctuatio
 test "a double quotation stays inside a single one that's within a foreign sentence" {
   expect styled("他说：He said ‘“don’t”’ to me。") == "他说：He said ‘“don’t”’ to me。"
 }
+
+test "seconds and inches stay" {
+  text = each("27”显示器", "北纬39°54’26”", "身高5’10”的人", "２７”显示器")
+  expect styled(text) == text
+  expect styled("“好”的27”显示器") == "「好」的27”显示器"
+  expect styled("“好\n27”显示器") == "「好\n27”显示器"
+}
+
+test "a ” after a digit still closes a quotation that's open on its line" {
+  expect styled("他说：“那是1984”") == "他说：「那是1984」"
+  expect styled("“985”“211”高校") == "「985」「211」高校"
+  expect styled("“1984年，我走了。") == "「1984年，我走了。"
+  expect styled("“他说“好”是在1984”") == "「他说「好」是在1984」"
+  expect styled("那是一九八四”") == "那是一九八四」"
+}
