@@ -177,6 +177,37 @@ test "no style changes an English text" (seed: u64) {
   expect converter.convert(text).text == text
 }
 
+// The text is written in both styles at once, by someone who knows what each mark means.
+test "no measurement outside a quotation is changed, and no quotation is left unclosed" (
+  seed: u64,
+) {
+  var rng = random.new(seed), curly: Text = "好", corner: Text = "好", depth = 0
+  for _ in 0..60 {
+    number = ["7", "1984", "39°54’26", "５", "0.5"][rng.below(5)]
+    (before, after): (Text, Text) = match rng.below(6) {
+      0 => {
+        depth += 1
+        ("“", "「")
+      }
+      1 | 2 if depth > 0 => {
+        depth -= 1
+        ("{number}”的", "{number}」的")
+      }
+      1 | 2 => ("{number}”的", "{number}”的")
+      3 => {
+        depth = 0
+        ("\n好", "\n好")
+      }
+      else => (number, number)
+    }
+
+    curly.add(before)
+    corner.add(after)
+  }
+
+  expect Converter(Tables { quotation_style: :corner }).convert(curly).text == corner
+}
+
 test "a text in a style is the same whether it's converted whole or a line at a time" (seed: u64) {
   var rng = random.new(seed)
   for _ in 0..10 {

@@ -430,6 +430,21 @@ fn is_foreign_single(line: [Char], at: Int) -> Bool {
   }
 }
 
+// A “ is open if no stretch of the line that begins with it has as many ” as “.
+fn is_measurement(line: [Char], at: Int) -> Bool {
+  if line[at] != '”' or line.get(at - 1) != '2' { return false }
+  for start, char in line[..at] {
+    stretches = List.filled_by(at - start, size => line[start..start + size + 1])
+    if char == '“' and not stretches.any(is_balanced) { return false }
+  }
+
+  true
+}
+
+fn is_balanced(chars: [Char]) -> Bool {
+  chars.count(char => char == '“') == chars.count(char => char == '”')
+}
+
 // Whether the quotation mark at this place is another script's, by the rules in NOTES.md.
 fn is_foreign_mark(text: [Char], place: Int) -> Bool {
   start = (text[..place].find_last_where(char => char == '\n') else -1) + 1
@@ -438,7 +453,8 @@ fn is_foreign_mark(text: [Char], place: Int) -> Bool {
   has_han = line.any(char => char is '一'..='\u{9fff}')
   is_chinese = has_han or (line.any(char => "。「」『』".contains("{char}")) and not line.has('の'))
   if line.any(char => char is 'a' | 'の') and not is_chinese { return true }
-  if line[at] is '‘' | '’' { is_foreign_single(line, at) } else { is_in_foreign_pair(line, at) }
+  if line[at] is '‘' | '’' { return is_foreign_single(line, at) }
+  is_in_foreign_pair(line, at) or is_measurement(line, at)
 }
 
 fn restyled(world: World, input: [Char]) -> Text {
