@@ -1,7 +1,8 @@
 # Notes
 
 ## Open questions about the spec
-None.
+- A ” after a digit stays "unless a “ is open on its line". Is an outer “ still open once an inner
+  “ ” has closed? For now it is, so “他说“好”是在1984” gives 「他说「好」是在1984」, as it always has.
 
 ## Rules that must always hold
 1. My text is divided into words in the best way, and a phrase applies only where that division has
@@ -79,3 +80,5 @@ None.
   - That pair is an opening mark and the next of its kind, if that's a closing one. A ‘ or ’ right
     between two letters or digits of another script, as in don’t, is skipped.
   - A word needs a letter, and any ASCII spaces, digits or punctuation on the way to it are skipped.
+- A ” right after a digit also stays, unless a “ is open on its line. Each ” closes one “. The digits
+  are Unicode's decimal ones, so ７ counts, but 七 doesn't.

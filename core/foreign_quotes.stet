@@ -90,6 +90,7 @@ fn in_line(line: [Char]) -> List<Bool> {
 
   if is_foreign_line(line) { return List.filled(line.size, true) }
   var is_foreign = in_foreign_pairs(line)
+  keep_measurements(line, edit is_foreign)
   judge_single_marks(line, edit is_foreign)
   is_foreign
 }
@@ -128,6 +129,22 @@ fn in_foreign_pairs(line: [Char]) -> List<Bool> {
   }
 
   is_foreign
+}
+
+// Adds each ” that stands for seconds or inches: it's right after a digit, and no “ is open.
+fn keep_measurements(line: [Char], edit is_foreign: List<Bool>) {
+  proved require is_foreign.size == line.size
+
+  var open_count: Size = 0  // An outer quotation is still open when an inner one has closed.
+  for at, char in line {
+    if char == '“' {
+      open_count += 1
+    } else if char == '”' and open_count > 0 {
+      open_count -= 1
+    } else if char == '”' and line.get(at - 1) is some(last) and is_foreign_digit(last) {
+      is_foreign[at] = true
+    }
+  }
 }
 
 // Decides each ‘ and ’. A doubtful one is left, since an editor can search for it. One with foreign
@@ -214,6 +231,8 @@ fn goes_on(chars: [Char]) -> Bool {
 fn is_neutral(char: Char) -> Bool { Int(char) < 0x80 and char is not 'a'..='z' | 'A'..='Z' }
 
 fn is_word_letter(char: Char) -> Bool { is_foreign_letter(char) and not unicode.is_digit(char) }
+
+fn is_foreign_digit(char: Char) -> Bool { is_foreign_letter(char) and unicode.is_digit(char) }
 
 fn is_chinese(char: Char) -> Bool { is_han(char) or is_full_width(char) }
 

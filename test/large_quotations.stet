@@ -32,6 +32,7 @@ fn main() -> u8 {
   )
     and restyles(converter, "“", "「")
     and restyles(converter, "‘好{"a’ ".repeat(300_000)}a好", "『好{"a’ ".repeat(300_000)}a好")
+    and restyles(converter, "7”“7”", "7”「7」")
     and restyles(converter, " ’", " 』")
     and restyles(converter, "a “‘", "a 「‘")
     and restyles(converter, "a{"‘’".repeat(500_000)}好", "a{"『』".repeat(500_000)}好")

@@ -36,6 +36,7 @@ test "whose a quotation mark is can only be judged from its line" {
   expect converter.convert("‘我读了James’的书’").text == "『我读了James』的书』"
   expect converter.convert("他说：“‘No,’ said the boys’.”").text
     == "他说：「『No,’ said the boys』.」"
+  expect converter.convert("“那是\n在1984”\n“买27”的”").text == "「那是\n在1984”\n「买27」的」"
   expect converter.convert("The word “道” means way").text == "The word 「道」 means way"
   named = Converter(Tables { quotation_style: :corner, protected_names: ["James’"] })
   expect named.convert("‘我读了James’的书’").text == "『我读了James’的书』"
