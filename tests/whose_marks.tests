@@ -63,3 +63,17 @@ test "a ” after a digit still closes a quotation that's open on its line" {
   expect styled("“他说“好”是在1984”") == "「他说「好」是在1984」"
   expect styled("那是一九八四”") == "那是一九八四」"
 }
+
+test "a single mark in a protected name neither opens nor closes a quotation" {
+  expect styled("‘我读了James’的blog’", ["James’"]) == "『我读了James’的blog』"
+  expect styled("阿里（‘Ali）说：“It is the boys’.”", ["‘Ali"])
+    == "阿里（‘Ali）说：「It is the boys’.」"
+  expect styled("‘I met ‘Ali’。好", ["‘Ali"]) == "『I met ‘Ali』。好"
+}
+
+test "nor does a double one" {
+  expect styled("“我有“小李”飞刀2”", ["“小李”飞刀"]) == "「我有“小李”飞刀2」"
+  expect styled("“我有小李”飞刀2”", ["小李”飞刀"]) == "「我有小李”飞刀2」"
+  expect styled("“小李的27”显示器", ["“小李"]) == "“小李的27”显示器"
+  expect styled("他说：He said “Big “Al” left”。", ["“Al”"]) == "他说：He said “Big “Al” left”。"
+}
