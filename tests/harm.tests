@@ -208,6 +208,20 @@ test "no measurement outside a quotation is changed, and no quotation is left un
   expect Converter(Tables { quotation_style: :corner }).convert(curly).text == corner
 }
 
+test "the rest of a text is styled alike whether a name has a quotation mark or a dot" (seed: u64) {
+  var rng = random.new(seed)
+  for _ in 0..50 {
+    pieces = List.filled_by(3, _ => Text.from_chars(random_dialogue(edit rng, rng.below(7))))
+
+    ends = List.filled_by(2, _ => "Z李7".char_list()[rng.below(3)])
+    mark = quotation_marks[rng.below(4)].0
+    names: List<Text> = ["{ends[0]}{mark}{ends[1]}", "{ends[0]}·{ends[1]}"]
+    converter = Converter(Tables { protected_names: names, quotation_style: :corner })
+    expect converter.convert(pieces.join(names[0])).text
+      == converter.convert(pieces.join(names[1])).text.replace(names[1], names[0])
+  }
+}
+
 test "a text in a style is the same whether it's converted whole or a line at a time" (seed: u64) {
   var rng = random.new(seed)
   for _ in 0..10 {

@@ -354,7 +354,7 @@ fn is_inside_word(line: [Char], at: Int) -> Bool {
   line[at] is '‘' | '’' and would_join(line[..at], line[at + 1..])
 }
 
-fn holds_chinese(chars: [Char]) -> Bool { chars.any(char => not "“”‘’a ,2の".contains("{char}")) }
+fn holds_chinese(chars: [Char]) -> Bool { chars.any(char => not "“”‘’·a ,2の".contains("{char}")) }
 
 fn is_possessive(line: [Char], at: Int) -> Bool {
   var start = at
@@ -398,7 +398,7 @@ fn is_in_foreign_pair(line: [Char], at: Int) -> Bool {
 
 fn has_foreign_text(line: [Char], from: Int, step: Int) -> Bool {
   var at = from + step
-  while line.get(at) is some('“' | '”' | '‘' | '’' | ' ' | ',') { at += step }
+  while line.get(at) is some('“' | '”' | '‘' | '’' | '·' | ' ' | ',') { at += step }
   line.get(at) is some('a' | '2' | 'の')
 }
 
@@ -460,10 +460,22 @@ fn is_foreign_mark(text: [Char], place: Int) -> Bool {
 fn restyled(world: World, input: [Char]) -> Text {
   unstyled = regional(world, input, best_divisions(world, input))
   var text = copy unstyled.text
+
+  // A name's mark has no say about the others, any more than a dot would.
+  judged = List.filled_by(input.size, at => {
+    if input[at] is '“' | '”' | '‘' | '’' and is_in_name(world, input, at) {
+      '·'
+    } else {
+      input[at]
+    }
+  })
+
   for at in unstyled.unreplaced {
     for (curly, corner) in quotation_marks {
       (from, to) = if world.style == :corner { (curly, corner) } else { (corner, curly) }
-      if input[at] == from and not is_in_name(world, input, at) and not is_foreign_mark(input, at) {
+      if input[at] == from
+          and not is_in_name(world, input, at)
+          and not is_foreign_mark(judged, at) {
         text[unstyled.places[at].0] = to
       }
     }
@@ -484,10 +496,11 @@ test "the text in a quotation style is that of the model" (seed: u64) {
 
 test "the quotation marks that are left to other scripts are those of the model" (seed: u64) {
   var rng = random.new(seed)
-  world = World { phrases: [], terms: [], names: [], style: :corner }
-  converter = world.converter()
-  for _ in 0..100 {
+  for round in 0..200 {
     text = ['好'] + random_dialogue(edit rng, rng.below(20))
-    expect converter.convert(Text.from_chars(text)).text == restyled(world, text)
+    name = text[rng.below(text.size)..].first_items(1 + rng.below(3))
+    names: List<List<Char>> = if round < 100 { [] } else { [name] }
+    world = World { phrases: [], terms: [], names, style: :corner }
+    expect world.converter().convert(Text.from_chars(text)).text == restyled(world, text)
   }
 }
