@@ -67,6 +67,8 @@
   if the term is replaced with itself.
 - Whose a quotation mark is, is judged from its own line of the input, whatever terms are replaced. A
   doubtful one isn't reported.
+- A quotation mark in a protected name neither opens nor closes a quotation, so every rule below skips
+  it. The name's other characters count as foreign or Chinese, like any others.
 - Han characters are Chinese, and so is full-width punctuation such as 。, ！ and 「, unless the line has
   kana and no Han. A line with a word of another script and nothing Chinese keeps all of its marks.
 - In any other line, a ‘ or ’ has *foreign text* on a side if, going that way, a letter or digit of

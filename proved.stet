@@ -198,7 +198,7 @@ pub fn convert_before_and_after(
     outputs_agree(change, plain, new_plain, matches, decided, new_decided, output, new_output)
   }
 
-  spec is_foreign = foreign_quotes.in_text(input)
+  spec is_foreign = foreign_quotes.in_text(input, full.lexicon.protection(input))
   spec styled = styled_input(tables.quotation_style, full.lexicon, input, is_foreign)
   prove styled == styled_input(tables.quotation_style, pruned.lexicon, input, is_foreign)
   proof restyled_alike(decided.chars, input, styled, output, new_output)

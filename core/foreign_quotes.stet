@@ -62,8 +62,10 @@ pub spec fn are_plausible(text: [Char], is_foreign: [Bool]) -> Bool {
 }
 
 // Says of each quotation mark whether it's another script's. Each line is judged on its own, so
-// that a text may be converted a paragraph at a time.
-pub fn in_text(text: [Char]) -> List<Bool> {
+// that a text may be converted a paragraph at a time. A mark that `is_protected`, as part of a
+// name, neither opens nor closes a quotation.
+pub fn in_text(text: [Char], is_protected: [Bool]) -> List<Bool> {
+  proved require is_protected.size == text.size
   claim never panics
   claim terminates
   claim result.size == text.size and are_plausible(text, result)
@@ -78,26 +80,27 @@ pub fn in_text(text: [Char]) -> List<Bool> {
 
     rest = text[is_foreign.size..]
     last = rest.find_where(is_line_break) else rest.size - 1
-    is_foreign.append(in_line(rest[..last + 1]))
+    is_foreign.append(in_line(rest[..last + 1], is_protected[is_foreign.size..][..last + 1]))
   }
 
   is_foreign
 }
 
-fn in_line(line: [Char]) -> List<Bool> {
-  proved require is_one_line(line)
+fn in_line(line: [Char], is_protected: [Bool]) -> List<Bool> {
+  proved require is_one_line(line) and is_protected.size == line.size
   claim result.size == line.size and are_plausible(line, result)
 
   if is_foreign_line(line) { return List.filled(line.size, true) }
-  var is_foreign = in_foreign_pairs(line)
-  keep_measurements(line, edit is_foreign)
-  judge_single_marks(line, edit is_foreign)
+  var is_foreign = in_foreign_pairs(line, is_protected)
+  keep_measurements(line, is_protected, edit is_foreign)
+  judge_single_marks(line, is_protected, edit is_foreign)
   is_foreign
 }
 
 // Says of each character whether it's in a quotation that holds nothing Chinese, and is within a
 // foreign sentence. That only decides the double marks, but the quotation may be a single one.
-fn in_foreign_pairs(line: [Char]) -> List<Bool> {
+fn in_foreign_pairs(line: [Char], is_protected: [Bool]) -> List<Bool> {
+  proved require is_protected.size == line.size
   claim result.size == line.size
   claim if result.has(true) {
     any char in line { is_foreign_letter(char) }
@@ -116,7 +119,7 @@ fn in_foreign_pairs(line: [Char]) -> List<Bool> {
     }
 
     if is_chinese(char) { last_chinese = at }
-    if is_inside_word(line, at) { continue }
+    if is_protected[at] or is_inside_word(line, at) { continue }
     kind = if char is '“' | '”' { 0 } else { 1 }
     if char is '“' | '‘' {
       open[kind] = at
@@ -132,11 +135,12 @@ fn in_foreign_pairs(line: [Char]) -> List<Bool> {
 }
 
 // Adds each ” that stands for seconds or inches: it's right after a digit, and no “ is open.
-fn keep_measurements(line: [Char], edit is_foreign: List<Bool>) {
-  proved require is_foreign.size == line.size
+fn keep_measurements(line: [Char], is_protected: [Bool], edit is_foreign: List<Bool>) {
+  proved require is_protected.size == is_foreign.size == line.size
 
   var open_count: Size = 0  // An outer quotation is still open when an inner one has closed.
   for at, char in line {
+    if is_protected[at] { continue }
     if char == '“' {
       open_count += 1
     } else if char == '”' and open_count > 0 {
@@ -149,8 +153,8 @@ fn keep_measurements(line: [Char], edit is_foreign: List<Bool>) {
 
 // Decides each ‘ and ’. A doubtful one is left, since an editor can search for it. One with foreign
 // text on just one side is changed only as half of a pair whose ‘ is changed.
-fn judge_single_marks(line: [Char], edit is_foreign: List<Bool>) {
-  proved require is_one_line(line) and is_foreign.size == line.size
+fn judge_single_marks(line: [Char], is_protected: [Bool], edit is_foreign: List<Bool>) {
+  proved require is_one_line(line) and is_protected.size == is_foreign.size == line.size
   claim is_foreign.size == line.size and every at, char in line {
     if char is '‘' | '’' {
       fits_sides(line, at, is_foreign[at])
@@ -166,6 +170,7 @@ fn judge_single_marks(line: [Char], edit is_foreign: List<Bool>) {
     if gap.end <= at { gap = gap_around(line, at) }
     is_amid_foreign = gap.is_foreign_before and gap.is_foreign_after
     is_foreign[at] = gap.is_foreign_before or gap.is_foreign_after
+    if is_protected[at] { continue }
     if char == '‘' {
       open = if is_amid_foreign { none } else { at }
     } else if not is_amid_foreign and open is some(start) {

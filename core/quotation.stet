@@ -117,10 +117,11 @@ pub spec fn styled_input(
 }
 
 fn style_input(style: Style, lexicon: Lexicon, input: [Char]) -> List<Char> {
-  claim result == styled_input(style, lexicon, input, foreign_quotes.in_text(input))
+  claim result
+    == styled_input(style, lexicon, input, foreign_quotes.in_text(input, lexicon.protection(input)))
 
   is_protected = lexicon.protection(input)
-  is_foreign = foreign_quotes.in_text(input)
+  is_foreign = foreign_quotes.in_text(input, is_protected)
   List.filled_by(input.size, at => {
     if is_protected[at] or is_foreign[at] { input[at] } else { in_style(style, input[at]) }
   })
@@ -130,7 +131,7 @@ fn style_input(style: Style, lexicon: Lexicon, input: [Char]) -> List<Char> {
 pub fn restyle(take outcome: Outcome, style: Style?, lexicon: Lexicon, input: [Char]) -> Outcome {
   spec found = (old outcome).found
   spec decided = (old outcome).decided
-  spec is_foreign = foreign_quotes.in_text(input)
+  spec is_foreign = foreign_quotes.in_text(input, lexicon.protection(input))
   spec restyled = with_marks(decided, input, styled_input(style, lexicon, input, is_foreign), found)
 
   proved require outcome.comes_from_text(input.size)
