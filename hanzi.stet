@@ -123,7 +123,7 @@ pub fn Converter.convert(self, text: Str) -> Conversion {
   spec decided = settling.settle_characters(plain, matched)
   spec regional = @vocabulary.apply(decided, division, matched)  // With every guess still marked.
   spec unstyled = settling.finish(plain, division, @vocabulary, matched)
-  spec is_foreign = foreign_quotes.in_text(input, @lexicon.protection(input))
+  spec is_foreign = foreign_quotes.in_text(input, @lexicon.in_names(input))
   spec styled = quotation.styled_input(@quotation_style, @lexicon, input, is_foreign)
 
   claim never panics

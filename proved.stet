@@ -198,8 +198,9 @@ pub fn convert_before_and_after(
     outputs_agree(change, plain, new_plain, matches, decided, new_decided, output, new_output)
   }
 
-  spec is_foreign = foreign_quotes.in_text(input, full.lexicon.protection(input))
+  spec is_foreign = foreign_quotes.in_text(input, full.lexicon.in_names(input))
   spec styled = styled_input(tables.quotation_style, full.lexicon, input, is_foreign)
+  prove full.lexicon.in_names(input) == pruned.lexicon.in_names(input)
   prove styled == styled_input(tables.quotation_style, pruned.lexicon, input, is_foreign)
   proof restyled_alike(decided.chars, input, styled, output, new_output)
   proof sorted_out_alike(

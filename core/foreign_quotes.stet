@@ -1,6 +1,8 @@
 // Finds the apostrophes and quotation marks that belong to text in another script. English writes
 // them with the same characters as mainland Chinese does, so only their neighbors can tell.
 
+part proofs/foreign_quotes
+
 import unicode
 import ./entries { is_foreign_letter, is_han }
 import ./reader { is_line_break }
@@ -46,19 +48,14 @@ spec fn fits_sides(text: [Char], at: Int, is_foreign: Bool) -> Bool {
 // on neither side, unless the text may be Japanese. Nor is any mark in a text that has no letter or
 // digit of another script.
 pub spec fn are_plausible(text: [Char], is_foreign: [Bool]) -> Bool {
-  every at, found in is_foreign {
-    is_single = text.get(at) is some('‘' | '’')
-    if found {
-      (any char in text { is_foreign_letter(char) })
-        and if is_single {
-          has_foreign_before(text, at)
-            or has_foreign_after(text, at)
-            or any char in text { is_kana(char) }
-        }
-    } else {
-      not (is_single and has_foreign_before(text, at) and has_foreign_after(text, at))
+  every at, found in is_foreign { is_plausible(text, at, found) }
+}
+
+spec fn is_plausible(text: [Char], at: Int, is_foreign: Bool) -> Bool {
+  (not is_foreign or any char in text { is_foreign_letter(char) })
+    and if text.get(at) is some('‘' | '’') {
+      fits_sides(text, at, is_foreign) or (is_foreign and any char in text { is_kana(char) })
     }
-  }
 }
 
 // Says of each quotation mark whether it's another script's. Each line is judged on its own, so
@@ -80,7 +77,10 @@ pub fn in_text(text: [Char], is_protected: [Bool]) -> List<Bool> {
 
     rest = text[is_foreign.size..]
     last = rest.find_where(is_line_break) else rest.size - 1
-    is_foreign.append(in_line(rest[..last + 1], is_protected[is_foreign.size..][..last + 1]))
+    line = rest[..last + 1]
+    found = in_line(line, is_protected[is_foreign.size..][..line.size])
+    proof adds_line(text, is_foreign, line, found)
+    is_foreign.append(found)
   }
 
   is_foreign
@@ -137,6 +137,10 @@ fn in_foreign_pairs(line: [Char], is_protected: [Bool]) -> List<Bool> {
 // Adds each ” that stands for seconds or inches: it's right after a digit, and no “ is open.
 fn keep_measurements(line: [Char], is_protected: [Bool], edit is_foreign: List<Bool>) {
   proved require is_protected.size == is_foreign.size == line.size
+  claim is_foreign.size == line.size and every at, found in is_foreign {
+    found == (old is_foreign)[at]
+      or (found and line.get(at - 1) is some(last) and is_foreign_digit(last))
+  }
 
   var open_count: Size = 0  // An outer quotation is still open when an inner one has closed.
   for at, char in line {
@@ -166,6 +170,19 @@ fn judge_single_marks(line: [Char], is_protected: [Bool], edit is_foreign: List<
   var open: Size? = none  // The last mark, if it's a ‘ that a partner would change.
   var gap = Gap { end: 0, is_foreign_before: false, is_foreign_after: false }
   for at, char in line {
+    invariant is_foreign.size == line.size and every each, other in line {
+      if each < at and other is '‘' | '’' {
+        fits_sides(line, each, is_foreign[each])
+      } else {
+        is_foreign[each] == (old is_foreign)[each]
+      }
+    }
+
+    invariant gap.holds(line, at)
+    invariant if open is some(start) {
+      start < at and line[start] == '‘' and fits_sides(line, start, false)
+    }
+
     if char is not '‘' | '’' { continue }
     if gap.end <= at { gap = gap_around(line, at) }
     is_amid_foreign = gap.is_foreign_before and gap.is_foreign_after
@@ -186,7 +203,8 @@ fn judge_single_marks(line: [Char], is_protected: [Bool], edit is_foreign: List<
 data Gap { end: Size, is_foreign_before: Bool, is_foreign_after: Bool }
 
 fn gap_around(line: [Char], at: Size) -> Gap {
-  proved require at < line.size
+  proved require is_one_line(line) and at < line.size and line[at] is '‘' | '’'
+  claim at < result.end and result.holds(line, at)
 
   end = at + (line[at..].find_where(ends_gap) else line.size - at)
   Gap {

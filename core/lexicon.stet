@@ -23,6 +23,14 @@ pub spec fn Lexicon.is_in_name(self, text: [Char], at: Int) -> Bool {
   }
 }
 
+// Says of each character whether it's in a name.
+pub spec fn Lexicon.in_names(self, text: [Char]) -> [Bool] {
+  claim result.size == text.size
+    and every at in 0..text.size { result[at] == @is_in_name(text, at) }
+
+  range_list(0, text.size).map(at => @is_in_name(text, at))
+}
+
 // Says of each character whether it must never change, since it's in a name or of another script.
 pub spec fn Lexicon.fixed(self, text: [Char]) -> [Bool] {
   range_list(0, text.size)

@@ -118,9 +118,10 @@ pub spec fn styled_input(
 
 fn style_input(style: Style, lexicon: Lexicon, input: [Char]) -> List<Char> {
   claim result
-    == styled_input(style, lexicon, input, foreign_quotes.in_text(input, lexicon.protection(input)))
+    == styled_input(style, lexicon, input, foreign_quotes.in_text(input, lexicon.in_names(input)))
 
   is_protected = lexicon.protection(input)
+  prove is_protected == lexicon.in_names(input)
   is_foreign = foreign_quotes.in_text(input, is_protected)
   List.filled_by(input.size, at => {
     if is_protected[at] or is_foreign[at] { input[at] } else { in_style(style, input[at]) }
@@ -131,7 +132,7 @@ fn style_input(style: Style, lexicon: Lexicon, input: [Char]) -> List<Char> {
 pub fn restyle(take outcome: Outcome, style: Style?, lexicon: Lexicon, input: [Char]) -> Outcome {
   spec found = (old outcome).found
   spec decided = (old outcome).decided
-  spec is_foreign = foreign_quotes.in_text(input, lexicon.protection(input))
+  spec is_foreign = foreign_quotes.in_text(input, lexicon.in_names(input))
   spec restyled = with_marks(decided, input, styled_input(style, lexicon, input, is_foreign), found)
 
   proved require outcome.comes_from_text(input.size)
