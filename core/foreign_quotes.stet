@@ -69,6 +69,7 @@ pub fn in_text(text: [Char], is_protected: [Bool]) -> List<Bool> {
 
   var is_foreign = List<Bool>()
   while is_foreign.size < text.size {
+    // What's done is whole lines, so no mark's sides depend on what's still to come.
     invariant is_foreign.size <= text.size and are_plausible(text, is_foreign)
     invariant is_foreign.size == 0
       or is_foreign.size == text.size

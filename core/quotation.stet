@@ -121,7 +121,6 @@ fn style_input(style: Style, lexicon: Lexicon, input: [Char]) -> List<Char> {
     == styled_input(style, lexicon, input, foreign_quotes.in_text(input, lexicon.in_names(input)))
 
   is_protected = lexicon.protection(input)
-  prove is_protected == lexicon.in_names(input)
   is_foreign = foreign_quotes.in_text(input, is_protected)
   List.filled_by(input.size, at => {
     if is_protected[at] or is_foreign[at] { input[at] } else { in_style(style, input[at]) }

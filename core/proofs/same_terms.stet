@@ -413,10 +413,6 @@ pub proof fn restyled_alike(
   claim written(restyled, one.found, input.size)
     == written(with_marks(chars, input, styled, other.found), other.found, input.size)
 
-  prove every at in 0..chars.size {
-    restyled[at] == with_marks(chars, input, styled, other.found)[at]
-  }
-
   written_alike(restyled, one.found, other.found, input.size)
 }
 
