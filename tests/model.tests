@@ -346,32 +346,18 @@ test "the worksheet is that of the model" (seed: u64) {
   }
 }
 
-fn is_apostrophe(line: [Char], at: Int) -> Bool {
-  is_inside_word(line, at) or is_possessive(line, at)
-}
-
 fn is_inside_word(line: [Char], at: Int) -> Bool {
   line[at] is '‘' | '’' and would_join(line[..at], line[at + 1..])
 }
 
 fn holds_chinese(chars: [Char]) -> Bool { chars.any(char => not "“”‘’·a ,2の".contains("{char}")) }
 
-fn is_possessive(line: [Char], at: Int) -> Bool {
-  var start = at
-  while start > 0 and (line[start] != '‘' or is_inside_word(line, start)) { start -= 1 }
-  line[at] == '’'
-    and line.get(at - 1) is some('a' | 'の')
-    and line.get(at + 1) == ' '
-    and leads_to_word(line, at + 1, 1)
-    and holds_chinese(line[start..at])
-}
-
 // Where the mark is that this one closes, if it closes any.
 fn opening(line: [Char], at: Int) -> Int? {
-  if line[at] is not '”' | '’' or is_apostrophe(line, at) { return none }
+  if line[at] is not '”' | '’' or is_inside_word(line, at) { return none }
   opener = if line[at] == '”' { '“' } else { '‘' }
   for earlier in reverse 0..at {
-    if is_apostrophe(line, earlier) { continue }
+    if is_inside_word(line, earlier) { continue }
     if line[earlier] == opener { return earlier }
     if line[earlier] == line[at] { return none }
   }
