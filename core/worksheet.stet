@@ -82,9 +82,9 @@ pub fn of_texts(
 
     for mark in outcome.marks {
       doubt = settling.doubt_of(mark, outcome.found)
-      passage_index =
-        passages.position_or_insert(passage_at(input, doubt.start, doubt.end, width), 0)
-      passages.value_at(passage_index) += 1
+      passage = passage_at(input, doubt.start, doubt.end, width)
+      passage_index = passages.position_or_insert(passage, 0)
+      passages.increment(passage)
       choices = choices_of(mark)
       topic = Topic {
         passage_index,
