@@ -3,6 +3,9 @@
 ## Open questions about the spec
 - A ” after a digit stays "unless a “ is open on its line". Is an outer “ still open once an inner
   “ ” has closed? For now it is, so “他说“好”是在1984” gives 「他说「好」是在1984」, as it always has.
+- The rule for single marks can pair a ‘ at the start of an English sentence with an apostrophe at its
+  end: 他说：“‘No,’ said the boys’.” gives 他说：「『No,’ said the boys』.」. I take the rule as what rule 3
+  now means for ‘ and ’, and README.md lists this as a limit. Is that acceptable?
 
 ## Rules that must always hold
 1. My text is divided into words in the best way, and a phrase applies only where that division has
@@ -49,7 +52,7 @@
 - A decision made in code is refused if its part or its choice is empty, and for nothing else.
 - A decision that's listed twice counts twice, so both positions are given, in the table's order.
 - A decision doesn't say whether it's for a character or a term, so it may settle both in one place.
-- So if a character and a term are both guessed in one place, each one's question counts the other.
+- If a character and a term have the same part in one place, each one's question counts the other.
 - A term that's settled to its own spelling still counts as replaced, so no other term applies in it.
 - A decision that was outranked, or that disagreed with its equals, settled nothing there.
 - Only `[` and `]` are square brackets, in a line and in a context. White space is Unicode's.
@@ -65,8 +68,8 @@
 ### Quotation marks
 - A style leaves every quotation mark in a replaced term, even one that came from the input, and even
   if the term is replaced with itself.
-- Whose a quotation mark is, is judged from its own line of the input, whatever terms are replaced. A
-  doubtful one isn't reported.
+- A quotation mark is judged from its own line of the input, whatever terms are replaced. A doubtful
+  one isn't reported.
 - A quotation mark in a protected name neither opens nor closes a quotation, so every rule below skips
   it. The name's other characters count as foreign or Chinese, like any others.
 - Han characters are Chinese, and so is full-width punctuation such as 。, ！ and 「, unless the line has
