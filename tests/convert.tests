@@ -1,4 +1,4 @@
-import hanzi { Character, Converter, Mark, Phrase, Tables }
+import hanzi { Character, Converter, Mark, Phrase, Settled, Tables }
 import ./samples
 
 fn converter(phrases: List<Phrase>) -> Converter {
@@ -78,4 +78,23 @@ test "tables for the other direction work the same way" {
   characters = [Character('髮', "发"), Character('頭', "头"), Character('乾', "干乾")]
   back = Converter(Tables { characters, phrases: [Phrase("乾隆", "乾隆")] })
   expect back.convert("乾隆的頭髮乾了").marked() == "乾隆的头发[干]了"
+}
+
+test "every layer works at once" {
+  full = Converter(Tables {
+    characters: hanzi.parse_characters("内 內\n说 說\n干 幹 乾 干"),
+    vocabulary: hanzi.parse_vocabulary("內存 記憶體\n程序 程式 程序"),
+    protected_names: ["干宝"],
+    decisions: hanzi.parse_decisions("法律[程序] 程序"),
+    quotation_style: :corner,
+  })
+
+  text = "干宝说：“内存和法律程序干了”"
+  result = full.convert(text)
+  expect result.marked() == "干宝說：「記憶體和法律程序[幹]了」"
+  expect result.marks == [Mark { source_at: 12, start: 13, end: 14, choices: ['幹', '乾', '干'] }]
+  mark = Mark { source_at: 10, start: 11, end: 13, choices: [], term_choices: ["程式", "程序"] }
+  expect result.settled == [Settled { mark, choice: "程序", decisions: [0] }]
+  expect full.worksheet([text], 1).questions.map(each => ("{each.passage}", each.other_guesses))
+    == [("序[干]了", 0)]
 }

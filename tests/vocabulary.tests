@@ -22,6 +22,16 @@ test "a term can't begin or end inside a word" {
   expect convert("卡内存款", [Term("內存", "記憶體")]).text == "卡內存款"
 }
 
+test "a phrase keeps a term out of itself, and only there, with no mark" {
+  converter = Converter(Tables {
+    characters: hanzi.parse_characters("内 內"),
+    phrases: hanzi.parse_phrases("内存条 內存條"),
+    vocabulary: hanzi.parse_vocabulary("內存 記憶體"),
+  })
+
+  expect converter.convert("内存条和内存") == Conversion { text: "內存條和記憶體", marks: [] }
+}
+
 test "a shorter term applies where a longer one would cut a word" {
   expect convert("内存款", [Term("內", "裡"), Term("內存", "記憶體")]).text == "裡存款"
 }
