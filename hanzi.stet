@@ -145,13 +145,13 @@ pub fn Converter.convert(self, text: Str) -> Conversion {
   claim quotation.follows_style(@quotation_style, @lexicon, input, is_foreign, styled)
     and foreign_quotes.are_plausible(input, is_foreign)
     and output == vocabulary.written(
-      quotation.with_marks(decided.chars, input, styled, regional.found),
+      quotation.with_quotes(decided.chars, input, styled, regional.found),
       regional.found,
       input.size,
     )
 
   // It changes nothing else, and has no say in what's marked or settled.
-  claim quotation.changes_only_marks(@quotation_style, unstyled.chars, output)
+  claim quotation.changes_only_quotes(@quotation_style, unstyled.chars, output)
   claim if @quotation_style is none { output == unstyled.chars and styled == input }
   claim result.marks == unstyled.marks and result.settled == unstyled.settled
 
@@ -173,7 +173,7 @@ pub fn Converter.convert(self, text: Str) -> Conversion {
   // quotation marks that the style changed.
   claim any places: List<Size> {
     entries.carries(
-      quotation.with_marks(input, input, styled, regional.found),
+      quotation.with_quotes(input, input, styled, regional.found),
       @lexicon.fixed(input),
       output,
       places,

@@ -11,7 +11,7 @@ import ./core/proofs/same_terms {
   are_among, are_settled_among, outputs_agree, restyled_alike, rewrites_agree, sorted_out_alike,
 }
 import ./core/proofs/twins { Setting }
-import ./core/quotation { changes_only_marks, styled_input }
+import ./core/quotation { changes_only_quotes, styled_input }
 import ./core/redundancy
 import ./core/settling { settle_characters }
 import ./hanzi { Character, Conversion, Converter, Phrase, Tables, Width }
@@ -103,7 +103,7 @@ proof fn lists_the_rows(characters: [Character], char: Char) {
 
 // Converts a text without the tables' quotation style, and then with it.
 pub fn convert_without_and_with_style(tables: Tables, text: Str) -> (Conversion, Conversion) {
-  claim changes_only_marks(
+  claim changes_only_quotes(
     tables.quotation_style,
     result.0.text.char_list(),
     result.1.text.char_list(),

@@ -45,8 +45,8 @@ spec fn fits_sides(text: [Char], at: Int, is_foreign: Bool) -> Bool {
 }
 
 // Whether each ‘ or ’ with foreign text on both sides is found to be foreign, and none that has it
-// on neither side, unless the text may be Japanese. Nor is any mark in a text that has no letter or
-// digit of another script.
+// on neither side, unless the text may be Japanese. Nor is any quote in a text that has no letter
+// or digit of another script.
 pub spec fn are_plausible(text: [Char], is_foreign: [Bool]) -> Bool {
   every at, found in is_foreign { is_plausible(text, at, found) }
 }
@@ -58,8 +58,8 @@ spec fn is_plausible(text: [Char], at: Int, is_foreign: Bool) -> Bool {
     }
 }
 
-// Says of each quotation mark whether it's another script's. Each line is judged on its own, so
-// that a text may be converted a paragraph at a time. A mark that `is_protected`, as part of a
+// Says of each quote whether it's another script's. Each line is judged on its own, so
+// that a text may be converted a paragraph at a time. A quote that `is_protected`, as part of a
 // name, neither opens nor closes a quotation.
 pub fn in_text(text: [Char], is_protected: [Bool]) -> List<Bool> {
   proved require is_protected.size == text.size
@@ -69,7 +69,7 @@ pub fn in_text(text: [Char], is_protected: [Bool]) -> List<Bool> {
 
   var is_foreign = List<Bool>()
   while is_foreign.size < text.size {
-    // What's done is whole lines, so no mark's sides depend on what's still to come.
+    // What's done is whole lines, so no quote's sides depend on what's still to come.
     invariant is_foreign.size <= text.size and are_plausible(text, is_foreign)
     invariant is_foreign.size == 0
       or is_foreign.size == text.size
@@ -94,12 +94,12 @@ fn in_line(line: [Char], is_protected: [Bool]) -> List<Bool> {
   if is_foreign_line(line) { return List.filled(line.size, true) }
   var is_foreign = in_foreign_pairs(line, is_protected)
   keep_measurements(line, is_protected, edit is_foreign)
-  judge_single_marks(line, is_protected, edit is_foreign)
+  judge_single_quotes(line, is_protected, edit is_foreign)
   is_foreign
 }
 
 // Says of each character whether it's in a quotation that holds nothing Chinese, and is within a
-// foreign sentence. That only decides the double marks, but the quotation may be a single one.
+// foreign sentence. That only decides the double quotes, but the quotation may be a single one.
 fn in_foreign_pairs(line: [Char], is_protected: [Bool]) -> List<Bool> {
   proved require is_protected.size == line.size
   claim result.size == line.size
@@ -158,7 +158,7 @@ fn keep_measurements(line: [Char], is_protected: [Bool], edit is_foreign: List<B
 
 // Decides each ‘ and ’. A doubtful one is left, since an editor can search for it. One with foreign
 // text on just one side is changed only as half of a pair whose ‘ is changed.
-fn judge_single_marks(line: [Char], is_protected: [Bool], edit is_foreign: List<Bool>) {
+fn judge_single_quotes(line: [Char], is_protected: [Bool], edit is_foreign: List<Bool>) {
   proved require is_one_line(line) and is_protected.size == is_foreign.size == line.size
   claim is_foreign.size == line.size and every at, char in line {
     if char is '‘' | '’' {
@@ -168,7 +168,7 @@ fn judge_single_marks(line: [Char], is_protected: [Bool], edit is_foreign: List<
     }
   }
 
-  var open: Size? = none  // The last mark, if it's a ‘ that a partner would change.
+  var open: Size? = none  // The last quote, if it's a ‘ that a partner would change.
   var gap = Gap { end: 0, is_foreign_before: false, is_foreign_after: false }
   for at, char in line {
     invariant is_foreign.size == line.size and every each, other in line {
@@ -200,7 +200,7 @@ fn judge_single_marks(line: [Char], is_protected: [Bool], edit is_foreign: List<
 }
 
 // A run of characters that are neither foreign nor Chinese, and what's on each side of it. All of
-// its marks share that, so a long run of them is only searched once.
+// its quotes share that, so a long run of them is only searched once.
 data Gap { end: Size, is_foreign_before: Bool, is_foreign_after: Bool }
 
 fn gap_around(line: [Char], at: Size) -> Gap {

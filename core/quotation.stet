@@ -1,5 +1,7 @@
 // Puts the quotation marks of a converted text in one style. This comes last, so that the tables
 // and the decisions see them as the input spells them.
+//
+// In the code, a quotation mark or an apostrophe is a "quote", since a "mark" is on a guess.
 
 part proofs/quotation
 
@@ -42,13 +44,13 @@ spec fn are_twins(curly: Char, corner: Char) -> Bool {
     or (curly == '’' and corner == '』')
 }
 
-// Whether the texts differ only in quotation marks, each of which became its one counterpart.
-pub spec fn changes_only_marks(style: Style?, before: [Char], after: [Char]) -> Bool {
+// Whether the texts differ only in quotes, each of which became its one counterpart.
+pub spec fn changes_only_quotes(style: Style?, before: [Char], after: [Char]) -> Bool {
   before.size == after.size
     and every at, char in before { after[at] == char or is_counterpart(style, char, after[at]) }
 }
 
-// Whether the marks that changed are just those that aren't in a name or another script's.
+// Whether the quotes that changed are just those that aren't in a name or another script's.
 pub spec fn follows_style(
   style: Style?,
   lexicon: Lexicon,
@@ -56,7 +58,7 @@ pub spec fn follows_style(
   is_foreign: [Bool],
   styled: [Char],
 ) -> Bool {
-  changes_only_marks(style, input, styled) and every at, char in input {
+  changes_only_quotes(style, input, styled) and every at, char in input {
     if lexicon.is_in_name(input, at) or is_foreign.get(at) == true {
       styled[at] == char
     } else {
@@ -67,8 +69,8 @@ pub spec fn follows_style(
   }
 }
 
-// These characters, with each mark that `styled` changed in the input, unless a term replaces it.
-pub spec fn with_marks(
+// These characters, with each quote that `styled` changed in the input, unless a term replaces it.
+pub spec fn with_quotes(
   chars: [Char],
   input: [Char],
   styled: [Char],
@@ -77,26 +79,28 @@ pub spec fn with_marks(
   claim result.size == chars.size
   claim every at, char in chars {
     result[at]
-      == if term_at(found, at) is none and styled.get(at) is some(mark) and input.get(at) != mark {
-        mark
-      } else {
-        char
-      }
+      == if term_at(found, at) is none
+          and styled.get(at) is some(quote)
+          and input.get(at) != quote {
+            quote
+          } else {
+            char
+          }
   }
 
   range_list(0, chars.size)
     .map(
       at => if term_at(found, at) is none
-          and styled.get(at) is some(mark)
-          and input.get(at) != mark {
-        mark
+          and styled.get(at) is some(quote)
+          and input.get(at) != quote {
+        quote
       } else {
         chars.get(at) else ' '
       }
     )
 }
 
-// The input with its quotation marks in the style, apart from those of names and other scripts.
+// The input with its quotes in the style, apart from those of names and other scripts.
 pub spec fn styled_input(
   style: Style?,
   lexicon: Lexicon,
@@ -132,7 +136,8 @@ pub fn restyle(take outcome: Outcome, style: Style?, lexicon: Lexicon, input: [C
   spec found = (old outcome).found
   spec decided = (old outcome).decided
   spec is_foreign = foreign_quotes.in_text(input, lexicon.in_names(input))
-  spec restyled = with_marks(decided, input, styled_input(style, lexicon, input, is_foreign), found)
+  spec restyled =
+    with_quotes(decided, input, styled_input(style, lexicon, input, is_foreign), found)
 
   proved require outcome.comes_from_text(input.size)
   claim never panics
@@ -149,7 +154,7 @@ pub fn restyle(take outcome: Outcome, style: Style?, lexicon: Lexicon, input: [C
 
     spec before = outcome.chars
     proof has_room(decided, found, done, term.start)
-    copy_marks(edit outcome.chars, place, input[done..term.start], styled[done..term.start])
+    copy_quotes(edit outcome.chars, place, input[done..term.start], styled[done..term.start])
     proof passes_gap(before, outcome.chars, decided, input, styled, found, done, term.start, place)
     proof passes_term(outcome.chars, decided, restyled, found, term, place + term.start - done)
     place += term.start - done + term.word.size
@@ -158,15 +163,15 @@ pub fn restyle(take outcome: Outcome, style: Style?, lexicon: Lexicon, input: [C
 
   spec before_last = outcome.chars
   proof has_room(decided, found, done, input.size)
-  copy_marks(edit outcome.chars, place, input[done..], styled[done..])
+  copy_quotes(edit outcome.chars, place, input[done..], styled[done..])
   proof passes_gap(
     before_last, outcome.chars, decided, input, styled, found, done, input.size, place,
   )
   outcome
 }
 
-// Copies the marks that changed in a part of the input, which the output has from `place` on.
-fn copy_marks(edit output: List<Char>, place: Size, input: [Char], styled: [Char]) {
+// Copies the quotes that changed in a part of the input, which the output has from `place` on.
+fn copy_quotes(edit output: List<Char>, place: Size, input: [Char], styled: [Char]) {
   proved require input.size == styled.size and place + input.size <= output.size
   claim has_copied(old output, output, place, input, styled, input.size)
 

@@ -1,4 +1,4 @@
-// Shows that what's found about a mark from its own line is true of it in the whole text.
+// Shows that what's found about a quote from its own line is true of it in the whole text.
 
 part of foreign_quotes
 

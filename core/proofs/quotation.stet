@@ -40,7 +40,7 @@ spec fn is_written_to(
 }
 
 proof fn stays_real(chars: [Char], input: [Char], styled: [Char], found: [Replacement]) {
-  restyled = with_marks(chars, input, styled, found)
+  restyled = with_quotes(chars, input, styled, found)
 
   require are_real(chars, found)
 
@@ -70,7 +70,7 @@ proof fn passes_gap(
   to: Int,
   place: Int,
 ) {
-  restyled = with_marks(chars, input, styled, found)
+  restyled = with_quotes(chars, input, styled, found)
 
   require 0 <= from <= to <= chars.size, chars.size == input.size == styled.size
   require every term in found { term.end <= from or to <= term.start }
@@ -101,24 +101,24 @@ proof fn passes_term(
   written_grows(chars, found, term.end, chars.size)
 }
 
-proof fn marks_are_not_han(style: Style?, char: Char, other: Char) {
+proof fn quotes_are_not_han(style: Style?, char: Char, other: Char) {
   claim if is_counterpart(style, char, other) { not is_han(char) and not is_han(other) }
 }
 
-// Texts that differ only in their marks still do when the same terms are replaced in both.
-proof fn written_differs_in_marks(
+// Texts that differ only in their quotes still do when the same terms are replaced in both.
+proof fn written_differs_in_quotes(
   style: Style?,
   chars: [Char],
   restyled: [Char],
   found: [Replacement],
   size: Int,
 ) {
-  require changes_only_marks(style, chars, restyled), 0 <= size <= chars.size
+  require changes_only_quotes(style, chars, restyled), 0 <= size <= chars.size
   decreases size
-  claim changes_only_marks(style, written(chars, found, size), written(restyled, found, size))
+  claim changes_only_quotes(style, written(chars, found, size), written(restyled, found, size))
 
   if size > 0 {
-    written_differs_in_marks(style, chars, restyled, found, size - 1)
+    written_differs_in_quotes(style, chars, restyled, found, size - 1)
   }
 }
 
@@ -131,11 +131,11 @@ pub spec fn is_restyled(
   found: [Replacement],
   output: [Char],
 ) -> Bool {
-  changes_only_marks(style, input, styled)
+  changes_only_quotes(style, input, styled)
     and chars.size == input.size
     and (every at, char in input { is_han(char) or chars[at] == char })
     and are_real(chars, found)
-    and output == written(with_marks(chars, input, styled, found), found, input.size)
+    and output == written(with_quotes(chars, input, styled, found), found, input.size)
 }
 
 pub proof fn does_no_harm(
@@ -150,7 +150,7 @@ pub proof fn does_no_harm(
 
   require is_restyled(style, input, styled, chars, found, output)
 
-  claim changes_only_marks(style, unstyled, output)
+  claim changes_only_quotes(style, unstyled, output)
   claim if style is none { output == unstyled }
   claim if found.is_empty() {
     output.size == input.size and every at, char in input {
@@ -158,12 +158,12 @@ pub proof fn does_no_harm(
     }
   }
 
-  restyled = with_marks(chars, input, styled, found)
+  restyled = with_quotes(chars, input, styled, found)
   prove every at, char in input { styled[at] == char or not is_han(char) } by {
-    marks_are_not_han(style, char, styled[at])
+    quotes_are_not_han(style, char, styled[at])
   }
 
-  written_differs_in_marks(style, chars, restyled, found, chars.size)
+  written_differs_in_quotes(style, chars, restyled, found, chars.size)
   if found.is_empty() { written_as_is(restyled, found, 0, chars.size) }
 }
 
@@ -183,13 +183,13 @@ proof fn spares_terms(
 
   claim start <= end <= output.size and output[start..end] == term.word
 
-  restyled = with_marks(chars, input, styled, found)
+  restyled = with_quotes(chars, input, styled, found)
   stays_real(chars, input, styled, found)
   prove every at, char in input { styled[at] == char or not is_han(char) } by {
-    marks_are_not_han(style, char, styled[at])
+    quotes_are_not_han(style, char, styled[at])
   }
 
-  written_differs_in_marks(style, chars, restyled, found, term.start)
+  written_differs_in_quotes(style, chars, restyled, found, term.start)
   written_as_word(restyled, found, term, term.end)
   written_grows(restyled, found, term.end, chars.size)
 }
@@ -248,7 +248,7 @@ pub proof fn keeps_choices(
   }
 }
 
-// Names and other scripts come back whole and in order, with just the marks that were restyled.
+// Names and other scripts come back whole and in order, with just the quotes that were restyled.
 pub proof fn spares_fixed(
   style: Style?,
   input: [Char],
@@ -267,10 +267,10 @@ pub proof fn spares_fixed(
   }
 
   claim any places: List<Size> {
-    carries(with_marks(input, input, styled, found), is_fixed, output, places)
+    carries(with_quotes(input, input, styled, found), is_fixed, output, places)
   }
 
-  restyled = with_marks(chars, input, styled, found)
+  restyled = with_quotes(chars, input, styled, found)
   stays_real(chars, input, styled, found)
   carries_fixed(restyled, found, is_fixed)
 }

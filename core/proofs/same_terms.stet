@@ -5,7 +5,7 @@ import ../decisions { Matches, settled_alike, settles_once }
 import ../division { Division, Word }
 import ../draft { Draft, Mark }
 import ../lexicon { names_are_words }
-import ../quotation { with_marks }
+import ../quotation { with_quotes }
 import ../reasons { lets_terms_in }
 import ../settling { Settled, doubt_about, is_verdict, respells, sorts_out }
 import ../trie { Occurrence, occurs_at, runs_into }
@@ -406,12 +406,12 @@ pub proof fn restyled_alike(
   one: Rewrite,
   other: Rewrite,
 ) {
-  restyled = with_marks(chars, input, styled, one.found)
+  restyled = with_quotes(chars, input, styled, one.found)
 
   require rewrites_agree(one, other)
 
   claim written(restyled, one.found, input.size)
-    == written(with_marks(chars, input, styled, other.found), other.found, input.size)
+    == written(with_quotes(chars, input, styled, other.found), other.found, input.size)
 
   written_alike(restyled, one.found, other.found, input.size)
 }
