@@ -73,7 +73,7 @@ pub data Conversion { text: Text, marks: List<Mark>, settled: List<Settled> = []
 pub fn Conversion.marked(self, open: Str = "[", close: Str = "]") -> Text {
   spec chars = @text.char_list()
 
-  claim if display.are_apart(@marks) {
+  claim if display.are_apart_or_coincide(@marks) {
     result.char_list()
       == display.delimited(chars, @marks, open.char_list(), close.char_list(), chars.size)
   }
@@ -157,7 +157,8 @@ pub fn Converter.convert(self, text: Str) -> Conversion {
 
   // Each of those guesses is then either left as a mark or listed as settled.
   claim settling.sorts_out(matched, regional, result.marks, result.settled)
-  claim display.are_in_order(result.marks, output.size) and display.are_apart(result.marks)
+  claim display.are_in_order(result.marks, output.size)
+    and display.are_apart_or_coincide(result.marks)
   claim display.are_in_order(result.settled.map(item => item.mark), output.size)
 
   // Whatever the decisions say, no guess is both, or is settled to anything but one of its choices.

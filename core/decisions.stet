@@ -8,15 +8,15 @@ import ./trie { Trie, occurs_at }
 // A guess about `input[start..end]`, with its choices as a mark has them.
 pub data Doubt { start: Int, end: Int, choices: [Char], term_choices: [Text] }
 
-pub spec fn Doubt.offers(self, word: [Char]) -> Bool {
-  (word.size == 1 and @choices.has(word[0]))
-    or any choice in @term_choices { choice.char_list() == word }
+pub spec fn Doubt.offers(self, spelling: [Char]) -> Bool {
+  (spelling.size == 1 and @choices.has(spelling[0]))
+    or any choice in @term_choices { choice.char_list() == spelling }
 }
 
-fn Doubt.words(self) -> List<List<Char>> {
-  claim every word in result { @offers(word) }
-  claim every word: List<Char> {
-    if @offers(word) { result.has(word) }
+fn Doubt.spellings(self) -> List<List<Char>> {
+  claim every spelling in result { @offers(spelling) }
+  claim every spelling: List<Char> {
+    if @offers(spelling) { result.has(spelling) }
   }
 
   @choices.map(char => List.filled(1, char)) + @term_choices.map(choice => choice.char_list())
@@ -182,18 +182,21 @@ fn Matches.fitting(self, doubt: Doubt) -> List<Answer> {
   }
 
   groups = @groups_at.get((doubt.start, doubt.end)) else return []
-  words = doubt.words()
+  spellings = doubt.spellings()
   var answers = List<Answer>()
   for done, index in groups {
     invariant every answer in answers { @is_answer(answer, doubt) }
-    invariant every each in groups[..done] { has_answers(answers, @table.groups[each], words) }
+    invariant every each in groups[..done] { has_answers(answers, @table.groups[each], spellings) }
 
-    for count, word in words {
+    for count, spelling in spellings {
       invariant every answer in answers { @is_answer(answer, doubt) }
-      invariant every each in groups[..done] { has_answers(answers, @table.groups[each], words) }
-      invariant has_answers(answers, @table.groups[index], words[..count])
+      invariant every each in groups[..done] {
+        has_answers(answers, @table.groups[each], spellings)
+      }
 
-      positions = @table.groups[index].positions.get(word) else continue
+      invariant has_answers(answers, @table.groups[index], spellings[..count])
+
+      positions = @table.groups[index].positions.get(spelling) else continue
       answers.push(Answer { decision: @table.all[positions[0]], positions })
     }
   }

@@ -17,7 +17,7 @@ pub spec fn are_in_order(marks: [Mark], size: Int) -> Bool {
 }
 
 // Whether each mark is on some of the text, and any two are apart or in the same place.
-pub spec fn are_apart(marks: [Mark]) -> Bool {
+pub spec fn are_apart_or_coincide(marks: [Mark]) -> Bool {
   every mark in marks {
     mark.start < mark.end and every other in marks {
       other.end <= mark.start
@@ -45,7 +45,9 @@ pub spec fn delimited(
 pub fn delimit(chars: [Char], marks: [Mark], open: [Char], close: [Char]) -> List<Char> {
   proved require every mark in marks { mark.start <= mark.end <= chars.size }
   claim never panics
-  claim if are_apart(marks) { result == delimited(chars, marks, open, close, chars.size) }
+  claim if are_apart_or_coincide(marks) {
+    result == delimited(chars, marks, open, close, chars.size)
+  }
 
   ends = furthest_ends(marks, chars.size)
   var shown = List<Char>(), open_until: Size = 0
@@ -55,7 +57,7 @@ pub fn delimit(chars: [Char], marks: [Mark], open: [Char], close: [Char]) -> Lis
     }
 
     invariant open_until == 0 or any mark in marks { mark.start < at and mark.end == open_until }
-    invariant if are_apart(marks) { shown == delimited(chars, marks, open, close, at) }
+    invariant if are_apart_or_coincide(marks) { shown == delimited(chars, marks, open, close, at) }
 
     if open_until <= at < ends[at] { shown.extend(open) }
     open_until = max(open_until, ends[at])

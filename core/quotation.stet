@@ -13,8 +13,8 @@ import ./foreign_quotes
 import ./lexicon { Lexicon }
 import ./settling { Outcome, Settled }
 import ./vocabulary {
-  Replacement, Rewrite, Vocabulary, are_real, carries_fixed, is_mark_of, term_at, word_is_written,
-  written, written_as_is, written_as_word, written_grows,
+  Replacement, Rewrite, Vocabulary, are_real, carries_fixed, is_mark_of, term_at,
+  spelling_is_written, written, written_as_is, written_as_spelling, written_grows,
 }
 
 // Taiwan's 「 」 and 『 』, or the mainland's “ ” and ‘ ’.
@@ -157,7 +157,7 @@ pub fn restyle(take outcome: Outcome, style: Style?, lexicon: Lexicon, input: [C
     copy_quotes(edit outcome.chars, place, input[done..term.start], styled[done..term.start])
     proof passes_gap(before, outcome.chars, decided, input, styled, found, done, term.start, place)
     proof passes_term(outcome.chars, decided, restyled, found, term, place + term.start - done)
-    place += term.start - done + term.word.size
+    place += term.start - done + term.spelling.size
     done = term.end
   }
 

@@ -9,8 +9,8 @@ import ./division { Division, is_tiling }
 import ./draft { Draft, Mark, spares }
 import ./lexicon { Lexicon }
 import ./vocabulary {
-  Replacement, Rewrite, Vocabulary, are_apart, are_real, is_mark_of, word_is_written,
-  words_are_safe, written,
+  Replacement, Rewrite, Vocabulary, are_apart, are_real, is_mark_of, spelling_is_written,
+  spellings_are_safe, written,
 }
 
 // A guess that decisions have settled.
@@ -22,7 +22,7 @@ pub data Settled {
 
 pub spec fn Settled.is_own_choice(self) -> Bool {
   (any form in @mark.choices { @choice.char_list() == [form] })
-    or any word in @mark.term_choices { @choice.char_list() == word.char_list() }
+    or any spelling in @mark.term_choices { @choice.char_list() == spelling.char_list() }
 }
 
 // Whether the output has just the choice at the mark's place.
@@ -144,7 +144,7 @@ pub fn finish(
   spec before_terms = respelled.chars
   guessed = vocabulary.apply(respelled, division, matches)
   prove are_traced(guessed.output.marks, guessed.found, size)
-  proof words_are_safe(vocabulary, before_terms, division, matches, guessed.found)
+  proof spellings_are_safe(vocabulary, before_terms, division, matches, guessed.found)
   sort_out(guessed, matches, proof_only(before_terms))
 }
 

@@ -20,8 +20,8 @@ pub data Replacement {
   start: Size,
   end: Size,
   key: Size,
-  choices: List<Text>,  // What it could become, or nothing if it's no guess.
-  word: List<Char>,     // What it becomes: the guess, or the choice that it's settled to.
+  choices: List<Text>,   // What it could become, or nothing if it's no guess.
+  spelling: List<Char>,  // What it becomes: the guess, or the choice that it's settled to.
 }
 
 pub spec fn Replacement.term(self) -> Occurrence {
@@ -48,7 +48,7 @@ pub spec fn Vocabulary.fits(self, chars: [Char], words: [Word], term: Occurrence
 // The character that the output has just before a place, which may be the last of a replacement.
 pub spec fn char_before(chars: [Char], found: [Replacement], at: Int) -> Char? {
   previous = found.first_where(term => term.end == at) else return chars.get(at - 1)
-  previous.word.last()
+  previous.spelling.last()
 }
 
 spec fn are_joined(left: Char?, right: Char?) -> Bool {
@@ -98,12 +98,12 @@ pub spec fn term_at(found: [Replacement], at: Int) -> Replacement? {
   found.first_where(term => term.start <= at < term.end)
 }
 
-// What the first `size` characters become. A term's first character becomes its whole word.
+// What the first `size` characters become. A term's first character becomes all of its replacement.
 pub spec fn written(chars: [Char], found: [Replacement], size: Int) -> [Char] {
   char = chars.get(size - 1) else return []
   before = written(chars, found, size - 1)
   term = term_at(found, size - 1) else return before + [char]
-  if term.start == size - 1 { before + term.word } else { before }
+  if term.start == size - 1 { before + term.spelling } else { before }
 }
 
 // Whether this is the same mark, now on what its character became or on the term that replaced it.
@@ -196,12 +196,12 @@ pub spec fn Vocabulary.are_choices(
     }
 }
 
-spec fn spells(choices: [Text], word: [Char]) -> Bool {
-  any choice in choices { choice.char_list() == word }
+spec fn spells(choices: [Text], spelling: [Char]) -> Bool {
+  any choice in choices { choice.char_list() == spelling }
 }
 
-// Whether the replacement has its choices just when it's a guess, and its word is the one that it's
-// settled to, or else its entry's target.
+// Whether the replacement has its choices just when it's a guess, and its spelling is the one that
+// it's settled to, or else its entry's target.
 pub spec fn Vocabulary.chooses(
   self,
   chars: [Char],
@@ -212,8 +212,8 @@ pub spec fn Vocabulary.chooses(
 ) -> Bool {
   each.choices.is_empty() == not @is_guess(chars, before, each.term(), tied)
     and (each.choices.is_empty() or @are_choices(chars, before, each.term(), tied, each.choices))
-    and (matches.settles(each.doubt(), each.word)
-      or (matches.leaves_open(each.doubt()) and each.word == @target_of(each.term())))
+    and (matches.settles(each.doubt(), each.spelling)
+      or (matches.leaves_open(each.doubt()) and each.spelling == @target_of(each.term())))
 }
 
 pub spec fn Vocabulary.chooses_all(
@@ -234,7 +234,8 @@ pub spec fn Vocabulary.chooses_all(
   }
 }
 
-// Whether the mark is at the term in the input and on its word in the output, and has its choices.
+// Whether the mark is at the term in the input and on its replacement in the output, and has its
+// choices.
 pub spec fn is_mark_of(chars: [Char], found: [Replacement], term: Replacement, mark: Mark) -> Bool {
   mark.source_at == term.start
     and mark.start == written(chars, found, term.start).size
@@ -316,7 +317,7 @@ pub fn Vocabulary.apply(self, take draft: Draft, division: Division, matches: Ma
     return Rewrite { output: draft, found }
   }
 
-  proof words_are_safe(self, draft.chars, division, matches, found)
+  proof spellings_are_safe(self, draft.chars, division, matches, found)
   var output = Draft { chars: [], marks: [] }, done: Size = 0
   for index, term in found {
     invariant done == if index == 0 { 0 } else { found[index - 1].end }
@@ -392,7 +393,7 @@ fn last_written(chars: [Char], earlier: [Replacement], at: Size) -> Char? {
   claim result == char_before(chars, earlier, at)
 
   if earlier.last() is some(previous) and previous.end == at {
-    previous.word.last()
+    previous.spelling.last()
   } else {
     chars.get(at - 1)
   }
@@ -409,10 +410,10 @@ fn Vocabulary.replacement(
   proved require @is_option(chars, before, term, term)
   claim result.term() == term and @chooses(chars, before, tied, matches, result)
 
-  choices = @doubts(chars, before, term, tied)
+  choices = @choices_for(chars, before, term, tied)
   doubt = Doubt { start: term.start, end: term.end, choices: [], term_choices: choices }
-  word = copy (matches.choice(doubt) else @terms[term.key].target)
-  Replacement { start: term.start, end: term.end, key: term.key, choices, word }
+  spelling = copy (matches.choice(doubt) else @terms[term.key].target)
+  Replacement { start: term.start, end: term.end, key: term.key, choices, spelling }
 }
 
 // Returns the longest term that fits and is clear from the word with this index on, and the first
@@ -505,7 +506,7 @@ fn crossed_places(words: [Word], size: Size) -> List<Bool> {
 }
 
 // Returns the choices for a term that's replaced, or none at all if it's no guess.
-fn Vocabulary.doubts(
+fn Vocabulary.choices_for(
   self,
   chars: [Char],
   before: Char?,
@@ -562,8 +563,8 @@ fn keep(edit output: Draft, draft: Draft, found: [Replacement], from: Size, to: 
   }))
 }
 
-// Adds a term's word to the output, with a mark if it has choices, and gives each mark inside the
-// term the whole of that.
+// Adds a term's replacement to the output, with a mark if it has choices, and gives each mark
+// inside the term the whole of that.
 fn replace_term(edit output: Draft, draft: Draft, found: [Replacement], term: Replacement) {
   proved require are_real(draft.chars, found) and found.has(term) and draft.has_marks_in_place()
   proved require has_rewritten(draft, found, output, term.start)
@@ -576,9 +577,9 @@ fn replace_term(edit output: Draft, draft: Draft, found: [Replacement], term: Re
   claim term.choices.is_empty()
     or any mark in output.marks { mark.is_on_term() and mark.source_at == term.start }
 
-  proof written_as_word(draft.chars, found, term, term.end)
+  proof written_as_spelling(draft.chars, found, term, term.end)
   start = output.chars.size
-  output.chars.extend(term.word)
+  output.chars.extend(term.spelling)
   end = output.chars.size
   if not term.choices.is_empty() {
     output.marks.push(Mark {

@@ -66,15 +66,15 @@ spec fn Matches.is_answer(self, answer: Answer, doubt: Doubt) -> Bool {
   }
 }
 
-spec fn has_answers(answers: [Answer], group: Group, words: [List<Char>]) -> Bool {
-  every word in words {
-    if group.positions.get(word) is some(listed) {
+spec fn has_answers(answers: [Answer], group: Group, spellings: [List<Char>]) -> Bool {
+  every spelling in spellings {
+    if group.positions.get(spelling) is some(listed) {
       any answer in answers { answer.positions == listed }
     }
   }
 }
 
-// A guess is settled to at most one word, which is among its choices.
+// A guess is settled to at most one spelling, which is among its choices.
 pub proof fn settles_once(matches: Matches, doubt: Doubt, choice: [Char]) {
   require matches.settles(doubt, choice)
   claim doubt.offers(choice) and choice.size > 0 and not matches.leaves_open(doubt)

@@ -95,9 +95,9 @@ proof fn passes_term(
 ) {
   require are_real(chars, found), are_real(restyled, found), found.has(term)
   require is_written_to(output, chars, restyled, found, term.start, place)
-  claim is_written_to(output, chars, restyled, found, term.end, place + term.word.size)
+  claim is_written_to(output, chars, restyled, found, term.end, place + term.spelling.size)
 
-  written_as_word(chars, found, term, term.end)
+  written_as_spelling(chars, found, term, term.end)
   written_grows(chars, found, term.end, chars.size)
 }
 
@@ -181,7 +181,7 @@ proof fn spares_terms(
 
   require is_restyled(style, input, styled, chars, found, output), found.has(term)
 
-  claim start <= end <= output.size and output[start..end] == term.word
+  claim start <= end <= output.size and output[start..end] == term.spelling
 
   restyled = with_quotes(chars, input, styled, found)
   stays_real(chars, input, styled, found)
@@ -190,7 +190,7 @@ proof fn spares_terms(
   }
 
   written_differs_in_quotes(style, chars, restyled, found, term.start)
-  written_as_word(restyled, found, term, term.end)
+  written_as_spelling(restyled, found, term, term.end)
   written_grows(restyled, found, term.end, chars.size)
 }
 
@@ -242,7 +242,7 @@ pub proof fn keeps_choices(
       prove found.is_empty() and output[item.mark.start] == decided.chars[item.mark.start]
     } else if found.first_where(each => is_mark_of(decided.chars, found, each, item.mark))
         is some(term) {
-      word_is_written(vocabulary, decided, division, matches, rewrite, term)
+      spelling_is_written(vocabulary, decided, division, matches, rewrite, term)
       spares_terms(style, input, styled, decided.chars, found, output, term)
     }
   }

@@ -249,16 +249,16 @@ proof fn fits_agree(
   }
 }
 
-spec fn are_same_words(one: [Text], other: [Text]) -> Bool {
+spec fn are_same_choices(one: [Text], other: [Text]) -> Bool {
   one.first() == other.first()
-    and (every word in one { other.has(word) })
-    and every word in other { one.has(word) }
+    and (every choice in one { other.has(choice) })
+    and every choice in other { one.has(choice) }
 }
 
 spec fn are_same(one: Replacement, other: Replacement) -> Bool {
   one.term() == other.term()
-    and one.word == other.word
-    and are_same_words(one.choices, other.choices)
+    and one.spelling == other.spelling
+    and are_same_choices(one.choices, other.choices)
 }
 
 // Whether the first `count` replacements are the same, but for the order of their later choices.
@@ -283,7 +283,7 @@ spec fn replaces(
     and vocabulary.chooses_all(chars, division.contenders, matches, found)
 }
 
-// There's only one way to pick terms and their words, as an induction from the left shows.
+// There's only one way to pick terms and their spellings, as an induction from the left shows.
 proof fn picks_are_unique(
   vocabulary: Vocabulary,
   chars: [Char],
@@ -365,15 +365,15 @@ proof fn chooses_alike(
     one.term() == other.term()
   claim are_same(one, other)
 
-  prove every word in one.choices {
-    every its_word in other.choices {
-      if word.char_list() == its_word.char_list() { word == its_word }
+  prove every choice in one.choices {
+    every its_choice in other.choices {
+      if choice.char_list() == its_choice.char_list() { choice == its_choice }
     }
   } by {
-    is_same_text(word, its_word)
+    is_same_text(choice, its_choice)
   }
 
-  prove are_same_words(one.choices, other.choices)
+  prove are_same_choices(one.choices, other.choices)
 
   settled_alike(matches, one.doubt(), other.doubt())
 }
@@ -430,7 +430,7 @@ spec fn are_alike(mark: Mark, other: Mark) -> Bool {
     and mark.end == other.end
     and mark.choices.first() == other.choices.first()
     and (every form: Char { mark.choices.has(form) == other.choices.has(form) })
-    and are_same_words(mark.term_choices, other.term_choices)
+    and are_same_choices(mark.term_choices, other.term_choices)
 }
 
 proof fn mark_is_kept(one: Setting, draft: Draft, other: Setting, other_draft: Draft, mark: Mark) {
@@ -553,7 +553,7 @@ proof fn decided_drafts_agree(
   }
 }
 
-// Whether the same terms were replaced by the same words, and the guesses are alike.
+// Whether the same terms were replaced by the same spellings, and the guesses are alike.
 pub spec fn rewrites_agree(one: Rewrite, other: Rewrite) -> Bool {
   match_up(one.found, other.found)
     and one.output.chars == other.output.chars
@@ -627,8 +627,8 @@ spec fn is_settled_like(item: Settled, other: Settled) -> Bool {
 proof fn same_doubt(one: [Replacement], mark: Mark, other: [Replacement], twin: Mark) {
   require match_up(one, other), are_alike(mark, twin)
   claim doubt_about(mark, one).end == doubt_about(twin, other).end
-  claim every word: List<Char> {
-    doubt_about(mark, one).offers(word) == doubt_about(twin, other).offers(word)
+  claim every spelling: List<Char> {
+    doubt_about(mark, one).offers(spelling) == doubt_about(twin, other).offers(spelling)
   }
 }
 

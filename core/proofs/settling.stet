@@ -43,8 +43,8 @@ proof fn term_has_choice(
       is some(term) {
     prove doubt_about(mark, rewrite.found) == term.doubt()
     settles_once(matches, term.doubt(), item.choice.char_list())
-    prove term.word == item.choice.char_list()
-    word_is_written(vocabulary, decided, division, matches, rewrite, term)
+    prove term.spelling == item.choice.char_list()
+    spelling_is_written(vocabulary, decided, division, matches, rewrite, term)
   }
 }
 

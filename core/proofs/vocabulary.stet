@@ -2,11 +2,15 @@
 
 part of vocabulary
 
-// Whether the word isn't empty, and keeps any other script that the term has.
+// Whether the spelling isn't empty, and keeps any other script that the term has.
 spec fn Replacement.is_real(self, chars: [Char]) -> Bool {
   @start < @end <= chars.size
-    and @word.size > 0
-    and keeps_other_scripts(chars[@start..@end], @word, places_in(chars[@start..@end], @word))
+    and @spelling.size > 0
+    and keeps_other_scripts(
+      chars[@start..@end],
+      @spelling,
+      places_in(chars[@start..@end], @spelling),
+    )
 }
 
 pub spec fn are_real(chars: [Char], found: [Replacement]) -> Bool {
@@ -14,10 +18,10 @@ pub spec fn are_real(chars: [Char], found: [Replacement]) -> Bool {
 }
 
 spec fn Replacement.is_clear(self, chars: [Char], before: Char?) -> Bool {
-  not are_joined(before, @word.first()) and not are_joined(@word.last(), chars.get(@end))
+  not are_joined(before, @spelling.first()) and not are_joined(@spelling.last(), chars.get(@end))
 }
 
-pub proof fn words_are_safe(
+pub proof fn spellings_are_safe(
   vocabulary: Vocabulary,
   chars: [Char],
   division: Division,
@@ -32,7 +36,7 @@ pub proof fn words_are_safe(
   prove every term in found {
     term.is_real(chars) and term.is_clear(chars, char_before(chars, found, term.start))
   } by {
-    word_is_safe(
+    spelling_is_safe(
       vocabulary,
       chars,
       char_before(chars, found, term.start),
@@ -43,9 +47,9 @@ pub proof fn words_are_safe(
   }
 }
 
-// The word is a target that's clear, or the term itself, whose letters its targets keep at its
+// The spelling is a target that's clear, or the term itself, whose letters its targets keep at its
 // ends.
-proof fn word_is_safe(
+proof fn spelling_is_safe(
   vocabulary: Vocabulary,
   chars: [Char],
   before: Char?,
@@ -58,9 +62,9 @@ proof fn word_is_safe(
   claim term.is_real(chars) and term.is_clear(chars, before)
 
   source = chars[term.start..term.end]
-  prove term.word == source or any other: Occurrence {
+  prove term.spelling == source or any other: Occurrence {
     vocabulary.is_option(chars, before, term.term(), other)
-      and term.word == vocabulary.target_of(other)
+      and term.spelling == vocabulary.target_of(other)
   }
 
   keeps_itself(source)
@@ -112,12 +116,12 @@ pub proof fn written_as_is(chars: [Char], found: [Replacement], from: Int, to: I
   if from < to { written_as_is(chars, found, from, to - 1) }
 }
 
-pub proof fn written_as_word(chars: [Char], found: [Replacement], term: Replacement, to: Int) {
+pub proof fn written_as_spelling(chars: [Char], found: [Replacement], term: Replacement, to: Int) {
   require are_real(chars, found), found.has(term), term.start < to <= term.end
   decreases to
-  claim written(chars, found, to) == written(chars, found, term.start) + term.word
+  claim written(chars, found, to) == written(chars, found, term.start) + term.spelling
 
-  if term.start + 1 < to { written_as_word(chars, found, term, to - 1) }
+  if term.start + 1 < to { written_as_spelling(chars, found, term, to - 1) }
 }
 
 pub proof fn written_grows(chars: [Char], found: [Replacement], from: Int, to: Int) {
@@ -128,7 +132,7 @@ pub proof fn written_grows(chars: [Char], found: [Replacement], from: Int, to: I
   if from < to { written_grows(chars, found, from, to - 1) }
 }
 
-pub proof fn word_is_written(
+pub proof fn spelling_is_written(
   vocabulary: Vocabulary,
   draft: Draft,
   division: Division,
@@ -141,14 +145,15 @@ pub proof fn word_is_written(
 
   require vocabulary.gives(draft, division, matches, rewrite), rewrite.found.has(term)
 
-  claim start <= end <= rewrite.output.chars.size and rewrite.output.chars[start..end] == term.word
+  claim start <= end <= rewrite.output.chars.size
+    and rewrite.output.chars[start..end] == term.spelling
 
-  words_are_safe(vocabulary, draft.chars, division, matches, rewrite.found)
-  written_as_word(draft.chars, rewrite.found, term, term.end)
+  spellings_are_safe(vocabulary, draft.chars, division, matches, rewrite.found)
+  written_as_spelling(draft.chars, rewrite.found, term, term.end)
   written_grows(draft.chars, rewrite.found, term.end, draft.chars.size)
 }
 
-// A term keeps a letter at either of its ends, so a word that's clear breaks into no other.
+// A term keeps a letter at either of its ends, so a spelling that's clear breaks into no word.
 proof fn spares_words_beside(chars: [Char], found: [Replacement], term: Replacement) {
   require are_real(chars, found), found.has(term)
   require every each in found { each.is_clear(chars, char_before(chars, found, each.start)) }
@@ -163,7 +168,7 @@ proof fn spares_words_beside(chars: [Char], found: [Replacement], term: Replacem
   if found.first_where(each => each.start == term.end) is some(next) {
     starts_clear(chars, found, next)
   } else if term.end < chars.size {
-    written_as_word(chars, found, term, term.end)
+    written_as_spelling(chars, found, term, term.end)
     written_as_is(chars, found, term.end, term.end + 1)
     written_grows(chars, found, term.end + 1, chars.size)
   }
@@ -171,8 +176,8 @@ proof fn spares_words_beside(chars: [Char], found: [Replacement], term: Replacem
 
 proof fn keeps_ends(chars: [Char], found: [Replacement], term: Replacement) {
   require are_real(chars, found), found.has(term)
-  claim is_han(chars[term.start]) or term.word.first() == chars[term.start]
-  claim is_han(chars[term.end - 1]) or term.word.last() == chars[term.end - 1]
+  claim is_han(chars[term.start]) or term.spelling.first() == chars[term.start]
+  claim is_han(chars[term.end - 1]) or term.spelling.last() == chars[term.end - 1]
 }
 
 proof fn starts_clear(chars: [Char], found: [Replacement], term: Replacement) {
@@ -186,7 +191,7 @@ proof fn starts_clear(chars: [Char], found: [Replacement], term: Replacement) {
 
   prove before.last() == char_before(chars, found, term.start) by {
     if found.first_where(each => each.end == term.start) is some(previous) {
-      written_as_word(chars, found, previous, previous.end)
+      written_as_spelling(chars, found, previous, previous.end)
     }
   }
 
@@ -212,7 +217,7 @@ spec fn place_of(chars: [Char], found: [Replacement], at: Int) -> Int {
   start = written(chars, found, unit_start(found, at)).size
   term = term_at(found, at) else return start
   if not term.start < term.end <= chars.size { return start }
-  start + (places_in(chars[term.start..term.end], term.word).get(at - term.start) else 0)
+  start + (places_in(chars[term.start..term.end], term.spelling).get(at - term.start) else 0)
 }
 
 proof fn stays_in_unit(chars: [Char], found: [Replacement], at: Int) {
@@ -229,7 +234,7 @@ proof fn stays_in_unit(chars: [Char], found: [Replacement], at: Int) {
 
   written_grows(chars, found, unit_end(found, at), chars.size)
   if term_at(found, at) is some(term) {
-    written_as_word(chars, found, term, term.end)
+    written_as_spelling(chars, found, term, term.end)
     prove chars[term.start..term.end][at - term.start] == chars[at]
   }
 }
