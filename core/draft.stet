@@ -1,7 +1,7 @@
 // Converts a divided text character for character, and notes which characters were guesses.
 
+import ./char_kinds { is_han }
 import ./division { Division, Word, covers, is_covered }
-import ./entries { is_han }
 import ./lexicon { Lexicon }
 
 // A guess about a character, or about a regional term. All three positions count characters, from

@@ -1,7 +1,7 @@
 // The rows of a user's tables. Each is checked as it's made, so a converter never holds one that
 // could change another script or the length of a text.
 
-import unicode
+import ./char_kinds { is_han }
 import ./reader
 
 // Says which entry was refused, and why.
@@ -239,16 +239,6 @@ pub fn Decision.line(self) -> Text fails BadEntry {
   reads_back = (reader.decisions(line) == [self]) catch _ { false }
   if not reads_back { fail BadEntry { source: "{@passage}", reason: :unwritable } }
   line
-}
-
-pub fn is_han(char: Char) -> Bool { unicode.script(char) == :han }
-
-// Whether this is part of a word of another script: a letter or a digit that isn't Han, or an
-// accent or a vowel sign, which may end such a word. A variation selector is none of those.
-pub fn is_foreign_letter(char: Char) -> Bool {
-  is_accent = unicode.category(char) is :nonspacing_mark | :spacing_mark
-    and not unicode.is_default_ignorable(char)
-  not is_han(char) and (unicode.is_letter(char) or unicode.is_digit(char) or is_accent)
 }
 
 fn may_become(from: Char, to: Char) -> Bool { from == to or (is_han(from) and is_han(to)) }

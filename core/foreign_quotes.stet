@@ -3,9 +3,10 @@
 
 part proofs/foreign_quotes
 
-import unicode
-import ./entries { is_foreign_letter, is_han }
-import ./reader { is_line_break }
+import ./char_kinds {
+  is_ascii_non_letter, is_foreign_digit, is_foreign_letter, is_full_width, is_han,
+  is_han_or_full_width, is_kana, is_line_break, is_word_letter,
+}
 
 // Whether a letter or digit of another script comes before anything Chinese, going left from `at`
 // along its line.
@@ -119,7 +120,7 @@ fn in_foreign_pairs(line: [Char], is_protected: [Bool]) -> List<Bool> {
       any each in line { is_foreign_letter(each) }
     }
 
-    if is_chinese(char) { last_chinese = at }
+    if is_han_or_full_width(char) { last_chinese = at }
     if is_protected[at] or is_inside_word(line, at) { continue }
     kind = if char is '“' | '”' { 0 } else { 1 }
     if char is '“' | '‘' {
@@ -215,7 +216,7 @@ fn gap_around(line: [Char], at: Size) -> Gap {
   }
 }
 
-fn ends_gap(char: Char) -> Bool { is_chinese(char) or is_foreign_letter(char) }
+fn ends_gap(char: Char) -> Bool { is_han_or_full_width(char) or is_foreign_letter(char) }
 
 // Japanese shares its full-width punctuation with Chinese, so beside kana that shows nothing.
 fn is_foreign_line(line: [Char]) -> Bool {
@@ -241,26 +242,12 @@ fn is_in_sentence(line: [Char], start: Size, end: Size) -> Bool {
 }
 
 fn ends_in_word(chars: [Char]) -> Bool {
-  chars.last_where(char => not is_neutral(char)) is some(last) and is_word_letter(last)
+  chars.last_where(char => not is_ascii_non_letter(char)) is some(last) and is_word_letter(last)
 }
 
 // Whether these begin with a space, and then a foreign word.
 fn goes_on(chars: [Char]) -> Bool {
   chars.first() == ' '
-    and chars.first_where(char => not is_neutral(char)) is some(first)
+    and chars.first_where(char => not is_ascii_non_letter(char)) is some(first)
     and is_word_letter(first)
 }
-
-// ASCII's spaces, digits and punctuation, which text in any script may have.
-fn is_neutral(char: Char) -> Bool { Int(char) < 0x80 and char is not 'a'..='z' | 'A'..='Z' }
-
-fn is_word_letter(char: Char) -> Bool { is_foreign_letter(char) and not unicode.is_digit(char) }
-
-fn is_foreign_digit(char: Char) -> Bool { is_foreign_letter(char) and unicode.is_digit(char) }
-
-fn is_chinese(char: Char) -> Bool { is_han(char) or is_full_width(char) }
-
-fn is_kana(char: Char) -> Bool { unicode.script(char) is :hiragana | :katakana }
-
-// The blocks that have 。, 「, the ideographic space, ， and ！.
-fn is_full_width(char: Char) -> Bool { char is '\u{3000}'..='\u{303f}' | '\u{ff01}'..='\u{ff60}' }

@@ -1,8 +1,9 @@
 // The tables in a form for looking things up: which words a text might hold, and what each of their
 // characters may become.
 
+import ./char_kinds { is_han }
 import ./division { Division, Kind, Word, can_divide, covers, is_covered, is_ranked }
-import ./entries { Character, Phrase, are_counterparts, is_han }
+import ./entries { Character, Phrase, are_counterparts }
 import ./trie { Trie, occurs_at }
 
 pub type Lexicon {

@@ -5,10 +5,11 @@
 
 part proofs/quotation
 
+import ./char_kinds { is_han }
 import ./decisions { Matches }
 import ./division { Division }
 import ./draft { Draft }
-import ./entries { carries, is_han }
+import ./entries { carries }
 import ./foreign_quotes
 import ./lexicon { Lexicon }
 import ./settling { Outcome, Settled }

@@ -2,7 +2,8 @@
 // them. A field that begins with # starts a comment, and a line with no other field is skipped.
 
 import unicode
-import ./entries { BadEntry, Character, Decision, Phrase, Term, is_han }
+import ./char_kinds { is_han, is_line_break }
+import ./entries { BadEntry, Character, Decision, Phrase, Term }
 
 // The first line that was refused. Lines are counted from 1.
 pub data BadLine { line_number: Int, entry: BadEntry }
@@ -83,8 +84,4 @@ fn fields_before_comment(line: Str) -> List<Str> {
 // was left in a line would pass for a space, and join two rows. The trim makes CR CR LF one break.
 fn lines(text: Str) -> List<Str> {
   text.lines().flat_map(line => unicode.split_where(line.trim_end(), is_line_break))
-}
-
-pub fn is_line_break(char: Char) -> Bool {
-  char is '\n'..='\r' | '\u{85}' | '\u{2028}' | '\u{2029}'
 }

@@ -4,11 +4,12 @@
 
 part proofs/vocabulary
 
+import ./char_kinds { is_foreign_letter, is_han }
 import ./decisions { Doubt, Matches }
 import ./display
 import ./division { Division, Word, is_tiling, words_ascend }
 import ./draft { Draft, Mark }
-import ./entries { Term, carries, is_foreign_letter, is_han, keeps_other_scripts, places_in }
+import ./entries { Term, carries, keeps_other_scripts, places_in }
 import ./trie { Occurrence, Trie }
 
 pub type Vocabulary { pub readonly terms: List<Term>, pub readonly finder: Trie }
