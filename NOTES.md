@@ -63,11 +63,11 @@ These are the ones that neither SPEC.md nor README.md gives.
 - A quotation mark is judged from its own line of the input, whatever terms are replaced.
 - One in a protected name neither opens nor closes a quotation, so every rule below skips it. The
   name's other characters count as foreign or Chinese, like any others.
-- Han characters are Chinese, and so is full-width punctuation such as 。, ！ and 「, unless the line has
-  kana and no Han. A line with a word of another script and nothing Chinese keeps all of its quotation
-  marks, and the rules below are for any other line.
+- Han characters are Chinese, and so are full-width ones such as 。, 「 and ９, unless the line has kana
+  and no Han. A line with a word of another script and nothing Chinese keeps all of its quotation marks,
+  and the rules below are for any other line.
 - A ‘ or ’ has *foreign text* on a side if, going that way, a letter or digit of another script comes
-  before anything Chinese. A full-width one, such as ９, counts as foreign for this.
+  before anything Chinese. A full-width one, such as ９, counts as foreign here alone.
   - With foreign text on neither side, it changes.
   - With foreign text on one side, it changes only as half of a pair, and not if that pair's ‘ stays.
     So 中国’99 stays, and ‘Summer of ’69’。 gives 『Summer of ’69』。

@@ -93,51 +93,89 @@ fn in_line(line: [Char], is_protected: [Bool]) -> List<Bool> {
   claim result.size == line.size and are_plausible(line, result)
 
   if is_foreign_line(line) { return List.filled(line.size, true) }
-  var is_foreign = in_foreign_pairs(line, is_protected)
-  keep_measurements(line, is_protected, edit is_foreign)
+
+  // Two rules add double quotes, and a third decides the single ones, so any order would do.
+  var is_foreign = List.filled(line.size, false)
+  add_quoted_in_sentences(line, is_protected, edit is_foreign)
+  add_measurements(line, is_protected, edit is_foreign)
   judge_single_quotes(line, is_protected, edit is_foreign)
   is_foreign
 }
 
-// Says of each character whether it's in a quotation that holds nothing Chinese, and is within a
-// foreign sentence. That only decides the double quotes, but the quotation may be a single one.
-fn in_foreign_pairs(line: [Char], is_protected: [Bool]) -> List<Bool> {
-  proved require is_protected.size == line.size
-  claim result.size == line.size
-  claim if result.has(true) {
-    any char in line { is_foreign_letter(char) }
-  }
+// Japanese shares its full-width punctuation with Chinese, so beside kana that shows nothing.
+fn is_foreign_line(line: [Char]) -> Bool {
+  not line.any(is_han)
+    and line.any(is_word_letter)
+    and (line.any(is_kana) or not line.any(is_full_width))
+}
 
-  var is_foreign = List.filled(line.size, false)
-  var open: [Size?; 2] = [none, none]  // Where a double quotation began, and a single one.
-  var last_chinese = -1
+// Adds each “ and ” of a quotation that's within a foreign sentence and holds nothing Han or
+// full-width, not even ９. The quotation may be a single one that has double quotes inside it.
+fn add_quoted_in_sentences(line: [Char], is_protected: [Bool], edit is_foreign: List<Bool>) {
+  proved require is_protected.size == is_foreign.size == line.size
+  claim adds_only_doubles(line, old is_foreign, is_foreign)
+
+  var open_double: Size? = none, open_single: Size? = none  // Where each kind of quotation began.
+  var last_han_or_full_width = -1
   for at, char in line {
-    invariant is_foreign.size == line.size and every each in open {
-      if each is some(start) { start < at }
+    invariant adds_only_doubles(line, old is_foreign, is_foreign)
+    invariant if open_double is some(start) { start < at }
+    invariant if open_single is some(start) { start < at }
+
+    if is_han_or_full_width(char) { last_han_or_full_width = at }
+    if char is not '“' | '”' | '‘' | '’' or is_protected[at] or is_inside_word(line, at) {
+      continue
     }
 
-    invariant if is_foreign.has(true) {
-      any each in line { is_foreign_letter(each) }
-    }
-
-    if is_han_or_full_width(char) { last_chinese = at }
-    if is_protected[at] or is_inside_word(line, at) { continue }
-    kind = if char is '“' | '”' { 0 } else { 1 }
+    edit open = if char is '“' | '”' { open_double } else { open_single }
     if char is '“' | '‘' {
-      open[kind] = at
-    } else if char is '”' | '’' and open[kind] is some(start) {
-      open[kind] = none
-      if last_chinese < start and is_in_sentence(line, start, at + 1) {
-        is_foreign[start..at + 1].fill(true)
+      open = at
+    } else if open.take() is some(start)
+        and last_han_or_full_width < start
+        and is_in_sentence(line, start, at + 1) {
+      for inside in start..at + 1 {
+        invariant adds_only_doubles(line, old is_foreign, is_foreign)
+
+        if line[inside] is '“' | '”' { is_foreign[inside] = true }
       }
     }
   }
+}
 
-  is_foreign
+// Whether this is an apostrophe as in don’t, which neither opens nor closes a quotation.
+fn is_inside_word(line: [Char], at: Size) -> Bool {
+  0 < at < line.size - 1
+    and line[at] is '‘' | '’'
+    and is_foreign_letter(line[at - 1])
+    and is_foreign_letter(line[at + 1])
+}
+
+// Whether `line[start..end]` is within a foreign sentence. Chinese quotes foreign words too, and
+// may have others beside them, but it puts no space there.
+//
+// A double quote is taken for Chinese unless a word is plainly beside it. So unlike a single
+// quote's Gap, the way to that word may only have ASCII, and a number is passed over and counts for
+// nothing.
+fn is_in_sentence(line: [Char], start: Size, end: Size) -> Bool {
+  proved require start <= end <= line.size
+
+  ends_with_word_and_space(line[..start]) or begins_with_space_and_word(line[end..])
+}
+
+fn ends_with_word_and_space(chars: [Char]) -> Bool {
+  chars.last() == ' '
+    and chars.last_where(char => not is_ascii_non_letter(char)) is some(last)
+    and is_word_letter(last)
+}
+
+fn begins_with_space_and_word(chars: [Char]) -> Bool {
+  chars.first() == ' '
+    and chars.first_where(char => not is_ascii_non_letter(char)) is some(first)
+    and is_word_letter(first)
 }
 
 // Adds each ” that stands for seconds or inches: it's right after a digit, and no “ is open.
-fn keep_measurements(line: [Char], is_protected: [Bool], edit is_foreign: List<Bool>) {
+fn add_measurements(line: [Char], is_protected: [Bool], edit is_foreign: List<Bool>) {
   proved require is_protected.size == is_foreign.size == line.size
   claim is_foreign.size == line.size and every at, found in is_foreign {
     found == (old is_foreign)[at]
@@ -202,6 +240,10 @@ fn judge_single_quotes(line: [Char], is_protected: [Bool], edit is_foreign: List
 
 // A run of characters that are neither foreign nor Chinese, and what's on each side of it. All of
 // its quotes share that, so a long run of them is only searched once.
+//
+// A single quote may be an apostrophe, so any sign of foreign text counts. A gap therefore runs
+// over all symbols and other quotes, but ends at a digit, as in 中国’99. If what ends it is both
+// full-width and foreign, as ９ is, that side is foreign.
 data Gap { end: Size, is_foreign_before: Bool, is_foreign_after: Bool }
 
 fn gap_around(line: [Char], at: Size) -> Gap {
@@ -217,37 +259,3 @@ fn gap_around(line: [Char], at: Size) -> Gap {
 }
 
 fn ends_gap(char: Char) -> Bool { is_han_or_full_width(char) or is_foreign_letter(char) }
-
-// Japanese shares its full-width punctuation with Chinese, so beside kana that shows nothing.
-fn is_foreign_line(line: [Char]) -> Bool {
-  not line.any(is_han)
-    and line.any(is_word_letter)
-    and (line.any(is_kana) or not line.any(is_full_width))
-}
-
-// Whether this is an apostrophe as in don’t, which neither opens nor closes a quotation.
-fn is_inside_word(line: [Char], at: Size) -> Bool {
-  0 < at < line.size - 1
-    and line[at] is '‘' | '’'
-    and is_foreign_letter(line[at - 1])
-    and is_foreign_letter(line[at + 1])
-}
-
-// Whether `line[start..end]` is within a foreign sentence. Chinese quotes foreign words too, and
-// may have others beside them, but it puts no space there.
-fn is_in_sentence(line: [Char], start: Size, end: Size) -> Bool {
-  proved require start <= end <= line.size
-
-  (line.get(start - 1) == ' ' and ends_in_word(line[..start])) or goes_on(line[end..])
-}
-
-fn ends_in_word(chars: [Char]) -> Bool {
-  chars.last_where(char => not is_ascii_non_letter(char)) is some(last) and is_word_letter(last)
-}
-
-// Whether these begin with a space, and then a foreign word.
-fn goes_on(chars: [Char]) -> Bool {
-  chars.first() == ' '
-    and chars.first_where(char => not is_ascii_non_letter(char)) is some(first)
-    and is_word_letter(first)
-}

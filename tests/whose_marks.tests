@@ -45,6 +45,12 @@ test "a full-width letter or digit is foreign text, though full-width punctuatio
   expect styled("OK！’，OK") == "OK！』，OK"
 }
 
+test "to a double quotation mark or a whole line, a full-width letter or digit is Chinese" {
+  expect styled("他说：He said “9” to me") == "他说：He said “9” to me"
+  expect styled("他说：He said “９” to me") == "他说：He said 「９」 to me"
+  expect styled("“No”\n“Ｎｏ”") == "“No”\n「Ｎｏ」"
+}
+
 test "a double quotation stays inside a single one that's within a foreign sentence" {
   expect styled("他说：He said ‘“don’t”’ to me。") == "他说：He said ‘“don’t”’ to me。"
 }

@@ -2,6 +2,14 @@
 
 part of foreign_quotes
 
+// Whether all that changed is that double quotes became foreign, in a line with some foreign text.
+spec fn adds_only_doubles(line: [Char], before: [Bool], after: [Bool]) -> Bool {
+  before.size == after.size == line.size and every at, found in after {
+    found == before[at]
+      or (found and line[at] is '“' | '”' and any char in line { is_foreign_letter(char) })
+  }
+}
+
 // Whether the gap is right about each ‘ and ’ from `start` to its end.
 spec fn Gap.holds(self, line: [Char], start: Int) -> Bool {
   every at, char in line {
