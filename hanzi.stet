@@ -9,6 +9,7 @@ pub module
 
 must only panic explicitly
 
+import ./core/conversion
 import ./core/decisions { Decisions }
 import ./core/display
 import ./core/draft { Draft }
@@ -198,42 +199,39 @@ pub fn Converter.convert(self, text: Str) -> Conversion {
     unstyled.chars == plain.chars and result.marks == plain.marks
   }
 
-  source = text.char_list()
-  best = @lexicon.divide(source)
-  matches = @decisions.matches(source)
-  finished = settling.finish(Draft(@lexicon, source, best), best, @vocabulary, matches)
-  converted = quotation.restyle(finished, @quotation_style, @lexicon, source)
-  proof lexicon.names_are_words(@lexicon, source, best.chosen)
-  proof settling.respelling_spares(matches, @lexicon, source, best, plain, decided)
+  outcome =
+    conversion.convert(@lexicon, @vocabulary, @decisions, @quotation_style, text.char_list())
+  proof lexicon.names_are_words(@lexicon, input, division.chosen)
+  proof settling.respelling_spares(matched, @lexicon, input, division, plain, decided)
   prove quotation.is_restyled(
-    @quotation_style, source, styled, decided.chars, regional.found, converted.chars,
+    @quotation_style, input, styled, decided.chars, regional.found, outcome.chars,
   )
   proof quotation.does_no_harm(
-    @quotation_style, source, styled, decided.chars, regional.found, converted.chars,
+    @quotation_style, input, styled, decided.chars, regional.found, outcome.chars,
   )
   proof quotation.spares_fixed(
     @quotation_style,
-    source,
+    input,
     styled,
     decided.chars,
     regional.found,
-    converted.chars,
-    @lexicon.fixed(source),
+    outcome.chars,
+    @lexicon.fixed(input),
   )
-  proof settling.is_never_both(matches, regional, converted.marks, converted.settled)
-  proof settling.takes_own_choices(matches, regional.found, converted.settled)
+  proof settling.is_never_both(matched, regional, outcome.marks, outcome.settled)
+  proof settling.takes_own_choices(matched, regional.found, outcome.settled)
   proof settling.text_has_choices(
-    @vocabulary, plain, decided, best, matches, regional, converted.settled,
+    @vocabulary, plain, decided, division, matched, regional, outcome.settled,
   )
-  proof quotation.guesses_are_han(@lexicon, source, best, plain)
+  proof quotation.guesses_are_han(@lexicon, input, division, plain)
   proof quotation.keeps_choices(
-    @quotation_style, source, styled, @vocabulary, decided, best, matches, regional,
-    converted.settled, converted.chars,
+    @quotation_style, input, styled, @vocabulary, decided, division, matched, regional,
+    outcome.settled, outcome.chars,
   )
-  final_text = Text.from_chars(converted.chars)
-  prove final_text.char_list() == converted.chars
+  final_text = Text.from_chars(outcome.chars)
+  prove final_text.char_list() == outcome.chars
   prove if @vocabulary.terms.is_empty() { unstyled.chars == decided.chars }
-  Conversion { text: final_text, marks: converted.marks, settled: converted.settled }
+  Conversion { text: final_text, marks: outcome.marks, settled: outcome.settled }
 }
 
 // Lists the marks that are still open in these texts, with one question for those that are alike in

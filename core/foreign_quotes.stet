@@ -153,9 +153,8 @@ fn is_inside_word(line: [Char], at: Size) -> Bool {
 // Whether `line[start..end]` is within a foreign sentence. Chinese quotes foreign words too, and
 // may have others beside them, but it puts no space there.
 //
-// A double quote is taken for Chinese unless a word is plainly beside it. So unlike a single
-// quote's Gap, the way to that word may only have ASCII, and a number is passed over and counts for
-// nothing.
+// A double quote is taken for Chinese unless a word is plainly beside it. So only ASCII is skipped
+// on the way there, and a number counts for nothing. A single quote's Gap differs in both.
 fn is_in_sentence(line: [Char], start: Size, end: Size) -> Bool {
   proved require start <= end <= line.size
 

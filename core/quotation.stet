@@ -144,6 +144,7 @@ pub fn restyle(take outcome: Outcome, style: Style?, lexicon: Lexicon, input: [C
   claim never panics
   claim result.chars == written(restyled, found, input.size)
   claim result.marks == (old outcome).marks and result.settled == (old outcome).settled
+  claim result.found == found
 
   wanted = style else return outcome
   styled = style_input(wanted, lexicon, input)

@@ -5,18 +5,18 @@
 
 part proofs/redundancy
 
+import ./conversion
 import ./decisions { Decisions }
 import ./division { Word }
 import ./draft { Draft }
 import ./entries { Phrase }
 import ./lexicon { Lexicon, names_are_words }
 import ./overlaps { Overlaps }
-import ./quotation { Style, restyle }
+import ./quotation { Style }
 import ./reasons {
   Redundancy, comes_from, feeds_no_term, is_steady, feeds_term, holds_name, is_needless,
   is_never_chosen, is_outweighed, is_reason, lets_terms_in, restates,
 }
-import ./settling
 import ./trie { runs_into }
 import ./vocabulary { Vocabulary }
 
@@ -222,12 +222,12 @@ fn is_same_without(
   full = lexicon.divide(text)
   pruned = lexicon.divide_without(text, deleted)
   draft = Draft(lexicon, text, full)
-  matches = decisions.matches(text)
   if draft != Draft(lexicon, text, pruned) { return false }
 
-  one = settling.finish(draft, full, vocabulary, matches)
-  other = settling.finish(draft, pruned, vocabulary, matches)
-  restyle(one, style, lexicon, text).looks_like(restyle(other, style, lexicon, text))
+  matches = decisions.matches(text)
+  one = conversion.complete(draft, full, lexicon, vocabulary, matches, style)
+  other = conversion.complete(draft, pruned, lexicon, vocabulary, matches, style)
+  one.looks_like(other)
 }
 
 // Returns the pairs of an input character and a form that a decision gives it and a term holds.

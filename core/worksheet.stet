@@ -1,7 +1,8 @@
 // Gathers the marks that are still open in several texts, so that editors answer each doubt once.
 
+import ./conversion
 import ./decisions { Decisions, is_at }
-import ./draft { Draft, Mark }
+import ./draft { Mark }
 import ./entries { BadEntry, Decision, Passage }
 import ./lexicon { Lexicon }
 import ./settling
@@ -71,9 +72,7 @@ pub fn of_texts(
     invariant every topic, _ in topics { topic.passage_index < passages.size }
 
     input = text.char_list()
-    best = lexicon.divide(input)
-    outcome =
-      settling.finish(Draft(lexicon, input, best), best, vocabulary, decisions.matches(input))
+    outcome = conversion.convert(lexicon, vocabulary, decisions, none, input)
     for item in outcome.settled {
       doubt = settling.doubt_of(item.mark, outcome.found)
       passages.increment(passage_at(input, doubt.start, doubt.end, width))
