@@ -12,15 +12,15 @@ must only panic explicitly
 import ./core/conversion
 import ./core/decisions { Decisions }
 import ./core/display
-import ./core/draft { Draft }
+import ./core/draft
 import ./core/entries
-import ./core/foreign_quotes
 import ./core/lexicon { Lexicon }
 import ./core/quotation
 import ./core/reader
 import ./core/reasons
 import ./core/redundancy
 import ./core/settling
+import ./core/steps { Steps }
 import ./core/vocabulary { Vocabulary }
 import ./core/worksheet
 
@@ -115,123 +115,64 @@ pub fn Converter.new(take tables: Tables) -> Converter {
   }
 }
 
+// Returns the converted text, with its guesses. core/conversion.stet takes the steps, and
+// core/steps.stet defines what's claimed of them.
 pub fn Converter.convert(self, text: Str) -> Conversion {
-  spec input = text.char_list()
+  spec steps = Steps(@lexicon, @vocabulary, @decisions, @quotation_style, text.char_list())
   spec output = result.text.char_list()
-  spec division = @lexicon.divide(input)
-  spec plain = Draft(@lexicon, input, division)  // Before the decisions and the vocabulary.
-  spec matched = @decisions.matches(input)
-  spec decided = settling.settle_characters(plain, matched)
-  spec regional = @vocabulary.apply(decided, division, matched)  // With every guess still marked.
-  spec unstyled = settling.finish(plain, division, @vocabulary, matched)
-  spec is_foreign = foreign_quotes.in_text(input, @lexicon.in_names(input))
-  spec styled = quotation.styled_input(@quotation_style, @lexicon, input, is_foreign)
 
   claim never panics
   claim terminates
 
-  // The division is the best, and each character is converted by its word, and marked if in doubt.
-  claim @lexicon.is_best(input, division) and division.breaks_ties()
-  claim plain.converts(@lexicon, input, division)
+  // Whatever the tables say, protected names and other scripts come back as they were.
+  claim steps.spare_names_and_other_scripts(output)
 
-  // The characters are settled first, by this converter's decisions about this input.
-  claim matched.table.all == @decisions.all and matched.input == input
-  claim settling.respells(matched, plain, decided)
+  // Each step does its job, in this order.
+  claim steps.convert_by_best_division()
+  claim steps.settle_characters()
+  claim steps.replace_terms()
+  claim steps.sort_out_guesses(result.marks, result.settled)
+  claim steps.restyle_quotes(output)
+  claim quotation.changes_only_quotes(@quotation_style, steps.unstyled.chars, output)
 
-  // The vocabulary replaces whole words and marks its guesses, and the marks move with the text.
-  claim @vocabulary.gives(decided, division, matched, regional)
-    and unstyled.chars == regional.output.chars
-
-  // The style changes each quotation mark that isn't a name's, another script's or in a term.
-  claim quotation.follows_style(@quotation_style, @lexicon, input, is_foreign, styled)
-    and foreign_quotes.are_plausible(input, is_foreign)
-    and output == vocabulary.written(
-      quotation.with_quotes(decided.chars, input, styled, regional.found),
-      regional.found,
-      input.size,
-    )
-
-  // It changes nothing else, and has no say in what's marked or settled.
-  claim quotation.changes_only_quotes(@quotation_style, unstyled.chars, output)
-  claim if @quotation_style is none { output == unstyled.chars and styled == input }
-  claim result.marks == unstyled.marks and result.settled == unstyled.settled
-
-  // Each of those guesses is then either left as a mark or listed as settled.
-  claim settling.sorts_out(matched, regional, result.marks, result.settled)
+  // Both lists of guesses are in order, and no guess is in both.
   claim display.are_in_order(result.marks, output.size)
     and display.are_apart_or_coincide(result.marks)
   claim display.are_in_order(result.settled.map(item => item.mark), output.size)
-
-  // Whatever the decisions say, no guess is both, or is settled to anything but one of its choices.
   claim settling.are_unmarked(result.settled, result.marks)
-  claim every item in result.settled { item.is_own_choice() }
 
-  // The text has the choice there, unless that's a character which a term may have replaced.
+  // A guess is settled to one of its own choices. The text has that choice there, unless it's a
+  // character which a term may have replaced.
+  claim every item in result.settled { item.is_own_choice() }
   claim every item in result.settled {
     if item.mark.is_on_term() or @vocabulary.terms.is_empty() { item.is_in(output) }
   }
 
-  // Whatever the tables say, names and other scripts come back whole and in order, but for the
-  // quotation marks that the style changed.
-  claim any places: List<Size> {
-    entries.carries(
-      quotation.with_quotes(input, input, styled, regional.found),
-      @lexicon.fixed(input),
-      output,
-      places,
-    )
+  // What follows if there's no style, no vocabulary or no decision.
+  claim if @quotation_style is none {
+    output == steps.unstyled.chars and steps.styled == steps.input
   }
 
-  // Without a vocabulary, decisions change only characters that were marked.
   claim if @vocabulary.terms.is_empty() {
-    result.text.char_count() == text.char_count()
-      and output.size == plain.chars.size
-      and every at, char in unstyled.chars {
-        char == plain.chars[at] or any mark in plain.marks { mark.source_at == at }
-      }
+    result.text.char_count() == text.char_count() and steps.change_only_guesses(output)
   }
 
   claim if @decisions.all.is_empty() {
-    decided == plain and result.marks == regional.output.marks and result.settled.is_empty()
+    steps.decided == steps.plain
+      and result.marks == steps.regional.output.marks
+      and result.settled.is_empty()
   }
 
   claim if @vocabulary.terms.is_empty() and @decisions.all.is_empty() {
-    unstyled.chars == plain.chars and result.marks == plain.marks
+    steps.unstyled.chars == steps.plain.chars and result.marks == steps.plain.marks
   }
 
   outcome =
     conversion.convert(@lexicon, @vocabulary, @decisions, @quotation_style, text.char_list())
-  proof lexicon.names_are_words(@lexicon, input, division.chosen)
-  proof settling.respelling_spares(matched, @lexicon, input, division, plain, decided)
-  prove quotation.is_restyled(
-    @quotation_style, input, styled, decided.chars, regional.found, outcome.chars,
-  )
-  proof quotation.does_no_harm(
-    @quotation_style, input, styled, decided.chars, regional.found, outcome.chars,
-  )
-  proof quotation.spares_fixed(
-    @quotation_style,
-    input,
-    styled,
-    decided.chars,
-    regional.found,
-    outcome.chars,
-    @lexicon.fixed(input),
-  )
-  proof settling.is_never_both(matched, regional, outcome.marks, outcome.settled)
-  proof settling.takes_own_choices(matched, regional.found, outcome.settled)
-  proof settling.text_has_choices(
-    @vocabulary, plain, decided, division, matched, regional, outcome.settled,
-  )
-  proof quotation.guesses_are_han(@lexicon, input, division, plain)
-  proof quotation.keeps_choices(
-    @quotation_style, input, styled, @vocabulary, decided, division, matched, regional,
-    outcome.settled, outcome.chars,
-  )
-  final_text = Text.from_chars(outcome.chars)
-  prove final_text.char_list() == outcome.chars
-  prove if @vocabulary.terms.is_empty() { unstyled.chars == decided.chars }
-  Conversion { text: final_text, marks: outcome.marks, settled: outcome.settled }
+  converted = Text.from_chars(outcome.chars)
+  prove converted.char_list() == outcome.chars
+  proof steps.do_no_harm(outcome)
+  Conversion { text: converted, marks: outcome.marks, settled: outcome.settled }
 }
 
 // Lists the marks that are still open in these texts, with one question for those that are alike in

@@ -3,7 +3,6 @@
 
 import ./core/division { Division, is_covered }
 import ./core/draft { Draft }
-import ./core/foreign_quotes
 import ./core/lexicon { Lexicon, listed_for }
 import ./core/overlaps { Overlaps }
 import ./core/proofs/deletion
@@ -11,9 +10,9 @@ import ./core/proofs/same_terms {
   are_among, are_settled_among, outputs_agree, restyled_alike, rewrites_agree, sorted_out_alike,
 }
 import ./core/proofs/twins { Setting }
-import ./core/quotation { changes_only_quotes, styled_input }
+import ./core/quotation { changes_only_quotes }
 import ./core/redundancy
-import ./core/settling { settle_characters }
+import ./core/steps { Steps }
 import ./hanzi { Character, Conversion, Converter, Phrase, Tables, Width }
 
 // Whatever `convert` returns can be shown.
@@ -166,48 +165,46 @@ pub fn convert_before_and_after(
   before = full.convert(text)
   after = pruned.convert(text)
 
-  input = text.char_list()
-  best = full.lexicon.divide(input)
-  new_best = pruned.lexicon.divide(input)
-  plain = Draft(full.lexicon, input, best)
-  new_plain = Draft(pruned.lexicon, input, new_best)
-  spec matches = full.decisions.matches(input)
-  spec decided = settle_characters(plain, matches)
-  spec new_decided = settle_characters(new_plain, matches)
-  spec output = full.vocabulary.apply(decided, best, matches)
-  spec new_output = pruned.vocabulary.apply(new_decided, new_best, matches)
+  spec input = text.char_list()
+  spec one = Steps(full.lexicon, full.vocabulary, full.decisions, full.quotation_style, input)
+  spec other =
+    Steps(pruned.lexicon, pruned.vocabulary, pruned.decisions, pruned.quotation_style, input)
   prove identical(full.vocabulary, pruned.vocabulary)
     and identical(full.decisions, pruned.decisions)
+  prove identical(one.matches, other.matches)
   prove deletion.is_pruned(full.lexicon, pruned.lexicon, kept)
   prove every overlaps: Overlaps {
     if redundancy.justifies(overlaps, full.lexicon, full.vocabulary, full.decisions, listed) {
-      rewrites_agree(output, new_output)
-        and rewrites_agree(new_output, output)
-        and decided.chars == new_decided.chars
+      rewrites_agree(one.regional, other.regional)
+        and rewrites_agree(other.regional, one.regional)
+        and one.decided.chars == other.decided.chars
     }
   } by {
     change = deletion.Deletion {
-      full: deletion.unpruned(full.lexicon, input, best),
-      pruned: Setting { lexicon: pruned.lexicon, text: input, best: new_best, origins: kept },
+      full: deletion.unpruned(full.lexicon, input, one.division),
+      pruned: Setting { lexicon: pruned.lexicon, text: input, best: other.division, origins: kept },
       vocabulary: full.vocabulary,
       decisions: full.decisions,
       overlaps,
     }
 
     prove change.is_fair()
-    outputs_agree(change, plain, new_plain, matches, decided, new_decided, output, new_output)
+    outputs_agree(
+      change, one.plain, other.plain, one.matches, one.decided, other.decided, one.regional,
+      other.regional,
+    )
   }
 
-  spec is_foreign = foreign_quotes.in_text(input, full.lexicon.in_names(input))
-  spec styled = styled_input(tables.quotation_style, full.lexicon, input, is_foreign)
   prove full.lexicon.in_names(input) == pruned.lexicon.in_names(input)
-  prove styled == styled_input(tables.quotation_style, pruned.lexicon, input, is_foreign)
-  proof restyled_alike(decided.chars, input, styled, output, new_output)
+  prove one.styled == other.styled
+  proof restyled_alike(one.decided.chars, input, one.styled, one.regional, other.regional)
   proof sorted_out_alike(
-    matches, output, before.marks, before.settled, new_output, after.marks, after.settled,
+    one.matches, one.regional, before.marks, before.settled, other.regional, after.marks,
+    after.settled,
   )
   proof sorted_out_alike(
-    matches, new_output, after.marks, after.settled, output, before.marks, before.settled,
+    one.matches, other.regional, after.marks, after.settled, one.regional, before.marks,
+    before.settled,
   )
   (before, after)
 }

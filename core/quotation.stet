@@ -6,16 +6,11 @@
 part proofs/quotation
 
 import ./char_kinds { is_han }
-import ./decisions { Matches }
-import ./division { Division }
-import ./draft { Draft }
-import ./entries { carries }
 import ./foreign_quotes
 import ./lexicon { Lexicon }
-import ./settling { Outcome, Settled }
+import ./settling { Outcome }
 import ./vocabulary {
-  Replacement, Rewrite, Vocabulary, are_real, carries_fixed, is_mark_of, term_at,
-  spelling_is_written, written, written_as_is, written_as_spelling, written_grows,
+  Replacement, are_real, term_at, written, written_as_is, written_as_spelling, written_grows,
 }
 
 // Taiwan's 「 」 and 『 』, or the mainland's “ ” and ‘ ’.

@@ -6,8 +6,7 @@ part proofs/settling
 import ./decisions { Doubt, Matches, settles_once }
 import ./display
 import ./division { Division, is_tiling }
-import ./draft { Draft, Mark, spares }
-import ./lexicon { Lexicon }
+import ./draft { Draft, Mark }
 import ./vocabulary {
   Replacement, Rewrite, Vocabulary, are_apart, are_real, is_mark_of, spelling_is_written,
   spellings_are_safe, written,

@@ -1,4 +1,4 @@
-// Shows that a style changes the right places of the output, and does no harm there.
+// Shows that a style changes the right places of the output, and nothing but quotes.
 
 part of quotation
 
@@ -39,7 +39,7 @@ spec fn is_written_to(
     and output == written(restyled, found, done) + unstyled[place..]
 }
 
-proof fn stays_real(chars: [Char], input: [Char], styled: [Char], found: [Replacement]) {
+pub proof fn stays_real(chars: [Char], input: [Char], styled: [Char], found: [Replacement]) {
   restyled = with_quotes(chars, input, styled, found)
 
   require are_real(chars, found)
@@ -101,12 +101,12 @@ proof fn passes_term(
   written_grows(chars, found, term.end, chars.size)
 }
 
-proof fn quotes_are_not_han(style: Style?, char: Char, other: Char) {
+pub proof fn quotes_are_not_han(style: Style?, char: Char, other: Char) {
   claim if is_counterpart(style, char, other) { not is_han(char) and not is_han(other) }
 }
 
 // Texts that differ only in their quotes still do when the same terms are replaced in both.
-proof fn written_differs_in_quotes(
+pub proof fn written_differs_in_quotes(
   style: Style?,
   chars: [Char],
   restyled: [Char],
@@ -120,157 +120,4 @@ proof fn written_differs_in_quotes(
   if size > 0 {
     written_differs_in_quotes(style, chars, restyled, found, size - 1)
   }
-}
-
-// Whether `output` is what a style makes of `chars`, which kept the input's other scripts.
-pub spec fn is_restyled(
-  style: Style?,
-  input: [Char],
-  styled: [Char],
-  chars: [Char],
-  found: [Replacement],
-  output: [Char],
-) -> Bool {
-  changes_only_quotes(style, input, styled)
-    and chars.size == input.size
-    and (every at, char in input { is_han(char) or chars[at] == char })
-    and are_real(chars, found)
-    and output == written(with_quotes(chars, input, styled, found), found, input.size)
-}
-
-pub proof fn does_no_harm(
-  style: Style?,
-  input: [Char],
-  styled: [Char],
-  chars: [Char],
-  found: [Replacement],
-  output: [Char],
-) {
-  unstyled = written(chars, found, chars.size)
-
-  require is_restyled(style, input, styled, chars, found, output)
-
-  claim changes_only_quotes(style, unstyled, output)
-  claim if style is none { output == unstyled }
-  claim if found.is_empty() {
-    output.size == input.size and every at, char in input {
-      if is_han(char) { output[at] == chars[at] }
-    }
-  }
-
-  restyled = with_quotes(chars, input, styled, found)
-  prove every at, char in input { styled[at] == char or not is_han(char) } by {
-    quotes_are_not_han(style, char, styled[at])
-  }
-
-  written_differs_in_quotes(style, chars, restyled, found, chars.size)
-  if found.is_empty() { written_as_is(restyled, found, 0, chars.size) }
-}
-
-proof fn spares_terms(
-  style: Style?,
-  input: [Char],
-  styled: [Char],
-  chars: [Char],
-  found: [Replacement],
-  output: [Char],
-  term: Replacement,
-) {
-  start = written(chars, found, term.start).size
-  end = written(chars, found, term.end).size
-
-  require is_restyled(style, input, styled, chars, found, output), found.has(term)
-
-  claim start <= end <= output.size and output[start..end] == term.spelling
-
-  restyled = with_quotes(chars, input, styled, found)
-  stays_real(chars, input, styled, found)
-  prove every at, char in input { styled[at] == char or not is_han(char) } by {
-    quotes_are_not_han(style, char, styled[at])
-  }
-
-  written_differs_in_quotes(style, chars, restyled, found, term.start)
-  written_as_spelling(restyled, found, term, term.end)
-  written_grows(restyled, found, term.end, chars.size)
-}
-
-// A guess has two forms, and a character of another script has only one.
-pub proof fn guesses_are_han(lexicon: Lexicon, input: [Char], division: Division, draft: Draft) {
-  require draft.converts(lexicon, input, division)
-  require every word in division.contenders { lexicon.allows(input, word) }
-  claim every mark in draft.marks {
-    mark.source_at < input.size and is_han(input[mark.source_at])
-  } by {
-    prove mark.choices[0] != mark.choices[1]
-  }
-}
-
-// What's settled is a replacement or a Han character, so the text still has its choice.
-pub proof fn keeps_choices(
-  style: Style?,
-  input: [Char],
-  styled: [Char],
-  vocabulary: Vocabulary,
-  decided: Draft,
-  division: Division,
-  matches: Matches,
-  rewrite: Rewrite,
-  settled: [Settled],
-  output: [Char],
-) {
-  found = rewrite.found
-
-  require is_restyled(style, input, styled, decided.chars, found, output)
-  require vocabulary.gives(decided, division, matches, rewrite), decided.has_marks_in_place()
-  require if vocabulary.terms.is_empty() { rewrite.output == decided }
-  require every mark in decided.marks {
-    mark.source_at < input.size and is_han(input[mark.source_at])
-  }
-
-  require every item in settled {
-    rewrite.output.marks.has(item.mark)
-      and if item.mark.is_on_term() or vocabulary.terms.is_empty() {
-        item.is_in(rewrite.output.chars)
-      }
-  }
-
-  claim every item in settled {
-    if item.mark.is_on_term() or vocabulary.terms.is_empty() { item.is_in(output) }
-  } by {
-    if not item.mark.is_on_term() {
-      does_no_harm(style, input, styled, decided.chars, found, output)
-      prove found.is_empty() and output[item.mark.start] == decided.chars[item.mark.start]
-    } else if found.first_where(each => is_mark_of(decided.chars, found, each, item.mark))
-        is some(term) {
-      spelling_is_written(vocabulary, decided, division, matches, rewrite, term)
-      spares_terms(style, input, styled, decided.chars, found, output, term)
-    }
-  }
-}
-
-// Names and other scripts come back whole and in order, with just the quotes that were restyled.
-pub proof fn spares_fixed(
-  style: Style?,
-  input: [Char],
-  styled: [Char],
-  chars: [Char],
-  found: [Replacement],
-  output: [Char],
-  is_fixed: [Bool],
-) {
-  require is_restyled(style, input, styled, chars, found, output)
-  require is_fixed.size == input.size <= 1 << 48, output.size <= 1 << 48
-  require every at, char in input {
-    if is_fixed[at] {
-      chars[at] == char and (term_at(found, at) is none or not is_han(char))
-    }
-  }
-
-  claim any places: List<Size> {
-    carries(with_quotes(input, input, styled, found), is_fixed, output, places)
-  }
-
-  restyled = with_quotes(chars, input, styled, found)
-  stays_real(chars, input, styled, found)
-  carries_fixed(restyled, found, is_fixed)
 }
