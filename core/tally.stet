@@ -5,7 +5,7 @@ import ./entries { Passage }
 
 // `tally` says how many guesses have just each passage, and no more context. The result is in the
 // same order, and adds the guesses whose contexts go further.
-pub fn with_wider(tally: Map<Passage, Int>) -> List<Size> {
+pub fn counts_including_wider(tally: Map<Passage, Int>) -> List<Size> {
   claim result.size == tally.size
 
   left = Ranking(tally.map((passage, _) => Side {
@@ -15,12 +15,12 @@ pub fn with_wider(tally: Map<Passage, Int>) -> List<Size> {
 
   right = Ranking(tally.map((passage, _) => Side { part: passage.part, context: passage.after }))
   List.filled_by(tally.size, index => {
-    // An empty context matches a great many, so go through the side that matches fewer.
-    on_left = left.matching(index)
-    on_right = right.matching(index)
+    // A great many contexts begin with an empty one, so go through the side that has fewer.
+    on_left = left.sides_beginning_with(index)
+    on_right = right.sides_beginning_with(index)
     candidates = if on_left.size < on_right.size { on_left } else { on_right }
     total = candidates.sum(other => {
-      if left.matches(index, other) and right.matches(index, other) {
+      if left.side_begins_with(other, index) and right.side_begins_with(other, index) {
         i128(tally.value_at(other))
       } else {
         0
@@ -75,14 +75,16 @@ fn Ranking.new(sides: [Side]) -> Ranking {
   Ranking { order, spans }
 }
 
-fn Ranking.matching(self, index: Size) -> [Int] {
+// Returns the indexes of the sides that begin with this one, including its own.
+fn Ranking.sides_beginning_with(self, index: Size) -> [Int] {
   proved require index < @spans.size
 
   @order[@spans[index].start..@spans[index].end]
 }
 
-fn Ranking.matches(self, index: Size, other: Size) -> Bool {
-  proved require index < @spans.size and other < @spans.size
+// Whether the side with the index `longer` begins with the one that has the index `shorter`.
+fn Ranking.side_begins_with(self, longer: Size, shorter: Size) -> Bool {
+  proved require longer < @spans.size and shorter < @spans.size
 
-  @spans[index].start <= @spans[other].start < @spans[index].end
+  @spans[shorter].start <= @spans[longer].start < @spans[shorter].end
 }

@@ -7,7 +7,7 @@ import ./entries { BadEntry, Decision, Passage }
 import ./lexicon { Lexicon }
 import ./settling
 import ./tally
-import ./vocabulary { Vocabulary }
+import ./vocabulary { Replacement, Vocabulary }
 
 // The most characters of context that a question has on each side.
 pub type Width = Int where it >= 0
@@ -55,10 +55,6 @@ pub fn Question.decide(self, choice: Str) -> Decision fails BadEntry {
   )
 }
 
-// What marks have in common if they share a question, and the rest of that question.
-data Topic { passage_index: Size, is_on_term: Bool, sorted_choices: List<Text> }
-data Sightings { choices: List<Text>, places: List<Place> }
-
 pub fn of_texts(
   lexicon: Lexicon,
   vocabulary: Vocabulary,
@@ -66,57 +62,82 @@ pub fn of_texts(
   texts: [Text],
   width: Width,
 ) -> Worksheet {
-  var topics = Map<Topic, Sightings>(), used = Set<Size>()
-  var passages = Map<Passage, Int>()  // How many guesses have each, whether marked or settled.
+  var survey = Survey {}, used = Set<Size>()
   for text_index, text in texts {
-    invariant every topic, _ in topics { topic.passage_index < passages.size }
-
     input = text.char_list()
     outcome = conversion.convert(lexicon, vocabulary, decisions, none, input)
     for item in outcome.settled {
-      doubt = settling.doubt_of(item.mark, outcome.found)
-      passages.increment(passage_at(input, doubt.start, doubt.end, width))
+      survey.add_settled(passage_of(item.mark, outcome.found, input, width))
       used.extend(item.decisions)
     }
 
     for mark in outcome.marks {
-      doubt = settling.doubt_of(mark, outcome.found)
-      passage = passage_at(input, doubt.start, doubt.end, width)
-      passage_index = passages.position_or_insert(passage, 0)
-      passages.increment(passage)
-      choices = choices_of(mark)
-      topic = Topic {
-        passage_index,
-        is_on_term: mark.is_on_term(),
-        sorted_choices: choices.sorted(),
-      }
-
-      edit seen = topics.get_or_insert(topic, Sightings { choices, places: [] })
-      seen.places.push(Place { text_index, source_at: mark.source_at })
+      survey.add_mark(passage_of(mark, outcome.found, input, width), mark, text_index)
     }
   }
 
-  guesses = tally.with_wider(passages)
+  Worksheet { questions: survey.questions(), unused: unused_decisions(decisions.all, used) }
+}
 
-  // The map is in the order of the first marks, and the sort is stable.
-  var questions = topics.map((topic, seen) => Question {
-    passage: passages.key_at(topic.passage_index),
+// The guesses that have been seen so far. Both maps are in the order of their first guesses.
+type Survey {
+  passages: Map<Passage, Int> = Map(),  // How many guesses have each, whether marked or settled.
+  topics: Map<Topic, Sightings> = Map(),
+}
+  claim every topic, _ in @topics { topic.passage_index < @passages.size }
+
+// What marks have in common if they share a question. The passage is given by its position in
+// `passages`, so that a wide one is only stored once, and since the tally answers by position.
+data Topic { passage_index: Size, is_on_term: Bool, sorted_choices: List<Text> }
+
+// The rest of a topic's question.
+data Sightings { choices: List<Text>, places: List<Place> }
+
+fn Survey.add_settled(edit self, passage: Passage) { @passages.increment(passage) }
+
+fn Survey.add_mark(edit self, passage: Passage, mark: Mark, text_index: Size) {
+  passage_index = @passages.position_or_insert(passage, 0)
+  @passages.increment(passage)
+  choices = choices_of(mark)
+  topic = Topic { passage_index, is_on_term: mark.is_on_term(), sorted_choices: choices.sorted() }
+  edit seen = @topics.get_or_insert(topic, Sightings { choices, places: [] })
+  seen.places.push(Place { text_index, source_at: mark.source_at })
+}
+
+// Returns those with the most places first. The sort is stable, so a tie goes by the first marks.
+fn Survey.questions(self) -> List<Question> {
+  guess_counts = tally.counts_including_wider(@passages)
+  var questions = @topics.map((topic, seen) => Question {
+    passage: @passages.key_at(topic.passage_index),
     is_on_term: topic.is_on_term,
     choices: seen.choices,
     places: seen.places,
-    other_guesses: guesses[topic.passage_index] - seen.places.size,
+    other_guesses: guess_counts[topic.passage_index] - seen.places.size,
   })
 
   questions.sort_by_int(question => -question.places.size)
+  questions
+}
+
+fn unused_decisions(all: [Decision], used: Set<Size>) -> List<UnusedDecision> {
   var unused = List<UnusedDecision>()
-  for index, decision in decisions.all {
+  for index, decision in all {
     if not used.has(index) { unused.push(UnusedDecision { index, decision }) }
   }
 
-  Worksheet { questions, unused }
+  unused
 }
 
 fn choices_of(mark: Mark) -> List<Text> { mark.choices.map(char => "{char}") + mark.term_choices }
+
+// Returns the passage of the character or the term that the mark is on. `found` has the terms that
+// were replaced.
+fn passage_of(mark: Mark, found: [Replacement], input: [Char], width: Width) -> Passage {
+  proved require settling.are_traced([mark], found, input.size)
+
+  doubt = settling.doubt_of(mark, found)
+  passage_at(input, doubt.start, doubt.end, width)
+}
 
 // Returns this part of the input, with as much context as the width allows and a line can hold.
 fn passage_at(input: [Char], start: Size, end: Size, width: Width) -> Passage {
