@@ -3,7 +3,7 @@
 import hanzi { Converter, Tables, Term }
 import random
 import unicode
-import ./samples
+import ./samples { sample }
 import ./worlds { World, all_texts, quotation_marks, random_dialogue, random_text }
 
 test "no protected name and no Latin letter is lost" (seed: u64) {
@@ -37,8 +37,7 @@ test "the output's Latin words are the input's, and whole ones that terms brough
 }
 
 test "whatever surrounds a term comes back as it was" (before: Text, after: Text) {
-  vocabulary = hanzi.parse_vocabulary("內存 記憶體")
-  converter = Converter(Tables { characters: samples.characters(), vocabulary })
+  converter = Converter(sample(vocabulary: "內存 記憶體"))
   foreign = [before, after].map(
     text => Text.from_chars(text.char_list().filter(char => Int(char) < 0x2e80))
   )

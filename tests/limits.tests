@@ -1,27 +1,22 @@
 // The examples under Limits in README.md.
 
 import hanzi { BadEntry, Conversion, Converter, Tables, Term }
-import ./samples
-
-fn shown(text: Str, vocabulary: List<Term> = []) -> Text {
-  tables = Tables { characters: samples.characters(), vocabulary, protected_names: ["王发"] }
-  Converter(tables).convert(text).marked()
-}
+import ./samples { sample, shown }
 
 test "a name is protected across two words, and isn't marked" {
-  expect shown("国王发现") == "國王发現"
+  expect shown("国王发现", sample(names: ["王发"])) == "國王发現"
 }
 
 test "Japanese kanji count as Chinese" { expect shown("この国") == "この國" }
 
 test "a variation selector doesn't protect its character" {
   expect shown("国\u{e0100}") == "國\u{e0100}"
-  expect shown("内存\u{e0100}", [Term("內存", "記憶體")]) == "記憶體\u{e0100}"
+  expect shown("内存\u{e0100}", sample(vocabulary: "內存 記憶體")) == "記憶體\u{e0100}"
 }
 
 test "a target that holds a space has to be made in code" {
-  expect shown("可樂", hanzi.parse_vocabulary("可樂 Coca Cola")) == "[Coca]"
-  expect shown("可樂", [Term("可樂", "Coca Cola")]) == "Coca Cola"
+  expect shown("可樂", sample(vocabulary: "可樂 Coca Cola")) == "[Coca]"
+  expect shown("可樂", Tables { vocabulary: [Term("可樂", "Coca Cola")] }) == "Coca Cola"
 }
 
 test "a term may not move another script away from its end" {

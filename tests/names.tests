@@ -1,34 +1,33 @@
-import hanzi { Converter, Phrase, Tables }
-import ./samples
+// Protected names, which never change.
 
-fn convert(text: Str, protected_names: List<Text>, phrases: List<Phrase> = []) -> Text {
-  tables = Tables { characters: samples.characters(), phrases, protected_names }
-  Converter(tables).convert(text).marked()
-}
+import ./samples { sample, shown }
 
 test "a protected name is neither changed nor marked, wherever it appears" {
-  expect convert("余光中其余余光中", ["余光中"]) == "余光中其[餘]余光中"
+  expect shown("余光中其余余光中", sample(names: ["余光中"])) == "余光中其[餘]余光中"
 }
 
-test "part of a name isn't protected" { expect convert("余光", ["余光中"]) == "[餘]光" }
+test "part of a name isn't protected" {
+  expect shown("余光", sample(names: ["余光中"])) == "[餘]光"
+}
 
 test "names that overlap are all protected" {
-  expect convert("余国发现", ["余国", "国发"]) == "余国发現"
-  expect convert("国国国", ["国国"]) == "国国国"
+  expect shown("余国发现", sample(names: ["余国", "国发"])) == "余国发現"
+  expect shown("国国国", sample(names: ["国国"])) == "国国国"
 }
 
 test "no phrase reaches into a name, however heavy it is" {
   heaviest = Int.max_value()
-  expect convert("王发现", ["王发"], [Phrase("发现", "發現", heaviest)]) == "王发現"
-  expect convert("王发", ["王发"], [Phrase("王发", "王發", heaviest)]) == "王发"
-  expect convert("国王发现", ["王发"], [Phrase("国王发现", "國王發現", heaviest)]) == "國王发現"
+  expect shown("王发现", sample(phrases: "发现 發現 {heaviest}", names: ["王发"])) == "王发現"
+  expect shown("王发", sample(phrases: "王发 王發 {heaviest}", names: ["王发"])) == "王发"
+  expect shown("国王发现", sample(phrases: "国王发现 國王發現 {heaviest}", names: ["王发"]))
+    == "國王发現"
 }
 
 test "a phrase that a name rules out leaves room for another" {
-  phrases = [Phrase("头发", "頭髮", 9), Phrase("发现", "發現", 1)]
-  expect convert("王大头发现", ["王大头"], phrases) == "王大头發現"
+  phrases = "头发 頭髮 9\n发现 發現 1"
+  expect shown("王大头发现", sample(phrases, names: ["王大头"])) == "王大头發現"
 }
 
 test "a name may hold other scripts, and an empty one protects nothing" {
-  expect convert("A·国 国", ["A·国", ""]) == "A·国 國"
+  expect shown("A·国 国", sample(names: ["A·国", ""])) == "A·国 國"
 }

@@ -1,20 +1,12 @@
-import hanzi { Converter, Redundancy, Tables }
+// Which phrases are listed as adding nothing, and that deleting them is safe.
+
+import hanzi { Converter, Redundancy }
 import random
-import ./samples
+import ./samples { convert, sample, shown }
 import ./worlds { Row, World, random_target, random_text }
 
-fn converter(phrases: Str, vocabulary: Str = "", decisions: Str = "") -> Converter {
-  Converter(Tables {
-    characters: samples.characters(),
-    phrases: hanzi.parse_phrases(phrases),
-    vocabulary: hanzi.parse_vocabulary(vocabulary),
-    protected_names: ["余光中"],
-    decisions: hanzi.parse_decisions(decisions),
-  })
-}
-
 fn redundant(phrases: Str, vocabulary: Str = "", decisions: Str = "") -> List<(Int, Redundancy)> {
-  converter(phrases, vocabulary, decisions)
+  Converter(sample(phrases, vocabulary, decisions))
     .redundant_phrases()
     .map(found => (found.index, found.reason))
 }
@@ -35,7 +27,7 @@ test "of two copies of a phrase, only the second adds nothing" {
 }
 
 test "a phrase that holds a protected name adds nothing" {
-  found = converter("余光中学 餘光中學").redundant_phrases()
+  found = Converter(sample(phrases: "余光中学 餘光中學", names: ["余光中"])).redundant_phrases()
   expect found.map(each => "{each}")
     == ["\"余光中学 餘光中學 16\" holds a protected name, so it never applies"]
 }
@@ -50,13 +42,12 @@ test "a phrase that its parts convert just as well adds nothing" {
 
 test "a phrase that keeps a wrong one out is needed, even through a chain" {
   expect redundant("头发 頭髮 4\n回头 回頭 5").is_empty()
-  expect converter("头发 頭髮 4\n回头 回頭 5").convert("回头发").marked() == "回頭[發]"
-  expect converter("头发 頭髮 4").convert("回头发").marked() == "回頭髮"
+  expect shown("回头发", sample(phrases: "头发 頭髮 4\n回头 回頭 5")) == "回頭[發]"
+  expect shown("回头发", sample(phrases: "头发 頭髮 4")) == "回頭髮"
 
   expect redundant("头发 頭髮 4\n回头 回頭 5\n来回 来回 5").is_empty()
-  expect converter("头发 頭髮 4\n回头 回頭 5\n来回 来回 5").convert("来回头发").marked()
-    == "来回頭髮"
-  expect converter("头发 頭髮 4\n回头 回頭 5").convert("来回头发").marked() == "来回頭[發]"
+  expect shown("来回头发", sample(phrases: "头发 頭髮 4\n回头 回頭 5\n来回 来回 5")) == "来回頭髮"
+  expect shown("来回头发", sample(phrases: "头发 頭髮 4\n回头 回頭 5")) == "来回頭[發]"
 }
 
 test "a phrase that keeps a regional term out is needed" {
@@ -68,8 +59,8 @@ test "a phrase that keeps a regional term out is needed" {
 
 test "a phrase that only puts a mark on a regional term is needed" {
   phrases = "内存 內存\n存款 存款"
-  expect converter(phrases, "內存 記憶體").convert("内存款").marked() == "[記憶體]款"
-  expect converter("内存 內存", "內存 記憶體").convert("内存款").marked() == "記憶體款"
+  expect shown("内存款", sample(phrases, vocabulary: "內存 記憶體")) == "[記憶體]款"
+  expect shown("内存款", sample(phrases: "内存 內存", vocabulary: "內存 記憶體")) == "記憶體款"
   expect redundant(phrases, "內存 記憶體").is_empty()
 }
 
@@ -78,8 +69,8 @@ const tied_hair = "头发 頭發 2\n头 頭 2"
 
 test "a phrase that keeps out a term which a decision would bring in is needed" {
   (vocabulary, decisions) = each(("髮 毛", "白头[发] 髮"), ("髮型 造型", "[发] 髮"))
-  expect converter(tied_hair, vocabulary, decisions).convert("白头发型").text == "白頭髮型"
-  expect converter("头 頭 2", vocabulary, decisions).convert("白头发型").text != "白頭髮型"
+  expect convert("白头发型", sample(tied_hair, vocabulary, decisions)).text == "白頭髮型"
+  expect convert("白头发型", sample("头 頭 2", vocabulary, decisions)).text != "白頭髮型"
   expect redundant(tied_hair, vocabulary) == [(0, :no_effect)]
   expect redundant(tied_hair, vocabulary, decisions).is_empty()
 }
@@ -92,7 +83,8 @@ test "a decision that can't bring a term in makes no phrase needed" {
 
 test "a phrase isn't listed apart if on its own it keeps out a term that a decision brings in" {
   for (decisions, is_listed) in [("白头[发] 髮", true), ("[发] 髮", false)] {
-    found = converter(tied_hair, "髮 毛", decisions).boundary_phrases()
+    found = Converter(sample(phrases: tied_hair, vocabulary: "髮 毛", decisions: decisions))
+      .boundary_phrases()
     expect found.has(hanzi.Phrase("头发", "頭發", 2)) == is_listed
   }
 }
@@ -103,30 +95,34 @@ test "a phrase that holds back a lighter one is needed" {
 
 test "phrases that can only matter by where they divide a text are listed apart" {
   phrases = "头发 頭髮\n回头 回頭\n中国 中國\n海内 海內"
-  found = converter(phrases, "內存 記憶體").boundary_phrases()
+  found = Converter(sample(phrases, vocabulary: "內存 記憶體")).boundary_phrases()
   expect found.map(phrase => "{phrase}") == ["回头 回頭 4", "海内 海內 4"]
 }
 
 test "a phrase that keeps a regional term out of its own middle isn't listed apart" {
-  poem = converter("海内存知己 海內存知己", "內存 記憶體")
+  poem = Converter(sample(phrases: "海内存知己 海內存知己", vocabulary: "內存 記憶體"))
   expect poem.convert("海内存知己").text == "海內存知己"
-  expect converter("", "內存 記憶體").convert("海内存知己").text == "海記憶體知己"
+  expect convert("海内存知己", sample(vocabulary: "內存 記憶體")).text == "海記憶體知己"
   expect poem.boundary_phrases().is_empty()
 }
 
 test "a phrase that only keeps a term's mark out of its own middle isn't listed apart" {
-  expect converter("", "文件 文件 檔案").convert("文件夹").marked() == "[文件]夹"
-  expect converter("文件夹 文件夹", "文件 文件 檔案").boundary_phrases().is_empty()
+  expect shown("文件夹", sample(vocabulary: "文件 文件 檔案")) == "[文件]夹"
+  expect Converter(sample(phrases: "文件夹 文件夹", vocabulary: "文件 文件 檔案"))
+    .boundary_phrases()
+    .is_empty()
 }
 
 test "a needed phrase isn't listed apart because a redundant entry stands in for it" {
-  twice = converter(each("头发 頭髮\n头发 頭髮", "头发 頭髮 6\n头发 頭髮 4"))
+  twice = Converter(sample(phrases: each("头发 頭髮\n头发 頭髮", "头发 頭髮 6\n头发 頭髮 4")))
   expect twice.redundant_phrases().map(found => found.index) == [1]
   expect twice.boundary_phrases().is_empty()
 }
 
 test "a repeated phrase that holds back a lighter one isn't listed apart" {
-  expect converter("中国 中國 2\n中国 中囯 1\n中国 中國 2").boundary_phrases().is_empty()
+  expect Converter(sample(phrases: "中国 中國 2\n中国 中囯 1\n中国 中國 2"))
+    .boundary_phrases()
+    .is_empty()
 }
 
 // Whether a text converts the same by both, before the vocabulary and after it.
@@ -209,15 +205,10 @@ fn tricky_text(edit rng: random.Rng, world: World) -> Text {
 
 fn expect_safe_deletions(edit rng: random.Rng, world: World) {
   full = world.converter()
-  found = full.redundant_phrases()
-  if found.is_empty() { return }
+  listed = full.redundant_phrases().map(found => found.index)
+  if listed.is_empty() { return }
   for round in 0..3 {
-    var pruned = copy world
-    for each in reverse found {
-      if round == 0 or rng.below(2) == 0 { pruned.phrases.remove(each.index) }
-    }
-
-    smaller = pruned.converter()
+    smaller = without(world, listed.filter(_ => round == 0 or rng.below(2) == 0)).converter()
     for _ in 0..20 {
       text = tricky_text(edit rng, world)
       expect smaller.convert(text) == full.convert(text)

@@ -1,41 +1,53 @@
-// Tables that the example tests share.
+// The tables and the helpers that the example tests share.
 
-import hanzi { Character, Converter, Tables }
+import hanzi { Conversion, Converter, Mark, QuotationStyle, Tables }
 
-pub fn characters() -> List<Character> {
-  [
-    Character('发', "發髮"),
-    Character('面', "面麵"),
-    Character('干', "幹乾干"),
-    Character('后', "後后"),
-    Character('余', "餘余"),
-    Character('头', "頭"),
-    Character('现', "現"),
-    Character('国', "國"),
-    Character('软', "軟"),
-    Character('内', "內"),
-    Character('盘', "盤"),
-    Character('㓆', "𠗣"),
-  ]
-}
+const characters = """
+  发 發 髮
+  干 幹 乾 干
+  面 面 麵
+  后 後 后
+  余 餘 余
+  只 只 隻
+  头 頭
+  现 現
+  国 國
+  软 軟
+  内 內
+  盘 盤
+  体 體
+  乐 樂
+  布 佈
+  猫 貓
+  说 說
+  㓆 𠗣
+  """
 
-// A converter with a few characters, and with these lines as its vocabulary and its phrases.
-pub fn regional(vocabulary: Str, phrases: Str = "") -> Converter {
-  Converter(Tables {
-    characters: hanzi.parse_characters("内 內\n盘 盤\n体 體\n乐 樂\n布 佈\n发 發 髮"),
-    phrases: hanzi.parse_phrases(phrases),
-    vocabulary: hanzi.parse_vocabulary(vocabulary),
-  })
-}
-
-// The tables of the examples about decisions, with these lines.
-pub fn decided(decisions: Str, phrases: Str = "", vocabulary: Str = "") -> Tables {
+// The characters above, with these lines as the other tables.
+pub fn sample(
+  phrases: Str = "",
+  vocabulary: Str = "",
+  decisions: Str = "",
+  names: List<Text> = [],
+  style: QuotationStyle? = none,
+) -> Tables {
   Tables {
-    characters: hanzi.parse_characters(
-      "发 發 髮\n干 幹 乾 干\n只 只 隻\n头 頭\n内 內\n布 佈\n乐 樂\n猫 貓"
-    ),
+    characters: hanzi.parse_characters(characters),
     phrases: hanzi.parse_phrases(phrases),
     vocabulary: hanzi.parse_vocabulary(vocabulary),
+    protected_names: names,
     decisions: hanzi.parse_decisions(decisions),
+    quotation_style: style,
   }
+}
+
+pub fn convert(text: Str, tables: Tables = sample()) -> Conversion {
+  Converter(tables).convert(text)
+}
+
+// The converted text, with its guesses in brackets.
+pub fn shown(text: Str, tables: Tables = sample()) -> Text { convert(text, tables).marked() }
+
+pub fn term_mark(source_at: Size, start: Size, end: Size, term_choices: List<Text>) -> Mark {
+  Mark { source_at, start, end, choices: [], term_choices }
 }

@@ -1,68 +1,68 @@
 // The marks that the vocabulary puts on its own guesses.
 
-import hanzi { Mark }
-import ./samples { regional }
-
-fn term_mark(source_at: Size, start: Size, end: Size, term_choices: List<Text>) -> Mark {
-  Mark { source_at, start, end, choices: [], term_choices }
-}
+import hanzi { Converter, Mark }
+import ./samples { convert, sample, shown, term_mark }
 
 test "a term with several targets is marked, and one with a single target isn't" {
-  result = regional("程序 程式 程序\n內存 記憶體").convert("内存和法律程序")
+  result = convert("内存和法律程序", sample(vocabulary: "程序 程式 程序\n內存 記憶體"))
   expect result.marked() == "記憶體和法律[程式]"
   expect result.marks == [term_mark(5, 6, 8, ["程式", "程序"])]
 }
 
 test "targets on several lines count, even if the first is spelled like the term" {
-  result = regional("文件 文件\n文件 檔案").convert("文件")
+  result = convert("文件", sample(vocabulary: "文件 文件\n文件 檔案"))
   expect result.marked() == "[文件]"
   expect result.marks == [term_mark(0, 0, 2, ["文件", "檔案"])]
 }
 
 test "a target that's repeated, or a comment, is no doubt" {
-  result = regional(each("內存 記憶體\n內存 記憶體", "內存 記憶體 # RAM")).convert("内存")
+  result =
+    convert("内存", sample(vocabulary: each("內存 記憶體\n內存 記憶體", "內存 記憶體 # RAM")))
   expect result.text == "記憶體" and result.marks.is_empty()
 }
 
 test "a term is marked if an equally good division has a word across its end" {
-  result = regional("內存 記憶體", "内存 內存\n存款 存款").convert("卡内存款")
+  result = convert("卡内存款", sample(phrases: "内存 內存\n存款 存款", vocabulary: "內存 記憶體"))
   expect result.marked() == "卡[記憶體]款"
   expect result.marks == [term_mark(1, 1, 4, ["記憶體", "內存"])]
 }
 
 test "a term is marked if an equally good division has a word across its start" {
-  result = regional("內存 記憶體", "人体 人體\n体内 體內").convert("人体内存")
+  result = convert("人体内存", sample(phrases: "人体 人體\n体内 體內", vocabulary: "內存 記憶體"))
   expect result.marked() == "人體[記憶體]"
 }
 
 test "a term with both reasons has one mark, which lists each choice once" {
   tie = "内存 內存\n存款 存款"
-  expect regional("內存 記憶體 主存 記憶體", tie).convert("内存款").marks
+  expect convert("内存款", sample(phrases: tie, vocabulary: "內存 記憶體 主存 記憶體")).marks
     == [term_mark(0, 0, 3, ["記憶體", "主存", "內存"])]
-  expect regional("內存 記憶體 內存 主存", tie).convert("内存款").marks
+  expect convert("内存款", sample(phrases: tie, vocabulary: "內存 記憶體 內存 主存")).marks
     == [term_mark(0, 0, 3, ["記憶體", "內存", "主存"])]
-  expect regional("內存 內存", tie).convert("内存款").marks == [term_mark(0, 0, 2, ["內存"])]
+  expect convert("内存款", sample(phrases: tie, vocabulary: "內存 內存")).marks
+    == [term_mark(0, 0, 2, ["內存"])]
 }
 
 test "a weight that settles the division leaves no mark" {
-  term_wins = regional("內存 記憶體", "内存 內存 5\n存款 存款").convert("卡内存款")
+  term_wins =
+    convert("卡内存款", sample(phrases: "内存 內存 5\n存款 存款", vocabulary: "內存 記憶體"))
   expect term_wins.text == "卡記憶體款" and term_wins.marks.is_empty()
-  term_loses = regional("內存 記憶體", "内存 內存\n存款 存款 5").convert("卡内存款")
+  term_loses =
+    convert("卡内存款", sample(phrases: "内存 內存\n存款 存款 5", vocabulary: "內存 記憶體"))
   expect term_loses.text == "卡內存款" and term_loses.marks.is_empty()
 }
 
 test "a tie that's all inside a term is no doubt" {
-  result = regional("體內存 身體", "体内 體內\n内存 內存").convert("体内存")
+  result = convert("体内存", sample(phrases: "体内 體內\n内存 內存", vocabulary: "體內存 身體"))
   expect result.text == "身體" and result.marks.is_empty()
 }
 
 test "a term that isn't applied gets no mark, even in a tie" {
-  result = regional("內存 記憶體", "体内 體內\n内存 內存").convert("体内存")
+  result = convert("体内存", sample(phrases: "体内 體內\n内存 內存", vocabulary: "內存 記憶體"))
   expect result.text == "體內存" and result.marks.is_empty()
 }
 
 test "a guessed character keeps its mark inside a guessed term, and they're shown as one" {
-  result = regional("發佈 發布 公布").convert("发布")
+  result = convert("发布", sample(vocabulary: "發佈 發布 公布"))
   expect result.marked() == "[發布]"
   expect result.marks == [
     term_mark(0, 0, 2, ["發布", "公布"]),
@@ -72,9 +72,9 @@ test "a guessed character keeps its mark inside a guessed term, and they're show
 }
 
 test "a target that's passed over is no doubt there" {
-  converter = regional("文化衫 T恤 汗衫")
+  converter = Converter(sample(vocabulary: "文化衫 T恤 汗衫"))
   expect converter.convert("文化衫").marked() == "[T恤]"
   expect converter.convert("文化衫").marks == [term_mark(0, 0, 2, ["T恤", "汗衫"])]
   expect converter.convert("XL文化衫").marked() == "XL汗衫"
-  expect regional("文化衫 汗衫 T恤\n可樂 Coke").convert("可乐文化衫").marked() == "Coke汗衫"
+  expect shown("可乐文化衫", sample(vocabulary: "文化衫 汗衫 T恤\n可樂 Coke")) == "Coke汗衫"
 }

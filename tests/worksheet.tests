@@ -1,7 +1,7 @@
 // The list of open marks, and the way from there to new decisions.
 
 import hanzi { BadEntry, Converter, Decision, Place, Tables, Term, UnusedDecision, Worksheet }
-import ./samples { decided }
+import ./samples { sample, shown }
 
 const cats: List<Text> = ["干了 一只猫", "一只猫，一只狗"]
 
@@ -18,7 +18,7 @@ fn counts(sheet: Worksheet) -> Text {
 fn place(text_index: Size, source_at: Size) -> Place { Place { text_index, source_at } }
 
 test "marks share a question if they're alike within the width, and the commonest come first" {
-  converter = Converter(decided(""))
+  converter = Converter(sample())
   expect outline(converter.worksheet(cats, 0)) == "[只]×3 [干]×1"
   expect outline(converter.worksheet(cats, 1)) == "一[只]猫×2 [干]了×1 一[只]狗×1"
   expect outline(converter.worksheet(cats, 2)) == "[干]了×1 一[只]猫×1 一[只]猫，×1 ，一[只]狗×1"
@@ -27,26 +27,25 @@ test "marks share a question if they're alike within the width, and the commones
 }
 
 test "a question makes a decision from one of its choices, which takes it off the worksheet" {
-  question = Converter(decided("")).worksheet(cats, 1).questions[0]
+  question = Converter(sample()).worksheet(cats, 1).questions[0]
   expect question.choices == ["只", "隻"] and not question.is_on_term
   expect question.decide(each("髮", "", "隻隻")) fails BadEntry { reason: :not_a_choice, .. }
   line = question.decide("隻").line()
   expect line == "一[只]猫 隻"
 
-  sheet = Converter(decided("{line}\n[发] 髮")).worksheet(cats, 1)
+  sheet = Converter(sample(decisions: "{line}\n[发] 髮")).worksheet(cats, 1)
   expect outline(sheet) == "[干]了×1 一[只]狗×1"
   expect sheet.unused == [UnusedDecision { index: 1, decision: Decision("", "发", "", "髮") }]
 }
 
 test "a context stops before white space, a square bracket or a #, however wide it may be" {
   stop = each(" ", "\n", "\u{3000}", "\u{a0}", "[", "]", "#")
-  sheet =
-    Converter(decided("")).worksheet(["甲{stop}乙【干】丙{stop}丁"], each(3, 4, Int.max_value()))
+  sheet = Converter(sample()).worksheet(["甲{stop}乙【干】丙{stop}丁"], each(3, 4, Int.max_value()))
   expect outline(sheet) == "乙【[干]】丙×1"
 }
 
 test "a term's question has the whole term, as the input spells it" {
-  converter = Converter(decided("", vocabulary: "發佈 發布 公告周知\n內存 記憶體"))
+  converter = Converter(sample(vocabulary: "發佈 發布 公告周知\n內存 記憶體"))
   sheet = converter.worksheet(["内存发布会"], 1)
   expect outline(sheet) == "存[发布]会×1 存[发]布×1"
   expect sheet.questions.map(question => (question.is_on_term, question.choices))
@@ -54,22 +53,22 @@ test "a term's question has the whole term, as the input spells it" {
 }
 
 test "marks of different kinds, or with different choices, don't share a question" {
-  expect outline(Converter(decided("", vocabulary: "發 發 髮")).worksheet(["发"], 0))
-    == "[发]×1 [发]×1"
-  expect outline(Converter(decided("", "干活 幹活 乾活")).worksheet(["干活干"], 0))
+  expect outline(Converter(sample(vocabulary: "發 發 髮")).worksheet(["发"], 0)) == "[发]×1 [发]×1"
+  expect outline(Converter(sample(phrases: "干活 幹活 乾活")).worksheet(["干活干"], 0))
     == "[干]×1 [干]×1"
 }
 
 test "the same choices in another order share a question, in the order of its first mark" {
-  sheet = Converter(decided("", "头发 頭髮 頭發")).worksheet(["头发", "发"], 0)
+  sheet = Converter(sample(phrases: "头发 頭髮 頭發")).worksheet(["头发", "发"], 0)
   expect outline(sheet) == "[发]×2" and sheet.questions[0].choices == ["髮", "發"]
 }
 
 test "a question counts the other guesses that have its passage, marked or settled" {
   texts: List<Text> = ["干", "干活", "能干活"]
-  expect counts(Converter(decided("")).worksheet(texts, 2)) == "[干]×1+2 [干]活×1+1 能[干]活×1+0"
-  expect counts(Converter(decided("能[干]活 幹")).worksheet(texts, 2)) == "[干]×1+2 [干]活×1+1"
-  expect counts(Converter(decided("")).worksheet(texts, 0)) == "[干]×3+0"
+  expect counts(Converter(sample()).worksheet(texts, 2)) == "[干]×1+2 [干]活×1+1 能[干]活×1+0"
+  expect counts(Converter(sample(decisions: "能[干]活 幹")).worksheet(texts, 2))
+    == "[干]×1+2 [干]活×1+1"
+  expect counts(Converter(sample()).worksheet(texts, 0)) == "[干]×3+0"
 }
 
 test "a term's question counts the other guesses that have its passage" {
@@ -78,40 +77,40 @@ test "a term's question counts the other guesses that have its passage" {
 }
 
 test "a guess of another kind or with other choices is counted, even in the question's place" {
-  expect counts(Converter(decided("", vocabulary: "發 發 髮")).worksheet(["发"], 0))
+  expect counts(Converter(sample(vocabulary: "發 發 髮")).worksheet(["发"], 0))
     == "[发]×1+1 [发]×1+1"
-  expect counts(Converter(decided("", "干活 幹活 乾活")).worksheet(["干活干"], 0))
+  expect counts(Converter(sample(phrases: "干活 幹活 乾活")).worksheet(["干活干"], 0))
     == "[干]×1+1 [干]×1+1"
 }
 
 test "the same characters aren't counted where they're no guess, or another part is" {
-  expect counts(Converter(decided("", "干活 幹活")).worksheet(["干", "干活"], 2)) == "[干]×1+0"
-  expect counts(Converter(decided("", vocabulary: "發佈 發布 公告")).worksheet(["发布"], 2))
+  expect counts(Converter(sample(phrases: "干活 幹活")).worksheet(["干", "干活"], 2)) == "[干]×1+0"
+  expect counts(Converter(sample(vocabulary: "發佈 發布 公告")).worksheet(["发布"], 2))
     == "[发布]×1+0 [发]布×1+0"
 }
 
 test "a decision that's outranked, disagrees or fits nothing is unused" {
-  converter = Converter(decided("[只] 只\n一[只] 隻\n[干] 乾\n[干] 幹\n一[只] 隻\n[猫] 貓"))
+  converter =
+    Converter(sample(decisions: "[只] 只\n一[只] 隻\n[干] 乾\n[干] 幹\n一[只] 隻\n[猫] 貓"))
   expect converter.worksheet(cats, 0).unused.map(each => each.index) == [0, 2, 3, 5]
   expect converter.worksheet([], 0).unused.size == 6
 }
 
 test "a question at the start of a file with a byte order mark can be answered in a table" {
   text = "\u{feff}干了"
-  line = Converter(decided("")).worksheet([text], 1).questions[0].decide("乾").line()
-  expect Converter(decided(line)).convert("{text}，干了").marked() == "\u{feff}乾了，[幹]了"
+  line = Converter(sample()).worksheet([text], 1).questions[0].decide("乾").line()
+  expect shown("{text}，干了", sample(decisions: line)) == "\u{feff}乾了，[幹]了"
 }
 
 test "a choice that no line can hold still makes a decision" {
-  tables = Tables { ..decided(""), vocabulary: [Term("可樂", "汽水"), Term("可樂", "Coca Cola")] }
+  tables = Tables { ..sample(), vocabulary: [Term("可樂", "汽水"), Term("可樂", "Coca Cola")] }
   decision = Converter(tables).worksheet(["可乐"], 1).questions[0].decide("Coca Cola")
-  expect Converter(Tables { ..tables, decisions: [decision] }).convert("可乐").marked()
-    == "Coca Cola"
+  expect shown("可乐", Tables { ..tables, decisions: [decision] }) == "Coca Cola"
 }
 
 test "the README's round goes from a worksheet to settled text" {
-  sheet = Converter(decided("")).worksheet(cats, 1)
+  sheet = Converter(sample()).worksheet(cats, 1)
   lines = [sheet.questions[0].decide("隻").line(), sheet.questions[1].decide("乾").line()]
-  converter = Converter(decided(lines.join("\n")))
+  converter = Converter(sample(decisions: lines.join("\n")))
   expect cats.map(text => converter.convert(text).marked()) == ["乾了 一隻貓", "一隻貓，一[只]狗"]
 }
