@@ -1,4 +1,5 @@
-// What a quotation style changes, and what it leaves.
+// What a quotation style changes, and how it works with the tables. Whose a quotation mark is has
+// its own file, whose_quotes.tests.
 
 import hanzi { BadLine, Conversion, Converter, Mark, Tables }
 import ./samples { convert, sample, shown }
@@ -79,56 +80,6 @@ test "a phrase matches quotation marks as the input spells them, and no entry ma
 test "a protected name keeps its quotation marks" {
   tables = sample(vocabulary: "內存 記憶體", names: ["“小李”飞刀", "干宝"], style: :corner)
   expect shown("内存‘“小李”飞刀’说“干宝”", tables) == "記憶體『“小李”飞刀』說「干宝」"
-}
-
-test "an apostrophe stays, even inside a quotation" {
-  expect shown("说“I don’t know”", sample(style: :corner)) == "說「I don’t know」"
-  expect shown("说‘O’Brien’和‘Hawai‘i’", sample(style: :corner)) == "說『O’Brien』和‘Hawai‘i’"
-  expect shown("说“cafe\u{301}’s 1990’s”", sample(style: :corner)) == "說「cafe\u{301}’s 1990’s」"
-  expect shown("说“the boys’ books”，“the ’90s”，“Inc.’s”", sample(style: :corner))
-    == "說「the boys’ books」，「the ’90s」，「Inc.’s」"
-  expect shown("‘说boys’ books’，‘说OK’ 好", sample(style: :corner))
-    == "『說boys’ books』，『說OK』 好"
-  expect shown("‘好’，James’的书", sample(style: :corner)) == "『好』，James’的书"
-}
-
-test "a line in another script keeps all of its marks" {
-  text = each("“Hello,” he said.", "‘Tis the boys’", "“OK!”", "“Привет”", "“はい。”")
-  expect shown(text, sample(style: :corner)) == text
-  for line_end in ["\n", "\r\n", "\r", "\u{2029}"] {
-    expect shown(["“好”", text, "“好”"].join(line_end), sample(style: :corner))
-      == ["「好」", text, "「好」"].join(line_end)
-  }
-}
-
-test "a line with no Han is still Chinese if it has Chinese punctuation, or no word at all" {
-  expect shown("“OK！”\n\u{3000}“OK”\n“……”\n“1984”", sample(style: :corner))
-    == "「OK！」\n\u{3000}「OK」\n「……」\n「1984」"
-}
-
-test "a quotation within a foreign sentence stays, in a Chinese line too" {
-  expect shown("说：“She said ‘no’.”", sample(style: :corner)) == "說：「She said ‘no’.」"
-  expect shown("说：“‘No,’ she said.”", sample(style: :corner)) == "說：「‘No,’ she said.」"
-  expect shown("读《The “‘Best’” Book》", sample(style: :corner)) == "读《The “‘Best’” Book》"
-  expect shown("说 rock ‘n’ roll", sample(style: :corner)) == "說 rock ‘n’ roll"
-}
-
-test "Chinese text may quote foreign words, and have them beside its quotations" {
-  expect shown("说“OK”，说‘OK’", sample(style: :corner)) == "說「OK」，說『OK』"
-  expect shown("“A”“B”, “C”三个", sample(style: :corner)) == "「A」「B」, 「C」三个"
-  expect shown("“OK!”Tom说，用Word“Save”2次", sample(style: :corner))
-    == "「OK!」Tom說，用Word「Save」2次"
-  expect shown("Tom “你好” Mary", sample(style: :corner)) == "Tom 「你好」 Mary"
-  expect shown("Tom “OK！” 说", sample(style: :corner)) == "Tom 「OK！」 說"
-  expect shown("1. “OK” 是好", sample(style: :corner)) == "1. 「OK」 是好"
-  expect shown("“OK，走\n走，OK”\n好。’Tom说", sample(style: :corner))
-    == "「OK，走\n走，OK」\n好。’Tom說"
-}
-
-test "the curly style leaves corner marks only in a line of kana" {
-  curly = Tables { quotation_style: :curly }
-  expect shown("「OK」\nHe said 『no』\n「はい。」", curly) == "“OK”\nHe said ‘no’\n「はい。」"
-  expect shown("彼は「はい」と", curly) == "彼は“はい”と"  // Kanji count as Chinese.
 }
 
 test "a phrase isn't listed apart if the term that it keeps out would keep a quotation mark" {

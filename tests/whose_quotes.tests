@@ -1,11 +1,50 @@
-// Which quotation marks the corner style takes for Chinese, in lines that mix scripts.
+// Which quotation marks a style takes for Chinese, and which it leaves to another script.
 
-import hanzi { Converter, Tables }
+import hanzi { Tables }
+import ./samples { convert, shown }
 
+// The text in the corner style, with no character converted.
 fn styled(text: Str, protected_names: List<Text> = []) -> Text {
-  result = Converter(Tables { protected_names, quotation_style: :corner }).convert(text)
+  result = convert(text, Tables { protected_names, quotation_style: :corner })
   expect result.marks.is_empty() and result.settled.is_empty()
   result.text
+}
+
+test "a line in another script keeps all of its marks" {
+  text = each("“Hello,” he said.", "‘Tis the boys’", "“OK!”", "“Привет”", "“はい。”")
+  expect styled(text) == text
+  for line_end in ["\n", "\r\n", "\r", "\u{2029}"] {
+    expect styled(["“好”", text, "“好”"].join(line_end))
+      == ["「好」", text, "「好」"].join(line_end)
+  }
+}
+
+test "a line with no Han is still Chinese if it has Chinese punctuation, or no word at all" {
+  expect styled("“OK！”\n\u{3000}“OK”\n“……”\n“1984”")
+    == "「OK！」\n\u{3000}「OK」\n「……」\n「1984」"
+}
+
+test "the curly style leaves corner marks only in a line of kana" {
+  curly = Tables { quotation_style: :curly }
+  expect shown("「OK」\nHe said 『no』\n「はい。」", curly) == "“OK”\nHe said ‘no’\n「はい。」"
+  expect shown("彼は「はい」と", curly) == "彼は“はい”と"  // Kanji count as Chinese.
+}
+
+test "a quotation within a foreign sentence stays, in a Chinese line too" {
+  expect styled("说：“She said ‘no’.”") == "说：「She said ‘no’.」"
+  expect styled("说：“‘No,’ she said.”") == "说：「‘No,’ she said.」"
+  expect styled("读《The “‘Best’” Book》") == "读《The “‘Best’” Book》"
+  expect styled("说 rock ‘n’ roll") == "说 rock ‘n’ roll"
+}
+
+test "Chinese text may quote foreign words, and have them beside its quotations" {
+  expect styled("说“OK”，说‘OK’") == "说「OK」，说『OK』"
+  expect styled("“A”“B”, “C”三个") == "「A」「B」, 「C」三个"
+  expect styled("“OK!”Tom说，用Word“Save”2次") == "「OK!」Tom说，用Word「Save」2次"
+  expect styled("Tom “你好” Mary") == "Tom 「你好」 Mary"
+  expect styled("Tom “OK！” 说") == "Tom 「OK！」 说"
+  expect styled("1. “OK” 是好") == "1. 「OK」 是好"
+  expect styled("“OK，走\n走，OK”\n好。’Tom说") == "「OK，走\n走，OK」\n好。’Tom说"
 }
 
 test "a quotation within an English sentence stays, whatever punctuation is beside it" {
@@ -18,6 +57,16 @@ test "a quotation within an English sentence stays, whatever punctuation is besi
     "He said\u{a0}‘no’.",
   )
   expect styled("他说：“{sentence}”") == "他说：「{sentence}」"
+}
+
+test "an apostrophe stays, even inside a quotation" {
+  expect styled("说“I don’t know”") == "说「I don’t know」"
+  expect styled("说‘O’Brien’和‘Hawai‘i’") == "说『O’Brien』和‘Hawai‘i’"
+  expect styled("说“cafe\u{301}’s 1990’s”") == "说「cafe\u{301}’s 1990’s」"
+  expect styled("说“the boys’ books”，“the ’90s”，“Inc.’s”")
+    == "说「the boys’ books」，「the ’90s」，「Inc.’s」"
+  expect styled("‘说boys’ books’，‘说OK’ 好") == "『说boys’ books』，『说OK』 好"
+  expect styled("‘好’，James’的书") == "『好』，James’的书"
 }
 
 test "an apostrophe that begins a word stays, and so does any other mark with no partner there" {
