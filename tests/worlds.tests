@@ -143,6 +143,17 @@ pub fn random_text(edit rng: random.Rng, size: Int) -> List<Char> {
   List.filled_by(size, _ => alphabet[rng.below(alphabet.size)].0)
 }
 
+// Half of the text is made of the tables' own phrases, which random characters seldom spell.
+pub fn sample_text(edit rng: random.Rng, world: World) -> List<Char> {
+  var text = List<Char>()
+  for _ in 0..rng.below(3) {
+    text.extend(random_text(edit rng, rng.below(3)))
+    if rng.choice(world.phrases) is some(phrase) { text.extend(phrase.source) }
+  }
+
+  text
+}
+
 // Returns every text of these characters, from one of them up to `longest`.
 pub fn all_texts(chars: Str, longest: Int) -> List<Text> {
   var all = List<Text>(), level: List<Text> = [""]
