@@ -1,7 +1,11 @@
-// How the vocabulary treats a word of another script that's right beside a term.
+// How the vocabulary and the decisions treat a word of another script that's beside a term or in
+// one.
 
-import hanzi { Tables }
+import hanzi { Converter, Tables, Term }
+import random
+import unicode
 import ./samples { sample, shown }
+import ./worlds { World, all_texts, decided_sample, random_text }
 
 fn latin_terms() -> Tables {
   sample(vocabulary: "C盤 C槽\n文化衫 T恤\n可樂 Coke\n內存 記憶體")
@@ -42,4 +46,56 @@ test "where a target is passed over, the next one is used, or a shorter or a lat
 
 test "a phrase still applies inside a Latin word" {
   expect shown("PVC发", sample(phrases: "C发 C髮")) == "PVC髮"
+}
+
+fn latin_words(text: Str) -> List<Str> {
+  unicode.split_where(text, char => Int(char) > 0x7f).filter(word => not word.is_empty())
+}
+
+test "the output's Latin words are the input's, and whole ones that terms brought in" (seed: u64) {
+  var rng = random.new(seed)
+  converter = World.random(edit rng).converter()
+  for _ in 0..20 {
+    input = Text.from_chars(random_text(edit rng, rng.below(10)))
+    output = converter.convert(input).text
+    expect latin_words(output).filter(word => word != "T" and word != "2") == latin_words(input)
+  }
+}
+
+test "whatever surrounds a term comes back as it was" (before: Text, after: Text) {
+  converter = Converter(sample(vocabulary: "內存 記憶體"))
+  foreign = [before, after].map(
+    text => Text.from_chars(text.char_list().filter(char => Int(char) < 0x2e80))
+  )
+  result = converter.convert("{foreign[0]}内存{foreign[1]}")
+  expect result.text == "{foreign[0]}記憶體{foreign[1]}" and result.marks.is_empty()
+}
+
+// Tries every term of up to three characters, with Latin letters right beside it.
+test "no term that's accepted breaks up a word of another script" {
+  sides = all_texts("ab国", 3)
+  for source in sides {
+    for target in sides {
+      term = Term(source, target) catch _ { continue }
+      converter = Converter(Tables { vocabulary: [term] })
+      input = "x{source}y"
+      output = converter.convert(input).text
+      is_clear = target.starts_with("国") and target.ends_with("国")
+      expect output == "x{if is_clear { target } else { source }}y"
+      expect input.split_text("国").all(word => output.contains(word))
+      expect converter.convert("x {source} y").text == "x {target} y"
+    }
+  }
+}
+
+test "no decision loses a name, or breaks or joins a Latin word" (seed: u64) {
+  var rng = random.new(seed)
+  for _ in 0..20 {
+    (world, input) = decided_sample(edit rng)
+    output = world.converter().convert(input).text
+    expect latin_words(output).filter(word => word != "T" and word != "2") == latin_words(input)
+    for name in world.names.map(each => Text.from_chars(each)) {
+      expect output.count(name) >= input.count(name)
+    }
+  }
 }

@@ -1,6 +1,8 @@
 // Protected names, which never change.
 
+import random
 import ./samples { sample, shown }
+import ./worlds { World, random_text }
 
 test "a protected name is neither changed nor marked, wherever it appears" {
   expect shown("余光中其余余光中", sample(names: ["余光中"])) == "余光中其[餘]余光中"
@@ -30,4 +32,20 @@ test "a phrase that a name rules out leaves room for another" {
 
 test "a name may hold other scripts, and an empty one protects nothing" {
   expect shown("A·国 国", sample(names: ["A·国", ""])) == "A·国 國"
+}
+
+test "no protected name and no Latin letter is lost" (seed: u64) {
+  var rng = random.new(seed)
+  world = World.random(edit rng)
+  converter = world.converter()
+  for _ in 0..20 {
+    var text = random_text(edit rng, rng.below(5))
+    if rng.choice(world.names) is some(name) { text.extend(name) }
+    input = Text.from_chars(text + random_text(edit rng, rng.below(5)))
+    output = converter.convert(input).text
+    expect output.count("a") == input.count("a")
+    for name in world.names.map(each => Text.from_chars(each)) {
+      expect output.count(name) >= input.count(name)
+    }
+  }
 }

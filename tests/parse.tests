@@ -1,3 +1,5 @@
+// Reading tables from text.
+
 import hanzi { BadEntry, BadLine, Character, Decision, Phrase, Term }
 import random
 import unicode

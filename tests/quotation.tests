@@ -2,7 +2,9 @@
 // its own file, whose_quotes.tests.
 
 import hanzi { BadLine, Conversion, Converter, Mark, Tables }
+import random
 import ./samples { convert, sample, shown }
+import ./worlds { World, decided_sample, quotation_marks }
 
 test "the corner style changes curly marks, which is no guess" {
   expect convert("他说：“她说‘好’。”", sample(style: :corner))
@@ -89,4 +91,44 @@ test "a phrase isn't listed apart if the term that it keeps out would keep a quo
   expect Converter(tables).boundary_phrases().is_empty()
   expect Converter(tables).redundant_phrases().is_empty()
   expect Converter(Tables { ..tables, quotation_style: none }).boundary_phrases() == tables.phrases
+}
+
+fn quoted_sample(edit rng: random.Rng) -> (World, Text) {
+  (decided, text) = decided_sample(edit rng)
+  (world, quoted) = decided.quoting(edit rng, text.char_list())
+  (world, Text.from_chars(quoted))
+}
+
+test "a style changes only quotation marks, and no name, mark, word or question" (seed: u64) {
+  var rng = random.new(seed)
+  for _ in 0..10 {
+    (world, input) = quoted_sample(edit rng)
+    (styled, plain) = (world.converter(), World { ..world, style: none }.converter())
+    (result, before) = (styled.convert(input), plain.convert(input))
+    (chars, old_chars) = (result.text.char_list(), before.text.char_list())
+    expect chars.size == old_chars.size
+    for at, char in chars {
+      change = if world.style == :corner { (old_chars[at], char) } else { (char, old_chars[at]) }
+      expect char == old_chars[at] or quotation_marks.has(change)
+    }
+
+    for name in world.names.map(each => Text.from_chars(each)) {
+      expect result.text.count(name) >= input.count(name)
+    }
+
+    expect result.marks == before.marks and result.settled == before.settled
+    expect styled.words(input) == plain.words(input)
+    expect styled.worksheet([input], 2) == plain.worksheet([input], 2)
+    expect styled.redundant_phrases() == plain.redundant_phrases()
+  }
+}
+
+test "a text in a style is the same whether it's converted whole or a line at a time" (seed: u64) {
+  var rng = random.new(seed)
+  for _ in 0..10 {
+    (world, input) = quoted_sample(edit rng)
+    converter = world.converter()
+    expect input.split('\n').map(line => converter.convert(line).text).join("\n")
+      == converter.convert(input).text
+  }
 }

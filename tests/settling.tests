@@ -1,7 +1,9 @@
 // What the editors' decisions make of the marks.
 
 import hanzi { Converter, Decision, Mark, Settled, Tables }
+import random
 import ./samples { convert, sample, shown, term_mark }
+import ./worlds { World, decided_sample }
 
 fn gan(at: Size) -> Mark {
   Mark { source_at: at, start: at, end: at + 1, choices: ['幹', '乾', '干'] }
@@ -131,4 +133,14 @@ test "a decision can't bring back a target that was passed over" {
   converter =
     Converter(sample(vocabulary: drinks_and_shirts, decisions: "[可乐] Coke\n[文化衫] T恤"))
   expect converter.convert("可乐2瓶") == hanzi.Conversion { text: "汽水2瓶", marks: [] }
+}
+
+test "the order of the decisions makes no difference to a text or its marks" (seed: u64) {
+  var rng = random.new(seed)
+  for _ in 0..20 {
+    (world, input) = decided_sample(edit rng)
+    result = world.converter().convert(input)
+    reversed = World { ..world, decisions: world.decisions.reversed() }.converter().convert(input)
+    expect reversed.text == result.text and reversed.marks == result.marks
+  }
 }

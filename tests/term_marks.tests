@@ -1,7 +1,9 @@
 // The marks that the vocabulary puts on its own guesses.
 
 import hanzi { Converter, Mark }
+import random
 import ./samples { convert, sample, shown, term_mark }
+import ./worlds { World, random_text }
 
 test "a term with several targets is marked, and one with a single target isn't" {
   result = convert("内存和法律程序", sample(vocabulary: "程序 程式 程序\n內存 記憶體"))
@@ -77,4 +79,17 @@ test "a target that's passed over is no doubt there" {
   expect converter.convert("文化衫").marks == [term_mark(0, 0, 2, ["T恤", "汗衫"])]
   expect converter.convert("XL文化衫").marked() == "XL汗衫"
   expect shown("可乐文化衫", sample(vocabulary: "文化衫 汗衫 T恤\n可樂 Coke")) == "Coke汗衫"
+}
+
+// If nothing was a guess, it can't matter which of a term's targets was listed first.
+test "a text with no marks is the same with the vocabulary in reverse order" (seed: u64) {
+  var rng = random.new(seed)
+  world = World.random(edit rng)
+  converter = world.converter()
+  reversed = World { ..world, terms: world.terms.reversed() }.converter()
+  for _ in 0..20 {
+    input = Text.from_chars(random_text(edit rng, rng.below(6)))
+    result = converter.convert(input)
+    if result.marks.is_empty() { expect reversed.convert(input) == result }
+  }
 }

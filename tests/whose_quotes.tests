@@ -1,7 +1,9 @@
 // Which quotation marks a style takes for Chinese, and which it leaves to another script.
 
-import hanzi { Tables }
+import hanzi { Converter, Tables }
+import random
 import ./samples { convert, shown }
+import ./worlds { quotation_marks, random_dialogue }
 
 // The text in the corner style, with no character converted.
 fn styled(text: Str, protected_names: List<Text> = []) -> Text {
@@ -131,4 +133,57 @@ test "nor does a double one" {
   expect styled("“我有小李”飞刀2”", ["小李”飞刀"]) == "「我有小李”飞刀2」"
   expect styled("“小李的27”显示器", ["“小李"]) == "“小李的27”显示器"
   expect styled("他说：He said “Big “Al” left”。", ["“Al”"]) == "他说：He said “Big “Al” left”。"
+}
+
+test "no style changes an English text" (seed: u64) {
+  var rng = random.new(seed)
+  converter = Converter(Tables { quotation_style: each(:corner, :curly) })
+  chars = random_dialogue(edit rng, 40).filter(char => Int(char) < 0x3000)
+  text = Text.from_chars(chars).replace("\n", "a\n") + "a"
+  expect converter.convert(text).text == text
+}
+
+// The text is written in both styles at once, by someone who knows what each mark means.
+test "no measurement outside a quotation is changed, and no quotation is left unclosed" (
+  seed: u64,
+) {
+  var rng = random.new(seed), curly: Text = "好", corner: Text = "好", depth = 0
+  for _ in 0..60 {
+    number = ["7", "1984", "39°54’26", "５", "0.5"][rng.below(5)]
+    (before, after): (Text, Text) = match rng.below(6) {
+      0 => {
+        depth += 1
+        ("“", "「")
+      }
+      1 | 2 if depth > 0 => {
+        depth -= 1
+        ("{number}”的", "{number}」的")
+      }
+      1 | 2 => ("{number}”的", "{number}”的")
+      3 => {
+        depth = 0
+        ("\n好", "\n好")
+      }
+      else => (number, number)
+    }
+
+    curly.add(before)
+    corner.add(after)
+  }
+
+  expect Converter(Tables { quotation_style: :corner }).convert(curly).text == corner
+}
+
+test "the rest of a text is styled alike whether a name has a quotation mark or a dot" (seed: u64) {
+  var rng = random.new(seed)
+  for _ in 0..50 {
+    pieces = List.filled_by(3, _ => Text.from_chars(random_dialogue(edit rng, rng.below(7))))
+
+    ends = List.filled_by(2, _ => "Z李7".char_list()[rng.below(3)])
+    mark = quotation_marks[rng.below(4)].0
+    names: List<Text> = ["{ends[0]}{mark}{ends[1]}", "{ends[0]}·{ends[1]}"]
+    converter = Converter(Tables { protected_names: names, quotation_style: :corner })
+    expect converter.convert(pieces.join(names[0])).text
+      == converter.convert(pieces.join(names[1])).text.replace(names[1], names[0])
+  }
 }

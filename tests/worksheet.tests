@@ -1,7 +1,9 @@
 // The list of open marks, and the way from there to new decisions.
 
 import hanzi { BadEntry, Converter, Decision, Place, Tables, Term, UnusedDecision, Worksheet }
+import random
 import ./samples { sample, shown }
+import ./worlds { World, random_text }
 
 const cats: List<Text> = ["干了 一只猫", "一只猫，一只狗"]
 
@@ -113,4 +115,36 @@ test "the README's round goes from a worksheet to settled text" {
   lines = [sheet.questions[0].decide("隻").line(), sheet.questions[1].decide("乾").line()]
   converter = Converter(sample(decisions: lines.join("\n")))
   expect cats.map(text => converter.convert(text).marked()) == ["乾了 一隻貓", "一隻貓，一[只]狗"]
+}
+
+test "an answer that's written as a line settles every place of its question" (seed: u64) {
+  var rng = random.new(seed)
+  world = World { ..World.random(edit rng), terms: [] }
+  texts = List.filled_by(3, _ => Text.from_chars(random_text(edit rng, rng.below(8))))
+  for question in world.converter().worksheet(texts, rng.below(4)).questions {
+    choice = question.choices[rng.below(question.choices.size)]
+    decisions = hanzi.parse_decisions(question.decide(choice).line())
+    converter = World { ..world, decisions }.converter()
+    for place in question.places {
+      result = converter.convert(texts[place.text_index])
+      expect "{result.text.char_list()[place.source_at]}" == choice
+      expect not result.marks.any(mark => mark.source_at == place.source_at)
+    }
+  }
+}
+
+// With no terms, decisions don't change what's guessed, so an answer on its own settles all it
+// fits.
+test "no answer fits more guesses than its question showed and counted" (seed: u64) {
+  var rng = random.new(seed)
+  chars = List.filled_by(6, _ => random_text(edit rng, rng.below(6)))
+  world = World { ..World.random(edit rng), terms: [] }.deciding(edit rng, chars[0])
+  texts = chars.chunks(2).map(pair => pair.map(each => Text.from_chars(each)).join(" "))
+  for question in world.converter().worksheet(texts, rng.below(5)).questions {
+    for choice in question.choices {
+      converter = World { ..world, decisions: [question.decide(choice)] }.converter()
+      expect texts.sum(text => converter.convert(text).settled.size)
+        <= question.places.size + question.other_guesses
+    }
+  }
 }

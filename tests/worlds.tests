@@ -154,6 +154,15 @@ pub fn sample_text(edit rng: random.Rng, world: World) -> List<Char> {
   text
 }
 
+// A text with a name in it if there's any, and tables with decisions about that text.
+pub fn decided_sample(edit rng: random.Rng) -> (World, Text) {
+  world = World.random(edit rng)
+  var text = random_text(edit rng, rng.below(8))
+  if rng.choice(world.names) is some(name) { text.extend(name) }
+  if rng.choice(world.phrases) is some(phrase) { text.extend(phrase.source) }
+  (world.deciding(edit rng, text), Text.from_chars(text))
+}
+
 // Returns every text of these characters, from one of them up to `longest`.
 pub fn all_texts(chars: Str, longest: Int) -> List<Text> {
   var all = List<Text>(), level: List<Text> = [""]
