@@ -29,16 +29,18 @@ These are the ones that neither SPEC.md nor README.md gives.
 - A name is protected even inside another name. An empty name protects nothing.
 - A table's lines may end in LF, CR LF, CR or any other line break that Unicode has.
 - A character that has several rows gets the counterparts of them all, in order.
-- A phrase may have several conversions, on one line or on several, and each counts as a phrase.
+- A phrase may have several conversions, and a term several targets, on one line or on several.
 - A phrase may be a single character, and may give a character a form that the character table lacks.
 
 ### Terms and marks
 - A replacement isn't converted or replaced again.
+- A target keeps clear of the replacement just before it too. A phrase applies even inside a foreign word.
 - The letters and digits that a target keeps clear of are Unicode's letters and decimal digits that
   aren't Han, so kana, Hangul, Zhuyin and ２ count, but ② and _ don't. A combining accent or vowel sign
   counts too, so that é is a letter however it's encoded. A variation selector doesn't.
 - Marks are in the input's order, and a term's mark comes before those of the characters in it.
-- A term whose only target is itself is still marked in a tie, with that one choice.
+- A term's choices are its targets as they're listed, and in a tie then the term itself, unless it's
+  among them. So a term whose only target is itself is still marked in a tie, with that one choice.
 - `marked` doesn't escape delimiters that were already in the text. `marks` is the exact record.
 - If I edit the marks, `marked` leaves out any that's empty.
 
@@ -58,8 +60,8 @@ These are the ones that neither SPEC.md nor README.md gives.
   judged with the other boundary phrases in place, and in the converter's own quotation style.
 
 ### Quotation marks
-- A style leaves every quotation mark in a replaced term, even one that came from the input, and even
-  if the term is replaced with itself.
+- A term keeps its quotation marks from a style even if they came from the input, and even if it's
+  replaced with itself.
 - A quotation mark is judged from its own line of the input, whatever terms are replaced.
 - One in a protected name neither opens nor closes a quotation, so every rule below skips it. The
   name's other characters count as foreign or Chinese, like any others.
