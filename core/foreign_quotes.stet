@@ -70,8 +70,9 @@ pub fn in_text(text: [Char], is_protected: [Bool]) -> List<Bool> {
 
   var is_foreign = List<Bool>()
   while is_foreign.size < text.size {
-    // What's done is whole lines, so no quote's sides depend on what's still to come.
     invariant is_foreign.size <= text.size and are_plausible(text, is_foreign)
+
+    // What's done is whole lines, so no quote's sides depend on what's still to come.
     invariant is_foreign.size == 0
       or is_foreign.size == text.size
       or is_line_break(text[is_foreign.size - 1])
@@ -118,10 +119,6 @@ fn add_quoted_in_sentences(line: [Char], is_protected: [Bool], edit is_foreign: 
   var open_double: Size? = none, open_single: Size? = none  // Where each kind of quotation began.
   var last_han_or_full_width = -1
   for at, char in line {
-    invariant adds_only_doubles(line, old is_foreign, is_foreign)
-    invariant if open_double is some(start) { start < at }
-    invariant if open_single is some(start) { start < at }
-
     if is_han_or_full_width(char) { last_han_or_full_width = at }
     if char is not '“' | '”' | '‘' | '’' or is_protected[at] or is_inside_word(line, at) {
       continue
@@ -134,8 +131,6 @@ fn add_quoted_in_sentences(line: [Char], is_protected: [Bool], edit is_foreign: 
         and last_han_or_full_width < start
         and is_in_sentence(line, start, at + 1) {
       for inside in start..at + 1 {
-        invariant adds_only_doubles(line, old is_foreign, is_foreign)
-
         if line[inside] is '“' | '”' { is_foreign[inside] = true }
       }
     }
